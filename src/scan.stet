@@ -1,0 +1,52 @@
+// What a folder tree held at one time.
+
+pub type ByteCount = Int where it >= 0
+
+// What the hard links of one file have in common. It's only comparable within a scan.
+pub data Inode { device: Int, number: Int }
+
+// `inode` is none for a file that has only one name.
+pub data File { bytes: ByteCount, inode: Inode? = none }
+
+pub type Content =
+  | file(File)  // anything but a folder, including a symbolic link
+  | folder
+  | other_disk  // a folder that wasn't entered, because another disk is mounted on it
+  | unreadable_file
+  | unreadable_folder  // it has the entries that could be read, if any
+
+pub table Content.is_folder(self) -> Bool {
+  :folder or :other_disk or :unreadable_folder => true
+  :file(_) or :unreadable_file                 => false
+}
+
+// The scanned folder has depth 0. A name is the disk's own bytes, which needn't be UTF-8.
+pub data Entry { depth: Size, name: List<u8>, content: Content }
+
+// The entries are an outline: each folder is followed by all that's in it, in the byte order of the
+// names. A flat list needs no recursion, so a tree can be of any depth.
+pub data Scan { taken: Moment, entries: List<Entry> }
+  where is_outline(entries) and has_countable_size(entries)
+
+// Whether there's one top folder, and every other entry is inside a folder.
+fn is_outline(entries: [Entry]) -> Bool {
+  [top, ..] = entries else return false
+  if top.depth != 0 or not top.content.is_folder() { return false }
+  for at in 1..entries.size {
+    previous = entries[at - 1]
+    deepest = if previous.content.is_folder() { previous.depth + 1 } else { previous.depth }
+    if not 1 <= entries[at].depth <= deepest { return false }
+  }
+
+  true
+}
+
+// Whether the sizes add up to an Int, so that no total or growth can overflow.
+pub fn has_countable_size(entries: [Entry]) -> Bool {
+  var total = 0
+  for entry in entries {
+    if entry.content is :file(file) { total = total.checked_add(file.bytes) else return false }
+  }
+
+  true
+}

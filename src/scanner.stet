@@ -1,0 +1,82 @@
+// Reads a folder tree from the disk.
+import file_details
+import file_trees { WalkEntry }
+import io
+import unix { Metadata }
+import ./scan { ByteCount, Content, Entry, File, Inode, Scan }
+
+// The unit of `Metadata.blocks`.
+const block_bytes = 512
+
+// Whether to enter a folder on which another disk is mounted.
+pub type Reach = one_disk | all_disks
+
+// A scan in progress. `branch` has the positions of the latest entry and the folders above it.
+type Outline { entries: List<Entry> = [], branch: List<Size> = [] }
+
+fn Outline.add(edit self, depth: Size, name: [u8], content: Content) {
+  @branch.truncate(depth)
+  @branch.push(@entries.size)
+  @entries.push(Entry { depth, name, content })
+}
+
+// A walk may fail on a folder that it has already reported, or on one that it couldn't examine.
+fn Outline.mark_unreadable(edit self, depth: Size, name: [u8]) {
+  if @branch.get(depth) is some(at) and @entries[at].name == name {
+    @entries[at].content = :unreadable_folder
+  } else {
+    @add(depth, name, :unreadable_folder)
+  }
+}
+
+fn file_of(entry: WalkEntry, metadata: Metadata) -> File {
+  bytes = metadata.blocks.checked_mul(block_bytes) else fail file_trees.error_at(entry, :too_large)
+  File {
+    bytes: ByteCount.of(bytes) else fail file_trees.error_at(entry, :too_large),
+    inode: if metadata.links > 1 {
+      Inode { device: metadata.device, number: metadata.inode }
+    } else {
+      none
+    },
+  }
+}
+
+// Returns none if the file was removed after its folder was listed.
+fn examine_file(entry: WalkEntry) -> Content? {
+  metadata = try (file_trees.metadata_of(entry) catch _ { return :unreadable_file })
+  :file(file_of(entry, metadata))
+}
+
+// Scans everything below `path`, without following symbolic links. `on_progress` is told how many
+// entries have been found so far.
+pub fn scan_folder(path: Path, reach: Reach, on_progress: fn(Size)) -> Scan {
+  taken = Clock.now()
+  top = io.Folder.open_to_read(path)
+  device = file_details.metadata_of(top).device
+  var outline = Outline {}
+  outline.add(0, [], :folder)
+
+  file_trees.walk_in(top, entry => {
+    on_progress(outline.entries.size)
+    match entry.event {
+      :found(:folder) => {
+        if reach is :one_disk and file_trees.metadata_of(entry)?.device != device {
+          outline.add(entry.depth, entry.name, :other_disk)
+          return :skip
+        }
+
+        outline.add(entry.depth, entry.name, :folder)
+      }
+      :found(_) => if examine_file(entry) is some(content) {
+        outline.add(entry.depth, entry.name, content)
+      }
+      :failed(_) => outline.mark_unreadable(entry.depth, entry.name)
+      :leaving(_) => {}
+    }
+
+    :enter
+  })
+
+  if not scan.has_countable_size(outline.entries) { fail top.error("", :too_large) }
+  Scan { taken, entries: take outline.entries }
+}

@@ -1,0 +1,74 @@
+import system { FakeDisk }
+
+with Fs, Disk, FileInfo, FileControl = FakeDisk.new()
+
+fn write(path: Str, size: Size) { Fs.files[path] = List.filled(size, u8(1)) }
+
+// Scans the folder t, and returns a line for each entry below it.
+fn outline(reach: Reach = :one_disk) -> List<Text> {
+  scan_folder("t", reach, _ => {}).entries[1..].map(entry => {
+    detail = if entry.content is :file(file) { "{file.bytes}" } else { "{entry.content}" }
+    "{" ".repeat(entry.depth - 1)}{entry.name.utf8_lossy()} {detail}"
+  })
+}
+
+test "each folder is followed by its entries, in order, with the space that they take" {
+  write("t/b/y", 513)
+  write("t/b/x/deep", 1)
+  write("t/a", 0)
+  write("t/c", 512)
+  expect outline() == ["a 0", "b folder", " x folder", "  deep 512", " y 1024", "c 512"]
+}
+
+test "a symbolic link isn't followed" {
+  write("t/a", 512)
+  write("elsewhere/large", 100_000)
+  file_details.make_symlink("../elsewhere", "t/link")
+  [_, _, link] = scan_folder("t", :one_disk, _ => {}).entries else panic("it isn't two entries")
+  expect link.content is :file(file) and file.bytes <= 512
+}
+
+test "hard links share an inode, and other files have none" {
+  for name in ["a", "c", "e"] { write("t/{name}", 512) }
+  file_details.make_hard_link("t/a", "t/b")
+  file_details.make_hard_link("t/c", "t/d")
+  entries = scan_folder("t", :one_disk, _ => {}).entries[1..]
+  inodes = entries.map(entry => if entry.content is :file(file) { file.inode } else { none })
+  [some(a), some(b), some(c), some(d), none] = inodes else panic("the wrong files have inodes")
+  expect a == b and c == d and a != c
+}
+
+test "a folder that can't be opened is marked, and the scan goes on" {
+  write("t/a/secret", 512)
+  write("t/b", 512)
+  file_details.chmod("t/a", 0)
+  expect outline() == ["a unreadable_folder", "b 512"]
+}
+
+test "in a folder that can only be listed, each entry is marked" {
+  write("t/a/file", 512)
+  write("t/a/folder/file", 512)
+  file_details.chmod("t/a", 0o400)
+  expect outline() == ["a folder", " file unreadable_file", " folder unreadable_folder"]
+}
+
+test "a folder that fails partway keeps the entries that were read" {
+  var partial = Outline {}
+  for depth, name in ["", "a", "b"] { partial.add(depth, name, :folder) }
+  partial.mark_unreadable(1, "a")
+  expect partial.entries.map(entry => entry.content) == [:folder, :unreadable_folder, :folder]
+}
+
+test "another disk is entered only on request" {
+  write("t/mount/file", 512)
+  Fs.mount("t/mount")
+  expect outline(:one_disk) == ["mount other_disk"]
+  expect outline(:all_disks) == ["mount folder", " file 512"]
+}
+
+test "the top has to be a folder that can be read" {
+  expect outline() fails io.Error { reason: :missing, .. }
+  write("t/a", 1)
+  file_details.chmod("t", 0)
+  expect outline() fails io.Error { reason: :denied, .. }
+}
