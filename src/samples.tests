@@ -1,0 +1,86 @@
+// Makes scans for tests, from lines of text or from generated values.
+import ./scan { ByteCount, Content, Entry, File, Inode, Scan }
+
+// What's at each path below the top. A path is a list of names.
+pub type Layout = Map<List<Text>, Content>
+
+// Adds an entry and the folders above it, unless something else is in the way.
+fn place(edit layout: Layout, path: [Text], content: Content) {
+  for size in 1..path.size {
+    if not layout.get_or_insert(copy path[..size], :folder).is_folder() { return }
+  }
+
+  _ = layout.get_or_insert(copy path, content)
+}
+
+pub fn entries_of(layout: Layout) -> List<Entry> {
+  var entries: List<Entry> = [Entry { depth: 0, name: [], content: :folder }]
+  for path in layout.keys().sorted() {
+    content = layout.get(path) else panic("the path is a key")
+    entries.push(Entry { depth: path.size, name: path[path.size - 1].bytes, content })
+  }
+
+  entries
+}
+
+fn number(digits: Str) -> ByteCount { digits.to_int() else panic("a sample has a bad number") }
+
+fn file(bytes: ByteCount, link: Int?) -> Content {
+  :file(File { bytes, inode: link.map(number => Inode { device: 1, number }) })
+}
+
+// Each line is a path and what's there: "a/b 100" is a file of 100 bytes, "a/c 100 link 7" is a
+// hard link to inode 7, and "a/d unreadable_folder" names any other content.
+pub fn sample(lines: [Str]) -> List<Entry> {
+  var layout = Layout()
+  for line in lines {
+    words = line.words().list()
+    content: Content = match words[1..] {
+      ["folder"] => :folder
+      ["other_disk"] => :other_disk
+      ["unreadable_file"] => :unreadable_file
+      ["unreadable_folder"] => :unreadable_folder
+      [bytes] => file(number(bytes), none)
+      [bytes, "link", inode] => file(number(bytes), number(inode))
+      else => panic("a sample has a bad line")
+    }
+
+    place(edit layout, words[0].split('/').map(name => Text(name)), content)
+  }
+
+  entries_of(layout)
+}
+
+pub fn sample_scan(taken: Moment, lines: [Str]) -> Scan { Scan { taken, entries: sample(lines) } }
+
+// There are few names, so that two scans overlap, and a name can be a file in one and a folder in
+// the other. "a.log" sorts between "a" and "a/…" as a path, but not as a name.
+pub table Name | text: Str {
+  a            | "a"
+  a_log        | "a.log"
+  b            | "b.TXT"
+}
+
+pub type LinkNumber = Int where 1 <= it <= 2
+pub type Kind = plain(u8) | link(LinkNumber) | folder | unreadable_file | unreadable_folder
+pub data Item { outer: Name?, inner: Name?, name: Name, kind: Kind }
+
+pub fn layout_of(items: [Item]) -> Layout {
+  var layout = Layout()
+  for item in items {
+    names: List<Name?> = [item.outer, item.inner, item.name]
+    place(
+      edit layout,
+      names.filter_map(name => name.map(found => Text(found.text))),
+      match item.kind {
+        :plain(bytes) => file(bytes, none)
+        :link(inode) => file(100 * inode, inode)
+        :folder => :folder
+        :unreadable_file => :unreadable_file
+        :unreadable_folder => :unreadable_folder
+      },
+    )
+  }
+
+  layout
+}

@@ -1,0 +1,108 @@
+// Two scans laid over each other, with one node for each path that's in either.
+import ./scan { Content, Entry }
+
+// Which scan: today's, or the saved one.
+pub type Era = now | before
+
+// A content is none if that scan showed that nothing was at this path. A file that was replaced by
+// a folder of the same name is two nodes.
+pub data Node { depth: Size, name: List<u8>, now: Content?, before: Content? }
+
+pub fn Node.content(self, era: Era) -> Content? {
+  match era {
+    :now => @now
+    :before => @before
+  }
+}
+
+pub fn Node.is_folder(self) -> Bool { (@now else @before) is some(found) and found.is_folder() }
+
+// The position of the scanned folder.
+pub const top = 0
+
+// The nodes are in outline order, so all that's below the node at `at` is in `at + 1..ends[at]`.
+pub type Tree { pub readonly nodes: List<Node>, pub readonly ends: List<Size> }
+
+// Takes the entries of two scans. `before` is empty if there's no saved scan.
+pub fn Tree.new(now: [Entry], before: [Entry]) -> Tree {
+  var nodes = merge(now, before)
+  ends = ends_of(nodes)
+  mark_unseen(edit nodes, ends)
+  Tree { nodes, ends }
+}
+
+// The positions of a folder's own entries.
+pub fn Tree.children(self, folder: Size) -> List<Size> { children_in(@ends, folder) }
+
+fn children_in(ends: [Size], folder: Size) -> List<Size> {
+  var children = List<Size>(), at: Size = folder + 1
+  while at < ends[folder] {
+    children.push(at)
+    at = ends[at]
+  }
+
+  children
+}
+
+// Compares the next entries of two outlines that have been merged up to there. The deeper one is in
+// a folder that the other has left, and two of the same depth are in the same folder.
+fn comes_first(a: Entry, b: Entry) -> Bool {
+  if a.depth != b.depth { return a.depth > b.depth }
+  if a.name != b.name { return a.name < b.name }
+  a.content.is_folder() and not b.content.is_folder()
+}
+
+fn merge(now: [Entry], before: [Entry]) -> List<Node> {
+  var nodes = List<Node>(), i = 0, j = 0
+  while i < now.size or j < before.size {
+    has_both = i < now.size and j < before.size
+    is_new = j == before.size or (has_both and comes_first(now[i], before[j]))
+    is_gone = i == now.size or (has_both and comes_first(before[j], now[i]))
+    if is_new {
+      nodes.push(node_at(now[i], now[i].content, none))
+      i += 1
+    } else if is_gone {
+      nodes.push(node_at(before[j], none, before[j].content))
+      j += 1
+    } else {
+      nodes.push(node_at(now[i], now[i].content, before[j].content))
+      i += 1
+      j += 1
+    }
+  }
+
+  nodes
+}
+
+fn node_at(entry: Entry, now: Content?, before: Content?) -> Node {
+  Node { depth: entry.depth, name: entry.name, now, before }
+}
+
+// For each node, finds the first later one that isn't deeper.
+fn ends_of(nodes: [Node]) -> List<Size> {
+  var ends = List<Size>.filled(nodes.size, nodes.size)
+  for at in reverse 0..nodes.size {
+    var end: Size = at + 1
+    while end < nodes.size and nodes[end].depth > nodes[at].depth { end = ends[end] }
+    ends[at] = end
+  }
+
+  ends
+}
+
+// What a scan lacks in a folder that it couldn't read may have been there all the same. So it
+// counts as unreadable, and not as new or gone.
+fn mark_unseen(edit nodes: [Node], ends: [Size]) {
+  for folder in 0..nodes.size {
+    hides_now = nodes[folder].now is some(:unreadable_folder)
+    hides_before = nodes[folder].before is some(:unreadable_folder)
+    if not (hides_now or hides_before) { continue }
+
+    for at in children_in(ends, folder) {
+      edit node = nodes[at]
+      unseen: Content = if node.is_folder() { :unreadable_folder } else { :unreadable_file }
+      if hides_now and node.now is none { node.now = unseen }
+      if hides_before and node.before is none { node.before = unseen }
+    }
+  }
+}
