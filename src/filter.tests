@@ -1,0 +1,29 @@
+const names: List<Text> = ["app.log", "app.log.1", "BLOG.txt", "Été.LOG", "Makefile"]
+
+fn matching(typed: Str) -> List<Text> { names.filter(name => Filter(typed).matches(name)) }
+
+test "an extension matches only at the end of a name" {
+  expect matching(".log") == ["app.log", "Été.LOG"]
+  expect matching("*.log") == ["app.log", "Été.LOG"]
+  expect matching(".log.1") == ["app.log.1"]
+  expect matching(".lo").is_empty()
+}
+
+test "other text matches anywhere in a name" {
+  expect matching("log") == ["app.log", "app.log.1", "BLOG.txt", "Été.LOG"]
+  expect matching("app.log") == ["app.log", "app.log.1"]
+}
+
+test "case doesn't matter, even outside ASCII" {
+  expect matching("MAKE") == ["Makefile"]
+  expect matching("éTÉ") == ["Été.LOG"]
+}
+
+test "the first keys of an extension don't hide everything" {
+  expect matching("") == names and matching("*") == names
+  expect matching("*.") == names[..4]
+}
+
+test "a name that isn't UTF-8 can still match" {
+  expect Filter(".log").matches(concat([[0xff], ".LOG"]))
+}
