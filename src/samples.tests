@@ -1,5 +1,6 @@
 // Makes scans for tests, from lines of text or from generated values.
 import ./scan { ByteCount, Content, Entry, File, Inode, Scan }
+import ./tree { Tree }
 
 // What's at each path below the top. A path is a list of names.
 pub type Layout = Map<List<Text>, Content>
@@ -83,4 +84,16 @@ pub fn layout_of(items: [Item]) -> Layout {
   }
 
   layout
+}
+
+// Returns the path of each node, found by going down through the children.
+pub fn paths_of(merged: Tree) -> List<List<Text>> {
+  var paths = List.filled(merged.nodes.size, List<Text>())
+  for folder in 0..merged.nodes.size {
+    for at in merged.children(folder) {
+      paths[at] = paths[folder] + [merged.nodes[at].name.utf8_lossy()]
+    }
+  }
+
+  paths
 }

@@ -1,16 +1,4 @@
-import ./samples { Item, Layout, entries_of, layout_of, sample }
-
-// Returns the path of each node, found by going down through the children.
-pub fn paths_of(merged: Tree) -> List<List<Text>> {
-  var paths = List.filled(merged.nodes.size, List<Text>())
-  for folder in 0..merged.nodes.size {
-    for at in merged.children(folder) {
-      paths[at] = paths[folder] + [merged.nodes[at].name.utf8_lossy()]
-    }
-  }
-
-  paths
-}
+import ./samples { Item, Layout, entries_of, layout_of, paths_of, sample }
 
 fn letter(content: Content?) -> Str {
   match content {

@@ -1,0 +1,38 @@
+// Decides which name of a file carries its bytes, so that a file with hard links counts once.
+import ./scan { File, Inode }
+import ./tree { Era, Node }
+
+// The file that a node was in one scan, if it was one.
+pub fn file_in(node: Node, era: Era) -> File? {
+  if node.content(era) is some(:file(file)) { file } else { none }
+}
+
+fn is_in_both_scans(node: Node) -> Bool {
+  node.now is some(:file(_)) and node.before is some(:file(_))
+}
+
+// Returns whether each node's bytes count in one scan. Only the names that match are candidates, so
+// a filter finds a file by any of its names.
+//
+// The first name that's in both scans is chosen, or else the first of all. Otherwise a new link to
+// an old file would look like growth in one folder, and a loss in another.
+pub fn counted_names(nodes: [Node], is_match: [Bool], era: Era) -> List<Bool> {
+  require is_match.size == nodes.size
+
+  var owners = Map<Inode, Size>()
+  for at, node in nodes {
+    if not is_match[at] { continue }
+    inode = file_in(node, era)?.inode else continue
+    is_better = match owners.get(inode) {
+      none => true
+      some(owner) => is_in_both_scans(node) and not is_in_both_scans(nodes[owner])
+    }
+
+    if is_better { owners[inode] = at }
+  }
+
+  List.filled_by(nodes.size, at => {
+    file = file_in(nodes[at], era) else return false
+    if file.inode is some(inode) { owners.get(inode) == at } else { is_match[at] }
+  })
+}

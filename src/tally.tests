@@ -1,0 +1,113 @@
+import ./samples { Item, Layout, entries_of, layout_of, paths_of, sample }
+import ./tree
+
+fn tally_of(before: [Str], now: [Str], typed: Str = "") -> Tally {
+  Tally(Frozen.of(Tree(sample(now), sample(before))), Filter(typed))
+}
+
+fn Tally.find(self, path: Str) -> Size {
+  paths_of(@tree.value).find_where(names => names.join("/") == path) else panic("no such path")
+}
+
+fn Tally.sizes(self, paths: [Str]) -> List<Int> { paths.map(path => @bytes(@find(path), :now)) }
+
+fn Tally.growths(self, paths: [Str]) -> List<Int> { paths.map(path => @growth(@find(path))) }
+
+fn Tally.incomplete_paths(self) -> List<Text> {
+  paths_of(@tree.value)
+    .map(names => names.join("/"))
+    .filter(path => @is_incomplete(@find(path), :now))
+}
+
+test "a folder's bytes are the sum of its entries" {
+  totals = tally_of([], ["a/b/x 1", "a/b/y 20", "a/z 300", "c folder", "d 4000"])
+  expect totals.sizes(["", "a", "a/b", "c", "d"]) == [4321, 321, 21, 0, 4000]
+}
+
+test "a file with several hard links counts once" {
+  totals = tally_of([], ["a/x 100 link 1", "a/y 100 link 1", "b/z 100 link 1", "b/w 5 link 2"])
+  expect totals.sizes(["", "a", "b"]) == [105, 100, 5]
+}
+
+test "a filter finds a linked file by any of its names" {
+  totals = tally_of([], ["a/x.tmp 100 link 1", "b/x.mp4 100 link 1", "b/y.txt 5"], ".mp4")
+  expect totals.sizes(["", "a", "b"]) == [100, 0, 100]
+}
+
+test "adding or removing a link isn't growth in any folder" {
+  one: List<Str> = ["b/x 100"]
+  two: List<Str> = ["a/x 100 link 1", "b/x 100 link 1"]
+  expect tally_of(one, two).growths(["", "a", "b"]) == [0, 0, 0]
+  expect tally_of(two, one).growths(["", "a", "b"]) == [0, 0, 0]
+}
+
+test "growth includes what appeared and subtracts what vanished" {
+  totals = tally_of(["a/kept 10", "a/gone 200", "b/gone 7"], ["a/kept 15", "a/new 3000"])
+  expect totals.growths(["", "a", "a/gone", "a/new", "b"]) == [2798, 2805, -200, 3000, -7]
+}
+
+test "an unreadable folder marks every total above it, whatever the filter" {
+  lines: List<Str> = ["a/b/locked unreadable_folder", "a/c/x 1", "d/x 1"]
+  expect tally_of([], lines, each("", ".mp4")).incomplete_paths() == ["", "a", "a/b", "a/b/locked"]
+}
+
+test "an unreadable file marks them only if it matches" {
+  expect tally_of([], ["a/x.log unreadable_file"], ".log").incomplete_paths()
+    == ["", "a", "a/x.log"]
+  expect tally_of([], ["a/x.log unreadable_file"], ".mp4").incomplete_paths().is_empty()
+}
+
+test "the largest sizes don't overflow" {
+  most = "{Int.max_value()}"
+  expect tally_of(["a {most}"], ["b {most}"]).growths(["", "a", "b"])
+    == [0, -Int.max_value(), Int.max_value()]
+}
+
+table Typed | text: Str | names: [Str] {
+  nothing   | ""        | ["a", "a.log", "b.TXT"]
+  name      | "a"       | ["a", "a.log"]
+  extension | ".txt"    | ["b.TXT"]
+}
+
+// The bytes of the matching files below a folder, with each inode counted once if `with_links`, and
+// otherwise not at all.
+fn model_bytes(layout: Layout, folder: [Text], typed: Typed, with_links: Bool) -> Int {
+  var total = 0, seen = Set<Int>()
+  for path, content in layout {
+    :file(file) = content else continue
+    if path.size <= folder.size or path[..folder.size] != folder { continue }
+    if not typed.names.has(path[path.size - 1]) { continue }
+    if file.inode is some(inode) and not (with_links and seen.add(inode.number)) { continue }
+    total += file.bytes
+  }
+
+  total
+}
+
+test "the totals agree with a model that goes by paths" (
+  now: [Item],
+  before: [Item],
+  typed: Typed,
+) {
+  layouts: [(Era, Layout); 2] = [(:now, layout_of(now)), (:before, layout_of(before))]
+  merged = Tree(entries_of(layouts[0].1), entries_of(layouts[1].1))
+  totals = Tally(Frozen.of(merged), Filter(typed.text))
+  for (era, layout) in layouts {
+    expect totals.bytes(tree.top, era) == model_bytes(layout, [], typed, true)
+    for at, folder in paths_of(merged) {
+      if not merged.nodes[at].is_folder() { continue }
+
+      // The spec leaves open which folder a linked file counts in.
+      bytes = totals.bytes(at, era)
+      expect model_bytes(layout, folder, typed, false) <= bytes
+      expect bytes <= model_bytes(layout, folder, typed, true)
+      expect bytes == merged.children(at).sum(child => totals.bytes(child, era))
+
+      is_above_locked = layout.any((path, content) => {
+        content is :unreadable_folder and path.size >= folder.size and path[..folder.size] == folder
+      })
+
+      if is_above_locked { expect totals.is_incomplete(at, era) }
+    }
+  }
+}
