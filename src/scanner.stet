@@ -49,7 +49,7 @@ fn examine_file(entry: WalkEntry) -> Content? {
 
 // Scans everything below `path`, without following symbolic links. `on_progress` is told how many
 // entries have been found so far.
-pub fn scan_folder(path: Path, reach: Reach, on_progress: fn(Size)) -> Scan {
+pub fn scan_folder(path: Path, reach: Reach, on_progress: fn(Size) fails io.Error) -> Scan {
   taken = Clock.now()
   top = io.Folder.open_to_read(path)
   device = file_details.metadata_of(top).device

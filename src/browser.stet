@@ -1,0 +1,61 @@
+// Where the user is in the tree, and what's listed there. This knows nothing about the terminal.
+import system
+import ./scan { Scan }
+import ./tally { Tally }
+import ./tree { Node, Tree }
+
+// The large parts are frozen, because the state is copied for each key.
+pub type Browser {
+  pub readonly root: Text,  // the path of the scanned folder
+  pub readonly totals: Frozen<Tally>,
+  trail: List<Size> = [tree.top],  // the open folder, after those above it
+  pub readonly rows: Frozen<List<Size>> = Frozen.of([]),
+  pub readonly selected: Size = 0,  // a position in `rows`
+}
+
+pub fn Browser.new(root: Str, today: Frozen<Scan>) -> Browser {
+  totals = Tally(Frozen.of(Tree(today.entries, [])), :everything)
+  var browser = Browser { root, totals: Frozen.of(totals) }
+  browser.list_rows(none)
+  browser
+}
+
+pub fn Browser.folder(self) -> Size { @trail[@trail.size - 1] }
+
+pub fn Browser.node(self, at: Size) -> read Node { @totals.tree.nodes[at] }
+
+pub fn Browser.name(self, at: Size) -> Text { system.decode_file_name(@node(at).name) }
+
+pub fn Browser.path(self) -> Text {
+  if @trail.size == 1 { return @root }
+  "{@root.trim_suffix("/")}/{@trail[1..].map(at => @name(at)).join("/")}"
+}
+
+pub fn Browser.selected_node(self) -> Size? { @rows.value.get(@selected) }
+
+// What a row is ranked by, and what its bar shows.
+pub fn Browser.amount(self, at: Size) -> Int { @totals.bytes(at, :now) }
+
+// Lists the open folder, and selects the node `wanted` if it's there, or else the first row. The
+// sort is stable, so ties stay in the order of their names.
+fn Browser.list_rows(edit self, wanted: Size?) {
+  var rows = @totals.tree.children(@folder())
+  rows.sort_by_int(at => -@amount(at))
+  @selected = rows.find_where(at => wanted == at) else 0
+  @rows = Frozen.of(rows)
+}
+
+pub fn Browser.select(edit self, row: Int) {
+  if 0 <= row < @rows.value.size { @selected = row }
+}
+
+pub fn Browser.open_selected(edit self) {
+  at = @selected_node() else return
+  if not @node(at).is_folder() { return }
+  @trail.push(at)
+  @list_rows(none)
+}
+
+pub fn Browser.go_up(edit self) {
+  if @trail.size > 1 { @list_rows(@trail.pop()) }
+}
