@@ -1,4 +1,5 @@
 // What a folder tree held at one time.
+import bytes { Bytes }
 
 pub type ByteCount = Int where it >= 0
 
@@ -27,6 +28,8 @@ pub data Entry { depth: Size, name: List<u8>, content: Content }
 // names. A flat list needs no recursion, so a tree can be of any depth.
 pub data Scan { taken: Moment, entries: List<Entry> }
   where is_outline(entries) and has_countable_size(entries)
+
+pub Scan is Bytes { is_saved = true }
 
 // Whether there's one top folder, and every other entry is inside a folder.
 fn is_outline(entries: [Entry]) -> Bool {

@@ -1,0 +1,88 @@
+import sim
+import system { FakeDisk }
+import tasks
+import ./samples { Item, entries_of, layout_of, sample_scan }
+
+with Fs, Disk, FileInfo, FileControl = FakeDisk.new()
+
+fn history_of(root: Str, reach: Reach = :one_disk) -> History { History("store", root, reach) }
+
+fn scan_at(seconds: Int, line: Str = "a/x 100 link 1") -> Scan {
+  sample_scan(Moment.from_seconds(seconds) + 5us, [line])
+}
+
+test "a scan reads back as it was saved" (items: [Item]) {
+  saved = Scan { taken: Moment.epoch(), entries: entries_of(layout_of(items)) }
+  expect decode(encode(saved)) == saved
+}
+
+test "the saved scans are listed with the newest first" {
+  home = history_of(each("/home", "/", "/{"é".repeat(127)}"))
+  expect home.list().is_empty()
+  for seconds in [2, 3, 1] { home.save(scan_at(seconds)) }
+  expect home.list().map(taken => home.load(taken)) == [scan_at(3), scan_at(2), scan_at(1)]
+}
+
+test "other files among them are ignored" {
+  home = history_of("/home")
+  home.save(scan_at(1))
+  for name in ["notes", "old.scan", "2020-01-01T01_00_00+01_00.scan"] {
+    io.save("{home.folder}/{name}", "")
+  }
+
+  expect home.list() == [scan_at(1).taken]
+}
+
+test "another folder, or another reach, has a history of its own" {
+  history_of("/a/home").save(scan_at(1))
+  expect history_of("/b/home").list().is_empty()
+  expect history_of("/a/home", :all_disks).list().is_empty()
+}
+
+test "of two saves with one time, the second is refused" {
+  home = history_of("/home")
+  scans = [scan_at(1, "a 1"), scan_at(1, "b 2")]
+  was_saved = tasks.map(scans, today => {
+    home.save(today) catch io.Error { reason: :exists, .. } { return false }
+    true
+  })
+
+  expect was_saved.count(saved => saved) == 1
+  expect home.load(scans[0].taken) == scans[if was_saved[0] { 0 } else { 1 }]
+}
+
+test "a file that's cut short, or has any bit changed, is refused" {
+  contents = encode(scan_at(1))
+  for at in 0..contents.size {
+    expect decode(contents[..at]) is none
+    for bit in 0..8 {
+      var changed = copy contents
+      changed[at] ^= u8(1) << bit
+      expect decode(changed) is none
+    }
+  }
+}
+
+test "whatever fails during a save, the old scan is kept, and no part of a scan is listed" {
+  home = history_of("/home")
+  home.save(scan_at(1))
+  Disk.power_loss_after = each(0..10)
+  was_saved = {
+    home.save(scan_at(2))
+    true
+  } catch _ {
+    false
+  }
+
+  Disk.restart(each(0..10))
+
+  scans = home.list().map(taken => home.load(taken))
+  expect scans == [scan_at(2), scan_at(1)] or (not was_saved and scans == [scan_at(1)])
+}
+
+test "a full disk leaves nothing behind" {
+  home = history_of("/home")
+  Fs.free_bytes = 10
+  expect home.save(scan_at(1)) fails io.Error { reason: :full, .. }
+  expect Fs.files.is_empty()
+}
