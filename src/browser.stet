@@ -4,9 +4,14 @@ import ./scan { Scan }
 import ./tally { Tally }
 import ./tree { Node, Tree }
 
+pub type Order = size | growth
+
 // The large parts are frozen, because the state is copied for each key.
 pub type Browser {
   pub readonly root: Text,  // the path of the scanned folder
+  pub readonly today: Frozen<Scan>,
+  pub readonly baseline: Moment? = none,  // when the scan that it's compared with was taken
+  pub readonly order: Order = :size,
   pub readonly totals: Frozen<Tally>,
   trail: List<Size> = [tree.top],  // the open folder, after those above it
   pub readonly rows: Frozen<List<Size>> = Frozen.of([]),
@@ -15,7 +20,7 @@ pub type Browser {
 
 pub fn Browser.new(root: Str, today: Frozen<Scan>) -> Browser {
   totals = Tally(Frozen.of(Tree(today.entries, [])), :everything)
-  var browser = Browser { root, totals: Frozen.of(totals) }
+  var browser = Browser { root, today, totals: Frozen.of(totals) }
   browser.list_rows(none)
   browser
 }
@@ -34,7 +39,12 @@ pub fn Browser.path(self) -> Text {
 pub fn Browser.selected_node(self) -> Size? { @rows.value.get(@selected) }
 
 // What a row is ranked by, and what its bar shows.
-pub fn Browser.amount(self, at: Size) -> Int { @totals.bytes(at, :now) }
+pub fn Browser.amount(self, at: Size) -> Int {
+  match @order {
+    :size => @totals.bytes(at, :now)
+    :growth => @totals.growth(at)
+  }
+}
 
 // Lists the open folder, and selects the node `wanted` if it's there, or else the first row. The
 // sort is stable, so ties stay in the order of their names.
@@ -58,4 +68,26 @@ pub fn Browser.open_selected(edit self) {
 
 pub fn Browser.go_up(edit self) {
   if @trail.size > 1 { @list_rows(@trail.pop()) }
+}
+
+pub fn Browser.switch_order(edit self) {
+  if @baseline is none { return }
+  @order = if @order is :size { :growth } else { :size }
+  @list_rows(@selected_node())
+}
+
+// Ranks by growth since `older`. The open folder stays open, unless only the last baseline had it.
+pub fn Browser.compare_with(edit self, older: Scan) {
+  names = @trail[1..].map(at => copy @node(at).name)
+  @totals = Frozen.of(Tally(Frozen.of(Tree(@today.entries, older.entries)), :everything))
+  @baseline = older.taken
+  @order = :growth
+  @trail = [tree.top]
+  for name in names {
+    children = @totals.tree.children(@folder())
+    child = children.first_where(at => @node(at).is_folder() and @node(at).name == name) else break
+    @trail.push(child)
+  }
+
+  @list_rows(none)
 }

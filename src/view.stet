@@ -10,8 +10,8 @@ pub const theme = ui.Theme { selection: Style { bold: true }, inactive_selection
 const muted = Style { dim: true }
 const warning = Style { color: :yellow }
 
-// Wide enough for "≥ 1023.9 KiB".
-const figure_width = 12
+// Wide enough for "? +1023.9 KiB".
+const figure_width = 13
 
 // This runs again after every key, so it changes the state only inside a handler.
 pub fn show(edit state: Browser) {
@@ -32,56 +32,88 @@ fn keys(edit state: Browser) {
     state.go_up()
   }
 
+  if state.baseline is not none and ui.is_pressed(:char('r'), help: "rank") { state.switch_order() }
   if ui.is_pressed(:char('q'), help: "quit") { ui.quit() }
 }
 
 fn heading(state: Browser) {
-  ui.with_size(height: :fixed(1), (columns, _) => {
-    // The end of a long path says the most.
-    path = state.path()
-    hidden = tui.display_width(path) - columns
-    ui.row(() => {
-      if hidden > 0 { ui.label("…") }
-      ui.label(
-        path,
-        style: Style { bold: true },
-        first_column: if hidden > 0 { hidden + 1 } else { 0 },
-      )
-    })
-  })
+  path_line(state.path())
 
-  var runs: List<Run> = [
-    Run { text: size_text(state, state.folder()), style: Style { bold: true } },
-  ]
-  if state.totals.is_incomplete(state.folder(), :now) {
-    runs.push(Run { text: "  incomplete", style: warning })
+  folder = state.folder()
+  var runs: List<Run> = [Run { text: size_text(state, folder), style: Style { bold: true } }]
+  if state.baseline is some(taken) {
+    runs.push(Run { text: "  {growth_text(state, folder)}", style: growth_style(state, folder) })
+    runs.push(Run { text: " since {taken}" })
   }
+
+  if gap_remark(state, folder) is some(text) { runs.push(Run { text: "  {text}", style: warning }) }
 
   ui.styled_text(runs, wraps: false)
   ui.separator()
+}
+
+// If the path doesn't fit, its end is shown, which says the most.
+fn path_line(path: Str) {
+  ui.with_size(height: :fixed(1), (columns, _) => ui.row(() => {
+    excess = tui.display_width(path) - columns
+    if excess > 0 { ui.label("…") }
+    first_column = if excess > 0 { excess + 1 } else { 0 }
+    ui.label(path, style: Style { bold: true }, first_column: first_column)
+  }))
 }
 
 fn size_text(state: Browser, at: Size) -> Text {
   figures.size(state.totals.bytes(at, :now), state.totals.is_incomplete(at, :now))
 }
 
+fn growth_text(state: Browser, at: Size) -> Text {
+  figures.growth(state.totals.growth(at), gap_remark(state, at) is not none)
+}
+
+fn growth_style(state: Browser, at: Size) -> Style {
+  growth = state.totals.growth(at)
+  if growth == 0 {
+    muted
+  } else {
+    Style { color: if growth > 0 { :red } else { :green } }
+  }
+}
+
 fn listing(edit state: Browser, columns: Size) {
   rows = state.rows.value[..]
-  first = rows.first() else return ui.label("There's nothing to list here.", style: muted)
-  largest = state.amount(first)
+  if rows.is_empty() {
+    return ui.label("There's nothing to list here.", style: muted)
+  }
+
+  // The rows are in order, and the last may be a large loss.
+  largest = max(state.amount(rows[0]).abs(), state.amount(rows[rows.size - 1]).abs())
   bar_width = columns / 5
-  selected = ui.list("rows", rows.size, state.selected, row => ui.row(gap: 2, () => {
+  ui.row(gap: 1, style: muted, () => {
+    if state.baseline is not none { column_title("Growth", state.order is :growth) }
+    column_title("Size", state.order is :size)
+  })
+
+  selected = ui.list("rows", rows.size, state.selected, row => ui.row(gap: 1, () => {
     at = rows[row]
-    ui.label(size_text(state, at), align: :right, width: :fixed(figure_width))
+    if state.baseline is not none { figure_cell(growth_text(state, at), growth_style(state, at)) }
+    figure_cell(size_text(state, at), Style {})
     ui.label(
       figures.bar(state.amount(at), largest, bar_width),
-      style: Style { color: :cyan },
+      style: if state.order is :growth { growth_style(state, at) } else { Style { color: :cyan } },
       width: :fixed(bar_width),
     )
     name_cell(state, at, row == state.selected)
   }))
 
   state.select(selected)
+}
+
+fn column_title(title: Str, is_ranked_by: Bool) {
+  figure_cell("{if is_ranked_by { "▼ " } else { "" }}{title}", muted)
+}
+
+fn figure_cell(text: Str, style: Style) {
+  ui.label(text, style: style, align: :right, width: :fixed(figure_width))
 }
 
 fn name_cell(state: Browser, at: Size, is_selected: Bool) {
@@ -92,20 +124,28 @@ fn name_cell(state: Browser, at: Size, is_selected: Bool) {
   }
 
   var runs: List<Run> = [name]
-  if remark(state, at) is some(text) { runs.push(Run { text: "  {text}", style: warning }) }
+  if change_remark(state, at) is some(text) { runs.push(Run { text: "  {text}", style: muted }) }
+  if caution(state, at) is some(text) { runs.push(Run { text: "  {text}", style: warning }) }
   ui.styled_text(runs, wraps: false, width: :fill)
 }
 
+fn change_remark(state: Browser, at: Size) -> Str? {
+  node = state.node(at)
+  if node.now is none { return "gone" }
+  if node.before is none and state.baseline is not none { "new" } else { none }
+}
+
 // Explains a row whose figures could mislead.
-fn remark(state: Browser, at: Size) -> Str? {
-  match try state.node(at).now {
-    :unreadable_file | :unreadable_folder => "unreadable"
-    :other_disk => "on another disk, not scanned"
-    :file(_) => if state.totals.is_counted(at, :now) {
-      none
-    } else {
-      "hard link, counted elsewhere"
-    }
-    :folder => if state.totals.is_incomplete(at, :now) { "incomplete" } else { none }
+fn caution(state: Browser, at: Size) -> Str? {
+  match state.node(at).now {
+    some(:unreadable_file | :unreadable_folder) => "unreadable"
+    some(:other_disk) => "other disk, not scanned"
+    some(:file(_)) if not state.totals.is_counted(at, :now) => "link, counted elsewhere"
+    some(:file(_) | :folder) | none => gap_remark(state, at)
   }
+}
+
+fn gap_remark(state: Browser, at: Size) -> Str? {
+  if state.totals.is_incomplete(at, :now) { return "incomplete" }
+  if state.totals.is_incomplete(at, :before) { "was incomplete" } else { none }
 }

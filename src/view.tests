@@ -14,6 +14,13 @@ const home: List<Str> = [
   "videos/two.mp4 280",
 ]
 
+const last_month: List<Str> = [
+  "notes.txt 100",
+  "old/cat.jpg 100",
+  "videos/raw/one.mp4 470",
+  "videos/two.mp4 280",
+]
+
 type Screen { state: Browser, session: ui.Session, frame: tui.Frame = tui.Frame.new((0, 0)) }
 
 fn Screen.new(lines: [Str], size: (Int, Int) = (80, 12)) -> Screen {
@@ -29,11 +36,16 @@ fn Screen.press(edit self, typed: Str) {
   @frame = @session.render((edit provider) => with ui.View = edit provider { show(edit state) })
 }
 
+fn Screen.compare_with(edit self, lines: [Str]) {
+  @state.compare_with(sample_scan(Moment.epoch(), lines))
+  @press("")
+}
+
 // A line of the screen, with one space between its words.
 fn Screen.line(self, row: Int) -> Text { @frame.text().lines()[row].words().list().join(" ") }
 
 fn Screen.rows(self) -> List<Text> {
-  List.filled_by(@state.rows.value.size, row => @line(3 + row))
+  List.filled_by(@state.rows.value.size, row => @line(4 + row))
 }
 
 fn Screen.selection(self) -> Text { ui.highlighted_text(@frame).trim() }
@@ -77,7 +89,7 @@ test "every total above an unreadable folder is marked" {
 
 test "a row that counts for nothing says why" {
   expect Screen(["a 8 link 1", "b 8 link 1", "c other_disk"]).rows()[1..]
-    == ["0 B b hard link, counted elsewhere", "0 B c/ on another disk, not scanned"]
+    == ["0 B b link, counted elsewhere", "0 B c/ other disk, not scanned"]
 }
 
 test "a long path shows its end" {
@@ -88,4 +100,46 @@ test "a long path shows its end" {
 
 test "a name can't send commands to the terminal" {
   expect not Screen(["\x1b[2Jname 1"]).frame.text().contains("\x1b")
+}
+
+test "with an older scan, a level is ranked by growth" {
+  var screen = Screen(home)
+  screen.compare_with(last_month)
+  expect screen.line(1).starts_with("1.1 KiB +150 B since")
+  expect screen.line(3) == "▼ Growth Size"
+  expect screen.rows() == [
+    "+200 B 200 B ████████████████ photos/ new",
+    "+50 B 800 B ████ videos/",
+    "0 B 100 B notes.txt",
+    "-100 B 0 B ░░░░░░░░ old/ gone",
+  ]
+}
+
+test "r switches to size and back, and keeps the selection" {
+  var screen = Screen(home)
+  screen.compare_with(last_month)
+  screen.press("r")
+  expect screen.line(3) == "Growth ▼ Size" and screen.selection() == "photos/"
+  expect screen.rows()[0] == "+50 B 800 B ████████████████ videos/"
+  screen.press("r")
+  expect screen.line(3) == "▼ Growth Size"
+}
+
+test "another baseline keeps the folder open, if it's still there" {
+  var screen = Screen(home)
+  screen.press("\r\r")
+  screen.compare_with(last_month)
+  expect screen.line(0) == "/home/videos/raw"
+  screen.press("hhjj\r")
+  expect screen.line(0) == "/home/old"
+    and screen.rows() == ["-100 B 0 B {"░".repeat(16)} cat.jpg gone"]
+  screen.compare_with(home)
+  expect screen.line(0) == "/home"
+}
+
+test "growth is in doubt if either scan was incomplete" {
+  var screen = Screen(["a/locked unreadable_folder", "b/locked/x 8"])
+  screen.compare_with(["a/locked/x 1", "b/locked unreadable_folder"])
+  expect screen.rows()
+    == ["? +8 B 8 B ████████████████ b/ was incomplete", "? -1 B ≥ 0 B ░░ a/ incomplete"]
 }
