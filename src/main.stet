@@ -4,21 +4,25 @@
 import cli
 import io
 import screen_io { ScreenIo }
+import settings
 import system { Disk }
 import terminal
+import zone
 import extra/term_ui as ui
-import ./browser { Browser }
+import ./app { App }
+import ./history { History }
 import ./scan { Scan }
 import ./scanner
 import ./view
 
-// Shows where the space in FOLDER went.
+// Shows where the space in FOLDER went, by comparing it with a saved scan.
 data Options {
   folder: cli.File?,  // the folder to scan, or else the current one
+  store: cli.File?,   // keep the saved scans in DIR, and not in ~/.local/state/diskwent
   all_disks: Bool,    // also scan other disks that are mounted below it
 }
 
-Options is cli.Cli { folder as "FOLDER" }
+Options is cli.Cli { folder as "FOLDER", store as "--store DIR" }
 
 // How long the program has to finish after a signal such as SIGTERM.
 const time_to_stop = 5s
@@ -39,7 +43,7 @@ fn scan_with_progress(path: Path, reach: scanner.Reach) -> Scan {
 }
 
 // Takes over the terminal, runs the view until it ends, and then puts the terminal back.
-fn run_on_screen(edit state: Browser) -> ui.Ending {
+fn run_on_screen(edit state: App) -> ui.Ending {
   options = ui.Options { theme: view.theme }
   (ending, received) = terminal.full_screen(time_to_stop, screen => with ScreenIo = screen.io() {
     ui.run(edit state, options, (edit draft, edit provider) => with ui.View = edit provider {
@@ -59,12 +63,23 @@ fn real_path(path: Path) -> Text {
   }
 }
 
-fn open(options: Options) -> Browser {
+fn store_folder(options: Options) -> Path {
+  if options.store is some(folder) { return folder.path() }
+  settings.path("XDG_STATE_HOME/diskwent")
+    else settings.path("HOME/.local/state/diskwent")
+    else fail settings.invalid("HOME", "it isn't set, so name a folder with --store")
+}
+
+fn open(options: Options) -> App {
   path: Path = if options.folder is some(folder) { folder.path() } else { "." }
+  reach: scanner.Reach = if options.all_disks { :all_disks } else { :one_disk }
   root = real_path(path)
-  today = scan_with_progress(path, if options.all_disks { :all_disks } else { :one_disk })
+  store = History(store_folder(options), root, reach)
+  time_zone = zone.local(system.time_zone())
+
+  today = scan_with_progress(path, reach)
   io.write_stdout(erase_line)
-  Browser(root, Frozen.of(today))
+  App.start(root, Frozen.of(today), store, Frozen.of(time_zone))
 }
 
 fn main() -> u8 {

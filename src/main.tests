@@ -1,10 +1,10 @@
 // These tests run the real main on a simulated machine, whose working folder is /here.
 import extra/tui
 import server/scenarios { CommandResult, HostProcess, becomes_true, run_command, start_command }
-import server/scenarios { write_file }
+import server/scenarios { move_clock, write_file }
 
 fn on_machine(scene: fn()) {
-  scenarios.run(main, autostart: false, () => {
+  scenarios.run(main, autostart: false, settings: ["HOME=/home/ann"], () => {
     write_kib("work/logs/app.log", 4)
     write_kib("work/videos/one.mp4", 16)
     scene()
@@ -44,6 +44,34 @@ test "it lists the folder that's named, or else the current one" with scenarios 
     press(app, "\r", "/here/work/videos 16.0 KiB")
     quit(app)
     quit(launch("", "/here 20.0 KiB"))
+  })
+}
+
+test "next month's run shows the growth, however the folder is named" with scenarios {
+  on_machine(() => {
+    quit(launch("work", "This scan is saved"))
+    move_clock(24h * 31)
+    write_kib("work/logs/app.log", 12)
+    app = launch("/here/work/logs/..", "(31 days ago)")
+    expect screen(app).contains("+8.0 KiB 12.0 KiB ████████████████ logs/")
+    quit(app)
+  })
+}
+
+test "--store keeps the scans somewhere else" with scenarios {
+  on_machine(() => {
+    quit(launch("work --store scans", "This scan is saved"))
+    quit(launch("work --store scans", "(today)"))
+    quit(launch("work", "This scan is saved"))
+  })
+}
+
+test "two runs at once leave scans that can be loaded" with scenarios {
+  on_machine(() => {
+    apps = List.filled_by(2, _ => start_command("work", has_terminal: true))
+    for app in apps { press(app, "", "videos/") }
+    for app in apps { quit(app) }
+    quit(launch("work", "20.0 KiB 0 B since"))
   })
 }
 

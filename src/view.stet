@@ -1,6 +1,7 @@
 // What the screen shows, and what each key does.
 import extra/term_ui as ui
 import extra/tui { Run, Style }
+import ./app { App }
 import ./browser { Browser }
 import ./figures
 
@@ -14,14 +15,24 @@ const warning = Style { color: :yellow }
 const figure_width = 13
 
 // This runs again after every key, so it changes the state only inside a handler.
-pub fn show(edit state: Browser) {
-  heading(state)
-  ui.with_size((columns, _) => listing(edit state, columns))
+pub fn show(edit session: App) {
+  // A notice lasts until the next key.
+  ui.intercept_keys(_ => {
+    session.notice = none
+    false
+  })
+
+  heading(session)
+  ui.with_size((columns, _) => listing(edit session.browser, columns))
+  notice_line(session)
   ui.key_help()
-  keys(edit state)
+
+  browsing_keys(edit session.browser)
+  if not session.is_saved and ui.is_pressed(:char('s'), help: "save") { session.save() }
+  if ui.is_pressed(:char('q'), help: "quit") { ui.quit() }
 }
 
-fn keys(edit state: Browser) {
+fn browsing_keys(edit state: Browser) {
   if ui.is_pressed(:char('j')) { state.select(state.selected + 1) }
   if ui.is_pressed(:char('k')) { state.select(state.selected - 1) }
   if ui.is_pressed(:right, help: "open") or ui.is_pressed(:enter) or ui.is_pressed(:char('l')) {
@@ -33,20 +44,28 @@ fn keys(edit state: Browser) {
   }
 
   if state.baseline is not none and ui.is_pressed(:char('r'), help: "rank") { state.switch_order() }
-  if ui.is_pressed(:char('q'), help: "quit") { ui.quit() }
 }
 
-fn heading(state: Browser) {
+fn notice_line(session: App) {
+  match session.notice {
+    some(:info(text)) => ui.text(text, style: Style { color: :cyan })
+    some(:problem(text)) => ui.text(text, style: Style { color: :red, bold: true })
+    none => ui.label("")
+  }
+}
+
+fn heading(session: App) {
+  state = session.browser
   path_line(state.path())
 
   folder = state.folder()
   var runs: List<Run> = [Run { text: size_text(state, folder), style: Style { bold: true } }]
+  if gap_remark(state, folder) is some(text) { runs.push(Run { text: "  {text}", style: warning }) }
+
   if state.baseline is some(taken) {
     runs.push(Run { text: "  {growth_text(state, folder)}", style: growth_style(state, folder) })
-    runs.push(Run { text: " since {taken}" })
+    runs.push(Run { text: " since {session.local_time(taken)} ({session.age(taken)})" })
   }
-
-  if gap_remark(state, folder) is some(text) { runs.push(Run { text: "  {text}", style: warning }) }
 
   ui.styled_text(runs, wraps: false)
   ui.separator()

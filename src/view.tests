@@ -1,5 +1,12 @@
 // A Session runs the view with no terminal.
+import system { FakeDisk }
+import zone { Zone }
+import ./history { History }
 import ./samples { sample_scan }
+
+with Fs, Disk, FileInfo, FileControl = FakeDisk.new()
+
+const today = Moment.from_seconds(1_799_236_800)  // noon on 2027-01-06
 
 const up = "\x1b[A"
 const down = "\x1b[B"
@@ -21,10 +28,17 @@ const last_month: List<Str> = [
   "videos/two.mp4 280",
 ]
 
-type Screen { state: Browser, session: ui.Session, frame: tui.Frame = tui.Frame.new((0, 0)) }
+fn store() -> History { History("store", "/home", :one_disk) }
+
+fn save_scan(days_ago: Int, lines: [Str]) {
+  store().save(sample_scan(today - 24h * days_ago, lines))
+}
+
+type Screen { state: App, session: ui.Session, frame: tui.Frame = tui.Frame.new((0, 0)) }
 
 fn Screen.new(lines: [Str], size: (Int, Int) = (80, 12)) -> Screen {
-  state = Browser("/home", Frozen.of(sample_scan(Moment.epoch(), lines)))
+  state =
+    App.start("/home", Frozen.of(sample_scan(today, lines)), store(), Frozen.of(Zone.new_utc()))
   var screen = Screen { state, session: ui.Session.new(size, theme) }
   screen.press("")
   screen
@@ -37,7 +51,7 @@ fn Screen.press(edit self, typed: Str) {
 }
 
 fn Screen.compare_with(edit self, lines: [Str]) {
-  @state.compare_with(sample_scan(Moment.epoch(), lines))
+  @state.browser.compare_with(sample_scan(today - 24h, lines))
   @press("")
 }
 
@@ -45,7 +59,7 @@ fn Screen.compare_with(edit self, lines: [Str]) {
 fn Screen.line(self, row: Int) -> Text { @frame.text().lines()[row].words().list().join(" ") }
 
 fn Screen.rows(self) -> List<Text> {
-  List.filled_by(@state.rows.value.size, row => @line(4 + row))
+  List.filled_by(@state.browser.rows.value.size, row => @line(4 + row))
 }
 
 fn Screen.selection(self) -> Text { ui.highlighted_text(@frame).trim() }
@@ -103,9 +117,9 @@ test "a name can't send commands to the terminal" {
 }
 
 test "with an older scan, a level is ranked by growth" {
-  var screen = Screen(home)
-  screen.compare_with(last_month)
-  expect screen.line(1).starts_with("1.1 KiB +150 B since")
+  save_scan(31, last_month)
+  screen = Screen(home)
+  expect screen.line(1) == "1.1 KiB +150 B since 2026-12-06 12:00 (31 days ago)"
   expect screen.line(3) == "▼ Growth Size"
   expect screen.rows() == [
     "+200 B 200 B ████████████████ photos/ new",
@@ -142,4 +156,14 @@ test "growth is in doubt if either scan was incomplete" {
   screen.compare_with(["a/locked/x 1", "b/locked unreadable_folder"])
   expect screen.rows()
     == ["? +8 B 8 B ████████████████ b/ was incomplete", "? -1 B ≥ 0 B ░░ a/ incomplete"]
+}
+
+test "s saves a scan that wasn't saved unasked, and the notice lasts until the next key" {
+  store().save(sample_scan(today - 1h, home))
+  var screen = Screen(home)
+  expect screen.line(10) == "" and screen.line(11).contains("s save")
+  screen.press("s")
+  expect screen.line(10).starts_with("This scan is saved") and store().list().size == 2
+  screen.press("j")
+  expect screen.line(10) == "" and not screen.line(11).contains("save")
 }

@@ -1,0 +1,85 @@
+// A session with the program: a browser, and the saving and loading of its scans.
+import time
+import zone { Zone }
+import ./browser { Browser }
+import ./history { History }
+import ./scan { Scan }
+
+// What the last action had to say.
+pub type Notice = info(Text) | problem(Text)
+
+pub type App {
+  pub browser: Browser,
+  pub notice: Notice? = none,
+  pub readonly is_saved: Bool = false,
+  pub readonly time_zone: Frozen<Zone>,
+  store: History,
+}
+
+// Chooses what to compare with at the start, from times that have the newest first. An earlier day
+// is preferred, so that a second run doesn't compare with the run of five minutes ago. A scan from
+// the future, which a wrong clock leaves, is never chosen.
+fn first_baseline(saved: [Moment], midnight: Moment, now: Moment) -> Moment? {
+  saved.first_where(taken => taken < midnight) else saved.first_where(taken => taken <= now)
+}
+
+// Only the day's first scan is saved unasked, since the disk may be nearly full.
+fn is_first_today(saved: [Moment], midnight: Moment, now: Moment) -> Bool {
+  not saved.any(taken => midnight <= taken <= now)
+}
+
+// A failure to load or save is only a notice, since today's sizes are still worth seeing.
+pub fn App.start(root: Str, today: Frozen<Scan>, store: History, time_zone: Frozen<Zone>) -> App {
+  var app = App { browser: Browser(root, today), time_zone, store }
+  saved = store.list() catch e {
+    app.notice = :problem("Can't list the saved scans: {e}")
+    return app
+  }
+
+  midnight = time_zone.start_of_day(time_zone.to_local(today.taken).date)
+  if first_baseline(saved, midnight, today.taken) is some(taken) { app.compare_with(taken) }
+  if is_first_today(saved, midnight, today.taken) { app.save() }
+  app
+}
+
+pub fn App.save(edit self) {
+  if not @is_saved {
+    @store.save(@browser.today.value) catch e { return @add_problem("Can't save this scan: {e}.") }
+    @is_saved = true
+  }
+
+  if @notice is none {
+    @notice = :info("This scan is saved, for a later one to be compared with.")
+  }
+}
+
+pub fn App.compare_with(edit self, taken: Moment) {
+  older = @store.load(taken) catch e {
+    return @add_problem("Can't load the scan of {@local_time(taken)}: {e}.")
+  }
+
+  @browser.compare_with(older)
+}
+
+// The start can have two problems, and neither may hide the other.
+fn App.add_problem(edit self, text: Str) {
+  @notice = :problem(if @notice is some(:problem(earlier)) { "{earlier} {text}" } else { text })
+}
+
+// As in "2026-12-06 09:14".
+pub fn App.local_time(self, moment: Moment) -> Text {
+  local = @time_zone.to_local(moment)
+  "{local.date} {local.time.hour.zero_pad(2)}:{local.time.minute.zero_pad(2)}"
+}
+
+// As in "31 days ago", by the calendar.
+pub fn App.age(self, moment: Moment) -> Text {
+  now = @browser.today.taken
+  if moment > now { return "later than this scan" }
+  days = time.days_between(@time_zone.to_local(moment).date, @time_zone.to_local(now).date)
+  match days {
+    0 => "today"
+    1 => "yesterday"
+    else => "{days} days ago"
+  }
+}

@@ -1,0 +1,73 @@
+import system { FakeDisk }
+import ./samples { sample_scan }
+
+with Fs, Disk, FileInfo, FileControl = FakeDisk.new()
+
+fn at(local: Str) -> Moment { time.parse("{local}:00+09:00") else panic("it isn't a time") }
+
+fn home() -> History { History("store", "/home", :one_disk) }
+
+// Starts the program in Tokyo, where midnight isn't UTC's.
+fn start_at(local: Str) -> App {
+  tokyo = zone.parse_posix("JST-9") else panic("it isn't a zone")
+  App.start("/home", Frozen.of(sample_scan(at(local), ["x 1"])), home(), Frozen.of(tokyo))
+}
+
+fn damage_every_file() {
+  for path in Fs.files.keys() { Fs.files[path] = [0] }
+}
+
+test "the first scan is saved, and the next is compared with it" {
+  first = start_at("2027-01-06T08:00")
+  expect first.is_saved and first.browser.baseline is none and first.notice is some(:info(_))
+  second = start_at("2027-01-06T23:59")
+  expect not second.is_saved and second.browser.baseline == at("2027-01-06T08:00")
+  expect start_at("2027-01-07T00:00").is_saved
+}
+
+test "a second run is still compared with the latest earlier day" {
+  for local in ["2026-11-01T12:00", "2026-12-06T12:00", "2027-01-06T00:00"] { _ = start_at(local) }
+  again = start_at("2027-01-06T10:00")
+  expect again.browser.baseline == at("2026-12-06T12:00")
+  expect again.local_time(at("2026-12-06T12:00")) == "2026-12-06 12:00"
+  expect again.age(at("2026-12-06T12:00")) == "31 days ago"
+  expect again.age(at("2027-01-05T23:59")) == "yesterday"
+  expect again.age(at("2027-01-06T00:00")) == "today"
+}
+
+test "a scan from the future isn't a baseline, and doesn't stop today's from being saved" {
+  _ = start_at("9000-01-01T00:00")
+  app = start_at("2027-01-06T10:00")
+  expect app.browser.baseline is none and app.is_saved
+  expect app.age(at("9000-01-01T00:00")) == "later than this scan"
+}
+
+test "saving twice makes one file" {
+  _ = start_at("2027-01-06T08:00")
+  var app = start_at("2027-01-06T09:00")
+  app.save()
+  app.save()
+  expect app.notice is some(:info(_)) and home().list().size == 2
+}
+
+test "on a full disk it still compares, and can save once there's room" {
+  _ = start_at("2026-12-06T12:00")
+  Fs.free_bytes = 0
+  var app = start_at("2027-01-06T10:00")
+  expect app.browser.baseline is not none and not app.is_saved
+  expect app.notice is some(:problem(text)) and text.starts_with("Can't save this scan: ")
+  Fs.free_bytes = 1_000_000
+  app.save()
+  expect app.is_saved and home().list().size == 2
+}
+
+test "a damaged scan is reported, whether or not today's can be saved" {
+  _ = start_at("2026-12-06T12:00")
+  damage_every_file()
+  is_full = each(false, true)
+  if is_full { Fs.free_bytes = 0 }
+  app = start_at("2027-01-06T10:00")
+  some(:problem(text)) = app.notice else panic("it isn't a problem")
+  expect text.starts_with("Can't load the scan of 2026-12-06 12:00: its file is damaged.")
+  expect text.contains("Can't save") == is_full and app.browser.baseline is none
+}
