@@ -1,7 +1,7 @@
 // A session with the program: a browser, and the saving and loading of its scans.
 import time
 import zone { Zone }
-import ./browser { Browser }
+import ./browser { Browser, Stop }
 import ./history { History }
 import ./scan { Scan }
 
@@ -59,6 +59,20 @@ pub fn App.compare_with(edit self, taken: Moment) {
   }
 
   @browser.compare_with(older)
+}
+
+pub fn App.follow_growth(edit self) {
+  stop = @browser.follow_growth()
+  @notice = :info(explanation(stop, @browser.baseline is not none))
+}
+
+table explanation(stop: Stop, has_baseline: Bool) -> Str {
+  :no_increase | true  => "This folder didn't grow."
+  :spread_out  | true  => "No single entry explains most of the increase here."
+  :one_file    | true  => "The selected file explains most of the increase here."
+  :no_increase | false => "Nothing takes up space here."
+  :spread_out  | false => "No single entry takes most of the space here."
+  :one_file    | false => "The selected file takes most of the space here."
 }
 
 // The start can have two problems, and neither may hide the other.

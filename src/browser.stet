@@ -1,5 +1,6 @@
 // Where the user is in the tree, and what's listed there. This knows nothing about the terminal.
 import system
+import ./descent
 import ./scan { Scan }
 import ./tally { Tally }
 import ./tree { Node, Tree }
@@ -74,6 +75,22 @@ pub fn Browser.switch_order(edit self) {
   if @baseline is none { return }
   @order = if @order is :size { :growth } else { :size }
   @list_rows(@selected_node())
+}
+
+// Why a descent went no further.
+pub type Stop = no_increase | spread_out | one_file
+
+// Opens the folder that the open one's growth came from. If that ends at a file, it's selected.
+// With no baseline everything is new, so this follows the size.
+pub fn Browser.follow_growth(edit self) -> Stop {
+  steps = descent.descend(@totals.value, @folder())
+  last = steps[steps.size - 1]
+  @trail.extend(steps[1..].filter(at => @node(at).is_folder()))
+  if @baseline is not none { @order = :growth }
+  @list_rows(last)
+
+  if last != @folder() { return :one_file }
+  if @totals.growth(last) > 0 { :spread_out } else { :no_increase }
 }
 
 // Ranks by growth since `older`. The open folder stays open, unless only the last baseline had it.

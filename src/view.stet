@@ -27,6 +27,7 @@ pub fn show(edit session: App) {
   notice_line(session)
   ui.key_help()
 
+  if ui.is_pressed(:char('g'), help: "go to cause") { session.follow_growth() }
   browsing_keys(edit session.browser)
   if not session.is_saved and ui.is_pressed(:char('s'), help: "save") { session.save() }
   if ui.is_pressed(:char('q'), help: "quit") { ui.quit() }

@@ -167,3 +167,35 @@ test "s saves a scan that wasn't saved unasked, and the notice lasts until the n
   screen.press("j")
   expect screen.line(10) == "" and not screen.line(11).contains("save")
 }
+
+test "g descends to the cause, and says why it stopped" {
+  save_scan(31, ["big/x 900", "var/log/a 1"])
+  var screen = Screen(["big/x 901", "var/log/a 21", "var/log/b 20", "var/run/c 2"])
+  screen.press("rg")
+  expect screen.line(0) == "/home/var/log" and screen.line(3) == "▼ Growth Size"
+  expect screen.line(10) == "No single entry explains most of the increase here."
+  screen.press("hh")
+  expect screen.line(0) == "/home" and screen.selection() == "var/"
+}
+
+test "g starts from the open folder, and selects a file that's the cause" {
+  save_scan(31, last_month)
+  var screen = Screen(home)
+  screen.press("j\rg")
+  expect screen.line(0) == "/home/videos/raw" and screen.selection() == "one.mp4"
+  expect screen.line(10) == "The selected file explains most of the increase here."
+}
+
+test "g stays in a folder that didn't grow" {
+  save_scan(31, home)
+  var screen = Screen(home)
+  screen.press("g")
+  expect screen.line(0) == "/home" and screen.line(10) == "This folder didn't grow."
+}
+
+test "with no baseline, g follows the size" {
+  var screen = Screen(home)
+  screen.press("g")
+  expect screen.line(0) == "/home/videos/raw" and screen.selection() == "one.mp4"
+  expect screen.line(10) == "The selected file takes most of the space here."
+}
