@@ -8,8 +8,12 @@ import ./scan { Scan }
 // What the last action had to say.
 pub type Notice = info(Text) | problem(Text)
 
+// What the keys are going to.
+pub type Mode = browsing | filtering
+
 pub type App {
   pub browser: Browser,
+  pub mode: Mode = :browsing,
   pub notice: Notice? = none,
   pub readonly is_saved: Bool = false,
   pub readonly time_zone: Frozen<Zone>,

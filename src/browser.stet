@@ -1,9 +1,10 @@
 // Where the user is in the tree, and what's listed there. This knows nothing about the terminal.
 import system
 import ./descent
+import ./filter { Filter }
 import ./scan { Scan }
 import ./tally { Tally }
-import ./tree { Node, Tree }
+import ./tree { Era, Node, Tree }
 
 pub type Order = size | growth
 
@@ -13,6 +14,7 @@ pub type Browser {
   pub readonly today: Frozen<Scan>,
   pub readonly baseline: Moment? = none,  // when the scan that it's compared with was taken
   pub readonly order: Order = :size,
+  pub readonly typed: Text = "",  // the filter, as it was typed
   pub readonly totals: Frozen<Tally>,
   trail: List<Size> = [tree.top],  // the open folder, after those above it
   pub readonly rows: Frozen<List<Size>> = Frozen.of([]),
@@ -47,10 +49,15 @@ pub fn Browser.amount(self, at: Size) -> Int {
   }
 }
 
+// A filter hides what it rules out, which an unreadable folder never is.
+fn Browser.is_listed(self, at: Size) -> Bool {
+  @typed.is_empty() or @totals.has_match(at) or Era.all.any(era => @totals.is_incomplete(at, era))
+}
+
 // Lists the open folder, and selects the node `wanted` if it's there, or else the first row. The
 // sort is stable, so ties stay in the order of their names.
 fn Browser.list_rows(edit self, wanted: Size?) {
-  var rows = @totals.tree.children(@folder())
+  var rows = @totals.tree.children(@folder()).filter(at => @is_listed(at))
   rows.sort_by_int(at => -@amount(at))
   @selected = rows.find_where(at => wanted == at) else 0
   @rows = Frozen.of(rows)
@@ -77,6 +84,14 @@ pub fn Browser.switch_order(edit self) {
   @list_rows(@selected_node())
 }
 
+// Recomputes every total, in both scans, for just the files that match.
+pub fn Browser.set_filter(edit self, typed: Str) {
+  if typed == @typed { return }
+  @typed = typed
+  @totals = Frozen.of(Tally(@totals.tree, Filter(typed)))
+  @list_rows(none)
+}
+
 // Why a descent went no further.
 pub type Stop = no_increase | spread_out | one_file
 
@@ -96,7 +111,7 @@ pub fn Browser.follow_growth(edit self) -> Stop {
 // Ranks by growth since `older`. The open folder stays open, unless only the last baseline had it.
 pub fn Browser.compare_with(edit self, older: Scan) {
   names = @trail[1..].map(at => copy @node(at).name)
-  @totals = Frozen.of(Tally(Frozen.of(Tree(@today.entries, older.entries)), :everything))
+  @totals = Frozen.of(Tally(Frozen.of(Tree(@today.entries, older.entries)), Filter(@typed)))
   @baseline = older.taken
   @order = :growth
   @trail = [tree.top]

@@ -6,7 +6,7 @@ import ./browser { Browser }
 import ./figures
 
 // A reversed row would show its bar inside out, so a row highlights just its own name.
-pub const theme = ui.Theme { selection: Style { bold: true }, inactive_selection: Style {} }
+pub const theme = ui.Theme { selection: Style { bold: true } }
 
 const muted = Style { dim: true }
 const warning = Style { color: :yellow }
@@ -24,13 +24,50 @@ pub fn show(edit session: App) {
 
   heading(session)
   ui.with_size((columns, _) => listing(edit session.browser, columns))
+  filter_line(edit session)
   notice_line(session)
   ui.key_help()
+  if session.mode is :browsing { commands(edit session) }
+}
 
+fn commands(edit session: App) {
   if ui.is_pressed(:char('g'), help: "go to cause") { session.follow_growth() }
   browsing_keys(edit session.browser)
+  if ui.is_pressed(:char('/'), help: "filter") { session.mode = :filtering }
+
+  // The dot of an extension starts a filter too.
+  if ui.is_pressed(:char('.')) {
+    session.mode = :filtering
+    session.browser.set_filter(".")
+  }
+
   if not session.is_saved and ui.is_pressed(:char('s'), help: "save") { session.save() }
   if ui.is_pressed(:char('q'), help: "quit") { ui.quit() }
+}
+
+fn filter_line(edit session: App) {
+  is_typing = session.mode is :filtering
+  if not is_typing and session.browser.typed.is_empty() { return }
+
+  ui.row(gap: 1, () => {
+    ui.label("Only files matching:", style: Style { color: :magenta, bold: true })
+    if is_typing {
+      var typed = copy session.browser.typed
+      is_done =
+        ui.text_input("filter", edit typed, placeholder: "a name, or an extension like .mp4")
+      session.browser.set_filter(typed)
+      if is_done { session.mode = :browsing }
+    } else {
+      ui.label(session.browser.typed)
+    }
+
+    ui.label(if is_typing { "Enter keeps, Esc clears" } else { "(Esc clears)" }, style: muted)
+  })
+
+  if ui.is_pressed(:escape) {
+    session.browser.set_filter("")
+    session.mode = :browsing
+  }
 }
 
 fn browsing_keys(edit state: Browser) {
@@ -102,7 +139,8 @@ fn growth_style(state: Browser, at: Size) -> Style {
 fn listing(edit state: Browser, columns: Size) {
   rows = state.rows.value[..]
   if rows.is_empty() {
-    return ui.label("There's nothing to list here.", style: muted)
+    reason = if state.typed.is_empty() { "This folder is empty." } else { "No file here matches." }
+    return ui.label(reason, style: muted)
   }
 
   // The rows are in order, and the last may be a large loss.
@@ -113,17 +151,27 @@ fn listing(edit state: Browser, columns: Size) {
     column_title("Size", state.order is :size)
   })
 
-  selected = ui.list("rows", rows.size, state.selected, row => ui.row(gap: 1, () => {
-    at = rows[row]
-    if state.baseline is not none { figure_cell(growth_text(state, at), growth_style(state, at)) }
-    figure_cell(size_text(state, at), Style {})
-    ui.label(
-      figures.bar(state.amount(at), largest, bar_width),
-      style: if state.order is :growth { growth_style(state, at) } else { Style { color: :cyan } },
-      width: :fixed(bar_width),
-    )
-    name_cell(state, at, row == state.selected)
-  }))
+  selected = ui.list(
+    "rows",
+    rows.size,
+    state.selected,
+    takes_focus: false,
+    row => ui.row(gap: 1, () => {
+      at = rows[row]
+      if state.baseline is not none { figure_cell(growth_text(state, at), growth_style(state, at)) }
+      figure_cell(size_text(state, at), Style {})
+      ui.label(
+        figures.bar(state.amount(at), largest, bar_width),
+        style: if state.order is :growth {
+          growth_style(state, at)
+        } else {
+          Style { color: :cyan }
+        },
+        width: :fixed(bar_width),
+      )
+      name_cell(state, at, row == state.selected)
+    }),
+  )
 
   state.select(selected)
 }

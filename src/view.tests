@@ -12,6 +12,7 @@ const up = "\x1b[A"
 const down = "\x1b[B"
 const right = "\x1b[C"
 const left = "\x1b[D"
+const escape = "\x1b"
 
 const home: List<Str> = [
   "notes.txt 100",
@@ -90,7 +91,7 @@ test "the keys stop at a file, at the top and at the ends of the list" {
 test "an empty folder says so" {
   var screen = Screen(["empty folder"])
   screen.press("\r\rjk")
-  expect screen.line(0) == "/home/empty" and screen.line(3) == "There's nothing to list here."
+  expect screen.line(0) == "/home/empty" and screen.line(3) == "This folder is empty."
 }
 
 test "every total above an unreadable folder is marked" {
@@ -198,4 +199,42 @@ test "with no baseline, g follows the size" {
   screen.press("g")
   expect screen.line(0) == "/home/videos/raw" and screen.selection() == "one.mp4"
   expect screen.line(10) == "The selected file takes most of the space here."
+}
+
+test "each key of a filter recomputes the totals" {
+  var screen = Screen(home)
+  screen.press("/t")
+  expect screen.line(1) == "600 B"
+  screen.press("x")
+  expect screen.line(1) == "120 B"
+  expect screen.rows() == ["100 B ████████████████ notes.txt", "20 B ███▎ videos/"]
+  screen.press("q")
+  expect screen.line(3) == "No file here matches." and not screen.session.has_quit()
+}
+
+test "a filter applies to both scans, and lasts until Esc" {
+  save_scan(31, last_month)
+  var screen = Screen(home)
+  screen.press(each(".mp4\r", "/*.MP4\r"))
+  expect screen.line(1).starts_with("780 B +30 B since")
+  screen.press("g")
+  expect screen.rows() == ["+30 B 500 B ████████████████ one.mp4"]
+  screen.compare_with([])
+  expect screen.line(1).starts_with("500 B +500 B since")
+  screen.press(escape)
+  expect screen.line(1).starts_with("520 B +520 B since")
+}
+
+test "Esc ends the typing too" {
+  var screen = Screen(home)
+  screen.press("/cat")
+  screen.press(escape)
+  screen.press("j")
+  expect screen.rows().size == 3 and screen.selection() == "photos/"
+}
+
+test "a filter doesn't hide a folder that may hold matches" {
+  var screen = Screen(["a/locked unreadable_folder", "b/x 1"])
+  screen.press(".mp4")
+  expect screen.rows() == ["≥ 0 B a/ incomplete"]
 }
