@@ -8,8 +8,11 @@ import ./scan { Scan }
 // What the last action had to say.
 pub type Notice = info(Text) | problem(Text)
 
+// The times of the scans that could be the baseline, with the newest first.
+pub data Choice { times: List<Moment>, selected: Size }
+
 // What the keys are going to.
-pub type Mode = browsing | filtering
+pub type Mode = browsing | filtering | choosing(Choice)
 
 pub type App {
   pub browser: Browser,
@@ -36,7 +39,7 @@ fn is_first_today(saved: [Moment], midnight: Moment, now: Moment) -> Bool {
 pub fn App.start(root: Str, today: Frozen<Scan>, store: History, time_zone: Frozen<Zone>) -> App {
   var app = App { browser: Browser(root, today), time_zone, store }
   saved = store.list() catch e {
-    app.notice = :problem("Can't list the saved scans: {e}")
+    app.add_problem("Can't list the saved scans: {e}.")
     return app
   }
 
@@ -63,6 +66,18 @@ pub fn App.compare_with(edit self, taken: Moment) {
   }
 
   @browser.compare_with(older)
+}
+
+// The scans are listed afresh, since another run may have saved one.
+pub fn App.start_choosing(edit self) {
+  saved = @store.list() catch e { return @add_problem("Can't list the saved scans: {e}.") }
+  times = saved.filter(taken => taken != @browser.today.taken)
+  if times.is_empty() {
+    @notice = :info("No other scan of this folder has been saved yet.")
+  } else {
+    selected = times.find_where(taken => @browser.baseline == taken) else 0
+    @mode = :choosing(Choice { times, selected })
+  }
 }
 
 pub fn App.follow_growth(edit self) {

@@ -1,7 +1,7 @@
 // What the screen shows, and what each key does.
 import extra/term_ui as ui
 import extra/tui { Run, Style }
-import ./app { App }
+import ./app { App, Choice }
 import ./browser { Browser }
 import ./figures
 
@@ -28,10 +28,11 @@ pub fn show(edit session: App) {
   notice_line(session)
   ui.key_help()
   if session.mode is :browsing { commands(edit session) }
+  baseline_dialog(edit session)
 }
 
 fn commands(edit session: App) {
-  if ui.is_pressed(:char('g'), help: "go to cause") { session.follow_growth() }
+  if ui.is_pressed(:char('g'), help: "find cause") { session.follow_growth() }
   browsing_keys(edit session.browser)
   if ui.is_pressed(:char('/'), help: "filter") { session.mode = :filtering }
 
@@ -41,6 +42,7 @@ fn commands(edit session: App) {
     session.browser.set_filter(".")
   }
 
+  if ui.is_pressed(:char('c'), help: "compare") { session.start_choosing() }
   if not session.is_saved and ui.is_pressed(:char('s'), help: "save") { session.save() }
   if ui.is_pressed(:char('q'), help: "quit") { ui.quit() }
 }
@@ -68,6 +70,27 @@ fn filter_line(edit session: App) {
     session.browser.set_filter("")
     session.mode = :browsing
   }
+}
+
+fn baseline_dialog(edit session: App) {
+  :choosing(choice) = copy session.mode else return
+  ui.dialog("baseline", "Compare with the scan of", () => {
+    times = choice.times
+    selected = ui.list("scans", times.size, choice.selected, height: :at_most(12), row => {
+      text = "{session.local_time(times[row])}  {session.age(times[row])}"
+      ui.label(text, style: Style { reverse: row == choice.selected })
+    })
+
+    session.mode = :choosing(Choice { times, selected })
+
+    if ui.is_pressed(:enter, help: "compare") {
+      session.mode = :browsing
+      session.compare_with(times[selected])
+    }
+
+    if ui.is_pressed(:escape, help: "cancel") { session.mode = :browsing }
+    ui.key_help()
+  })
 }
 
 fn browsing_keys(edit state: Browser) {

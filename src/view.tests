@@ -2,7 +2,8 @@
 import system { FakeDisk }
 import zone { Zone }
 import ./history { History }
-import ./samples { sample_scan }
+import ./samples { Item, entries_of, layout_of, sample_scan }
+import ./scan { Scan }
 
 with Fs, Disk, FileInfo, FileControl = FakeDisk.new()
 
@@ -38,8 +39,11 @@ fn save_scan(days_ago: Int, lines: [Str]) {
 type Screen { state: App, session: ui.Session, frame: tui.Frame = tui.Frame.new((0, 0)) }
 
 fn Screen.new(lines: [Str], size: (Int, Int) = (80, 12)) -> Screen {
-  state =
-    App.start("/home", Frozen.of(sample_scan(today, lines)), store(), Frozen.of(Zone.new_utc()))
+  Screen.of(sample_scan(today, lines), size)
+}
+
+fn Screen.of(scanned: Scan, size: (Int, Int)) -> Screen {
+  state = App.start("/home", Frozen.of(scanned), store(), Frozen.of(Zone.new_utc()))
   var screen = Screen { state, session: ui.Session.new(size, theme) }
   screen.press("")
   screen
@@ -237,4 +241,57 @@ test "a filter doesn't hide a folder that may hold matches" {
   var screen = Screen(["a/locked unreadable_folder", "b/x 1"])
   screen.press(".mp4")
   expect screen.rows() == ["≥ 0 B a/ incomplete"]
+}
+
+test "c chooses another saved scan" {
+  save_scan(90, [])
+  save_scan(31, last_month)
+  var screen = Screen(home)
+  screen.press("c")
+  expect screen.selection().contains("2026-12-06 12:00  31 days ago")
+  expect not screen.frame.text().contains("2027")
+  screen.press(down)
+  screen.press(escape)
+  expect screen.line(1).ends_with("(31 days ago)")
+  screen.press("c{down}\r")
+  expect screen.line(1) == "1.1 KiB +1.1 KiB since 2026-10-08 12:00 (90 days ago)"
+}
+
+test "c says so if there's nothing to choose" {
+  var screen = Screen(home)
+  screen.press("c")
+  expect screen.line(10) == "No other scan of this folder has been saved yet."
+}
+
+test "a scan that can't be loaded leaves the baseline as it was" {
+  save_scan(31, last_month)
+  var screen = Screen(home)
+  screen.press("c")
+  Fs.files.clear()
+  screen.press("\r")
+  expect screen.line(1).ends_with("(31 days ago)") and screen.frame.text().contains("Can't load")
+}
+
+test "whatever is pressed, the rows are ranked and add up to the heading" (
+  now: [Item],
+  older: [Item],
+  size: (u8, u8),
+  choices: [u8],
+) {
+  store().save(Scan { taken: today - 24h, entries: entries_of(layout_of(older)) })
+  save_scan(2, home)
+  var screen =
+    Screen.of(Scan { taken: today, entries: entries_of(layout_of(now)) }, (size.0, size.1 % 30))
+  for choice in choices.first_items(30) {
+    var events = screen.session.active_events()
+    events.push(:key(:char('a'), :plain))
+    screen.session.send_event(events[choice % events.size])
+    screen.press("")
+
+    state = screen.state.browser
+    rows = state.rows.value
+    expect rows.map(at => -state.amount(at)).is_sorted()
+    expect rows.sum(at => state.amount(at)) == state.amount(state.folder())
+    expect rows.is_empty() or state.selected < rows.size
+  }
 }
