@@ -231,7 +231,7 @@ fn caution(state: Browser, at: Size) -> Str? {
   match state.node(at).now {
     some(:unreadable_file | :unreadable_folder) => "unreadable"
     some(:other_disk) => "other disk, not scanned"
-    some(:file(_)) if not state.totals.is_counted(at, :now) => "link, counted elsewhere"
+    some(:file(_)) if not state.totals.is_counted(at, :now) => "extra hard link"
     some(:file(_) | :folder) | none => gap_remark(state, at)
   }
 }

@@ -108,7 +108,7 @@ test "every total above an unreadable folder is marked" {
 
 test "a row that counts for nothing says why" {
   expect Screen(["a 8 link 1", "b 8 link 1", "c other_disk"]).rows()[1..]
-    == ["0 B b link, counted elsewhere", "0 B c/ other disk, not scanned"]
+    == ["0 B b extra hard link", "0 B c/ other disk, not scanned"]
 }
 
 test "a long path shows its end" {
