@@ -11,6 +11,34 @@ fn is_in_both_scans(node: Node) -> Bool {
   node.now is some(:file(_)) and node.before is some(:file(_))
 }
 
+pub spec fn inode_in(node: Node, era: Era) -> Inode? {
+  if node.content(era) is some(:file(file)) { file.inode } else { none }
+}
+
+// Only matching files are counted. One with a single name always is, and one with hard links is
+// counted under exactly one of its matching names.
+pub spec fn counts_each_file_once(
+  nodes: [Node],
+  is_match: [Bool],
+  era: Era,
+  is_counted: [Bool],
+) -> Bool {
+  is_match.size == nodes.size and is_counted.size == nodes.size and every at in 0..nodes.size {
+    if not is_match[at] or nodes[at].content(era) is not some(:file(_)) {
+      not is_counted[at]
+    } else if inode_in(nodes[at], era) is some(inode) {
+      (any other in 0..nodes.size { is_counted[other] and inode_in(nodes[other], era) == inode })
+        and every other in 0..nodes.size {
+          if other != at and inode_in(nodes[other], era) == inode {
+            not (is_counted[at] and is_counted[other])
+          }
+        }
+    } else {
+      is_counted[at]
+    }
+  }
+}
+
 // Returns whether each node's bytes count in one scan. Only the names that match are candidates, so
 // a filter finds a file by any of its names.
 //
@@ -18,9 +46,18 @@ fn is_in_both_scans(node: Node) -> Bool {
 // an old file would look like growth in one folder, and a loss in another.
 pub fn counted_names(nodes: [Node], is_match: [Bool], era: Era) -> List<Bool> {
   require is_match.size == nodes.size
+  claim counts_each_file_once(nodes, is_match, era, result)
 
   var owners = Map<Inode, Size>()
   for at, node in nodes {
+    invariant every inode, owner in owners {
+      owner < at and is_match[owner] and inode_in(nodes[owner], era) == inode
+    }
+
+    invariant every seen in 0..at {
+      if is_match[seen] and inode_in(nodes[seen], era) is some(inode) { owners.has(inode) }
+    }
+
     if not is_match[at] { continue }
     inode = file_in(node, era)?.inode else continue
     is_better = match owners.get(inode) {

@@ -1,20 +1,31 @@
 // Running totals, which give the sum of any range of amounts in one step.
 
-// `running[i]` is the sum of the first i amounts.
-pub type Sums { running: List<Int> }
+pub type Sums { running: List<Int>, pub readonly amounts: ProofOnly<List<Int>> }
+  claim @running.size == @amounts.size + 1
+  claim every i in 0..=@amounts.size { @running[i] == @amounts[..i].sum() }
 
 pub fn Sums.new(amounts: [Int]) -> Sums {
+  claim result.amounts == amounts
+
   var running: List<Int> = [0], total = 0
   running.reserve(amounts.size)
-  for amount in amounts {
+  for at, amount in amounts {
+    invariant running.size == at + 1 and total == amounts[..at].sum()
+    invariant every i in 0..=at { running[i] == amounts[..i].sum() }
+
     total += amount
     running.push(total)
   }
 
-  Sums { running }
+  Sums { running, amounts: proof_only(amounts) }
 }
 
-pub fn Sums.between(self, start: Size, end: Size) -> Int { @running[end] - @running[start] }
+pub fn Sums.between(self, start: Size, end: Size) -> Int {
+  proved require start <= end <= @amounts.size
+  claim result == @amounts[start..end].sum()
+
+  @running[end] - @running[start]
+}
 
 expect Sums([5, 0, 7, 2]).between(1, 3) == 7
 expect Sums([]).between(0, 0) == 0

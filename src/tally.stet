@@ -7,7 +7,32 @@ import ./tree { Era, Node, Tree }
 // The totals of one scan. `gaps` counts the places that couldn't be read.
 type Measure { is_counted: List<Bool>, bytes: Sums, gaps: Sums }
 
+spec fn Measure.describes(self, nodes: [Node], is_match: [Bool], era: Era) -> Bool {
+  links.counts_each_file_once(nodes, is_match, era, @is_counted)
+    and @bytes.amounts.size == nodes.size
+    and @gaps.amounts.size == nodes.size
+    and every at in 0..nodes.size {
+      @bytes.amounts[at] == (if @is_counted[at] { size_in(nodes[at], era) } else { 0 })
+        and @gaps.amounts[at] == (if may_hide_bytes(nodes[at], is_match[at], era) { 1 } else { 0 })
+    }
+}
+
+pub spec fn size_in(node: Node, era: Era) -> Int {
+  if node.content(era) is some(:file(file)) { file.bytes } else { 0 }
+}
+
+pub spec fn may_hide_bytes(node: Node, is_match: Bool, era: Era) -> Bool {
+  match node.content(era) {
+    some(:unreadable_folder) => true
+    some(:unreadable_file) => is_match
+    some(:file(_) | :folder | :other_disk) | none => false
+  }
+}
+
 fn Measure.new(nodes: [Node], is_match: [Bool], era: Era) -> Measure {
+  require is_match.size == nodes.size
+  claim result.describes(nodes, is_match, era)
+
   is_counted = links.counted_names(nodes, is_match, era)
   bytes = List.filled_by(nodes.size, at => own_bytes(nodes[at], is_counted[at], era))
   gaps = List.filled_by(nodes.size, at => if is_gap(nodes[at], is_match[at], era) { 1 } else { 0 })
@@ -24,18 +49,44 @@ fn is_gap(node: Node, is_match: Bool, era: Era) -> Bool {
   content is some(:unreadable_folder) or (is_match and content is some(:unreadable_file))
 }
 
-pub type Tally { pub readonly tree: Frozen<Tree>, now: Measure, before: Measure, matches: Sums }
+pub type Tally {
+  pub readonly tree: Frozen<Tree>,
+  pub readonly is_match: ProofOnly<List<Bool>>,
+  now: Measure,
+  before: Measure,
+  matches: Sums,
+}
+  claim @now.describes(@tree.nodes, @is_match, :now)
+  claim @before.describes(@tree.nodes, @is_match, :before)
+  claim @matches.amounts.size == @tree.nodes.size
 
 pub fn Tally.new(merged: Frozen<Tree>, wanted: Filter) -> Tally {
+  claim result.tree == merged
+  claim result.is_match
+    == merged.nodes.map(node => not node.is_folder() and wanted.matches(node.name))
+
   nodes = merged.nodes[..]
   is_match = nodes.map(node => not node.is_folder() and wanted.matches(node.name))
   Tally {
     tree: merged,
+    is_match: proof_only(is_match),
     now: Measure(nodes, is_match, :now),
     before: Measure(nodes, is_match, :before),
     matches: Sums(is_match.map(matches => if matches { 1 } else { 0 })),
   }
 }
+
+// What one node adds to the totals above it.
+pub spec fn Tally.share(self, at: Int, era: Era) -> Int {
+  is_counted = if era is :now { @now.is_counted } else { @before.is_counted }
+  if 0 <= at < @tree.nodes.size and is_counted[at] { size_in(@tree.nodes[at], era) } else { 0 }
+}
+
+pub spec fn Tally.total(self, at: Int, era: Era) -> Int {
+  range_list(at, @tree.ends.get(at) else at).sum(below => @share(below, era))
+}
+
+pub spec fn Tally.increase(self, at: Int) -> Int { @total(at, :now) - @total(at, :before) }
 
 fn Tally.measure(self, era: Era) -> read Measure {
   match era {
@@ -46,19 +97,61 @@ fn Tally.measure(self, era: Era) -> read Measure {
 
 // The bytes of a file, or of all the files below a folder.
 pub fn Tally.bytes(self, at: Size, era: Era) -> Int {
+  require at < @tree.nodes.size
+  claim result == @total(at, era)
+
   @measure(era).bytes.between(at, @tree.ends[at])
 }
 
 // This is negative for a node that shrank. With no saved scan, it's the node's size.
-pub fn Tally.growth(self, at: Size) -> Int { @bytes(at, :now) - @bytes(at, :before) }
+pub fn Tally.growth(self, at: Size) -> Int {
+  require at < @tree.nodes.size
+  claim result == @increase(at)
+
+  @bytes(at, :now) - @bytes(at, :before)
+}
 
 // Whether something at or below the node couldn't be read, so that it may hold more.
 pub fn Tally.is_incomplete(self, at: Size, era: Era) -> Bool {
+  require at < @tree.nodes.size
+  claim result
+    == any below in at..@tree.ends[at] { may_hide_bytes(@tree.nodes[below], @is_match[below], era) }
+
   @measure(era).gaps.between(at, @tree.ends[at]) > 0
 }
 
 // Whether a file at or below the node matches, in either scan.
-pub fn Tally.has_match(self, at: Size) -> Bool { @matches.between(at, @tree.ends[at]) > 0 }
+pub fn Tally.has_match(self, at: Size) -> Bool {
+  require at < @tree.nodes.size
+
+  @matches.between(at, @tree.ends[at]) > 0
+}
 
 // Whether the node is a file whose bytes are in the totals under this name.
 pub fn Tally.is_counted(self, at: Size, era: Era) -> Bool { @measure(era).is_counted[at] }
+
+// A folder's byte count equals the sum of its entries, in each scan and under any filter.
+pub proof fn folder_is_sum_of_entries(totals: Tally, folder: Size, era: Era) {
+  require folder < totals.tree.nodes.size
+  require totals.tree.nodes[folder].content(era) is not some(:file(_))
+  claim totals.total(folder, era) == totals.tree.children(folder).sum(at => totals.total(at, era))
+
+  tiles_add_up(totals, totals.tree.children(folder), folder + 1, totals.tree.ends[folder], era)
+}
+
+proof fn tiles_add_up(totals: Tally, children: [Size], start: Int, end: Int, era: Era) {
+  require tree.tile(totals.tree.ends, children, start, end)
+  claim start <= end
+  claim children.sum(at => totals.total(at, era))
+    == range_list(start, end).sum(at => totals.share(at, era))
+
+  if children.last() is some(last) {
+    tiles_add_up(totals, children[..children.size - 1], start, last, era)
+  }
+}
+
+// No total is negative, and no entry is larger than a folder that it's in.
+pub proof fn part_is_within_whole(totals: Tally, folder: Size, below: Size, era: Era) {
+  require folder < totals.tree.nodes.size and folder <= below < totals.tree.ends[folder]
+  claim 0 <= totals.total(below, era) <= totals.total(folder, era)
+}

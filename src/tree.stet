@@ -22,6 +22,28 @@ pub const top = 0
 
 // The nodes are in outline order, so all that's below the node at `at` is in `at + 1..ends[at]`.
 pub type Tree { pub readonly nodes: List<Node>, pub readonly ends: List<Size> }
+  claim are_ends(@nodes.map(node => node.depth), @ends)
+
+// Each node's range has the deeper nodes that follow it, and stops at the first that isn't deeper.
+pub spec fn are_ends(depths: [Int], ends: [Size]) -> Bool {
+  ends.size == depths.size and every at in 0..depths.size { is_end(depths, at, ends[at]) }
+}
+
+pub spec fn is_end(depths: [Int], at: Int, end: Int) -> Bool {
+  0 <= at < end <= depths.size
+    and (end == depths.size or depths[end] <= depths[at])
+    and every below in at + 1..end { depths[below] > depths[at] }
+}
+
+// The children's ranges follow one another, and together are all that's below the folder.
+pub spec fn are_children(ends: [Size], folder: Int, children: [Size]) -> Bool {
+  tile(ends, children, folder + 1, ends[folder])
+}
+
+pub spec fn tile(ends: [Size], children: [Size], start: Int, end: Int) -> Bool {
+  last = children.last() else return start == end
+  last < ends.size and ends[last] == end and tile(ends, children[..children.size - 1], start, last)
+}
 
 // Takes the entries of two scans. `before` is empty if there's no saved scan.
 pub fn Tree.new(now: [Entry], before: [Entry]) -> Tree {
@@ -32,11 +54,25 @@ pub fn Tree.new(now: [Entry], before: [Entry]) -> Tree {
 }
 
 // The positions of a folder's own entries.
-pub fn Tree.children(self, folder: Size) -> List<Size> { children_in(@ends, folder) }
+pub fn Tree.children(self, folder: Size) -> List<Size> {
+  require folder < @nodes.size
+  claim are_children(@ends, folder, result)
+  claim every at in result { folder < at < @ends[folder] }
+
+  children_in(@ends, folder)
+}
 
 fn children_in(ends: [Size], folder: Size) -> List<Size> {
+  proved require folder < ends.size and folder < ends[folder] <= ends.size
+  proved require every at in folder + 1..ends[folder] { at < ends[at] <= ends[folder] }
+  claim are_children(ends, folder, result)
+  claim every at in result { folder < at < ends[folder] }
+
   var children = List<Size>(), at: Size = folder + 1
   while at < ends[folder] {
+    invariant folder < at <= ends[folder] and tile(ends, children, folder + 1, at)
+    invariant every child in children { folder < child < ends[folder] }
+
     children.push(at)
     at = ends[at]
   }
@@ -80,10 +116,22 @@ fn node_at(entry: Entry, now: Content?, before: Content?) -> Node {
 
 // For each node, finds the first later one that isn't deeper.
 fn ends_of(nodes: [Node]) -> List<Size> {
+  claim are_ends(nodes.map(node => node.depth), result)
+
+  spec depths = nodes.map(node => node.depth)
   var ends = List<Size>.filled(nodes.size, nodes.size)
   for at in reverse 0..nodes.size {
+    invariant ends.size == nodes.size
+    invariant every later in at..nodes.size { is_end(depths, later, ends[later]) }
+
     var end: Size = at + 1
-    while end < nodes.size and nodes[end].depth > nodes[at].depth { end = ends[end] }
+    while end < nodes.size and nodes[end].depth > nodes[at].depth {
+      invariant at < end <= nodes.size
+      invariant every below in at + 1..end { depths[below] > depths[at] }
+
+      end = ends[end]
+    }
+
     ends[at] = end
   }
 
@@ -93,6 +141,9 @@ fn ends_of(nodes: [Node]) -> List<Size> {
 // What a scan lacks in a folder that it couldn't read may have been there all the same. So it
 // counts as unreadable, and not as new or gone.
 fn mark_unseen(edit nodes: [Node], ends: [Size]) {
+  proved require are_ends(nodes.map(node => node.depth), ends)
+  claim nodes.map(node => node.depth) == (old nodes).map(node => node.depth)
+
   for folder in 0..nodes.size {
     hides_now = nodes[folder].now is some(:unreadable_folder)
     hides_before = nodes[folder].before is some(:unreadable_folder)
