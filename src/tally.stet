@@ -155,3 +155,27 @@ pub proof fn part_is_within_whole(totals: Tally, folder: Size, below: Size, era:
   require folder < totals.tree.nodes.size and folder <= below < totals.tree.ends[folder]
   claim 0 <= totals.total(below, era) <= totals.total(folder, era)
 }
+
+// A folder's growth is the sum of its entries' growth.
+pub proof fn growth_is_sum_of_entries(totals: Tally, folder: Size) {
+  require folder < totals.tree.nodes.size
+  require every era: Era { totals.tree.nodes[folder].content(era) is not some(:file(_)) }
+  claim totals.increase(folder) == totals.tree.children(folder).sum(at => totals.increase(at))
+
+  folder_is_sum_of_entries(totals, folder, :now)
+  folder_is_sum_of_entries(totals, folder, :before)
+}
+
+// A matching file with one name adds its size if it appeared, and subtracts it if it vanished.
+pub proof fn appearing_and_vanishing_count(totals: Tally, at: Size) {
+  require at < totals.tree.nodes.size and totals.tree.ends[at] == at + 1 and totals.is_match[at]
+
+  spec node = totals.tree.nodes[at]
+  claim if node.before is none and node.now is some(:file(file)) and file.inode is none {
+    totals.increase(at) == file.bytes
+  }
+
+  claim if node.now is none and node.before is some(:file(file)) and file.inode is none {
+    totals.increase(at) == -file.bytes
+  }
+}

@@ -45,8 +45,28 @@ pub spec fn tile(ends: [Size], children: [Size], start: Int, end: Int) -> Bool {
   last < ends.size and ends[last] == end and tile(ends, children[..children.size - 1], start, last)
 }
 
+// What a node was in one scan, as an entry.
+pub spec fn entry_in(node: Node, era: Era) -> Entry? {
+  Entry { depth: node.depth, name: node.name, content: try node.content(era) }
+}
+
+pub spec fn only_file(entry: Entry?) -> Entry? {
+  if entry is some(found) and found.content is :file(_) { found } else { none }
+}
+
+// The nodes have every entry of the scan, and exactly its files: none is lost, repeated or made up.
+pub spec fn holds_scan(nodes: [Node], era: Era, entries: [Entry]) -> Bool {
+  nodes.filter_map(node => only_file(entry_in(node, era)))
+      == entries.filter_map(entry => only_file(entry))
+    and every entry in entries {
+      any node in nodes { entry_in(node, era) == entry }
+    }
+}
+
 // Takes the entries of two scans. `before` is empty if there's no saved scan.
 pub fn Tree.new(now: [Entry], before: [Entry]) -> Tree {
+  claim holds_scan(result.nodes, :now, now) and holds_scan(result.nodes, :before, before)
+
   var nodes = merge(now, before)
   ends = ends_of(nodes)
   mark_unseen(edit nodes, ends)
@@ -89,8 +109,13 @@ fn comes_first(a: Entry, b: Entry) -> Bool {
 }
 
 fn merge(now: [Entry], before: [Entry]) -> List<Node> {
+  claim holds_scan(result, :now, now) and holds_scan(result, :before, before)
+
   var nodes = List<Node>(), i = 0, j = 0
   while i < now.size or j < before.size {
+    invariant 0 <= i <= now.size and holds_scan(nodes, :now, now[..i])
+    invariant 0 <= j <= before.size and holds_scan(nodes, :before, before[..j])
+
     has_both = i < now.size and j < before.size
     is_new = j == before.size or (has_both and comes_first(now[i], before[j]))
     is_gone = i == now.size or (has_both and comes_first(before[j], now[i]))
@@ -138,11 +163,20 @@ fn ends_of(nodes: [Node]) -> List<Size> {
   ends
 }
 
+// The node is the same in one scan, unless it had nothing there, and it still has no file.
+spec fn is_kept(node: Node, marked: Node, era: Era) -> Bool {
+  entry_in(marked, era) == entry_in(node, era)
+    or (entry_in(node, era) is none and only_file(entry_in(marked, era)) is none)
+}
+
 // What a scan lacks in a folder that it couldn't read may have been there all the same. So it
 // counts as unreadable, and not as new or gone.
 fn mark_unseen(edit nodes: [Node], ends: [Size]) {
   proved require are_ends(nodes.map(node => node.depth), ends)
   claim nodes.map(node => node.depth) == (old nodes).map(node => node.depth)
+  claim every at in 0..nodes.size {
+    is_kept((old nodes)[at], nodes[at], :now) and is_kept((old nodes)[at], nodes[at], :before)
+  }
 
   for folder in 0..nodes.size {
     hides_now = nodes[folder].now is some(:unreadable_folder)
