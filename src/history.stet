@@ -65,3 +65,5 @@ fn decode(contents: [u8]) -> Scan? {
   if contents.be32(end) != crc.crc32(0, contents[..end]) { return none }
   bytes.try_decode<Scan>(contents[..end])
 }
+
+pub proof fn scan_reads_back(saved: Scan) { claim decode(encode(saved)) == saved }

@@ -15,6 +15,9 @@ import ./scan { Scan }
 import ./scanner
 import ./view
 
+// No file is ever changed, replaced or removed. It only adds new ones, which are saved scans.
+claim never uses files except [files.read, io.make_private_folders, io.save_new]
+
 // Shows where the space in FOLDER went, by comparing it with a saved scan.
 data Options {
   folder: cli.File?,  // the folder to scan, or else the current one
