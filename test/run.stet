@@ -1,43 +1,48 @@
-// Types into the built program, PROGRAM, on a terminal of its own, and checks what it draws.
-//
-// Keep this to starting, a key or two and quitting. Test whole screens with a ui.Session.
-import exec
+// Runs the built program twice on a real disk, with real links and a sparse file.
+import file_details
 import io
-import net
-import settings
-import tasks
-import extra/tui
+import printf
+import random
+import ./driver { Driver }
 
-// Plays the program's output on `screen`, which is a terminal emulator, until that shows `text`.
-fn wait_for(terminal: net.Conn, edit screen: tui.Pane, text: Str) {
-  while not screen.frame(0).text().contains(text) {
-    output = tasks.limit_waits(10s, () => terminal.next()) catch _ { none }
-    _ = screen.push(output else panic("it didn't show {text}, but {screen.frame(0).text()}"))
-  }
+// Saves bytes that a disk can't compress, and returns the space that they take.
+fn save_kib(path: Path, size: Size) -> Int {
+  var rng = random.new(size)
+  io.save(path, List.filled_by(size * 1024, _ => u8(rng.below(256))))
+  space(path)
 }
 
+fn space(path: Path) -> Int {
+  512 * (file_details.metadata(path, follow: false) else panic("it was just made")).blocks
+}
+
+fn shown(bytes: Int) -> Text { printf.format_size(bytes, :binary) }
+
 fn main() {
-  program = settings.program("PROGRAM") else panic("PROGRAM isn't set")
-  options = exec.Start {
-    input: :terminal,
-    output: :terminal,
-    rows: 24,
-    columns: 80,
-    settings: [exec.EnvVar { name: "XDG_STATE_HOME", value: "state" }],
-    input_permit: exec.any_input(),
-  }
-
   io.make_folders("work/videos")
-  io.save("work/videos/one.mp4", "a film")
-  :started(child) = exec.start("{program} work", options) else panic("it didn't start")
-  terminal = Exec.stream(child, :input) else panic("it has no terminal")
-  var screen = tui.Pane.new(80, 24, 0)
-  wait_for(terminal, edit screen, "videos/")
-  terminal.add("\r".bytes)
-  wait_for(terminal, edit screen, "one.mp4")
-  terminal.add("q".bytes)
+  io.make_folders("work/var/log")
+  film = save_kib("work/videos/one.mp4", 400)
+  old_log = save_kib("work/var/log/old.log", 20)
+  io.open_to_write("work/sparse.img").resize(1 << 30)
+  file_details.make_symlink("videos", "work/shortcut")
+  rest = space("work/sparse.img") + space("work/shortcut")
 
-  // Read to the end, since it can't end while the terminal's buffer is full.
-  while tasks.limit_waits(10s, () => terminal.next()) is not none {}
-  if not exec.wait_for_end(child) is :exited(0) { panic("it didn't end cleanly") }
+  var first = Driver.start()
+  first.press("", "/work {shown(film + old_log + rest)}")
+  first.press("\r", "one.mp4")
+  first.quit()
+
+  io.remove("work/var/log/old.log")
+  logs = save_kib("work/var/log/a.log", 60)
+    + save_kib("work/var/log/b.log", 60)
+    + save_kib("work/var/log/c.txt", 60)
+  file_details.make_hard_link("work/videos/one.mp4", "work/again.mp4")
+
+  var second = Driver.start()
+  second.press("", "/work {shown(film + logs + rest)} +{shown(logs - old_log)} since")
+  second.press("", "again.mp4 new extra hard link")
+  second.press("g", "/work/var/log {shown(logs)}")
+  second.press("", "old.log gone")
+  second.press("hh.mp4\r", "/work {shown(film)} 0 B since")
+  second.quit()
 }

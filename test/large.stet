@@ -1,0 +1,34 @@
+// Runs the built program on a tree that's wide in one place and deep in another.
+import io
+import ./driver { Driver }
+
+const wide_folders = 200
+const files_in_each = 500
+const depth = 1000
+
+fn main() {
+  for number in 0..wide_folders {
+    io.make_folders("work/wide/{number}", durable: false)
+    for file in 0..files_in_each {
+      _ = io.open_to_write("work/wide/{number}/{file}.dat", durable: false)
+    }
+  }
+
+  var bottom = io.Folder.open_to_edit("work")
+  for _ in 0..depth {
+    bottom.make_folders("deep", durable: false)
+    bottom = bottom.subfolder("deep")
+  }
+
+  var first = Driver.start()
+  first.press("", "This scan is saved")
+  first.quit()
+
+  bottom.save("needle.log", "It's at the bottom of a thousand folders.\n".repeat(1000))
+  var second = Driver.start()
+  second.press("", " since ")
+  second.press(".dat", "Only files matching: .dat")
+  second.press("\x15needle\r", "needle (Esc clears)")
+  second.press("g", "needle.log new")
+  second.quit()
+}
