@@ -18,3 +18,26 @@
 5. The descent only goes where most of the increase is, and doesn't stop while one folder explains it.
 6. My saved scans are never overwritten or removed, and a damaged one is never believed.
 7. Looking at my files never changes them.
+
+## Other rules that a user would notice
+- A file with hard links counts under the first of its matching names that's in both scans, or else
+  the first of all. So a new link to an old file isn't growth anywhere.
+- A file that's moved or renamed vanishes from one place and appears in another.
+- A symbolic link counts as a small file, and is only followed if it's the folder named on the
+  command line. A folder that's bind-mounted twice on one disk is counted twice, and so are blocks
+  that cloned files share.
+- A file whose size can't be read marks the totals above it too, if it matches the filter.
+- What only one scan has, in a folder that the other couldn't read, is shown as unreadable or
+  incomplete, and not as new or gone. It still counts in the growth, which is marked with `?`.
+- A filter ignores case, and applies to both scans. `.mp4` and `*.mp4` match the end of a name, and
+  other text any part of it. Typing `.` starts one without the `/`. It hides the rows that have no
+  matching file, unless they're incomplete.
+- Rows that tie are in the byte order of their names.
+- The descent starts from the open folder. If it ends at a file, that file is selected. With no scan
+  to compare with, it follows the size.
+- Saved scans belong to the folder's real path. Those made with `--all-disks` are only compared with
+  one another.
+- Days are in the local time zone. A saved scan that's dated in the future is only used if it's
+  chosen with `c`.
+- If a scan can't be saved or loaded, the program says so and carries on. It exits with 1 if it has
+  no terminal, or can't read the top folder.
