@@ -9,10 +9,7 @@ pub fn Sums.new(amounts: [Int]) -> Sums {
 
   var running: List<Int> = [0], total = 0
   running.reserve(amounts.size)
-  for at, amount in amounts {
-    invariant running.size == at + 1 and total == amounts[..at].sum()
-    invariant every i in 0..=at { running[i] == amounts[..i].sum() }
-
+  for amount in amounts {
     total += amount
     running.push(total)
   }

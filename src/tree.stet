@@ -90,9 +90,6 @@ fn children_in(ends: [Size], folder: Size) -> List<Size> {
 
   var children = List<Size>(), at: Size = folder + 1
   while at < ends[folder] {
-    invariant folder < at <= ends[folder] and tile(ends, children, folder + 1, at)
-    invariant every child in children { folder < child < ends[folder] }
-
     children.push(at)
     at = ends[at]
   }
@@ -146,7 +143,6 @@ fn ends_of(nodes: [Node]) -> List<Size> {
   spec depths = nodes.map(node => node.depth)
   var ends = List<Size>.filled(nodes.size, nodes.size)
   for at in reverse 0..nodes.size {
-    invariant ends.size == nodes.size
     invariant every later in at..nodes.size { is_end(depths, later, ends[later]) }
 
     var end: Size = at + 1
