@@ -15,7 +15,12 @@ pub fn Node.content(self, era: Era) -> Content? {
   }
 }
 
-pub fn Node.is_folder(self) -> Bool { (@now else @before) is some(found) and found.is_folder() }
+pub fn Node.is_folder(self) -> Bool {
+  // The totals only try a filter on what this calls a file.
+  claim result == ((@now else @before) is some(:folder | :other_disk | :unreadable_folder))
+
+  (@now else @before) is some(found) and found.is_folder()
+}
 
 // The position of the scanned folder.
 pub const top = 0
