@@ -20,8 +20,12 @@
 7. Looking at my files never changes them.
 
 ## Other rules that a user would notice
-- A file with hard links counts under the first of its matching names that's in both scans, or else
-  the first of all. So a new link to an old file isn't growth anywhere.
+- A file with hard links counts under the matching name that it's likeliest to have in both scans.
+  That's one with the same inode number in both, or else one that's a file's only name in the other
+  scan, or else any that's a file in both. Of several, it's the one whose size changed least, and
+  then the first. So a new link to an old file isn't growth anywhere, even if it replaces another.
+- A scan has no inode for a file with one name. So if a link replaces a file of the same size, the
+  loss may be shown under either name, and so may the growth if a copy replaces a link.
 - A file that's moved or renamed vanishes from one place and appears in another.
 - A symbolic link counts as a small file, and is only followed if it's the folder named on the
   command line. A folder that's bind-mounted twice on one disk is counted twice, and so are blocks

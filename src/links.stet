@@ -7,8 +7,25 @@ pub fn file_in(node: Node, era: Era) -> File? {
   if node.content(era) is some(:file(file)) { file } else { none }
 }
 
-fn is_in_both_scans(node: Node) -> Bool {
-  node.now is some(:file(_)) and node.before is some(:file(_))
+// How much a name suggests that it led to the same file in both scans, with the likeliest first.
+table Likeness | rank: Int {
+  same_inode   | 0
+  maybe_same   | 1  // a scan has no inode for a file with one name
+  other_inode  | 2  // it may still be the same file, if the tree was restored from a backup
+  in_one_scan  | 3
+}
+
+// The lowest is the best name to count a linked file under: the likeliest, and then the one whose
+// size changed least. Devices aren't compared, since a restart can renumber them.
+fn doubt(node: Node) -> (Int, Int) {
+  (some(:file(now)), some(:file(before))) =
+    (node.now, node.before) else return (Likeness.in_one_scan.rank, 0)
+  likeness: Likeness = match (now.inode, before.inode) {
+    (some(a), some(b)) => if a.number == b.number { :same_inode } else { :other_inode }
+    else => :maybe_same
+  }
+
+  (likeness.rank, (now.bytes - before.bytes).abs())
 }
 
 pub spec fn inode_in(node: Node, era: Era) -> Inode? {
@@ -42,8 +59,9 @@ pub spec fn counts_each_file_once(
 // Returns whether each node's bytes count in one scan. Only the names that match are candidates, so
 // a filter finds a file by any of its names.
 //
-// The first name that's in both scans is chosen, or else the first of all. Otherwise a new link to
-// an old file would look like growth in one folder, and a loss in another.
+// The name that's likeliest to be the file's in the other scan too is chosen, or the first of those
+// that tie. Otherwise a new link to an old file would look like growth in one folder, and a loss in
+// another.
 pub fn counted_names(nodes: [Node], is_match: [Bool], era: Era) -> List<Bool> {
   require is_match.size == nodes.size
   claim counts_each_file_once(nodes, is_match, era, result)
@@ -62,7 +80,7 @@ pub fn counted_names(nodes: [Node], is_match: [Bool], era: Era) -> List<Bool> {
     inode = file_in(node, era)?.inode else continue
     is_better = match owners.get(inode) {
       none => true
-      some(owner) => is_in_both_scans(node) and not is_in_both_scans(nodes[owner])
+      some(owner) => doubt(node) < doubt(nodes[owner])
     }
 
     if is_better { owners[inode] = at }

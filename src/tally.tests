@@ -1,4 +1,5 @@
 import ./samples { Item, Layout, entries_of, layout_of, paths_of, sample }
+import ./scan { Entry, File, Inode }
 import ./tree
 
 fn tally_of(before: [Str], now: [Str], typed: Str = "") -> Tally {
@@ -39,6 +40,70 @@ test "adding or removing a link isn't growth in any folder" {
   two: List<Str> = ["a/x 100 link 1", "b/x 100 link 1"]
   expect tally_of(one, two).growths(["", "a", "b"]) == [0, 0, 0]
   expect tally_of(two, one).growths(["", "a", "b"]) == [0, 0, 0]
+}
+
+test "a link that takes the place of another file isn't growth" {
+  one: List<Str> = ["a/f 4096", "z/f 4096000"]
+  two: List<Str> = ["a/f 4096000 link 1", "z/f 4096000 link 1"]
+  expect tally_of(one, two).growths(["", "a", "z"]) == [-4096, -4096, 0]
+  expect tally_of(two, one).growths(["", "a", "z"]) == [4096, 4096, 0]
+}
+
+test "a file that grew and got a link shows its growth under its old name" {
+  totals = tally_of(["a/f 4", "z/f 4000"], ["a/f 4100 link 1", "z/f 4100 link 1"])
+  expect totals.growths(["", "a", "z"]) == [96, -4, 100]
+}
+
+test "a name can pass between two linked files of one size" {
+  before: List<Str> = ["a 8 link 1", "b 8 link 1", "c 8 link 1", "y 8 link 2", "z 8 link 2"]
+  now: List<Str> = ["a 8 link 2", "b 8 link 1", "c 8 link 1", "y 8 link 2", "z 8 link 2"]
+  expect tally_of(before, now).growths(["a", "b", "c", "y", "z"]) == [0, 0, 0, 0, 0]
+}
+
+test "a link that's added to a restored tree, whose inodes are all new, isn't growth" {
+  totals = tally_of(["y 8 link 1", "z 8 link 1"], ["a 8 link 2", "y 8 link 2", "z 8 link 2"])
+  expect totals.growths(["a", "y", "z"]) == [0, 0, 0]
+}
+
+// Four files have only two sizes, so that their sizes can't tell them apart.
+type FileNumber = Int where 1 <= it <= 4
+
+// The file that each of six names leads to, if any.
+type Names = [FileNumber?; 6]
+
+fn entries_on(device: Int, names: Names) -> List<Entry> {
+  var layout = Layout()
+  for at, found in names {
+    number = found else continue
+    inode: Inode? = if names.count(other => other == number) > 1 {
+      Inode { device, number }
+    } else {
+      none
+    }
+
+    layout[["{at}"]] = :file(File { bytes: 100 + number % 2, inode })
+  }
+
+  entries_of(layout)
+}
+
+// The disk has another device number in the second scan, as it may after a restart.
+test "while each file keeps a name, no adding, replacing or removing of links is growth" (
+  before: Names,
+  steps: [(u8, u8?)],
+) {
+  var now = before
+  for (target, source) in steps {
+    var next = now
+    next[target % 6] = if source is some(at) { now[at % 6] } else { none }
+    keeps_a_name = next.all(
+      found => found is none or any at in 0..6 { next[at] == found and before[at] == found }
+    )
+
+    if keeps_a_name { now = next }
+    totals = Tally(Frozen.of(Tree(entries_on(2, now), entries_on(1, before))), :everything)
+    expect every at in 0..totals.tree.nodes.size { totals.growth(at) <= 0 }
+  }
 }
 
 test "growth includes what appeared and subtracts what vanished" {
