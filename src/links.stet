@@ -56,6 +56,67 @@ pub spec fn counts_each_file_once(
   }
 }
 
+pub spec fn size_in(node: Node, era: Era) -> Int {
+  if node.content(era) is some(:file(file)) { file.bytes } else { 0 }
+}
+
+pub spec fn is_file_in(node: Node, era: Era) -> Bool { node.content(era) is some(:file(_)) }
+
+pub spec fn is_in_both_scans(node: Node) -> Bool {
+  is_file_in(node, :now) and is_file_in(node, :before)
+}
+
+pub spec fn keeps_inode(node: Node) -> Bool {
+  inode_in(node, :now) is some(now)
+    and inode_in(node, :before) is some(before)
+    and now.number == before.number
+}
+
+pub spec fn is_ever_only_name(node: Node) -> Bool {
+  is_in_both_scans(node) and (inode_in(node, :now) is none or inode_in(node, :before) is none)
+}
+
+spec fn size_change(node: Node) -> Int {
+  max(size_in(node, :now) - size_in(node, :before), size_in(node, :before) - size_in(node, :now))
+}
+
+// Whether `a` is likelier than `b` to be a name that their file has in both scans.
+spec fn is_likelier(a: Node, b: Node) -> Bool {
+  if keeps_inode(a) != keeps_inode(b) { return keeps_inode(a) }
+  if is_ever_only_name(a) != is_ever_only_name(b) { return is_ever_only_name(a) }
+  if is_in_both_scans(a) != is_in_both_scans(b) { return is_in_both_scans(a) }
+  is_in_both_scans(a) and size_change(a) < size_change(b)
+}
+
+// Of two names that are equally likely, the first is preferred.
+pub spec fn is_preferred(nodes: [Node], at: Int, other: Int) -> Bool {
+  0 <= at < nodes.size
+    and 0 <= other < nodes.size
+    and if at <= other {
+      not is_likelier(nodes[other], nodes[at])
+    } else {
+      is_likelier(nodes[at], nodes[other])
+    }
+}
+
+// A linked file counts under the name that's preferred to each of its other matching names.
+pub spec fn counts_preferred_names(
+  nodes: [Node],
+  is_match: [Bool],
+  era: Era,
+  is_counted: [Bool],
+) -> Bool {
+  is_match.size == nodes.size and is_counted.size == nodes.size and every at in 0..nodes.size {
+    if is_counted[at] and inode_in(nodes[at], era) is some(inode) {
+      every other in 0..nodes.size {
+        if is_match[other] and inode_in(nodes[other], era) == inode {
+          is_preferred(nodes, at, other)
+        }
+      }
+    }
+  }
+}
+
 // Returns whether each node's bytes count in one scan. Only the names that match are candidates, so
 // a filter finds a file by any of its names.
 //
@@ -65,6 +126,7 @@ pub spec fn counts_each_file_once(
 pub fn counted_names(nodes: [Node], is_match: [Bool], era: Era) -> List<Bool> {
   require is_match.size == nodes.size
   claim counts_each_file_once(nodes, is_match, era, result)
+  claim counts_preferred_names(nodes, is_match, era, result)
 
   var owners = Map<Inode, Size>()
   for at, node in nodes {
@@ -73,7 +135,9 @@ pub fn counted_names(nodes: [Node], is_match: [Bool], era: Era) -> List<Bool> {
     }
 
     invariant every seen in 0..at {
-      if is_match[seen] and inode_in(nodes[seen], era) is some(inode) { owners.has(inode) }
+      if is_match[seen] and inode_in(nodes[seen], era) is some(inode) {
+        owners.get(inode) is some(owner) and is_preferred(nodes, owner, seen)
+      }
     }
 
     if not is_match[at] { continue }

@@ -1,6 +1,8 @@
 // The totals of every node in a tree, for the files that match a filter.
+part growth
+
 import ./filter { Filter }
-import ./links
+import ./links { inode_in, is_file_in, size_in }
 import ./sums { Sums }
 import ./tree { Era, Node, Tree }
 
@@ -9,16 +11,13 @@ type Measure { is_counted: List<Bool>, bytes: Sums, gaps: Sums }
 
 spec fn Measure.describes(self, nodes: [Node], is_match: [Bool], era: Era) -> Bool {
   links.counts_each_file_once(nodes, is_match, era, @is_counted)
+    and links.counts_preferred_names(nodes, is_match, era, @is_counted)
     and @bytes.amounts.size == nodes.size
     and @gaps.amounts.size == nodes.size
     and every at in 0..nodes.size {
       @bytes.amounts[at] == (if @is_counted[at] { size_in(nodes[at], era) } else { 0 })
         and @gaps.amounts[at] == (if may_hide_bytes(nodes[at], is_match[at], era) { 1 } else { 0 })
     }
-}
-
-pub spec fn size_in(node: Node, era: Era) -> Int {
-  if node.content(era) is some(:file(file)) { file.bytes } else { 0 }
 }
 
 pub spec fn may_hide_bytes(node: Node, is_match: Bool, era: Era) -> Bool {
@@ -164,18 +163,4 @@ pub proof fn growth_is_sum_of_entries(totals: Tally, folder: Size) {
 
   folder_is_sum_of_entries(totals, folder, :now)
   folder_is_sum_of_entries(totals, folder, :before)
-}
-
-// A matching file with one name adds its size if it appeared, and subtracts it if it vanished.
-pub proof fn appearing_and_vanishing_count(totals: Tally, at: Size) {
-  require at < totals.tree.nodes.size and totals.tree.ends[at] == at + 1 and totals.is_match[at]
-
-  spec node = totals.tree.nodes[at]
-  claim if node.before is none and node.now is some(:file(file)) and file.inode is none {
-    totals.increase(at) == file.bytes
-  }
-
-  claim if node.now is none and node.before is some(:file(file)) and file.inode is none {
-    totals.increase(at) == -file.bytes
-  }
 }

@@ -1,0 +1,79 @@
+// What files add to the growth as they appear, vanish, and gain or lose hard links.
+part of tally
+
+// What one name adds to the growth of each folder above it.
+pub spec fn Tally.contribution(self, at: Int) -> Int { @share(at, :now) - @share(at, :before) }
+
+// A node's growth is what the names at and below it add.
+pub proof fn growth_is_sum_of_contributions(totals: Tally, at: Size) {
+  require at < totals.tree.nodes.size
+  claim totals.increase(at)
+    == range_list(at, totals.tree.ends[at]).sum(below => totals.contribution(below))
+}
+
+// A matching file with one name adds its size if it appeared, and subtracts it if it vanished.
+pub proof fn appearing_and_vanishing_count(totals: Tally, at: Size) {
+  require at < totals.tree.nodes.size and totals.tree.ends[at] == at + 1 and totals.is_match[at]
+
+  spec node = totals.tree.nodes[at]
+  claim if node.before is none and node.now is some(:file(file)) and file.inode is none {
+    totals.increase(at) == file.bytes
+  }
+
+  claim if node.now is none and node.before is some(:file(file)) and file.inode is none {
+    totals.increase(at) == -file.bytes
+  }
+}
+
+// The linked file that one scan has at `kept` is there in the other too, with the same size. Its
+// inode number isn't some other file's, as it could be on a second disk or after being reused.
+spec fn stayed_at(nodes: [Node], kept: Int, era: Era) -> Bool {
+  node = nodes.get(kept) else return false
+  inode = inode_in(node, era) else return false
+  (links.keeps_inode(node) or links.is_ever_only_name(node))
+    and size_in(node, :now) == size_in(node, :before)
+    and every other in nodes {
+      (inode_in(other, :now)?.number != inode.number
+          or inode_in(other, :now) == inode_in(node, :now))
+        and (inode_in(other, :before)?.number != inode.number
+          or inode_in(other, :before) == inode_in(node, :before))
+    }
+}
+
+// A new link to an old file isn't growth, whatever it replaced: while a file keeps its size and one
+// matching name, none of the names that it has now adds anything.
+pub proof fn new_link_is_not_growth(totals: Tally, kept: Size, name: Size) {
+  spec nodes = totals.tree.nodes
+
+  require stayed_at(nodes, kept, :now) and totals.is_match[kept]
+  require name < nodes.size and inode_in(nodes[name], :now) == inode_in(nodes[kept], :now)
+
+  claim totals.contribution(name) <= 0
+}
+
+// Nor is a removed link a loss, under any of the names that the file had.
+pub proof fn removed_link_is_not_loss(totals: Tally, kept: Size, name: Size) {
+  spec nodes = totals.tree.nodes
+
+  require stayed_at(nodes, kept, :before) and totals.is_match[kept]
+  require name < nodes.size and inode_in(nodes[name], :before) == inode_in(nodes[kept], :before)
+
+  claim totals.contribution(name) >= 0
+}
+
+// A file that's down to one name shows no change there, if its other names are gone or are now
+// links to other files.
+pub proof fn last_name_is_not_growth(totals: Tally, kept: Size) {
+  spec nodes = totals.tree.nodes
+
+  require stayed_at(nodes, kept, :before) and totals.is_match[kept]
+  require every other in 0..nodes.size {
+    if other != kept and inode_in(nodes[other], :before) == inode_in(nodes[kept], :before) {
+      not links.is_ever_only_name(nodes[other])
+    }
+  }
+
+  require inode_in(nodes[kept], :now) is none
+
+  claim totals.contribution(kept) == 0
+}
