@@ -25,6 +25,46 @@ pub proof fn appearing_and_vanishing_count(totals: Tally, at: Size) {
   }
 }
 
+// Whether `name` is a matching name of one scan's linked file.
+spec fn Tally.is_link(self, name: Int, inode: Inode, era: Era) -> Bool {
+  0 <= name < @tree.nodes.size and @is_match[name] and inode_in(@tree.nodes[name], era) == inode
+}
+
+// A file with hard links does the same, once for all of its names. They could only disagree about
+// its size if it was written during the scan.
+pub proof fn linked_file_appears_and_vanishes(totals: Tally, inode: Inode, size: Int, era: Era) {
+  spec nodes = totals.tree.nodes
+  spec names = range_list(0, nodes.size)
+
+  require any name in 0..nodes.size { totals.is_link(name, inode, era) }
+  require every name in 0..nodes.size {
+    if totals.is_link(name, inode, era) {
+      size_in(nodes[name], era) == size and not links.is_in_both_scans(nodes[name])
+    }
+  }
+
+  spec growth =
+    names.sum(name => if totals.is_link(name, inode, era) { totals.contribution(name) } else { 0 })
+  claim growth == if era is :now { size } else { -size }
+
+  prove any name in 0..nodes.size {
+    totals.is_link(name, inode, era) and totals.is_counted(name, era)
+  }
+
+  prove every owner in 0..nodes.size {
+    if totals.is_link(owner, inode, era) and totals.is_counted(owner, era) {
+      growth == totals.contribution(owner)
+    }
+  } by {
+    sum_differs_at(
+      names,
+      owner,
+      name => if totals.is_link(name, inode, era) { totals.contribution(name) } else { 0 },
+      _ => 0,
+    )
+  }
+}
+
 // The linked file that one scan has at `kept` is there in the other too, with the same size. Its
 // inode number isn't some other file's, as it could be on a second disk or after being reused.
 spec fn stayed_at(nodes: [Node], kept: Int, era: Era) -> Bool {

@@ -3,6 +3,7 @@ part growth
 
 import ./filter { Filter }
 import ./links { inode_in, is_file_in, size_in }
+import ./scan { Inode }
 import ./sums { Sums }
 import ./tree { Era, Node, Tree }
 

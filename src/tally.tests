@@ -111,6 +111,13 @@ test "growth includes what appeared and subtracts what vanished" {
   expect totals.growths(["", "a", "a/gone", "a/new", "b"]) == [2798, 2805, -200, 3000, -7]
 }
 
+test "a linked file that appeared or vanished counts once" {
+  without: List<Str> = ["a/kept 10"]
+  linked: List<Str> = ["a/kept 10", "b/x 200 link 1", "b/y 200 link 1", "c/z 200 link 1"]
+  expect tally_of(without, linked).growths(["", "a", "b", "c"]) == [200, 0, 200, 0]
+  expect tally_of(linked, without).growths(["", "a", "b", "c"]) == [-200, 0, -200, 0]
+}
+
 test "an unreadable folder marks every total above it, whatever the filter" {
   lines: List<Str> = ["a/b/locked unreadable_folder", "a/c/x 1", "d/x 1"]
   expect tally_of([], lines, each("", ".mp4")).incomplete_paths() == ["", "a", "a/b", "a/b/locked"]
