@@ -20,9 +20,15 @@ fn Outline.add(edit self, depth: Size, name: [u8], content: Content) {
   @entries.push(Entry { depth, name, content })
 }
 
+// The position of the folder's latest entry, if it has this name.
+fn Outline.find_latest(self, depth: Size, name: [u8]) -> Size? {
+  at = try @branch.get(depth)
+  if @entries[at].name == name { at } else { none }
+}
+
 // A walk may fail on a folder that it has already reported, or on one that it couldn't examine.
 fn Outline.mark_unreadable(edit self, depth: Size, name: [u8]) {
-  if @branch.get(depth) is some(at) and @entries[at].name == name {
+  if @find_latest(depth, name) is some(at) {
     @entries[at].content = :unreadable_folder
   } else {
     @add(depth, name, :unreadable_folder)
@@ -59,6 +65,8 @@ pub fn scan_folder(path: Path, reach: Reach, on_progress: fn(Size) fails io.Erro
   file_trees.walk_in(top, entry => {
     on_progress(outline.entries.size)
     match entry.event {
+      // A name that's removed and made again while its folder is being listed can be listed twice.
+      :found(_) if outline.find_latest(entry.depth, entry.name) is not none => return :skip
       :found(:folder) => {
         if reach is :one_disk and file_trees.metadata_of(entry)?.device != device {
           outline.add(entry.depth, entry.name, :other_disk)

@@ -1,4 +1,5 @@
 import system { FakeDisk }
+import unix
 
 with Fs, Disk, FileInfo, FileControl = FakeDisk.new()
 
@@ -71,4 +72,47 @@ test "the top has to be a folder that can be read" {
   write("t/a", 1)
   file_details.chmod("t", 0)
   expect outline() fails io.Error { reason: :denied, .. }
+}
+
+test "a name that's listed twice counts once" {
+  write("t/a/x", 512)
+  write("t/b", 512)
+  a = unix.Entry { name: "a", kind: :folder }
+  b = unix.Entry { name: "b", kind: :file }
+  FileInfo.read_folder.answer_next(:ok([b, a, b, a]))
+  expect outline() == ["a folder", " x 512", "b 512"]
+}
+
+test "whichever read fails, the scan fails or marks just what it missed" {
+  for path in ["a/b/x", "a/z", "c"] { write("t/{path}", 512) }
+  var outcomes = Set<Text>()
+  for call in 0..30 {
+    Fs.failing_calls = [call]
+    outcomes.add((outline() catch io.Error { .. } { ["failed"] }).join(","))
+  }
+
+  expect outcomes == Set.of([
+    "failed",
+    "a unreadable_folder,c 512",
+    "a folder, b unreadable_folder, z 512,c 512",
+    "a folder, b folder,  x unreadable_file, z 512,c 512",
+    "a folder, b folder,  x 512, z unreadable_file,c 512",
+    "a folder, b folder,  x 512, z 512,c unreadable_file",
+    "a folder, b folder,  x 512, z 512,c 512",
+  ])
+}
+
+// The walk closes the folders that are far above it, and gives up on one that has changed since.
+test "a folder that changes while the scan is deep inside it is marked" {
+  write("t/a/{"d/".repeat(100)}x", 512)
+  write("t/a/missed", 512)
+  write("t/b", 512)
+  entries = scan_folder("t", :one_disk, count => if count == 100 {
+    Fs.time += 1_000_000_000
+    io.save("t/a/added", "")
+  }).entries
+
+  expect entries[1].content is :unreadable_folder
+  expect entries.filter(entry => entry.content is :file(_)).map(file => file.name.utf8_lossy())
+    == ["x", "b"]
 }
