@@ -50,7 +50,11 @@ pub fn History.save(self, today: Scan) {
 }
 
 pub fn History.load(self, taken: Moment) -> Scan {
-  decode(io.read("{@folder}/{file_name(taken)}")) else fail Damaged {}
+  claim if succeeds { scan.is_in_order(result.entries) }
+
+  saved = decode(io.read("{@folder}/{file_name(taken)}")) else fail Damaged {}
+  if not scan.is_in_order(saved.entries) { fail Damaged {} }
+  saved
 }
 
 // A file is the scan's bytes and then their checksum, since a changed size would still decode.

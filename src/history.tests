@@ -63,6 +63,13 @@ test "a file that's cut short, or has any bit changed, is refused" {
   }
 }
 
+test "a scan that has a name twice is refused, though its checksum is right" {
+  home = history_of("/home")
+  once = scan_at(1, "a 1")
+  home.save(Scan { taken: once.taken, entries: once.entries + once.entries[1..] })
+  expect home.load(once.taken) fails Damaged {}
+}
+
 test "whatever fails during a save, the old scan is kept, and no part of a scan is listed" {
   home = history_of("/home")
   home.save(scan_at(1))

@@ -1,5 +1,6 @@
 // What a folder tree held at one time.
 import bytes { Bytes }
+import ./outline
 
 pub type ByteCount = Int where it >= 0
 
@@ -39,6 +40,38 @@ fn is_outline(entries: [Entry]) -> Bool {
     previous = entries[at - 1]
     deepest = if previous.content.is_folder() { previous.depth + 1 } else { previous.depth }
     if not 1 <= entries[at].depth <= deepest { return false }
+  }
+
+  true
+}
+
+// Whether each folder's names are in order, with none repeated, below a top folder that has no
+// name. Only then can two scans be paired in one pass. This isn't in Scan's `where`, since a saved
+// type's rule can't be narrowed.
+pub fn is_in_order(entries: [Entry]) -> Bool {
+  claim if result { outline.are_in_place(entries) }
+
+  [top, ..] = entries else return true
+  if top.depth != 0 or not top.name.is_empty() or not top.content.is_folder() { return false }
+
+  var branch: List<Size> = [0]  // the previous entry, after the folders above it
+  for at in 1..entries.size {
+    invariant every seen in 0..at { outline.is_in_place(entries, seen) }
+    invariant branch.size == outline.path_of(entries, at - 1).size
+    invariant every level, above in branch {
+      above < at and outline.step_of(entries[above]) == outline.path_of(entries, at - 1)[level]
+    }
+
+    invariant every level in 0..branch.size - 1 {
+      outline.path_of(entries, at - 1)[level].is_folder
+    }
+
+    entry = entries[at]
+    if not 1 <= entry.depth <= branch.size { return false }
+    if not entries[branch[entry.depth - 1]].content.is_folder() { return false }
+    if branch.get(entry.depth) is some(last) and entries[last].name >= entry.name { return false }
+    branch.truncate(entry.depth)
+    branch.push(at)
   }
 
   true

@@ -70,6 +70,7 @@ pub spec fn holds_scan(nodes: [Node], era: Era, entries: [Entry]) -> Bool {
 
 // Takes the entries of two scans. `before` is empty if there's no saved scan.
 pub fn Tree.new(now: [Entry], before: [Entry]) -> Tree {
+  require scan.is_in_order(now) and scan.is_in_order(before)
   claim holds_scan(result.nodes, :now, now) and holds_scan(result.nodes, :before, before)
 
   var nodes = merge(now, before)

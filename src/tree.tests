@@ -54,7 +54,12 @@ test "each path of either scan is one node, under its own folder" (now: [Item], 
 }
 
 test "a tree can be far deeper than a stack" {
-  chain = List.filled_by(200_000, depth => Entry { depth, name: ['a'], content: :folder })
+  chain = List.filled_by(200_000, depth => Entry {
+    depth,
+    name: List.filled(min(depth, 1), u8('a')),
+    content: :folder,
+  })
+
   merged = Tree.new(chain, chain[..100_000])
   expect merged.nodes.size == 200_000 and merged.children(top) == [1]
 }
