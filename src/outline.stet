@@ -39,3 +39,28 @@ pub spec fn is_in_place(entries: [Entry], at: Int) -> Bool {
     and path_of(entries, at)[0] == Step { name: [], is_folder: true }
     and follows(path_of(entries, at - 1), path_of(entries, at))
 }
+
+// The same, of paths that are written out.
+pub spec fn is_listing(paths: [List<Step>]) -> Bool {
+  every at in 0..paths.size {
+    follows(path_before(paths, at), paths[at])
+      and paths[at][0] == Step { name: [], is_folder: true }
+  }
+}
+
+pub spec fn path_before(paths: [List<Step>], at: Int) -> [Step] {
+  if 0 < at <= paths.size { paths[at - 1] } else { [] }
+}
+
+// Whether a path is at or below another.
+pub spec fn is_within(path: [Step], outer: [Step]) -> Bool {
+  outer.size <= path.size and every level in 0..outer.size { path[level] == outer[level] }
+}
+
+// The two paths part at `level`, where `a` has the earlier step.
+pub spec fn parts_at(a: [Step], b: [Step], level: Int) -> Bool {
+  0 <= level < a.size
+    and level < b.size
+    and is_before(a[level], b[level])
+    and every above in 0..level { a[above] == b[above] }
+}

@@ -1,4 +1,8 @@
 // Two scans laid over each other, with one node for each path that's in either.
+part tree_paths
+
+import ./origin { Origin, Placement }
+import ./outline { Step, path_of }
 import ./scan { Content, Entry }
 
 // Which scan: today's, or the saved one.
@@ -26,8 +30,25 @@ pub fn Node.is_folder(self) -> Bool {
 pub const top = 0
 
 // The nodes are in outline order, so all that's below the node at `at` is in `at + 1..ends[at]`.
-pub type Tree { pub readonly nodes: List<Node>, pub readonly ends: List<Size> }
+pub type Tree {
+  pub readonly nodes: List<Node>,
+  pub readonly ends: List<Size>,
+  pub readonly origin: ProofOnly<Origin>,
+}
   claim are_ends(@nodes.map(node => node.depth), @ends)
+  claim origin.has_paths(@nodes, @origin.paths)
+  claim origin.places_scan(@nodes, @origin.paths, :now, @origin.now)
+  claim origin.places_scan(@nodes, @origin.paths, :before, @origin.before)
+
+pub spec fn Tree.path(self, at: Int) -> [Step] { @origin.paths.get(at) else [] }
+
+// The scan that the tree was made from.
+pub spec fn Tree.entries(self, era: Era) -> [Entry] { @origin.placement(era).entries }
+
+// The node of one of that scan's entries.
+pub spec fn Tree.place(self, i: Int, era: Era) -> Int {
+  @origin.placement(era).places.get(i) else -1
+}
 
 // Each node's range has the deeper nodes that follow it, and stops at the first that isn't deeper.
 pub spec fn are_ends(depths: [Int], ends: [Size]) -> Bool {
@@ -72,11 +93,13 @@ pub spec fn holds_scan(nodes: [Node], era: Era, entries: [Entry]) -> Bool {
 pub fn Tree.new(now: [Entry], before: [Entry]) -> Tree {
   require scan.is_in_order(now) and scan.is_in_order(before)
   claim holds_scan(result.nodes, :now, now) and holds_scan(result.nodes, :before, before)
+  claim result.entries(:now) == now and result.entries(:before) == before
 
-  var nodes = merge(now, before)
+  merged = merge(now, before)
+  var nodes = take merged.nodes
   ends = ends_of(nodes)
   mark_unseen(edit nodes, ends)
-  Tree { nodes, ends }
+  Tree { nodes, ends, origin: merged.origin }
 }
 
 // The positions of a folder's own entries.
@@ -111,31 +134,76 @@ fn comes_first(a: Entry, b: Entry) -> Bool {
   a.content.is_folder() and not b.content.is_folder()
 }
 
-fn merge(now: [Entry], before: [Entry]) -> List<Node> {
-  claim holds_scan(result, :now, now) and holds_scan(result, :before, before)
+type Merged { nodes: List<Node>, origin: ProofOnly<Origin> }
+
+fn merge(now: [Entry], before: [Entry]) -> Merged {
+  proved require outline.are_in_place(now) and outline.are_in_place(before)
+  claim holds_scan(result.nodes, :now, now) and holds_scan(result.nodes, :before, before)
+  claim result.origin.now.entries == now and result.origin.before.entries == before
+  claim origin.has_paths(result.nodes, result.origin.paths)
+  claim origin.places_scan(result.nodes, result.origin.paths, :now, result.origin.now)
+  claim origin.places_scan(result.nodes, result.origin.paths, :before, result.origin.before)
+  claim origin.has_no_more(result.nodes, :now, result.origin.now.places)
+  claim origin.has_no_more(result.nodes, :before, result.origin.before.places)
 
   var nodes = List<Node>(), i = 0, j = 0
+  spec var paths: List<List<Step>> = []
+  spec var now_places: List<Int> = []
+  spec var before_places: List<Int> = []
   while i < now.size or j < before.size {
     invariant 0 <= i <= now.size and holds_scan(nodes, :now, now[..i])
     invariant 0 <= j <= before.size and holds_scan(nodes, :before, before[..j])
+    invariant now_places.size == i and before_places.size == j and paths.size == nodes.size
+    invariant i == now.size
+      or outline.follows(outline.path_before(paths, paths.size), path_of(now, i))
+    invariant j == before.size
+      or outline.follows(outline.path_before(paths, paths.size), path_of(before, j))
+    invariant origin.has_paths(nodes, paths)
+    invariant origin.are_placed(nodes, paths, :now, now, now_places)
+    invariant origin.are_placed(nodes, paths, :before, before, before_places)
+    invariant origin.has_no_more(nodes, :now, now_places)
+    invariant origin.has_no_more(nodes, :before, before_places)
 
     has_both = i < now.size and j < before.size
     is_new = j == before.size or (has_both and comes_first(now[i], before[j]))
     is_gone = i == now.size or (has_both and comes_first(before[j], now[i]))
+    prove i == now.size or outline.is_in_place(now, i)
+    prove j == before.size or outline.is_in_place(before, j)
+    prove i + 1 >= now.size or outline.is_in_place(now, i + 1)
+    prove j + 1 >= before.size or outline.is_in_place(before, j + 1)
+    prove if has_both and is_new { outline.follows(path_of(now, i), path_of(before, j)) }
+    prove if has_both and is_gone { outline.follows(path_of(before, j), path_of(now, i)) }
+    prove if not is_new and not is_gone { path_of(before, j) == path_of(now, i) }
     if is_new {
+      spec paths += [path_of(now, i)]
+      spec now_places += [nodes.size]
       nodes.push(node_at(now[i], now[i].content, none))
       i += 1
     } else if is_gone {
+      spec paths += [path_of(before, j)]
+      spec before_places += [nodes.size]
       nodes.push(node_at(before[j], none, before[j].content))
       j += 1
     } else {
+      spec paths += [path_of(now, i)]
+      spec now_places += [nodes.size]
+      spec before_places += [nodes.size]
       nodes.push(node_at(now[i], now[i].content, before[j].content))
       i += 1
       j += 1
     }
   }
 
-  nodes
+  Merged {
+    nodes,
+    origin: proof_only(
+      Origin {
+        paths,
+        now: Placement { entries: now, places: now_places },
+        before: Placement { entries: before, places: before_places },
+      }
+    ),
+  }
 }
 
 fn node_at(entry: Entry, now: Content?, before: Content?) -> Node {
@@ -171,6 +239,14 @@ spec fn is_kept(node: Node, marked: Node, era: Era) -> Bool {
     or (entry_in(node, era) is none and only_file(entry_in(marked, era)) is none)
 }
 
+spec fn is_filled_in(node: Node, marked: Node) -> Bool {
+  unseen: Content = if node.is_folder() { :unreadable_folder } else { :unreadable_file }
+  marked.depth == node.depth
+    and marked.name == node.name
+    and (marked.now == node.now or (node.now is none and marked.now == unseen))
+    and (marked.before == node.before or (node.before is none and marked.before == unseen))
+}
+
 // What a scan lacks in a folder that it couldn't read may have been there all the same. So it
 // counts as unreadable, and not as new or gone.
 fn mark_unseen(edit nodes: [Node], ends: [Size]) {
@@ -179,6 +255,8 @@ fn mark_unseen(edit nodes: [Node], ends: [Size]) {
   claim every at in 0..nodes.size {
     is_kept((old nodes)[at], nodes[at], :now) and is_kept((old nodes)[at], nodes[at], :before)
   }
+
+  claim every at in 0..nodes.size { is_filled_in((old nodes)[at], nodes[at]) }
 
   for folder in 0..nodes.size {
     hides_now = nodes[folder].now is some(:unreadable_folder)

@@ -1,0 +1,58 @@
+// Ties each node of a tree to a path, and to what the two scans have there. This is only for
+// claims.
+import ./outline { Step, follows, path_of }
+import ./scan { Entry }
+import ./tree { Era, Node }
+
+// One scan's entries, and the position of each one's node.
+pub spec data Placement { entries: List<Entry>, places: List<Int> }
+
+pub spec data Origin { paths: List<List<Step>>, now: Placement, before: Placement }
+
+pub spec fn Origin.placement(self, era: Era) -> Placement {
+  if era is :now { @now } else { @before }
+}
+
+// The nodes are an outline with these paths.
+pub spec fn has_paths(nodes: [Node], paths: [List<Step>]) -> Bool {
+  paths.size == nodes.size
+    and outline.is_listing(paths)
+    and every at in 0..nodes.size { has_path(nodes[at], paths[at]) }
+}
+
+// A node is in at least one scan, and is a folder in both or in neither.
+pub spec fn has_path(node: Node, path: [Step]) -> Bool {
+  path.size == node.depth + 1
+    and path[node.depth].name == node.name
+    and (node.now is not none or node.before is not none)
+    and (node.now is none or node.now?.is_folder() == path[node.depth].is_folder)
+    and (node.before is none or node.before?.is_folder() == path[node.depth].is_folder)
+}
+
+// The first entries of a scan each have a node of their own, with their path and their content.
+pub spec fn are_placed(
+  nodes: [Node],
+  paths: [List<Step>],
+  era: Era,
+  entries: [Entry],
+  places: [Int],
+) -> Bool {
+  paths.size == nodes.size
+    and places.size <= entries.size
+    and places.strictly_sorted((a, b) => a < b)
+    and every i in 0..places.size {
+      0 <= places[i] < nodes.size
+        and paths[places[i]] == path_of(entries, i)
+        and nodes[places[i]].content(era) == entries[i].content
+    }
+}
+
+pub spec fn places_scan(nodes: [Node], paths: [List<Step>], era: Era, scanned: Placement) -> Bool {
+  scanned.places.size == scanned.entries.size
+    and are_placed(nodes, paths, era, scanned.entries, scanned.places)
+}
+
+// The other nodes have nothing in that scan.
+pub spec fn has_no_more(nodes: [Node], era: Era, places: [Int]) -> Bool {
+  every at in 0..nodes.size { nodes[at].content(era) is none or places.has(at) }
+}
