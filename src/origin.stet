@@ -56,3 +56,9 @@ pub spec fn places_scan(nodes: [Node], paths: [List<Step>], era: Era, scanned: P
 pub spec fn has_no_more(nodes: [Node], era: Era, places: [Int]) -> Bool {
   every at in 0..nodes.size { nodes[at].content(era) is none or places.has(at) }
 }
+
+pub spec fn has_no_more_files(nodes: [Node], era: Era, places: [Int]) -> Bool {
+  every at in 0..nodes.size {
+    nodes[at].content(era) is not some(:file(_)) or places.has(at)
+  }
+}

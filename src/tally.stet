@@ -1,9 +1,10 @@
 // The totals of every node in a tree, for the files that match a filter.
-part growth
+part by_path, growth
 
 import ./filter { Filter }
 import ./links { inode_in, is_file_in, size_in }
-import ./scan { Inode }
+import ./outline { is_within, path_of }
+import ./scan { Entry, Inode }
 import ./sums { Sums }
 import ./tree { Era, Node, Tree }
 
@@ -61,7 +62,7 @@ pub type Tally {
   claim @matches.amounts.size == @tree.nodes.size
 
 pub fn Tally.new(merged: Frozen<Tree>, wanted: Filter) -> Tally {
-  claim result.tree == merged
+  claim identical(result.tree, merged)
   claim result.is_match
     == merged.nodes.map(node => not node.is_folder() and wanted.matches(node.name))
 

@@ -39,6 +39,8 @@ pub type Tree {
   claim origin.has_paths(@nodes, @origin.paths)
   claim origin.places_scan(@nodes, @origin.paths, :now, @origin.now)
   claim origin.places_scan(@nodes, @origin.paths, :before, @origin.before)
+  claim origin.has_no_more_files(@nodes, :now, @origin.now.places)
+  claim origin.has_no_more_files(@nodes, :before, @origin.before.places)
 
 pub spec fn Tree.path(self, at: Int) -> [Step] { @origin.paths.get(at) else [] }
 

@@ -62,6 +62,19 @@ pub proof fn path_has_one_node(merged: Tree, a: Int, b: Int) {
   range_is_path(merged, b, a)
 }
 
+// Each entry of a scan has a node with its path, its name and its content.
+pub proof fn entry_has_its_node(merged: Tree, i: Int, era: Era) {
+  spec entries = merged.entries(era)
+
+  require 0 <= i < entries.size
+
+  spec at = merged.place(i, era)
+  claim 0 <= at < merged.nodes.size and merged.path(at) == path_of(entries, i)
+  claim merged.nodes[at].content(era) == entries[i].content
+  claim merged.nodes[at].name == entries[i].name
+  claim merged.nodes[at].is_folder() == entries[i].content.is_folder()
+}
+
 // Two entries are paired exactly when they have the same path.
 pub proof fn pairs_by_path(merged: Tree, i: Int, j: Int) {
   require 0 <= i < merged.entries(:now).size and 0 <= j < merged.entries(:before).size
