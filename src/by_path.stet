@@ -98,6 +98,55 @@ pub proof fn total_is_what_scan_holds(totals: Tally, at: Size, era: Era) {
     == totals.total(at, era)
 }
 
+// One of a scan's entries is at or below the node's path, and may hide bytes that would count.
+spec fn Tally.is_gap_under(self, at: Int, i: Int, era: Era) -> Bool {
+  entries = @tree.entries(era)
+  entry = entries.get(i) else return false
+  is_within(path_of(entries, i), @tree.path(at))
+    and (entry.content is :unreadable_folder
+      or (entry.content is :unreadable_file and @matches_entry(i, era)))
+}
+
+// A total is incomplete exactly if the scan couldn't read something at or below its path, or never
+// reached that path because of an unreadable folder. A file only matters if it matches.
+pub proof fn incomplete_is_what_scan_missed(totals: Tally, at: Size, era: Era) {
+  require at < totals.tree.nodes.size
+
+  spec entries = totals.tree.entries(era)
+  spec could_count = totals.tree.nodes[at].is_folder() or totals.is_match[at]
+  spec is_gap_below = any i in 0..entries.size { totals.is_gap_under(at, i, era) }
+  spec is_unseen = could_count and outline.is_unseen(entries, totals.tree.path(at))
+  claim totals.has_gap(at, era) == (is_gap_below or is_unseen)
+
+  spec merged = totals.tree.value
+  spec places = merged.origin.placement(era).places
+  prove every i in 0..entries.size {
+    totals.is_gap_under(at, i, era)
+      == (at <= places[i] < merged.ends[at]
+        and may_hide_bytes(merged.nodes[places[i]], totals.is_match[places[i]], era))
+  } by {
+    tree.entry_has_its_node(merged, i, era)
+    tree.range_is_path(merged, at, places[i])
+  }
+
+  tree.unseen_is_marked(merged, at, era)
+  tree.only_folders_hold_entries(merged, at)
+  prove if is_unseen { may_hide_bytes(merged.nodes[at], totals.is_match[at], era) }
+  prove every below in at + 1..merged.ends[at] {
+    if not places.has(below) and merged.nodes[below].content(era) is not none {
+      is_gap_below or is_unseen
+    }
+  } by {
+    tree.unseen_is_marked(merged, below, era)
+    tree.range_is_path(merged, at, below)
+    prove every i in 0..entries.size {
+      if outline.hides(entries, i, merged.path(below)) {
+        totals.is_gap_under(at, i, era) or outline.hides(entries, i, merged.path(at))
+      }
+    }
+  }
+}
+
 spec fn Tally.share_within(self, at: Int, below: Int, era: Era) -> Int {
   if at <= below < (@tree.ends.get(at) else at) { @share(below, era) } else { 0 }
 }

@@ -64,3 +64,19 @@ pub spec fn parts_at(a: [Step], b: [Step], level: Int) -> Bool {
     and is_before(a[level], b[level])
     and every above in 0..level { a[above] == b[above] }
 }
+
+// The scan lacks the path, and the nearest entry that it has above it is an unreadable folder.
+pub spec fn is_unseen(entries: [Entry], path: [Step]) -> Bool {
+  any i in 0..entries.size { hides(entries, i, path) }
+}
+
+pub spec fn hides(entries: [Entry], i: Int, path: [Step]) -> Bool {
+  folder = path_of(entries, i)
+  0 <= i < entries.size
+    and entries[i].content is :unreadable_folder
+    and is_within(path, folder)
+    and folder.size < path.size
+    and every j in 0..entries.size {
+      if is_within(path, path_of(entries, j)) { path_of(entries, j).size <= folder.size }
+    }
+}

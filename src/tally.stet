@@ -89,6 +89,12 @@ pub spec fn Tally.total(self, at: Int, era: Era) -> Int {
 
 pub spec fn Tally.increase(self, at: Int) -> Int { @total(at, :now) - @total(at, :before) }
 
+pub spec fn Tally.has_gap(self, at: Int, era: Era) -> Bool {
+  0 <= at < @tree.nodes.size and any below in at..@tree.ends[at] {
+    may_hide_bytes(@tree.nodes[below], @is_match[below], era)
+  }
+}
+
 fn Tally.measure(self, era: Era) -> read Measure {
   match era {
     :now => @now
@@ -115,8 +121,7 @@ pub fn Tally.growth(self, at: Size) -> Int {
 // Whether something at or below the node couldn't be read, so that it may hold more.
 pub fn Tally.is_incomplete(self, at: Size, era: Era) -> Bool {
   require at < @tree.nodes.size
-  claim result
-    == any below in at..@tree.ends[at] { may_hide_bytes(@tree.nodes[below], @is_match[below], era) }
+  claim result == @has_gap(at, era)
 
   @measure(era).gaps.between(at, @tree.ends[at]) > 0
 }

@@ -39,8 +39,8 @@ pub type Tree {
   claim origin.has_paths(@nodes, @origin.paths)
   claim origin.places_scan(@nodes, @origin.paths, :now, @origin.now)
   claim origin.places_scan(@nodes, @origin.paths, :before, @origin.before)
-  claim origin.has_no_more_files(@nodes, :now, @origin.now.places)
-  claim origin.has_no_more_files(@nodes, :before, @origin.before.places)
+  claim origin.marks_unseen(@nodes, @ends, :now, @origin.now.places)
+  claim origin.marks_unseen(@nodes, @ends, :before, @origin.before.places)
 
 pub spec fn Tree.path(self, at: Int) -> [Step] { @origin.paths.get(at) else [] }
 
@@ -61,6 +61,13 @@ pub spec fn is_end(depths: [Int], at: Int, end: Int) -> Bool {
   0 <= at < end <= depths.size
     and (end == depths.size or depths[end] <= depths[at])
     and every below in at + 1..end { depths[below] > depths[at] }
+}
+
+// `at` is in the folder's range, and not in that of anything below it.
+pub spec fn is_child(ends: [Size], folder: Int, at: Int) -> Bool {
+  0 <= folder < at < ends.size
+    and at < ends[folder]
+    and every between in folder + 1..at { ends[between] <= at }
 }
 
 // The children's ranges follow one another, and together are all that's below the folder.
@@ -116,11 +123,22 @@ pub fn Tree.children(self, folder: Size) -> List<Size> {
 fn children_in(ends: [Size], folder: Size) -> List<Size> {
   proved require folder < ends.size and folder < ends[folder] <= ends.size
   proved require every at in folder + 1..ends[folder] { at < ends[at] <= ends[folder] }
+  proved require every at in folder + 1..ends[folder] {
+    every below in at + 1..ends[at] { ends[below] <= ends[at] }
+  }
+
   claim are_children(ends, folder, result)
+  claim every at in 0..ends.size { result.has(at) == is_child(ends, folder, at) }
+  claim result.strictly_sorted((a, b) => a < b)
   claim every at in result { folder < at < ends[folder] }
 
   var children = List<Size>(), at: Size = folder + 1
   while at < ends[folder] {
+    invariant every between in folder + 1..at { ends[between] <= at }
+    invariant every seen in 0..ends.size {
+      children.has(seen) == (seen < at and is_child(ends, folder, seen))
+    }
+
     children.push(at)
     at = ends[at]
   }
@@ -249,6 +267,20 @@ spec fn is_filled_in(node: Node, marked: Node) -> Bool {
     and (marked.before == node.before or (node.before is none and marked.before == unseen))
 }
 
+spec fn is_marked_if_hidden(
+  nodes: [Node],
+  marked: [Node],
+  ends: [Size],
+  done: Int,
+  at: Int,
+  era: Era,
+) -> Bool {
+  0 <= at < nodes.size
+    and marked.size == nodes.size
+    and (marked[at].content(era) is not none)
+      == (nodes[at].content(era) is not none or origin.is_hidden(marked, ends, done, at, era))
+}
+
 // What a scan lacks in a folder that it couldn't read may have been there all the same. So it
 // counts as unreadable, and not as new or gone.
 fn mark_unseen(edit nodes: [Node], ends: [Size]) {
@@ -259,13 +291,41 @@ fn mark_unseen(edit nodes: [Node], ends: [Size]) {
   }
 
   claim every at in 0..nodes.size { is_filled_in((old nodes)[at], nodes[at]) }
+  claim every at in 0..nodes.size {
+    is_marked_if_hidden(old nodes, nodes, ends, nodes.size, at, :now)
+  }
+
+  claim every at in 0..nodes.size {
+    is_marked_if_hidden(old nodes, nodes, ends, nodes.size, at, :before)
+  }
 
   for folder in 0..nodes.size {
+    invariant every at in 0..nodes.size {
+      is_marked_if_hidden(old nodes, nodes, ends, folder, at, :now)
+    }
+
+    invariant every at in 0..nodes.size {
+      is_marked_if_hidden(old nodes, nodes, ends, folder, at, :before)
+    }
+
     hides_now = nodes[folder].now is some(:unreadable_folder)
     hides_before = nodes[folder].before is some(:unreadable_folder)
     if not (hides_now or hides_before) { continue }
 
-    for at in children_in(ends, folder) {
+    spec unmarked = nodes
+    children = children_in(ends, folder)
+    for done, at in children {
+      invariant nodes.size == unmarked.size
+      invariant every other in 0..nodes.size {
+        if children[..done].has(other) {
+          (nodes[other].now is none) == (unmarked[other].now is none and not hides_now)
+            and (nodes[other].before is none)
+              == (unmarked[other].before is none and not hides_before)
+        } else {
+          nodes[other] == unmarked[other]
+        }
+      }
+
       edit node = nodes[at]
       unseen: Content = if node.is_folder() { :unreadable_folder } else { :unreadable_file }
       if hides_now and node.now is none { node.now = unseen }

@@ -85,11 +85,102 @@ pub proof fn pairs_by_path(merged: Tree, i: Int, j: Int) {
 }
 
 // Everything is below the top, and nothing is below a file.
-pub proof fn only_folders_hold_entries(merged: Tree, at: Size) {
-  require at < merged.nodes.size
+pub proof fn only_folders_hold_entries(merged: Tree, at: Int) {
+  require 0 <= at < merged.nodes.size
   claim merged.ends[top] == merged.nodes.size and merged.nodes[top].is_folder()
   claim merged.nodes[at].is_folder() or merged.ends[at] == at + 1
 
   range_is_path(merged, top, merged.nodes.size - 1)
   if at + 1 < merged.nodes.size { prove outline.follows(merged.path(at), merged.path(at + 1)) }
+}
+
+// A folder's children are the nodes whose paths have one more step.
+pub proof fn child_is_one_step_down(merged: Tree, folder: Int, at: Int) {
+  require 0 <= folder < merged.nodes.size and 0 <= at < merged.nodes.size
+  claim is_child(merged.ends, folder, at)
+    == (outline.is_within(merged.path(at), merged.path(folder))
+      and merged.path(at).size == merged.path(folder).size + 1)
+
+  range_is_path(merged, folder, at)
+  if at > 0 { has_ancestor(merged, at, merged.nodes[at].depth - 1) }
+}
+
+// Each level above a node has a folder whose range it's in.
+proof fn has_ancestor(merged: Tree, at: Int, depth: Int) {
+  require 0 <= at < merged.nodes.size and depth <= merged.nodes[at].depth
+  claim depth < 0 or any above in 0..=at {
+    merged.nodes[above].depth == depth and at < merged.ends[above]
+  }
+
+  decreases at
+
+  prove outline.follows(outline.path_before(merged.origin.paths, at), merged.path(at))
+
+  if 0 <= depth < merged.nodes[at].depth { has_ancestor(merged, at - 1, depth) }
+}
+
+// A node that has no entry in a scan is unreadable there exactly if the scan couldn't have seen it.
+pub proof fn unseen_is_marked(merged: Tree, at: Int, era: Era) {
+  require 0 <= at < merged.nodes.size
+
+  spec entries = merged.entries(era)
+  spec places = merged.origin.placement(era).places
+  claim outline.is_unseen(entries, merged.path(at))
+    == (not places.has(at) and merged.nodes[at].content(era) is not none)
+
+  decreases at
+
+  spec path = merged.path(at)
+  spec depth = merged.nodes[at].depth
+  prove every i in 0..entries.size {
+    merged.path(places[i]) == path_of(entries, i)
+      and outline.is_within(path, path_of(entries, i)) == (places[i] <= at < merged.ends[places[i]])
+  } by {
+    range_is_path(merged, places[i], at)
+  }
+
+  if depth > 0 {
+    has_ancestor(merged, at, depth - 1)
+    prove every folder in 0..at {
+      if merged.nodes[folder].depth == depth - 1 and at < merged.ends[folder] {
+        outline.is_unseen(entries, path)
+          == (not places.has(at) and merged.nodes[at].content(era) is not none)
+      }
+    } by {
+      unseen_is_marked(merged, folder, era)
+      unseen_follows_folder(merged, folder, at, era)
+      prove is_child(merged.ends, folder, at)
+      prove origin.is_hidden(merged.nodes, merged.ends, merged.nodes.size, at, era)
+        == (merged.nodes[folder].content(era) is some(:unreadable_folder))
+      only_folders_hold_entries(merged, folder)
+    }
+  }
+}
+
+proof fn unseen_follows_folder(merged: Tree, folder: Int, at: Int, era: Era) {
+  require 0 <= folder < at < merged.nodes.size and at < merged.ends[folder]
+  require merged.nodes[at].depth == merged.nodes[folder].depth + 1
+
+  spec entries = merged.entries(era)
+  spec places = merged.origin.placement(era).places
+  claim every i in 0..entries.size {
+    outline.hides(entries, i, merged.path(at))
+      == (not places.has(at)
+        and if places[i] == folder {
+          entries[i].content is :unreadable_folder
+        } else {
+          outline.hides(entries, i, merged.path(folder))
+        })
+  }
+
+  prove every i in 0..entries.size {
+    path_of(entries, i).size == merged.nodes[places[i]].depth + 1
+      and outline.is_within(merged.path(at), path_of(entries, i))
+        == (places[i] <= at < merged.ends[places[i]])
+      and outline.is_within(merged.path(folder), path_of(entries, i))
+        == (places[i] <= folder < merged.ends[places[i]])
+  } by {
+    range_is_path(merged, places[i], at)
+    range_is_path(merged, places[i], folder)
+  }
 }
