@@ -1,6 +1,5 @@
 import ./samples { Item, Layout, entries_of, layout_of, paths_of, sample }
-import ./scan { Entry, File, Inode }
-import ./tree
+import ./scan { Content, Entry, File, Inode }
 
 fn tally_of(before: [Str], now: [Str], typed: Str = "") -> Tally {
   Tally(Frozen.of(Tree(sample(now), sample(before))), Filter(typed))
@@ -141,19 +140,69 @@ table Typed | text: Str | names: [Str] {
   extension | ".txt"    | ["b.TXT"]
 }
 
-// The bytes of the matching files below a folder, with each inode counted once if `with_links`, and
-// otherwise not at all.
-fn model_bytes(layout: Layout, folder: [Text], typed: Typed, with_links: Bool) -> Int {
-  var total = 0, seen = Set<Int>()
+fn is_at_or_below(path: [Text], outer: [Text]) -> Bool {
+  path.size >= outer.size and path[..outer.size] == outer
+}
+
+fn Typed.allows(self, path: [Text]) -> Bool { @names.has(path[path.size - 1]) }
+
+// The path under which a linked file counts. Each kind of name in turn beats the ones after it.
+fn model_owner(layout: Layout, other: Layout, linked: File, typed: Typed) -> List<Text> {
+  names =
+    layout.keys().sorted().filter(path => typed.allows(path) and layout.get(path) == :file(linked))
+  in_both = names.filter_map(path => if other.get(path) is some(:file(file)) {
+    (copy path, file)
+  } else {
+    none
+  })
+
+  for kind in [
+    in_both.filter(((_, file)) => file.inode == linked.inode),
+    in_both.filter(((_, file)) => file.inode is none),
+    in_both,
+  ] {
+    if kind.min_by(((_, file)) => (file.bytes - linked.bytes).abs()) is some((path, _)) {
+      return path
+    }
+  }
+
+  names[0]
+}
+
+// Whether an entry is part of a total. A folder and a file can have the same path in two scans.
+fn is_part_of(path: [Text], content: Content, outer: [Text], is_folder: Bool) -> Bool {
+  if path == outer {
+    content.is_folder() == is_folder
+  } else {
+    is_folder and is_at_or_below(path, outer)
+  }
+}
+
+fn model_bytes(layout: Layout, other: Layout, outer: [Text], is_folder: Bool, typed: Typed) -> Int {
+  var total = 0
   for path, content in layout {
     :file(file) = content else continue
-    if path.size <= folder.size or path[..folder.size] != folder { continue }
-    if not typed.names.has(path[path.size - 1]) { continue }
-    if file.inode is some(inode) and not (with_links and seen.add(inode.number)) { continue }
-    total += file.bytes
+    if not (is_part_of(path, content, outer, is_folder) and typed.allows(path)) { continue }
+    if file.inode is none or model_owner(layout, other, file, typed) == path { total += file.bytes }
   }
 
   total
+}
+
+fn model_is_incomplete(layout: Layout, outer: [Text], is_folder: Bool, typed: Typed) -> Bool {
+  if not (is_folder or typed.allows(outer)) { return false }
+
+  // The scan may have stopped short of this path.
+  for size in 1..=outer.size {
+    if layout.get(outer[..size])?.is_folder() != (is_folder or size < outer.size) {
+      return layout.get(outer[..size - 1]) == :unreadable_folder
+    }
+  }
+
+  layout.any((path, content) => {
+    is_part_of(path, content, outer, is_folder)
+      and (content is :unreadable_folder or (content is :unreadable_file and typed.allows(path)))
+  })
 }
 
 test "the totals agree with a model that goes by paths" (
@@ -161,25 +210,18 @@ test "the totals agree with a model that goes by paths" (
   before: [Item],
   typed: Typed,
 ) {
-  layouts: [(Era, Layout); 2] = [(:now, layout_of(now)), (:before, layout_of(before))]
-  merged = Tree(entries_of(layouts[0].1), entries_of(layouts[1].1))
+  (new, older) = (layout_of(now), layout_of(before))
+  merged = Tree(entries_of(new), entries_of(older))
   totals = Tally(Frozen.of(merged), Filter(typed.text))
-  for (era, layout) in layouts {
-    expect totals.bytes(tree.top, era) == model_bytes(layout, [], typed, true)
-    for at, folder in paths_of(merged) {
-      if not merged.nodes[at].is_folder() { continue }
-
-      // The spec leaves open which folder a linked file counts in.
+  for (era, layout, other) in [(Era.now, new, older), (Era.before, older, new)] {
+    for at, path in paths_of(merged) {
+      is_folder = merged.nodes[at].is_folder()
       bytes = totals.bytes(at, era)
-      expect model_bytes(layout, folder, typed, false) <= bytes
-      expect bytes <= model_bytes(layout, folder, typed, true)
-      expect bytes == merged.children(at).sum(child => totals.bytes(child, era))
-
-      is_above_locked = layout.any((path, content) => {
-        content is :unreadable_folder and path.size >= folder.size and path[..folder.size] == folder
-      })
-
-      if is_above_locked { expect totals.is_incomplete(at, era) }
+      expect bytes == model_bytes(layout, other, path, is_folder, typed)
+      expect totals.is_incomplete(at, era) == model_is_incomplete(layout, path, is_folder, typed)
+      if is_folder {
+        expect bytes == merged.children(at).sum(child => totals.bytes(child, era))
+      }
     }
   }
 }
