@@ -2,11 +2,10 @@
 import system
 import ./descent
 import ./filter { Filter }
+import ./listing { Listing, Order }
 import ./scan { Scan }
 import ./tally { Tally }
-import ./tree { Era, Node, Tree }
-
-pub type Order = size | growth
+import ./tree { Node, Tree }
 
 // The large parts are frozen, because the state is copied for each key.
 pub type Browser {
@@ -17,15 +16,32 @@ pub type Browser {
   pub readonly typed: Text = "",  // the filter, as it was typed
   pub readonly totals: Frozen<Tally>,
   trail: List<Size> = [tree.top],  // the open folder, after those above it
-  pub readonly rows: Frozen<List<Size>> = Frozen.of([]),
-  pub readonly selected: Size = 0,  // a position in `rows`
+  pub readonly listing: Listing,
+}
+  // The totals are those of today's scan, under the filter that's typed.
+  claim @totals.tree.entries(:now) == @today.entries
+  claim identical(@totals.value, Tally(@totals.tree, Filter(@typed)))
+  claim is_trail(@totals.tree.value, @trail)
+  // Whatever the user has done, the rows are those of the open folder, and add up to its totals.
+  claim listing.are_shown_entries(
+    @listing.rows.value,
+    @totals.value,
+    @trail[@trail.size - 1],
+    not @typed.is_empty(),
+  )
+  claim listing.is_ranked(@listing.rows.value, @totals.value, @order)
+  claim listing.adds_up(@listing.rows.value, @totals.value, @trail[@trail.size - 1])
+
+// It starts at the top, and each folder is an entry of the one before.
+spec fn is_trail(merged: Tree, trail: [Size]) -> Bool {
+  trail.first() == tree.top
+    and (every at in trail { at < merged.nodes.size and merged.nodes[at].is_folder() })
+    and every i in 1..trail.size { tree.is_child(merged.ends, trail[i - 1], trail[i]) }
 }
 
 pub fn Browser.new(root: Str, today: Frozen<Scan>) -> Browser {
-  totals = Tally(Frozen.of(Tree(today.entries, [])), :everything)
-  var browser = Browser { root, today, totals: Frozen.of(totals) }
-  browser.list_rows(none)
-  browser
+  totals = Frozen.of(Tally(Frozen.of(Tree(today.entries, [])), Filter("")))
+  Browser { root, today, totals, listing: Listing(totals.value, tree.top, :size, false, none) }
 }
 
 pub fn Browser.folder(self) -> Size { @trail[@trail.size - 1] }
@@ -39,57 +55,44 @@ pub fn Browser.path(self) -> Text {
   "{@root.trim_suffix("/")}/{@trail[1..].map(at => @name(at)).join("/")}"
 }
 
-pub fn Browser.selected_node(self) -> Size? { @rows.value.get(@selected) }
+pub fn Browser.selected_node(self) -> Size? { @listing.rows.value.get(@listing.selected) }
 
-// What a row is ranked by, and what its bar shows.
-pub fn Browser.amount(self, at: Size) -> Int {
-  match @order {
-    :size => @totals.bytes(at, :now)
-    :growth => @totals.growth(at)
-  }
+pub fn Browser.amount(self, at: Size) -> Int { listing.amount(@totals.value, at, @order) }
+
+// Opens the folder at the end of `trail`, and selects the node `wanted` if it's there.
+fn Browser.open(edit self, take trail: List<Size>, order: Order, wanted: Size?) {
+  proved require is_trail(@totals.tree.value, trail)
+
+  @listing = Listing(@totals.value, trail[trail.size - 1], order, not @typed.is_empty(), wanted)
+  @trail = trail
+  @order = order
 }
 
-// A filter hides what it rules out, which an unreadable folder never is.
-fn Browser.is_listed(self, at: Size) -> Bool {
-  @typed.is_empty() or @totals.has_match(at) or Era.all.any(era => @totals.is_incomplete(at, era))
-}
-
-// Lists the open folder, and selects the node `wanted` if it's there, or else the first row. The
-// sort is stable, so ties stay in the order of their names.
-fn Browser.list_rows(edit self, wanted: Size?) {
-  var rows = @totals.tree.children(@folder()).filter(at => @is_listed(at))
-  rows.sort_by_int(at => -@amount(at))
-  @selected = rows.find_where(at => wanted == at) else 0
-  @rows = Frozen.of(rows)
-}
-
-pub fn Browser.select(edit self, row: Int) {
-  if 0 <= row < @rows.value.size { @selected = row }
-}
+pub fn Browser.select(edit self, row: Int) { @listing.select(row) }
 
 pub fn Browser.open_selected(edit self) {
   at = @selected_node() else return
-  if not @node(at).is_folder() { return }
-  @trail.push(at)
-  @list_rows(none)
+  if @node(at).is_folder() { @open(@trail + [at], @order, none) }
 }
 
 pub fn Browser.go_up(edit self) {
-  if @trail.size > 1 { @list_rows(@trail.pop()) }
+  if @trail.size > 1 { @open(copy @trail[..@trail.size - 1], @order, @folder()) }
 }
 
 pub fn Browser.switch_order(edit self) {
   if @baseline is none { return }
-  @order = if @order is :size { :growth } else { :size }
-  @list_rows(@selected_node())
+  @open(@trail, if @order is :size { :growth } else { :size }, @selected_node())
 }
 
 // Recomputes every total, in both scans, for just the files that match.
 pub fn Browser.set_filter(edit self, typed: Str) {
+  claim @typed == typed
+
   if typed == @typed { return }
+  folder = @folder()
   @typed = typed
   @totals = Frozen.of(Tally(@totals.tree, Filter(typed)))
-  @list_rows(none)
+  @listing = Listing(@totals.value, folder, @order, not typed.is_empty(), none)
 }
 
 // Why a descent went no further.
@@ -100,9 +103,15 @@ pub type Stop = no_increase | spread_out | one_file
 pub fn Browser.follow_growth(edit self) -> Stop {
   steps = descent.descend(@totals.value, @folder())
   last = steps[steps.size - 1]
-  @trail.extend(steps[1..].filter(at => @node(at).is_folder()))
-  if @baseline is not none { @order = :growth }
-  @list_rows(last)
+  prove every i in 1..steps.size {
+    tree.is_child(@totals.tree.ends, steps[i - 1], steps[i])
+      and @totals.tree.nodes[steps[i - 1]].is_folder()
+  } by {
+    tree.only_folders_hold_entries(@totals.tree.value, steps[i - 1])
+  }
+
+  end = if @node(last).is_folder() { steps.size } else { steps.size - 1 }
+  @open(@trail + steps[1..end], if @baseline is none { @order } else { :growth }, last)
 
   if last != @folder() { return :one_file }
   if @totals.growth(last) > 0 { :spread_out } else { :no_increase }
@@ -110,16 +119,34 @@ pub fn Browser.follow_growth(edit self) -> Stop {
 
 // Ranks by growth since `older`. The open folder stays open, unless only the last baseline had it.
 pub fn Browser.compare_with(edit self, older: Scan) {
+  claim @baseline == older.taken and @totals.tree.entries(:before) == older.entries
+  claim @order is :growth
+
   names = @trail[1..].map(at => copy @node(at).name)
-  @totals = Frozen.of(Tally(Frozen.of(Tree(@today.entries, older.entries)), Filter(@typed)))
+  merged = Frozen.of(Tree(@today.entries, older.entries))
+  @totals = Frozen.of(Tally(merged, Filter(@typed)))
   @baseline = older.taken
   @order = :growth
-  @trail = [tree.top]
+  @trail = trail_to(merged.value, names)
+  @listing = Listing(@totals.value, @trail[@trail.size - 1], @order, not @typed.is_empty(), none)
+}
+
+// Goes down by the names of folders, as far as they're there.
+fn trail_to(merged: Tree, names: [List<u8>]) -> List<Size> {
+  proved require merged.nodes.size > 0
+  claim is_trail(merged, result)
+
+  proof tree.only_folders_hold_entries(merged, tree.top)
+  var trail: List<Size> = [tree.top]
   for name in names {
-    children = @totals.tree.children(@folder())
-    child = children.first_where(at => @node(at).is_folder() and @node(at).name == name) else break
-    @trail.push(child)
+    invariant is_trail(merged, trail)
+
+    children = merged.children(trail[trail.size - 1])
+    child = children.first_where(
+      at => merged.nodes[at].is_folder() and merged.nodes[at].name == name
+    ) else break
+    trail.push(child)
   }
 
-  @list_rows(none)
+  trail
 }

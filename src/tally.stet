@@ -59,7 +59,7 @@ pub type Tally {
 }
   claim @now.describes(@tree.nodes, @is_match, :now)
   claim @before.describes(@tree.nodes, @is_match, :before)
-  claim @matches.amounts.size == @tree.nodes.size
+  claim @matches.amounts == @is_match.map(matches => if matches { 1 } else { 0 })
 
 pub fn Tally.new(merged: Frozen<Tree>, wanted: Filter) -> Tally {
   claim identical(result.tree, merged)
@@ -93,6 +93,10 @@ pub spec fn Tally.has_gap(self, at: Int, era: Era) -> Bool {
   0 <= at < @tree.nodes.size and any below in at..@tree.ends[at] {
     may_hide_bytes(@tree.nodes[below], @is_match[below], era)
   }
+}
+
+pub spec fn Tally.holds_match(self, at: Int) -> Bool {
+  0 <= at < @tree.nodes.size and any below in at..@tree.ends[at] { @is_match[below] }
 }
 
 fn Tally.measure(self, era: Era) -> read Measure {
@@ -129,6 +133,7 @@ pub fn Tally.is_incomplete(self, at: Size, era: Era) -> Bool {
 // Whether a file at or below the node matches, in either scan.
 pub fn Tally.has_match(self, at: Size) -> Bool {
   require at < @tree.nodes.size
+  claim result == @holds_match(at)
 
   @matches.between(at, @tree.ends[at]) > 0
 }

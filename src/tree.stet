@@ -115,6 +115,8 @@ pub fn Tree.new(now: [Entry], before: [Entry]) -> Tree {
 pub fn Tree.children(self, folder: Size) -> List<Size> {
   require folder < @nodes.size
   claim are_children(@ends, folder, result)
+  claim every at in 0..@nodes.size { result.has(at) == is_child(@ends, folder, at) }
+  claim result.strictly_sorted((a, b) => a < b)
   claim every at in result { folder < at < @ends[folder] }
 
   children_in(@ends, folder)

@@ -105,6 +105,16 @@ pub proof fn child_is_one_step_down(merged: Tree, folder: Int, at: Int) {
   if at > 0 { has_ancestor(merged, at, merged.nodes[at].depth - 1) }
 }
 
+// A folder's children are in the byte order of their names.
+pub proof fn children_are_in_name_order(merged: Tree, folder: Int, a: Int, b: Int) {
+  require is_child(merged.ends, folder, a) and is_child(merged.ends, folder, b) and a < b
+  claim merged.nodes[a].name <= merged.nodes[b].name
+
+  child_is_one_step_down(merged, folder, a)
+  child_is_one_step_down(merged, folder, b)
+  later_is_apart(merged, a, b)
+}
+
 // Each level above a node has a folder whose range it's in.
 proof fn has_ancestor(merged: Tree, at: Int, depth: Int) {
   require 0 <= at < merged.nodes.size and depth <= merged.nodes[at].depth

@@ -94,8 +94,8 @@ fn baseline_dialog(edit session: App) {
 }
 
 fn browsing_keys(edit state: Browser) {
-  if ui.is_pressed(:char('j')) { state.select(state.selected + 1) }
-  if ui.is_pressed(:char('k')) { state.select(state.selected - 1) }
+  if ui.is_pressed(:char('j')) { state.select(state.listing.selected + 1) }
+  if ui.is_pressed(:char('k')) { state.select(state.listing.selected - 1) }
   if ui.is_pressed(:right, help: "open") or ui.is_pressed(:enter) or ui.is_pressed(:char('l')) {
     state.open_selected()
   }
@@ -160,7 +160,7 @@ fn growth_style(state: Browser, at: Size) -> Style {
 }
 
 fn listing(edit state: Browser, columns: Size) {
-  rows = state.rows.value[..]
+  rows = state.listing.rows.value[..]
   if rows.is_empty() {
     reason = if state.typed.is_empty() { "This folder is empty." } else { "No file here matches." }
     return ui.label(reason, style: muted)
@@ -177,7 +177,7 @@ fn listing(edit state: Browser, columns: Size) {
   selected = ui.list(
     "rows",
     rows.size,
-    state.selected,
+    state.listing.selected,
     takes_focus: false,
     row => ui.row(gap: 1, () => {
       at = rows[row]
@@ -192,7 +192,7 @@ fn listing(edit state: Browser, columns: Size) {
         },
         width: :fixed(bar_width),
       )
-      name_cell(state, at, row == state.selected)
+      name_cell(state, at, row == state.listing.selected)
     }),
   )
 

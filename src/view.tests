@@ -64,7 +64,7 @@ fn Screen.compare_with(edit self, lines: [Str]) {
 fn Screen.line(self, row: Int) -> Text { @frame.text().lines()[row].words().list().join(" ") }
 
 fn Screen.rows(self) -> List<Text> {
-  List.filled_by(@state.browser.rows.value.size, row => @line(4 + row))
+  List.filled_by(@state.browser.listing.rows.value.size, row => @line(4 + row))
 }
 
 fn Screen.selection(self) -> Text { ui.highlighted_text(@frame).trim() }
@@ -243,6 +243,19 @@ test "a filter doesn't hide a folder that may hold matches" {
   expect screen.rows() == ["≥ 0 B a/ incomplete"]
 }
 
+test "a filter lists what matched or was unreadable in the older scan alone" {
+  var screen = Screen(["b/x 1", "c/x 1", "d/empty.mp4 0"])
+  screen.compare_with(["a/old.mp4 8", "b/locked unreadable_folder", "c/x 1"])
+  screen.press(".mp4")
+  expect screen.rows()
+    == ["? 0 B 0 B b/ was incomplete", "0 B 0 B d/ new", "-8 B 0 B {"░".repeat(16)} a/ gone"]
+}
+
+test "rows that tie are in the byte order of their names" {
+  screen = Screen(["b 5", "a.log 5", "a/x 5", "Z 5", "c 6"])
+  expect screen.rows().map(row => row.cut_last(' ').1 else "") == ["c", "Z", "a/", "a.log", "b"]
+}
+
 test "c chooses another saved scan" {
   save_scan(90, [])
   save_scan(31, last_month)
@@ -289,9 +302,10 @@ test "whatever is pressed, the rows are ranked and add up to the heading" (
     screen.press("")
 
     state = screen.state.browser
-    rows = state.rows.value
+    rows = state.listing.rows.value
     expect rows.map(at => -state.amount(at)).is_sorted()
     expect rows.sum(at => state.amount(at)) == state.amount(state.folder())
-    expect rows.is_empty() or state.selected < rows.size
+    expect rows.sum(at => state.totals.bytes(at, :now)) == state.totals.bytes(state.folder(), :now)
+    expect rows.is_empty() or state.listing.selected < rows.size
   }
 }
