@@ -62,6 +62,10 @@ pub fn Browser.amount(self, at: Size) -> Int { listing.amount(@totals.value, at,
 // Opens the folder at the end of `trail`, and selects the node `wanted` if it's there.
 fn Browser.open(edit self, take trail: List<Size>, order: Order, wanted: Size?) {
   proved require is_trail(@totals.tree.value, trail)
+  claim @trail == trail and identical(@totals, old @totals)
+  claim if wanted is some(at) and @listing.rows.value.has(at) {
+    @listing.rows.value.get(@listing.selected) == at
+  }
 
   @listing = Listing(@totals.value, trail[trail.size - 1], order, not @typed.is_empty(), wanted)
   @trail = trail
@@ -98,9 +102,27 @@ pub fn Browser.set_filter(edit self, typed: Str) {
 // Why a descent went no further.
 pub type Stop = no_increase | spread_out | one_file
 
+spec fn Browser.is_cause(self, folder: Size, at: Size) -> Bool {
+  folder < @totals.tree.nodes.size
+    and descent.is_sole_cause(@totals.value, folder, @totals.tree.children(folder), at)
+}
+
 // Opens the folder that the open one's growth came from. If that ends at a file, it's selected.
 // With no baseline everything is new, so this follows the size.
 pub fn Browser.follow_growth(edit self) -> Stop {
+  // Each folder that it opens is the sole cause of the increase in the one above.
+  claim identical(@totals, old @totals) and (old @trail).is_prefix_of(@trail)
+  claim every i in (old @trail).size..@trail.size { @is_cause(@trail[i - 1], @trail[i]) }
+
+  // If the last one has a sole cause too, that's a file, and it's selected.
+  claim if result is :one_file {
+    @selected_node() is some(at) and @is_cause(@folder(), at) and not @node(at).is_folder()
+  } else {
+    every at in @totals.tree.children(@folder()) { not @is_cause(@folder(), at) }
+  }
+
+  claim (result is :no_increase) == (@totals.increase(@folder()) <= 0)
+
   steps = descent.descend(@totals.value, @folder())
   last = steps[steps.size - 1]
   prove every i in 1..steps.size {
@@ -110,6 +132,8 @@ pub fn Browser.follow_growth(edit self) -> Stop {
     tree.only_folders_hold_entries(@totals.tree.value, steps[i - 1])
   }
 
+  proof listing.hidden_row_is_empty(@totals.value, last, :now)
+  proof listing.hidden_row_is_empty(@totals.value, last, :before)
   end = if @node(last).is_folder() { steps.size } else { steps.size - 1 }
   @open(@trail + steps[1..end], if @baseline is none { @order } else { :growth }, last)
 

@@ -205,6 +205,15 @@ test "with no baseline, g follows the size" {
   expect screen.line(10) == "The selected file takes most of the space here."
 }
 
+test "with no baseline, g says why it stayed" {
+  var screen = Screen(["a 5", "b 5", "c folder"])
+  screen.press("rg")
+  expect screen.line(10) == "No single entry takes most of the space here."
+  expect screen.line(3) == "▼ Size"
+  screen.press("jj\rg")
+  expect screen.line(0) == "/home/c" and screen.line(10) == "Nothing takes up space here."
+}
+
 test "each key of a filter recomputes the totals" {
   var screen = Screen(home)
   screen.press("/t")
