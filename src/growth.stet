@@ -13,7 +13,7 @@ pub proof fn growth_is_sum_of_contributions(totals: Tally, at: Size) {
 
 // A matching file with one name adds its size if it appeared, and subtracts it if it vanished.
 pub proof fn appearing_and_vanishing_count(totals: Tally, at: Size) {
-  require at < totals.tree.nodes.size and totals.tree.ends[at] == at + 1 and totals.is_match[at]
+  require at < totals.tree.nodes.size and totals.is_match[at]
 
   spec node = totals.tree.nodes[at]
   claim if node.before is none and node.now is some(:file(file)) and file.inode is none {
@@ -23,6 +23,8 @@ pub proof fn appearing_and_vanishing_count(totals: Tally, at: Size) {
   claim if node.now is none and node.before is some(:file(file)) and file.inode is none {
     totals.increase(at) == -file.bytes
   }
+
+  tree.only_folders_hold_entries(totals.tree.value, at)
 }
 
 // Whether `name` is a matching name of one scan's linked file.
