@@ -71,3 +71,14 @@ test "a damaged scan is reported, whether or not today's can be saved" {
   expect text.starts_with("Can't load the scan of 2026-12-06 12:00: its file is damaged.")
   expect text.contains("Can't save") == is_full and app.browser.baseline is none
 }
+
+test "if the saved scans can't be listed, it says so and still shows today's" {
+  _ = start_at("2026-12-06T12:00")
+  Fs.denied = Fs.files.keys().map(path => Text(path.cut_last('/').0))
+  var app = start_at("2027-01-06T10:00")
+  expect app.notice is some(:problem(text)) and text.starts_with("Can't list the saved scans: ")
+  expect app.browser.baseline is none and app.browser.listing.rows.value.size == 1
+  app.notice = none
+  app.start_choosing()
+  expect app.mode is :browsing and app.notice is some(:problem(_))
+}

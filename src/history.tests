@@ -16,6 +16,25 @@ test "a scan reads back as it was saved" (items: [Item]) {
   expect decode(encode(saved)) == saved
 }
 
+// A round trip would still pass if the format, the checksum or a name changed, and lost every
+// history.
+test "a scan that the first release saved is still found, and reads the same" {
+  hex = "82044fabed1a45420fa703df307c539f6040c0b36c004161c0b36c014178c1a9fd820507b5b582766b83a60701"
+    + "1864024162c1a9fd820507b5b5e005014163c0cde4014164c08fa1014165c003ff01a4173ae7"
+  Fs.files["store/bebd8c8fd7d8d4eb-home/1970-01-01T00_00_01.000005Z.scan"] =
+    codec.from_hex(hex) else panic("it isn't hex")
+  home = history_of("/home")
+  lines: List<Str> = [
+    "a/x 100 link 7",
+    "b 5",
+    "c other_disk",
+    "d unreadable_file",
+    "e unreadable_folder",
+  ]
+  expect home.list().map(taken => home.load(taken))
+    == [sample_scan(Moment.from_seconds(1) + 5us, lines)]
+}
+
 test "the saved scans are listed with the newest first" {
   home = history_of(each("/home", "/", "/{"é".repeat(127)}"))
   expect home.list().is_empty()

@@ -66,6 +66,18 @@ test "--store keeps the scans somewhere else" with scenarios {
   })
 }
 
+test "another disk only counts with --all-disks, whose scans are kept apart" with scenarios {
+  on_machine(() => {
+    scenarios.main_host().edit_disk(disk => disk.mount("work/videos"))
+    app = launch("work", "/here/work 4.0 KiB")
+    expect screen(app).contains("videos/ other disk, not scanned")
+    quit(app)
+    both = launch("work --all-disks", "/here/work 20.0 KiB")
+    expect not screen(both).contains("since")
+    quit(both)
+  })
+}
+
 test "two runs at once leave scans that can be loaded" with scenarios {
   on_machine(() => {
     apps = List.filled_by(2, _ => start_command("work", has_terminal: true))

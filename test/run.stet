@@ -45,4 +45,19 @@ fn main() {
   second.press("", "old.log gone")
   second.press("hh.mp4\r", "/work {shown(film)} 0 B since")
   second.quit()
+
+  // A link that replaces a small file is only the loss of that file.
+  small = space("work/var/log/c.txt")
+  io.remove("work/again.mp4")
+  io.remove_tree("state")
+  var third = Driver.start()
+  third.press("", "This scan is saved")
+  third.quit()
+  io.remove("work/var/log/c.txt")
+  file_details.make_hard_link("work/videos/one.mp4", "work/var/log/c.txt")
+
+  var fourth = Driver.start()
+  fourth.press("", "0 B {shown(film)} videos/")
+  fourth.press("", "-{shown(small)} {shown(logs - small)} {"░".repeat(16)} var/")
+  fourth.quit()
 }
