@@ -160,11 +160,8 @@ fn trail_to(merged: Tree, names: [List<u8>]) -> List<Size> {
   proved require merged.nodes.size > 0
   claim is_trail(merged, result)
 
-  proof tree.only_folders_hold_entries(merged, tree.top)
   var trail: List<Size> = [tree.top]
   for name in names {
-    invariant is_trail(merged, trail)
-
     children = merged.children(trail[trail.size - 1])
     child = children.first_where(
       at => merged.nodes[at].is_folder() and merged.nodes[at].name == name

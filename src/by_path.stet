@@ -75,12 +75,7 @@ pub proof fn total_is_what_scan_holds(totals: Tally, at: Size, era: Era) {
   prove every i in 0..count {
     totals.bytes_under(at, i, era) == totals.share_within(at, places[i], era)
   } by {
-    tree.entry_has_its_node(totals.tree.value, i, era)
     tree.range_is_path(totals.tree.value, at, places[i])
-  }
-
-  prove every below in 0..totals.tree.nodes.size {
-    places.has(below) or totals.share(below, era) == 0
   }
 
   sum_at_places(places, count, totals.tree.nodes.size, below => totals.share_within(at, below, era))
@@ -93,8 +88,6 @@ pub proof fn total_is_what_scan_holds(totals: Tally, at: Size, era: Era) {
   prove range_list(end, totals.tree.nodes.size).sum(below => totals.share_within(at, below, era))
     == 0
   prove range_list(at, end).sum(below => totals.share_within(at, below, era))
-    == totals.total(at, era)
-  prove range_list(0, totals.tree.nodes.size).sum(below => totals.share_within(at, below, era))
     == totals.total(at, era)
 }
 
@@ -125,13 +118,10 @@ pub proof fn incomplete_is_what_scan_missed(totals: Tally, at: Size, era: Era) {
       == (at <= places[i] < merged.ends[at]
         and may_hide_bytes(merged.nodes[places[i]], totals.is_match[places[i]], era))
   } by {
-    tree.entry_has_its_node(merged, i, era)
     tree.range_is_path(merged, at, places[i])
   }
 
   tree.unseen_is_marked(merged, at, era)
-  tree.only_folders_hold_entries(merged, at)
-  prove if is_unseen { may_hide_bytes(merged.nodes[at], totals.is_match[at], era) }
   prove every below in at + 1..merged.ends[at] {
     if not places.has(below) and merged.nodes[below].content(era) is not none {
       is_gap_below or is_unseen

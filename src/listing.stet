@@ -109,14 +109,12 @@ fn ranked(rows: [Size], totals: Tally, order: Order) -> List<Size> {
   prove unsorted.map(row => row.1) == rows
   prove every row in keyed { row.0 == -rank(totals, row.1, order) }
   keyed.sort_by_int(row => row.0)
-  prove every row in keyed { row.0 == -rank(totals, row.1, order) }
   prove every j in 0..keyed.size {
     every i in 0..j {
       keyed[i].0 < keyed[j].0 or (keyed[i].0 == keyed[j].0 and keyed[i].1 < keyed[j].1)
     }
   }
 
-  proof permutation_map(keyed, unsorted, row => row.1)
   keyed.map(row => row.1)
 }
 

@@ -62,10 +62,6 @@ pub fn is_in_order(entries: [Entry]) -> Bool {
       above < at and outline.step_of(entries[above]) == outline.path_of(entries, at - 1)[level]
     }
 
-    invariant every level in 0..branch.size - 1 {
-      outline.path_of(entries, at - 1)[level].is_folder
-    }
-
     entry = entries[at]
     if not 1 <= entry.depth <= branch.size { return false }
     if not entries[branch[entry.depth - 1]].content.is_folder() { return false }

@@ -317,7 +317,6 @@ fn mark_unseen(edit nodes: [Node], ends: [Size]) {
     spec unmarked = nodes
     children = children_in(ends, folder)
     for done, at in children {
-      invariant nodes.size == unmarked.size
       invariant every other in 0..nodes.size {
         if children[..done].has(other) {
           (nodes[other].now is none) == (unmarked[other].now is none and not hides_now)

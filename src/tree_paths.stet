@@ -24,7 +24,6 @@ proof fn later_is_apart(merged: Tree, at: Int, later: Int) {
   prove outline.follows(merged.path(later - 1), merged.path(later))
   if later == merged.ends[at] {
     range_is_within(merged, at, later - 1)
-    prove outline.parts_at(merged.path(at), merged.path(later), depth)
   } else {
     later_is_apart(merged, at, later - 1)
     prove every level in 0..merged.path(at).size {
@@ -42,6 +41,7 @@ pub proof fn range_is_path(merged: Tree, at: Int, other: Int) {
 
   if other < at {
     if at < merged.ends[other] {
+      // The other node is above this one, so its path is shorter.
       range_is_within(merged, other, at)
     } else {
       later_is_apart(merged, other, at)
@@ -59,7 +59,6 @@ pub proof fn path_has_one_node(merged: Tree, a: Int, b: Int) {
   claim (merged.path(a) == merged.path(b)) == (a == b)
 
   range_is_path(merged, a, b)
-  range_is_path(merged, b, a)
 }
 
 // Each entry of a scan has a node with its path, its name and its content.
@@ -90,7 +89,6 @@ pub proof fn only_folders_hold_entries(merged: Tree, at: Int) {
   claim merged.ends[top] == merged.nodes.size and merged.nodes[top].is_folder()
   claim merged.nodes[at].is_folder() or merged.ends[at] == at + 1
 
-  range_is_path(merged, top, merged.nodes.size - 1)
   if at + 1 < merged.nodes.size { prove outline.follows(merged.path(at), merged.path(at + 1)) }
 }
 
@@ -111,7 +109,6 @@ pub proof fn children_are_in_name_order(merged: Tree, folder: Int, a: Int, b: In
   claim merged.nodes[a].name <= merged.nodes[b].name
 
   child_is_one_step_down(merged, folder, a)
-  child_is_one_step_down(merged, folder, b)
   later_is_apart(merged, a, b)
 }
 
@@ -123,8 +120,6 @@ proof fn has_ancestor(merged: Tree, at: Int, depth: Int) {
   }
 
   decreases at
-
-  prove outline.follows(outline.path_before(merged.origin.paths, at), merged.path(at))
 
   if 0 <= depth < merged.nodes[at].depth { has_ancestor(merged, at - 1, depth) }
 }
@@ -142,12 +137,6 @@ pub proof fn unseen_is_marked(merged: Tree, at: Int, era: Era) {
 
   spec path = merged.path(at)
   spec depth = merged.nodes[at].depth
-  prove every i in 0..entries.size {
-    merged.path(places[i]) == path_of(entries, i)
-      and outline.is_within(path, path_of(entries, i)) == (places[i] <= at < merged.ends[places[i]])
-  } by {
-    range_is_path(merged, places[i], at)
-  }
 
   if depth > 0 {
     has_ancestor(merged, at, depth - 1)
@@ -160,8 +149,6 @@ pub proof fn unseen_is_marked(merged: Tree, at: Int, era: Era) {
       unseen_is_marked(merged, folder, era)
       unseen_follows_folder(merged, folder, at, era)
       prove is_child(merged.ends, folder, at)
-      prove origin.is_hidden(merged.nodes, merged.ends, merged.nodes.size, at, era)
-        == (merged.nodes[folder].content(era) is some(:unreadable_folder))
       only_folders_hold_entries(merged, folder)
     }
   }
