@@ -21,6 +21,10 @@ pub type Browser {
   // The totals are those of today's scan, under the filter that's typed.
   claim @totals.tree.entries(:now) == @today.entries
   claim identical(@totals.value, Tally(@totals.tree, Filter(@typed)))
+  // Nothing but choosing a baseline changes what today's scan is compared with.
+  claim every method except [compare_with] {
+    identical(@totals.tree, old @totals.tree) and @baseline == old @baseline
+  }
   claim is_trail(@totals.tree.value, @trail)
   // Whatever the user has done, the rows are those of the open folder, and add up to its totals.
   claim listing.are_shown_entries(

@@ -255,12 +255,7 @@ fn ends_of(nodes: [Node]) -> List<Size> {
   ends
 }
 
-// The node is the same in one scan, unless it had nothing there, and it still has no file.
-spec fn is_kept(node: Node, marked: Node, era: Era) -> Bool {
-  entry_in(marked, era) == entry_in(node, era)
-    or (entry_in(node, era) is none and only_file(entry_in(marked, era)) is none)
-}
-
+// The node is the same, except that where a scan had nothing, it may now be unreadable.
 spec fn is_filled_in(node: Node, marked: Node) -> Bool {
   unseen: Content = if node.is_folder() { :unreadable_folder } else { :unreadable_file }
   marked.depth == node.depth
@@ -269,6 +264,7 @@ spec fn is_filled_in(node: Node, marked: Node) -> Bool {
     and (marked.before == node.before or (node.before is none and marked.before == unseen))
 }
 
+// Where a scan had nothing, the node is marked exactly if one of the first `done` nodes hides it.
 spec fn is_marked_if_hidden(
   nodes: [Node],
   marked: [Node],
@@ -288,10 +284,6 @@ spec fn is_marked_if_hidden(
 fn mark_unseen(edit nodes: [Node], ends: [Size]) {
   proved require are_ends(nodes.map(node => node.depth), ends)
   claim nodes.map(node => node.depth) == (old nodes).map(node => node.depth)
-  claim every at in 0..nodes.size {
-    is_kept((old nodes)[at], nodes[at], :now) and is_kept((old nodes)[at], nodes[at], :before)
-  }
-
   claim every at in 0..nodes.size { is_filled_in((old nodes)[at], nodes[at]) }
   claim every at in 0..nodes.size {
     is_marked_if_hidden(old nodes, nodes, ends, nodes.size, at, :now)
