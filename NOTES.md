@@ -9,9 +9,14 @@
   explains it.
 - **Does a typed name match folders too?** No, only the names of files, as the spec says "matching
   files".
+- **Which of a linked file's names is the old one, if two of them had files of the same size?** The
+  first, since a scan has no inode for a file with one name, and keeping one would enlarge every
+  saved scan. So if a link replaces a copy, the loss may be shown under the other name, and so may
+  the growth if a copy replaces a link. The top folder's growth is right either way.
 
 ## Rules that must always hold
-1. A folder's byte count equals the sum of its entries, with or without a filter.
+1. A folder's byte count equals the sum of its entries, with or without a filter. The rows on the
+   screen add up to it, so a filter never hides one that holds bytes.
 2. A file with several hard links counts once: never twice, and never not at all.
 3. Growth includes the files that appeared, and subtracts those that vanished.
 4. An unreadable folder marks every total above it as incomplete.
@@ -23,9 +28,8 @@
 - A file with hard links counts under the matching name that it's likeliest to have in both scans.
   That's one with the same inode number in both, or else one that's a file's only name in the other
   scan, or else any that's a file in both. Of several, it's the one whose size changed least, and
-  then the first. So a new link to an old file isn't growth anywhere, even if it replaces another.
-- A scan has no inode for a file with one name. So if a link replaces a file of the same size, the
-  loss may be shown under either name, and so may the growth if a copy replaces a link.
+  then the first. So a new link to an old file isn't growth anywhere, even if it replaces another
+  file, as long as one of the old names is still there and matches the filter.
 - A file that's moved or renamed vanishes from one place and appears in another.
 - A symbolic link counts as a small file, and is only followed if it's the folder named on the
   command line. A folder that's bind-mounted twice on one disk is counted twice, and so are blocks
@@ -36,6 +40,7 @@
 - A filter ignores case, and applies to both scans. `.mp4` and `*.mp4` match the end of a name, and
   other text any part of it. Typing `.` starts one without the `/`. It hides the rows that have no
   matching file, unless they're incomplete.
+- A name that the system lists twice counts once. A saved scan that has one twice counts as damaged.
 - Rows that tie are in the byte order of their names.
 - The descent starts from the open folder. If it ends at a file, that file is selected. With no scan
   to compare with, it follows the size.

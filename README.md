@@ -40,23 +40,43 @@ compare.
 
 ## What's proved
 These hold for the totals that are worked out from any two scans, under any filter.
+- Two entries are paired exactly when they have the same path, and are both folders or both not. No
+  file is lost, repeated or made up.
+- A total is the bytes of the counted files that its scan has at or below its path. A matching file
+  counts exactly once, however many hard links it has, and no other file counts.
 - A folder's byte count is the sum of its entries', and so is its growth. No entry is larger than a
   folder that it's in.
-- A matching file counts exactly once, however many hard links it has, and no other file counts.
-- Laying two scans over each other loses, repeats and makes up no file. A file with one name adds
-  its size to the growth if it appeared, and subtracts it if it vanished.
-- A total is incomplete exactly when there's an unreadable folder, or an unreadable matching file,
-  at or below it.
+- A file that appeared adds its size to the growth, and one that vanished subtracts it. With hard
+  links it does so once, provided that the scan saw one size under all of its names.
+- A linked file counts under the name that NOTES.md gives. While it keeps its size and one matching
+  name, a new link to it isn't growth, whatever that replaced, and a removed one isn't a loss. This
+  leaves out a file whose inode number changed, or is also another file's in either scan.
+- A total is incomplete exactly when its scan has an unreadable folder, or an unreadable matching
+  file, at or below its path, or stopped at an unreadable folder on the way to that path. A file
+  that doesn't match is never marked.
 - Each step of the descent goes to the only entry with more than half of its folder's increase, and
-  it stops only where there's no such entry.
+  it stops only where there's no such entry. That folder is then opened, or that file selected.
 
-A scan's bytes also read back as the same scan. The program changes the disk only by making folders
-and adding new files, so it never overwrites or removes one.
+These hold whatever keys have been pressed.
+- The totals are those of today's scan and the chosen baseline, under the filter that's typed.
+- The rows are the open folder's entries, each once. A filter hides just those that have no matching
+  file and aren't incomplete, in either scan.
+- The rows' sizes add up to the folder's, and so does their growth, so no hidden row holds bytes.
+- The rows are ranked by size or by growth, with the largest first, and ties in the order of their
+  names.
+
+A scan's bytes also decode to the same scan. The program changes the disk only by making folders and
+adding new files, so it never overwrites or removes one.
+
+The proofs start from the two scans, and end at the exact figures in a list of rows. They take a
+filter's answer for each name as given, and say nothing of a run that panics or runs out of memory.
 
 ## What's only tested
-Reading the disk, which includes recognizing hard links and unreadable folders. Pairing the two
-scans' entries by path. Which names a filter matches. Choosing the scan to compare with, refusing a
-damaged one, and saving through a power cut or a full disk. All that's on the screen, and the keys.
+Reading the disk, which includes recognizing hard links and unreadable folders. Which names a filter
+matches. Choosing the scan to compare with, refusing a damaged one, reading one that an earlier
+release saved, and saving through a power cut or a full disk. What each key does, and how the
+figures, bars, marks and remarks are drawn.
 
-It's checked at run time that a scan is a well-formed tree, whose sizes can be added up without
-overflow, and that files are only written in the folder for saved scans.
+It's checked at run time that a scan is a well-formed tree, whose names are in order and whose sizes
+can be added up without overflow, and that files are only written in the folder for saved scans.
+That a good scan passes those checks is only tested.
