@@ -88,8 +88,6 @@ pub proof fn only_folders_hold_entries(merged: Tree, at: Int) {
   require 0 <= at < merged.nodes.size
   claim merged.ends[top] == merged.nodes.size and merged.nodes[top].is_folder()
   claim merged.nodes[at].is_folder() or merged.ends[at] == at + 1
-
-  if at + 1 < merged.nodes.size { prove outline.follows(merged.path(at), merged.path(at + 1)) }
 }
 
 // A folder's children are the nodes whose paths have one more step.
