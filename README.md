@@ -46,8 +46,8 @@ These hold for the totals that are worked out from any two scans, under any filt
   counts exactly once, however many hard links it has, and no other file counts.
 - A folder's byte count is the sum of its entries', and so is its growth. No entry is larger than a
   folder that it's in.
-- A file that appeared adds its size to the growth, and one that vanished subtracts it. With hard
-  links it does so once, provided that the scan saw one size under all of its names.
+- A matching file that appeared adds its size to the growth, and one that vanished subtracts it.
+  With hard links it does so once, provided that the scan saw one size under all of its names.
 - A linked file counts under the name that NOTES.md gives. While it keeps its size and one matching
   name, a new link to it isn't growth, whatever that replaced, and a removed one isn't a loss. This
   leaves out a file whose inode number changed, or is also another file's in either scan.
