@@ -1,5 +1,7 @@
 import system { FakeDisk }
 import unix
+import ./tally { Tally }
+import ./tree { Tree }
 
 with Fs, Disk, FileInfo, FileControl = FakeDisk.new()
 
@@ -115,4 +117,20 @@ test "a folder that changes while the scan is deep inside it is marked" {
   expect entries[1].content is :unreadable_folder
   expect entries.filter(entry => entry.content is :file(_)).map(file => file.name.utf8_lossy())
     == ["x", "b"]
+}
+
+fn total_of(entries: [Entry]) -> Int {
+  Tally(Frozen.of(Tree(entries, [])), :everything).bytes(tree.top, :now)
+}
+
+test "a file that gets a hard link during the scan counts once" {
+  write("t/a/film", 4096)
+  io.make_folders("t/m")
+  io.make_folders("t/z")
+  entries = scan_folder("t", :one_disk, count => if count == 4 and not io.exists("t/z/film") {
+    file_details.make_hard_link("t/a/film", "t/z/film")
+  }).entries
+
+  expect entries.count(entry => entry.name == "film".bytes) == 2
+  expect total_of(entries) == 4096
 }
