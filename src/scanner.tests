@@ -134,3 +134,38 @@ test "a file that gets a hard link during the scan counts once" {
   expect entries.count(entry => entry.name == "film".bytes) == 2
   expect total_of(entries) == 4096
 }
+
+// There are three folders, with room for two files in each.
+type Slot = Int where 0 <= it < 6
+
+fn path_in(slot: Slot) -> Path { "t/{slot / 2}/{slot % 2}" }
+
+// What another program can do while the scan is between two entries.
+type Meddling = link(Slot, Slot) | rename(Slot, Slot) | remove(Slot)
+
+// It does nothing if a name is missing, or is in the way.
+fn meddle(meddling: Meddling) {
+  match meddling {
+    :link(from, to) => file_details.make_hard_link(path_in(from), path_in(to))
+    :rename(from, to) => io.rename(path_in(from), path_in(to))
+    :remove(slot) => io.remove(path_in(slot))
+  } catch io.Error { reason: :missing | :exists, .. } {}
+}
+
+// Each file has a size of its own, so the sizes tell which files the scan saw.
+test "however names come and go during the scan, each file that it saw counts once" (
+  earlier: [Meddling],
+  during: [Meddling?],
+) {
+  for folder in 0..3 { write("t/{folder}/0", 512 << folder) }
+  for meddling in earlier.first_items(4) { meddle(meddling) }
+
+  var turn = 0
+  entries = scan_folder("t", :one_disk, _ => {
+    if during.get(turn) is some(some(meddling)) { meddle(meddling) }
+    turn += 1
+  }).entries
+
+  sizes = entries.filter_map(entry => if entry.content is :file(file) { file.bytes } else { none })
+  expect total_of(entries) == Set.of(sizes).keys().sum()
+}
