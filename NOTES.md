@@ -31,9 +31,11 @@
   then the first. So a new link to an old file isn't growth anywhere, even if it replaces another
   file, as long as one of the old names is still there and matches the filter.
 - A file that's moved or renamed vanishes from one place and appears in another.
+- A file that a scan sees twice counts once, as a linked one does, unless it was written in between.
+  That happens if it's linked or moved during the scan, or its folder is bind-mounted twice. One
+  that's moved during the scan can also be missed, with no mark.
 - A symbolic link counts as a small file, and is only followed if it's the folder named on the
-  command line. A folder that's bind-mounted twice on one disk is counted twice, and so are blocks
-  that cloned files share.
+  command line. Blocks that cloned files share count for each of them.
 - A file whose size can't be read marks the totals above it too, if it matches the filter.
 - What only one scan has, in a folder that the other couldn't read, is shown as unreadable or
   incomplete, and not as new or gone. It still counts in the growth, which is marked with `?`.

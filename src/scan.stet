@@ -7,7 +7,7 @@ pub type ByteCount = Int where it >= 0
 // What the hard links of one file have in common. It's only comparable within a scan.
 pub data Inode { device: Int, number: Int }
 
-// `inode` is none for a file that has only one name.
+// `inode` is none for a file that has only one name, and was only seen once.
 pub data File { bytes: ByteCount, inode: Inode? = none }
 
 pub type Content =

@@ -2,6 +2,7 @@
 import file_details
 import file_trees { WalkEntry }
 import io
+import system { FileTime }
 import unix { Metadata }
 import ./scan { ByteCount, Content, Entry, File, Inode, Scan }
 
@@ -11,8 +12,16 @@ const block_bytes = 512
 // Whether to enter a folder on which another disk is mounted.
 pub type Reach = one_disk | all_disks
 
-// A scan in progress. `branch` has the positions of the latest entry and the folders above it.
-type Outline { entries: List<Entry> = [], branch: List<Size> = [] }
+// What tells one file from another during a scan. The inode alone won't do, since a file that's
+// removed meanwhile can pass it on to a new one.
+data Identity { inode: Inode, size: Int, modified: FileTime }
+
+// A scan in progress.
+type Outline {
+  entries: List<Entry> = [],
+  branch: List<Size> = [],  // the positions of the latest entry and the folders above it
+  first_names: Map<Identity, Size> = Map(),  // the position at which each file was first seen
+}
 
 fn Outline.add(edit self, depth: Size, name: [u8], content: Content) {
   @branch.truncate(depth)
@@ -35,22 +44,32 @@ fn Outline.mark_unreadable(edit self, depth: Size, name: [u8]) {
   }
 }
 
-fn file_of(entry: WalkEntry, metadata: Metadata) -> File {
-  bytes = metadata.blocks.checked_mul(block_bytes) else fail file_trees.error_at(entry, :too_large)
-  File {
-    bytes: ByteCount.of(bytes) else fail file_trees.error_at(entry, :too_large),
-    inode: if metadata.links > 1 {
-      Inode { device: metadata.device, number: metadata.inode }
-    } else {
-      none
-    },
-  }
+// A file's count of links isn't enough to go by. It may be linked, unlinked or moved between two
+// sightings, and a folder may be mounted twice.
+fn Outline.add_file(edit self, depth: Size, name: [u8], bytes: ByteCount, metadata: Metadata) {
+  inode = Inode { device: metadata.device, number: metadata.inode }
+  identity = Identity { inode, size: metadata.size, modified: metadata.modified }
+  first = @first_names.get_or_insert(identity, @entries.size)
+  was_seen = first < @entries.size
+  if was_seen and edit @entries[first].content is :file(file) { file.inode = inode }
+
+  is_shared = was_seen or metadata.links > 1
+  @add(depth, name, :file(File { bytes, inode: if is_shared { inode } else { none } }))
 }
 
-// Returns none if the file was removed after its folder was listed.
-fn examine_file(entry: WalkEntry) -> Content? {
-  metadata = try (file_trees.metadata_of(entry) catch _ { return :unreadable_file })
-  :file(file_of(entry, metadata))
+fn space_of(entry: WalkEntry, metadata: Metadata) -> ByteCount {
+  bytes = metadata.blocks.checked_mul(block_bytes) else fail file_trees.error_at(entry, :too_large)
+  ByteCount.of(bytes) else fail file_trees.error_at(entry, :too_large)
+}
+
+// Adds nothing if the file was removed after its folder was listed.
+fn Outline.examine_file(edit self, entry: WalkEntry) {
+  found = file_trees.metadata_of(entry) catch _ {
+    return @add(entry.depth, entry.name, :unreadable_file)
+  }
+
+  metadata = found else return
+  @add_file(entry.depth, entry.name, space_of(entry, metadata), metadata)
 }
 
 // Scans everything below `path`, without following symbolic links. `on_progress` is told how many
@@ -75,9 +94,7 @@ pub fn scan_folder(path: Path, reach: Reach, on_progress: fn(Size) fails io.Erro
 
         outline.add(entry.depth, entry.name, :folder)
       }
-      :found(_) => if examine_file(entry) is some(content) {
-        outline.add(entry.depth, entry.name, content)
-      }
+      :found(_) => outline.examine_file(entry)
       :failed(_) => outline.mark_unreadable(entry.depth, entry.name)
       :leaving(_) => {}
     }

@@ -135,6 +135,33 @@ test "a file that gets a hard link during the scan counts once" {
   expect total_of(entries) == 4096
 }
 
+test "a folder that's moved during the scan, and so is seen twice, counts once" {
+  write("t/a/film", 4096)
+  io.make_folders("t/m")
+  io.make_folders("t/z")
+  entries = scan_folder("t", :one_disk, count => if count == 4 and io.exists("t/a") {
+    io.rename("t/a", "t/z/a")
+  }).entries
+
+  expect entries.count(entry => entry.name == "film".bytes) == 2
+  expect total_of(entries) == 4096
+}
+
+test "a new file that gets a removed one's inode during the scan is another file" {
+  write("t/a", 512)
+  removed = file_details.metadata("t/a", follow: false) else panic("it was just made")
+  new = each(
+    Metadata { ..removed, size: 500 },
+    Metadata { ..removed, modified: FileTime.from_seconds(removed.modified.seconds + 1) },
+  )
+
+  var partial = Outline {}
+  partial.add(0, [], :folder)
+  partial.add_file(1, "a", 512, removed)
+  partial.add_file(1, "b", 512, new)
+  expect total_of(partial.entries) == 1024
+}
+
 // There are three folders, with room for two files in each.
 type Slot = Int where 0 <= it < 6
 
