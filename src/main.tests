@@ -78,6 +78,14 @@ test "another disk only counts with --all-disks, whose scans are kept apart" wit
   })
 }
 
+test "a disk that's mounted over a folder doesn't make its files look deleted" with scenarios {
+  on_machine(() => {
+    quit(launch("work", "This scan is saved"))
+    scenarios.main_host().edit_disk(disk => disk.mount("work/videos"))
+    quit(launch("work", "/here/work ≥ 4.0 KiB incomplete ? -16.0 KiB since"))
+  })
+}
+
 test "two runs at once leave scans that can be loaded" with scenarios {
   on_machine(() => {
     apps = List.filled_by(2, _ => start_command("work", has_terminal: true))

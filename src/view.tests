@@ -318,3 +318,17 @@ test "whatever is pressed, the rows are ranked and add up to the heading" (
     expect rows.is_empty() or state.listing.selected < rows.size
   }
 }
+
+test "files that a mounted disk covers are neither gone nor new, and the growth is in doubt" {
+  var covered = Screen(["mnt other_disk"])
+  covered.compare_with(["mnt/x 8"])
+  expect covered.line(1).starts_with("≥ 0 B incomplete ? -8 B since")
+  covered.press("\r")
+  expect covered.rows() == ["? -8 B ≥ 0 B {"░".repeat(16)} x unreadable"]
+
+  var uncovered = Screen(["mnt/x 8"])
+  uncovered.compare_with(["mnt other_disk"])
+  expect uncovered.line(1).starts_with("8 B was incomplete ? +8 B since")
+  uncovered.press("\r")
+  expect uncovered.rows() == ["? +8 B 8 B ████████████████ x was incomplete"]
+}
