@@ -63,7 +63,15 @@ pub table Name | text: Str {
 }
 
 pub type LinkNumber = Int where 1 <= it <= 2
-pub type Kind = plain(u8) | link(LinkNumber) | folder | unreadable_file | unreadable_folder
+
+pub type Kind =
+  | plain(u8)
+  | link(LinkNumber)
+  | folder
+  | other_disk
+  | unreadable_file
+  | unreadable_folder
+
 pub data Item { outer: Name?, inner: Name?, name: Name, kind: Kind }
 
 pub fn layout_of(items: [Item]) -> Layout {
@@ -77,6 +85,7 @@ pub fn layout_of(items: [Item]) -> Layout {
         :plain(bytes) => file(bytes, none)
         :link(inode) => file(100 * inode, inode)
         :folder => :folder
+        :other_disk => :other_disk
         :unreadable_file => :unreadable_file
         :unreadable_folder => :unreadable_folder
       },

@@ -122,6 +122,15 @@ proof fn has_ancestor(merged: Tree, at: Int, depth: Int) {
   if 0 <= depth < merged.nodes[at].depth { has_ancestor(merged, at - 1, depth) }
 }
 
+// An entry is only taken for new or gone if the scan that lacks it read all of its folder, or lacks
+// that folder too.
+pub proof fn absence_was_seen(merged: Tree, folder: Int, at: Int, era: Era) {
+  require is_child(merged.ends, folder, at) and merged.nodes[at].content(era) is none
+  claim merged.nodes[folder].content(era) is none | some(:folder)
+
+  only_folders_hold_entries(merged, folder)
+}
+
 // A node that has no entry in a scan is unreadable there exactly if the scan couldn't have seen it.
 pub proof fn unseen_is_marked(merged: Tree, at: Int, era: Era) {
   require 0 <= at < merged.nodes.size
