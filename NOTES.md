@@ -37,8 +37,9 @@
 - A symbolic link counts as a small file, and is only followed if it's the folder named on the
   command line. Blocks that cloned files share count for each of them.
 - A file whose size can't be read marks the totals above it too, if it matches the filter.
-- What only one scan has, in a folder that the other couldn't read, is shown as unreadable or
-  incomplete, and not as new or gone. It still counts in the growth, which is marked with `?`.
+- What only one scan has, in a folder that the other couldn't read or found another disk mounted on,
+  is shown as unreadable or incomplete, and not as new or gone. It still counts in the growth, which
+  is marked with `?`.
 - A filter ignores case, and applies to both scans. `.mp4` and `*.mp4` match the end of a name, and
   other text any part of it. Typing `.` starts one without the `/`. It hides the rows that have no
   matching file, unless they're incomplete.

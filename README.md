@@ -51,9 +51,11 @@ These hold for the totals that are worked out from any two scans, under any filt
 - A linked file counts under the name that NOTES.md gives. While it keeps its size and one matching
   name, a new link to it isn't growth, whatever that replaced, and a removed one isn't a loss. This
   leaves out a file whose inode number changed, or is also another file's in either scan.
-- A total is incomplete exactly when its scan has an unreadable folder, or an unreadable matching
-  file, at or below its path, or stopped at an unreadable folder on the way to that path. A file
-  that doesn't match is never marked.
+- A total is incomplete exactly when its scan missed a folder or a matching file at or below its
+  path. That's one that was unreadable, or one that only the other scan has, in a folder that this
+  one couldn't read or left out as another disk.
+- An entry is only taken for new or gone if the scan that lacks it read all of its folder, or lacks
+  that folder too.
 - Each step of the descent goes to the only entry with more than half of its folder's increase, and
   it stops only where there's no such entry. That folder is then opened, or that file selected.
 

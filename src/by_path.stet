@@ -100,16 +100,26 @@ spec fn Tally.is_gap_under(self, at: Int, i: Int, era: Era) -> Bool {
       or (entry.content is :unreadable_file and @matches_entry(i, era)))
 }
 
-// A total is incomplete exactly if the scan couldn't read something at or below its path, or never
-// reached that path because of an unreadable folder. A file only matters if it matches.
+// The node `below` is at or below the path of `at`, and could count, but a scan never reached it.
+spec fn Tally.is_unseen_under(self, at: Int, below: Int, era: Era) -> Bool {
+  0 <= below < @tree.nodes.size
+    and is_within(@tree.path(below), @tree.path(at))
+    and (@tree.nodes[below].is_folder() or @is_match[below])
+    and outline.is_unseen(@tree.entries(era), @tree.path(below))
+}
+
+// A total is incomplete exactly if, at or below its path, the scan couldn't read something, or
+// never reached something that the other scan has. A file only matters if it matches.
 pub proof fn incomplete_is_what_scan_missed(totals: Tally, at: Size, era: Era) {
   require at < totals.tree.nodes.size
 
   spec entries = totals.tree.entries(era)
-  spec could_count = totals.tree.nodes[at].is_folder() or totals.is_match[at]
   spec is_gap_below = any i in 0..entries.size { totals.is_gap_under(at, i, era) }
-  spec is_unseen = could_count and outline.is_unseen(entries, totals.tree.path(at))
-  claim totals.has_gap(at, era) == (is_gap_below or is_unseen)
+  spec is_unseen_below = any below in 0..totals.tree.nodes.size {
+    totals.is_unseen_under(at, below, era)
+  }
+
+  claim totals.has_gap(at, era) == (is_gap_below or is_unseen_below)
 
   spec merged = totals.tree.value
   spec places = merged.origin.placement(era).places
@@ -121,19 +131,14 @@ pub proof fn incomplete_is_what_scan_missed(totals: Tally, at: Size, era: Era) {
     tree.range_is_path(merged, at, places[i])
   }
 
-  tree.unseen_is_marked(merged, at, era)
-  prove every below in at + 1..merged.ends[at] {
-    if not places.has(below) and merged.nodes[below].content(era) is not none {
-      is_gap_below or is_unseen
-    }
+  prove every below in 0..merged.nodes.size {
+    totals.is_unseen_under(at, below, era)
+      == (at <= below < merged.ends[at]
+        and not places.has(below)
+        and may_hide_bytes(merged.nodes[below], totals.is_match[below], era))
   } by {
     tree.unseen_is_marked(merged, below, era)
     tree.range_is_path(merged, at, below)
-    prove every i in 0..entries.size {
-      if outline.hides(entries, i, merged.path(below)) {
-        totals.is_gap_under(at, i, era) or outline.hides(entries, i, merged.path(at))
-      }
-    }
   }
 }
 

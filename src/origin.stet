@@ -57,14 +57,15 @@ pub spec fn has_no_more(nodes: [Node], era: Era, places: [Int]) -> Bool {
   every at in 0..nodes.size { nodes[at].content(era) is none or places.has(at) }
 }
 
-// The node is directly in an unreadable folder, which is one of the first `count` nodes.
+// The node is directly in an unreadable or covered folder, which is one of the first `count` nodes.
 pub spec fn is_hidden(nodes: [Node], ends: [Size], count: Int, at: Int, era: Era) -> Bool {
   any folder in 0..min(count, nodes.size) {
-    tree.is_child(ends, folder, at) and nodes[folder].content(era) is some(:unreadable_folder)
+    tree.is_child(ends, folder, at)
+      and nodes[folder].content(era) is some(:unreadable_folder | :other_disk)
   }
 }
 
-// A node that has no entry in a scan is unreadable there if its folder is, and otherwise is
+// A node that has no entry in a scan is unreadable there if its folder hides it, and otherwise is
 // nothing.
 pub spec fn marks_unseen(nodes: [Node], ends: [Size], era: Era, places: [Int]) -> Bool {
   every at in 0..nodes.size {

@@ -65,7 +65,8 @@ pub spec fn parts_at(a: [Step], b: [Step], level: Int) -> Bool {
     and every above in 0..level { a[above] == b[above] }
 }
 
-// The scan lacks the path, and the nearest entry that it has above it is an unreadable folder.
+// The scan lacks the path, and the nearest entry that it has above it is a folder that's
+// unreadable, or is covered by another disk.
 pub spec fn is_unseen(entries: [Entry], path: [Step]) -> Bool {
   any i in 0..entries.size { hides(entries, i, path) }
 }
@@ -73,7 +74,7 @@ pub spec fn is_unseen(entries: [Entry], path: [Step]) -> Bool {
 pub spec fn hides(entries: [Entry], i: Int, path: [Step]) -> Bool {
   folder = path_of(entries, i)
   0 <= i < entries.size
-    and entries[i].content is :unreadable_folder
+    and entries[i].content is :unreadable_folder | :other_disk
     and is_within(path, folder)
     and folder.size < path.size
     and every j in 0..entries.size {

@@ -128,6 +128,12 @@ test "an unreadable file marks them only if it matches" {
   expect tally_of([], ["a/x.log unreadable_file"], ".mp4").incomplete_paths().is_empty()
 }
 
+test "another disk marks nothing, unless the other scan saw something under it" {
+  before: Str = each("other 1", "mnt folder", "mnt other_disk")
+  expect tally_of([before], ["mnt other_disk"]).incomplete_paths().is_empty()
+  expect tally_of(["mnt/x 8"], ["mnt other_disk"]).incomplete_paths() == ["", "mnt", "mnt/x"]
+}
+
 test "the largest sizes don't overflow" {
   most = "{Int.max_value()}"
   expect tally_of(["a {most}"], ["b {most}"]).growths(["", "a", "b"])
@@ -189,19 +195,33 @@ fn model_bytes(layout: Layout, other: Layout, outer: [Text], is_folder: Bool, ty
   total
 }
 
-fn model_is_incomplete(layout: Layout, outer: [Text], is_folder: Bool, typed: Typed) -> Bool {
-  if not (is_folder or typed.allows(outer)) { return false }
-
-  // The scan may have stopped short of this path.
-  for size in 1..=outer.size {
-    if layout.get(outer[..size])?.is_folder() != (is_folder or size < outer.size) {
-      return layout.get(outer[..size - 1]) == :unreadable_folder
+// Whether the scan stopped short of a path, at a folder that it couldn't see into.
+fn model_is_unseen(layout: Layout, path: [Text], is_folder: Bool) -> Bool {
+  for size in 1..=path.size {
+    if layout.get(path[..size])?.is_folder() != (is_folder or size < path.size) {
+      return layout.get(path[..size - 1]) is some(:unreadable_folder | :other_disk)
     }
   }
 
-  layout.any((path, content) => {
+  false
+}
+
+fn model_is_incomplete(
+  layout: Layout,
+  other: Layout,
+  outer: [Text],
+  is_folder: Bool,
+  typed: Typed,
+) -> Bool {
+  has_unreadable = layout.any((path, content) => {
     is_part_of(path, content, outer, is_folder)
       and (content is :unreadable_folder or (content is :unreadable_file and typed.allows(path)))
+  })
+
+  has_unreadable or other.any((path, content) => {
+    is_part_of(path, content, outer, is_folder)
+      and (content.is_folder() or typed.allows(path))
+      and model_is_unseen(layout, path, content.is_folder())
   })
 }
 
@@ -218,7 +238,8 @@ test "the totals agree with a model that goes by paths" (
       is_folder = merged.nodes[at].is_folder()
       bytes = totals.bytes(at, era)
       expect bytes == model_bytes(layout, other, path, is_folder, typed)
-      expect totals.is_incomplete(at, era) == model_is_incomplete(layout, path, is_folder, typed)
+      expect totals.is_incomplete(at, era)
+        == model_is_incomplete(layout, other, path, is_folder, typed)
       if is_folder {
         expect bytes == merged.children(at).sum(child => totals.bytes(child, era))
       }

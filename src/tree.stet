@@ -279,8 +279,8 @@ spec fn is_marked_if_hidden(
       == (nodes[at].content(era) is not none or origin.is_hidden(marked, ends, done, at, era))
 }
 
-// What a scan lacks in a folder that it couldn't read may have been there all the same. So it
-// counts as unreadable, and not as new or gone.
+// What a scan lacks in a folder that it couldn't read, or that another disk covered, may have been
+// there all the same. So it counts as unreadable, and not as new or gone.
 fn mark_unseen(edit nodes: [Node], ends: [Size]) {
   proved require are_ends(nodes.map(node => node.depth), ends)
   claim nodes.map(node => node.depth) == (old nodes).map(node => node.depth)
@@ -302,8 +302,8 @@ fn mark_unseen(edit nodes: [Node], ends: [Size]) {
       is_marked_if_hidden(old nodes, nodes, ends, folder, at, :before)
     }
 
-    hides_now = nodes[folder].now is some(:unreadable_folder)
-    hides_before = nodes[folder].before is some(:unreadable_folder)
+    hides_now = nodes[folder].now is some(:unreadable_folder | :other_disk)
+    hides_before = nodes[folder].before is some(:unreadable_folder | :other_disk)
     if not (hides_now or hides_before) { continue }
 
     spec unmarked = nodes

@@ -171,7 +171,7 @@ proof fn unseen_follows_folder(merged: Tree, folder: Int, at: Int, era: Era) {
     outline.hides(entries, i, merged.path(at))
       == (not places.has(at)
         and if places[i] == folder {
-          entries[i].content is :unreadable_folder
+          entries[i].content is :unreadable_folder | :other_disk
         } else {
           outline.hides(entries, i, merged.path(folder))
         })
