@@ -27,3 +27,9 @@ test "the first keys of an extension don't hide everything" {
 test "a name that isn't UTF-8 can still match" {
   expect Filter(".log").matches(concat([[0xff], ".LOG"]))
 }
+
+test "an accented letter matches whether it's stored as one character or two" {
+  name: Str = each("R\u{e9}sum\u{e9}.pdf", "Re\u{301}sume\u{301}.pdf")
+  expect Filter(each("r\u{e9}sum\u{e9}", "RE\u{301}SUME\u{301}")).matches(name)
+  expect not Filter("resume").matches(name)
+}
