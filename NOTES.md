@@ -40,9 +40,10 @@
 - What only one scan has, in a folder that the other couldn't read or found another disk mounted on,
   is shown as unreadable or incomplete, and not as new or gone. It still counts in the growth, which
   is marked with `?`.
-- A filter ignores case, and applies to both scans. `.mp4` and `*.mp4` match the end of a name, and
-  other text any part of it. Typing `.` starts one without the `/`. It hides the rows that have no
-  matching file, unless they're incomplete.
+- A filter applies to both scans. It ignores case, and whether an accented letter is stored as one
+  character or two. `.mp4` and `*.mp4` match the end of a name, and other text any part of it.
+  Typing `.` starts one without the `/`. It hides the rows that have no matching file, unless
+  they're incomplete.
 - A name that the system lists twice counts once. A saved scan that has one twice counts as damaged.
 - Rows that tie are in the byte order of their names.
 - The descent starts from the open folder. If it ends at a file, that file is selected. With no scan
