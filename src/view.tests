@@ -279,6 +279,13 @@ test "c chooses another saved scan" {
   expect screen.line(1) == "1.1 KiB +1.1 KiB since 2026-10-08 12:00 (90 days ago)"
 }
 
+test "j and k move among the saved scans" {
+  for days_ago in [31, 60, 90] { save_scan(days_ago, last_month) }
+  var screen = Screen(home)
+  screen.press("cjjjk\r")
+  expect screen.line(1).ends_with("(60 days ago)")
+}
+
 test "c says so if there's nothing to choose" {
   var screen = Screen(home)
   screen.press("c")
