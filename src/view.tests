@@ -339,3 +339,26 @@ test "files that a mounted disk covers are neither gone nor new, and the growth 
   uncovered.press("\r")
   expect uncovered.rows() == ["? +8 B 8 B ████████████████ x was incomplete"]
 }
+
+// Each key as an arrow, and as a letter. The last three have only one form.
+table Stroke | arrow: Str | letter: Str {
+  previous   | up         | "k"
+  next       | down       | "j"
+  open       | right      | "l"
+  back       | left       | "h"
+  compare    | "c"        | "c"
+  confirm    | "\r"       | "\r"
+  cancel     | escape     | escape
+}
+
+test "outside a filter's text, h, j, k and l do what the arrows do" (strokes: [Stroke]) {
+  for days_ago in [31, 60, 90] { save_scan(days_ago, last_month) }
+  save_scan(0, home)
+  var by_arrows = Screen(home), by_letters = Screen(home)
+  for stroke in strokes.first_items(20) {
+    by_arrows.press(stroke.arrow)
+    by_letters.press(stroke.letter)
+    expect by_letters.frame.text() == by_arrows.frame.text()
+    expect by_letters.selection() == by_arrows.selection()
+  }
+}
