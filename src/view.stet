@@ -76,11 +76,12 @@ fn baseline_dialog(edit session: App) {
   :choosing(choice) = copy session.mode else return
   ui.dialog("baseline", "Compare with the scan of", () => {
     times = choice.times
-    selected = ui.list("scans", times.size, choice.selected, height: :at_most(12), row => {
+    listed = ui.list("scans", times.size, choice.selected, height: :at_most(12), row => {
       text = "{session.local_time(times[row])}  {session.age(times[row])}"
       ui.label(text, style: Style { reverse: row == choice.selected })
     })
 
+    selected = (listed + rows_moved()).clamp(0, times.size - 1)
     session.mode = :choosing(Choice { times, selected })
 
     if ui.is_pressed(:enter, help: "compare") {
@@ -93,9 +94,15 @@ fn baseline_dialog(edit session: App) {
   })
 }
 
+// How far down j or k moves a selection. A list handles the arrows itself.
+fn rows_moved() -> Int {
+  is_down = ui.is_pressed(:char('j'))
+  is_up = ui.is_pressed(:char('k'))
+  if is_down { 1 } else if is_up { -1 } else { 0 }
+}
+
 fn browsing_keys(edit state: Browser) {
-  if ui.is_pressed(:char('j')) { state.select(state.listing.selected + 1) }
-  if ui.is_pressed(:char('k')) { state.select(state.listing.selected - 1) }
+  state.select(state.listing.selected + rows_moved())
   if ui.is_pressed(:right, help: "open") or ui.is_pressed(:enter) or ui.is_pressed(:char('l')) {
     state.open_selected()
   }
