@@ -60,7 +60,8 @@ These hold for the totals that are worked out from any two scans, under any filt
   it stops only where there's no such entry. That folder is then opened, or that file selected.
 
 These hold whatever keys have been pressed.
-- The totals are those of today's scan and the chosen baseline, under the filter that's typed.
+- The totals are those of today's scan and the chosen baseline, under the filter that's typed. With
+  no baseline, it's compared with nothing.
 - The rows are the open folder's entries, each once. A filter hides just those that have no matching
   file and aren't incomplete, in either scan.
 - The rows' sizes add up to the folder's, and so does their growth, so no hidden row holds bytes.

@@ -19,8 +19,11 @@ pub type Browser {
   pub readonly listing: Listing,
 }
   // The totals are those of today's scan, under the filter that's typed.
+  claim every method { identical(@today, old @today) }
   claim @totals.tree.entries(:now) == @today.entries
   claim identical(@totals.value, Tally(@totals.tree, Filter(@typed)))
+  // With no baseline, it's compared with nothing, so its growth is its size.
+  claim if @baseline is none { @totals.tree.entries(:before).is_empty() }
   // Nothing but choosing a baseline changes what today's scan is compared with.
   claim every method except [compare_with] {
     identical(@totals.tree, old @totals.tree) and @baseline == old @baseline
@@ -44,6 +47,8 @@ spec fn is_trail(merged: Tree, trail: [Size]) -> Bool {
 }
 
 pub fn Browser.new(root: Str, today: Frozen<Scan>) -> Browser {
+  claim identical(result.today, today) and result.baseline is none
+
   totals = Frozen.of(Tally(Frozen.of(Tree(today.entries, [])), Filter("")))
   Browser { root, today, totals, listing: Listing(totals.value, tree.top, :size, false, none) }
 }
