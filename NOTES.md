@@ -6,13 +6,22 @@
   folder's own blocks are left out, so that it equals the sum of its entries.
 - **What's "most of the increase" when some children shrank?** More than half of the folder's net
   growth. Several children can then each have that much, and the descent stops, since no single one
-  explains it.
+  explains it. So it stops at +100, +6 and -96, and it can follow a large file that was only moved,
+  if the real growth is spread out. The alternative is more than half of what the growing children
+  added, which would go on to the +100, but would follow most large moves.
+- **Should what a scan couldn't see count in the growth?** It does, as 0 bytes, and is marked with
+  `?`. So a folder that has become unreadable can cancel real growth, and `g` then says that nothing
+  grew. The alternative is to leave it out of both scans.
 - **Does a typed name match folders too?** No, only the names of files, as the spec says "matching
   files".
-- **Which of a linked file's names is the old one, if two of them had files of the same size?** The
-  first, since a scan has no inode for a file with one name, and keeping one would enlarge every
-  saved scan. So if a link replaces a copy, the loss may be shown under the other name, and so may
-  the growth if a copy replaces a link. The top folder's growth is right either way.
+- **Is `.bash` an extension, or a part of a name?** An extension, so it doesn't find
+  `.bash_history`, which `bash` does. The alternative is to match the start of a hidden file's name
+  too, but then `.c` would count `.condarc`.
+- **Should a scan keep every file's inode?** It keeps none for a file with one name, since that would
+  enlarge every saved scan. So when a link replaces a file, or a copy replaces a link, the old name
+  is guessed from the sizes. If the two had the same size, or the linked one grew to about the
+  other's, the loss and the growth may each be shown under the other name. The top folder's growth
+  is right either way. With every inode this would be exact, and a move could be told from growth.
 
 ## Rules that must always hold
 1. A folder's byte count equals the sum of its entries, with or without a filter. The rows on the
@@ -29,7 +38,7 @@
   That's one with the same inode number in both, or else one that's a file's only name in the other
   scan, or else any that's a file in both. Of several, it's the one whose size changed least, and
   then the first. So a new link to an old file isn't growth anywhere, even if it replaces another
-  file, as long as one of the old names is still there and matches the filter.
+  file, as long as the file keeps its size, and an old name that matches the filter.
 - A file that's moved or renamed vanishes from one place and appears in another.
 - A file that a scan sees twice counts once, as a linked one does, unless it was written in between.
   That happens if it's linked or moved during the scan, or its folder is bind-mounted twice. One
@@ -41,16 +50,19 @@
   is shown as unreadable or incomplete, and not as new or gone. It still counts in the growth, which
   is marked with `?`.
 - A filter applies to both scans. It ignores case, and whether an accented letter is stored as one
-  character or two. `.mp4` and `*.mp4` match the end of a name, and other text any part of it.
-  Typing `.` starts one without the `/`. It hides the rows that have no matching file, unless
-  they're incomplete.
+  character or two. `.mp4` and `*.mp4` match the end of a name, and other text any part of it. A
+  `*` is only special at the start. Typing `.` starts one without the `/`. It hides the rows that
+  have no matching file, unless they're incomplete.
 - A name that the system lists twice counts once. A saved scan that has one twice counts as damaged.
 - Rows that tie are in the byte order of their names.
 - The descent starts from the open folder. If it ends at a file, that file is selected. With no scan
   to compare with, it follows the size.
 - Saved scans belong to the folder's real path. Those made with `--all-disks` are only compared with
   one another.
+- Without `--all-disks`, a folder is left out if it has another device number, as a Btrfs subvolume
+  does. A single file that's mounted from another disk still counts.
 - Days are in the local time zone. A saved scan that's dated in the future is only used if it's
   chosen with `c`.
 - If a scan can't be saved or loaded, the program says so and carries on. It exits with 1 if it has
-  no terminal, or can't read the top folder.
+  no terminal, can't read the top folder, has neither a home folder nor another place for its saved
+  scans, or doesn't know the time zone in `TZ`.
