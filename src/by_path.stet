@@ -138,7 +138,6 @@ pub proof fn incomplete_is_what_scan_missed(totals: Tally, at: Size, era: Era) {
         and may_hide_bytes(merged.nodes[below], totals.is_match[below], era))
   } by {
     tree.unseen_is_marked(merged, below, era)
-    tree.range_is_path(merged, at, below)
   }
 }
 

@@ -127,8 +127,6 @@ proof fn has_ancestor(merged: Tree, at: Int, depth: Int) {
 pub proof fn absence_was_seen(merged: Tree, folder: Int, at: Int, era: Era) {
   require is_child(merged.ends, folder, at) and merged.nodes[at].content(era) is none
   claim merged.nodes[folder].content(era) is none | some(:folder)
-
-  only_folders_hold_entries(merged, folder)
 }
 
 // A node that has no entry in a scan is unreadable there exactly if the scan couldn't have seen it.
