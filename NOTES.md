@@ -17,9 +17,9 @@
 - **Is `.bash` an extension, or a part of a name?** An extension, so it doesn't find
   `.bash_history`, which `bash` does. The alternative is to match the start of a hidden file's name
   too, but then `.c` would count `.condarc`.
-- **Should a scan keep every file's inode?** It keeps none for a file with one name, since that would
-  enlarge every saved scan. So when a link replaces a file, or a copy replaces a link, the old name
-  is guessed from the sizes. If the two had the same size, or the linked one grew to about the
+- **Should a scan keep every file's inode?** It keeps none for a file with one name, since that
+  would enlarge every saved scan. So when a link replaces a file, or a copy replaces a link, the old
+  name is guessed from the sizes. If the two had the same size, or the linked one grew to about the
   other's, the loss and the growth may each be shown under the other name. The top folder's growth
   is right either way. With every inode this would be exact, and a move could be told from growth.
 
