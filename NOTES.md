@@ -1,27 +1,11 @@
 # Notes
 
 ## Open questions about the spec
-- **Is a file's byte count its length or its space on the disk?** It's the space, as in `du`, since
-  that's what fills a disk. A sparse file counts for little, and a tiny one for a whole block. A
-  folder's own blocks are left out, so that it equals the sum of its entries.
-- **What's "most of the increase" when some children shrank?** More than half of the folder's net
-  growth. Several children can then each have that much, and the descent stops, since no single one
-  explains it. So it stops at +100, +6 and -96, and it can follow a large file that was only moved,
-  if the real growth is spread out. The alternative is more than half of what the growing children
-  added, which would go on to the +100, but would follow most large moves.
 - **Should what a scan couldn't see count in the growth?** It does, as 0 bytes, and is marked with
   `?`. So a folder that has become unreadable can cancel real growth, and `g` then says that nothing
   grew. The alternative is to leave it out of both scans.
 - **Does a typed name match folders too?** No, only the names of files, as the spec says "matching
   files".
-- **Is `.bash` an extension, or a part of a name?** An extension, so it doesn't find
-  `.bash_history`, which `bash` does. The alternative is to match the start of a hidden file's name
-  too, but then `.c` would count `.condarc`.
-- **Should a scan keep every file's inode?** It keeps none for a file with one name, since that
-  would enlarge every saved scan. So when a link replaces a file, or a copy replaces a link, the old
-  name is guessed from the sizes. If the two had the same size, or the linked one grew to about the
-  other's, the loss and the growth may each be shown under the other name. The top folder's growth
-  is right either way. With every inode this would be exact, and a move could be told from growth.
 
 ## Rules that must always hold
 1. A folder's byte count equals the sum of its entries, with or without a filter. The rows on the
@@ -34,12 +18,17 @@
 7. Looking at my files never changes them.
 
 ## Other rules that a user would notice
+- A size is space on the disk, as in `du`, so a sparse file counts for little, and a tiny one for a
+  whole block. A folder's own blocks are left out, so that it equals the sum of its entries.
+- "Most of the increase" is more than half of the folder's net growth. Where some entries shrank,
+  several can each have that much, and the descent stops, as it does at +100, +6 and -96.
+- Text such as `.bash` is an extension, so it doesn't find `.bash_history`, which `bash` does.
+- A saved scan keeps no inode for a file with one name. README.md gives the limits of that.
 - A file with hard links counts under the matching name that it's likeliest to have in both scans.
   That's one with the same inode number in both, or else one that's a file's only name in the other
   scan, or else any that's a file in both. Of several, it's the one whose size changed least, and
   then the first. So a new link to an old file isn't growth anywhere, even if it replaces another
   file, as long as the file keeps its size, and an old name that matches the filter.
-- A file that's moved or renamed vanishes from one place and appears in another.
 - A file that a scan sees twice counts once, as a linked one does, unless it was written in between.
   That happens if it's linked or moved during the scan, or its folder is bind-mounted twice. One
   that's moved during the scan can also be missed, with no mark.

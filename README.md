@@ -38,6 +38,10 @@ starts by comparing with the latest scan from an earlier day, or else with today
 kept until you delete their files. A million files take about 27 MB to save, and 550 MB of memory to
 compare.
 
+A saved scan knows a file with one name only by its path, which has two limits:
+- A file that's moved or renamed shows as a loss in one place and a gain in another.
+- A hard link that replaced a file can show the growth under the wrong one of its names.
+
 ## What's proved
 These hold for the totals that are worked out from any two scans, under any filter.
 - Two entries are paired exactly when they have the same path, and are both folders or both not. No
