@@ -24,14 +24,17 @@ pub fn entries_of(layout: Layout) -> List<Entry> {
   entries
 }
 
-fn number(digits: Str) -> ByteCount { digits.to_int() else panic("a sample has a bad number") }
+fn number(digits: Str) -> ByteCount {
+  if digits.strip_suffix("M") is some(mebibytes) { return number(mebibytes) * 1024 * 1024 }
+  digits.to_int() else panic("a sample has a bad number")
+}
 
 fn file(bytes: ByteCount, link: Int?) -> Content {
   :file(File { bytes, inode: link.map(number => Inode { device: 1, number }) })
 }
 
 // Each line is a path and what's there: "a/b 100" is a file of 100 bytes, "a/c 100 link 7" is a
-// hard link to inode 7, and "a/d unreadable_folder" names any other content.
+// hard link to inode 7, and "a/d unreadable_folder" names any other content. "3M" is 3 MiB.
 pub fn sample(lines: [Str]) -> List<Entry> {
   var layout = Layout()
   for line in lines {

@@ -117,6 +117,37 @@ test "a linked file that appeared or vanished counts once" {
   expect tally_of(linked, without).growths(["", "a", "b", "c"]) == [-200, 0, -200, 0]
 }
 
+test "in a partly read folder, the files that both scans saw still count" {
+  whole: List<Str> = ["a/missed 500", "a/no_size 60", "a/read/gone 3", "a/seen 10"]
+  partial: List<Str> = [
+    "a unreadable_folder",
+    "a/no_size unreadable_file",
+    "a/new 100",
+    "a/read folder",
+    "a/seen 17",
+  ]
+  paths: List<Str> = ["a", "a/missed", "a/new", "a/no_size", "a/read", "a/seen"]
+  expect tally_of(whole, partial).growths(paths) == [104, 0, 100, 0, -3, 7]
+  expect tally_of(partial, whole).growths(paths) == [-104, 0, -100, 0, 3, -7]
+}
+
+test "a link to a file that a scan couldn't see isn't growth or loss, whichever name is first" {
+  name: Str = each("a", "z")
+  locked: List<Str> = ["private unreadable_folder"]
+  line = "{name} 50 link 1"
+  linked: List<Str> = [line, "private/db 50 link 1"]
+  expect tally_of(locked, linked).growths(["", name, "private"]) == [0, 0, 0]
+  expect tally_of(linked, locked).growths(["", name, "private"]) == [0, 0, 0]
+  expect tally_of(locked, linked).sizes([""]) == [50]
+}
+
+test "a linked file that both scans saw still counts, though one missed another of its names" {
+  linked: List<Str> = ["private/db 50 link 1", "z 50 link 1"]
+  locked: List<Str> = ["private unreadable_folder", "z 58 link 1"]
+  expect tally_of(linked, locked).growths(["", "private", "z"]) == [8, 0, 8]
+  expect tally_of(locked, linked).growths(["", "private", "z"]) == [-8, 0, -8]
+}
+
 test "an unreadable folder marks every total above it, whatever the filter" {
   lines: List<Str> = ["a/b/locked unreadable_folder", "a/c/x 1", "d/x 1"]
   expect tally_of([], lines, each("", ".mp4")).incomplete_paths() == ["", "a", "a/b", "a/b/locked"]

@@ -362,3 +362,47 @@ test "outside a filter's text, h, j, k and l do what the arrows do" (strokes: [S
     expect by_letters.selection() == by_arrows.selection()
   }
 }
+
+const private_and_log: List<Str> = ["private/db 50M", "var/log/app.log 1M"]
+
+test "a folder that can't be seen any more doesn't cancel real growth" {
+  save_scan(31, private_and_log)
+  (content, remark) =
+    each(("unreadable_folder", "unreadable"), ("other_disk", "other disk, not scanned"))
+  var screen = Screen(["private {content}", "var/log/app.log 31M"])
+  expect screen.line(1).starts_with("≥ 31.0 MiB incomplete ? +30.0 MiB since")
+  expect screen.rows()
+    == ["+30.0 MiB 31.0 MiB ████████████████ var/", "? 0 B ≥ 0 B private/ {remark}"]
+  screen.press("g")
+  expect screen.selection() == "app.log"
+}
+
+test "a folder that couldn't be seen before isn't blamed for the growth" {
+  save_scan(31, [each("private unreadable_folder", "private other_disk"), "var/log/app.log 1M"])
+  var screen = Screen(["private/db 50M", "var/log/app.log 31M"])
+  expect screen.line(1).starts_with("81.0 MiB was incomplete ? +30.0 MiB since")
+  expect screen.rows()[1] == "? 0 B 50.0 MiB private/ was incomplete"
+  screen.press("g")
+  expect screen.selection() == "app.log"
+}
+
+test "g only speaks for what could be compared" {
+  locked: List<Str> = ["private unreadable_folder", "var/log/app.log 1M"]
+  is_locked_now = each(true, false)
+  save_scan(31, if is_locked_now { private_and_log } else { locked })
+  var screen = Screen(if is_locked_now { locked } else { private_and_log })
+  screen.press("g")
+  expect screen.line(0) == "/home" and screen.line(1).contains(" ? 0 B since")
+  expect screen.line(10) == "What could be compared here didn't grow."
+  screen.press("j\rg")
+  expect screen.line(0) == "/home/var" and screen.line(10) == "This folder didn't grow."
+}
+
+test "a folder that was deleted is a loss, with no mark" {
+  save_scan(31, private_and_log)
+  var screen = Screen(["var/log/app.log 1M"])
+  screen.press("g")
+  expect screen.line(1).starts_with("1.0 MiB -50.0 MiB since")
+  expect screen.rows()[1] == "-50.0 MiB 0 B {"░".repeat(16)} private/ gone"
+  expect screen.line(10) == "This folder didn't grow."
+}
