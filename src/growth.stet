@@ -27,6 +27,36 @@ pub proof fn appearing_and_vanishing_count(totals: Tally, at: Size) {
   tree.only_folders_hold_entries(totals.tree.value, at)
 }
 
+// A file that counts under the same name in both scans adds its change, whatever else they missed.
+pub proof fn file_in_both_scans_counts(totals: Tally, at: Size) {
+  require at < totals.tree.nodes.size and every era: Era { totals.is_counted(at, era) }
+
+  spec node = totals.tree.nodes[at]
+  claim totals.contribution(at) == size_in(node, :now) - size_in(node, :before)
+}
+
+// A file adds nothing if either scan couldn't read its size, or never reached its path.
+pub proof fn unseen_file_adds_nothing(totals: Tally, at: Size, era: Era) {
+  require at < totals.tree.nodes.size
+  require totals.tree.nodes[at].content(era) is some(:unreadable_file)
+    or outline.is_unseen(totals.tree.entries(era), totals.tree.path(at))
+  claim totals.contribution(at) == 0
+
+  tree.unseen_is_marked(totals.tree.value, at, era)
+}
+
+// Nor does it add anything under another of its names, which only one scan has.
+pub proof fn link_to_unseen_file_adds_nothing(totals: Tally, unseen: Size, name: Size, era: Era) {
+  spec nodes = totals.tree.nodes
+
+  require unseen < nodes.size and name < nodes.size and not links.is_in_both_scans(nodes[name])
+  require nodes[unseen].now is some(:unreadable_file)
+    or nodes[unseen].before is some(:unreadable_file)
+  require inode_in(nodes[unseen], era) is some(inode) and inode_in(nodes[name], era) == inode
+
+  claim totals.contribution(name) == 0
+}
+
 // Whether `name` is a matching name of one scan's linked file.
 spec fn Tally.is_link(self, name: Int, inode: Inode, era: Era) -> Bool {
   0 <= name < @tree.nodes.size and @is_match[name] and inode_in(@tree.nodes[name], era) == inode

@@ -277,3 +277,34 @@ test "the totals agree with a model that goes by paths" (
     }
   }
 }
+
+table Obstacle  | content: Content {
+  no_permission | :unreadable_folder
+  mounted_disk  | :other_disk
+}
+
+// What a scan finds if it can't look at the paths that have these positions.
+fn obstructed(layout: Layout, obstacles: [(u8, Obstacle)]) -> Layout {
+  var found = copy layout
+  for (position, obstacle) in obstacles {
+    if found.is_empty() { break }
+    blocked = found.keys()[position % found.size]
+    is_folder = found.get(blocked)?.is_folder() == true
+    found.retain((path, _) => not is_at_or_below(path, blocked))
+    found[blocked] = if is_folder { obstacle.content } else { :unreadable_file }
+  }
+
+  found
+}
+
+test "if nothing changed on the disk, nothing grew or shrank, whatever each scan missed" (
+  items: [Item],
+  now: [(u8, Obstacle)],
+  before: [(u8, Obstacle)],
+  typed: Typed,
+) {
+  disk = layout_of(items)
+  merged = Tree(entries_of(obstructed(disk, now)), entries_of(obstructed(disk, before)))
+  totals = Tally(Frozen.of(merged), Filter(typed.text))
+  expect every at in 0..merged.nodes.size { totals.growth(at) == 0 }
+}
