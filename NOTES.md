@@ -1,9 +1,11 @@
 # Notes
 
 ## Open questions about the spec
-- **Should what a scan couldn't see count in the growth?** It does, as 0 bytes, and is marked with
-  `?`. So a folder that has become unreadable can cancel real growth, and `g` then says that nothing
-  grew. The alternative is to leave it out of both scans.
+- **Is a linked file unseen if a scan missed only one of its names?** It's taken to be, under any
+  filter, unless it counts under the same name in both scans. So a new link to a file in a folder
+  that was unreadable says "new", but isn't growth, and a removed one isn't a loss while an
+  unreadable folder may hold another. The `?` stays on the name that was missed. The alternative is
+  to go by each name alone, but then `g` could blame an untouched file.
 - **Does a typed name match folders too?** No, only the names of files, as the spec says "matching
   files".
 
@@ -11,7 +13,8 @@
 1. A folder's byte count equals the sum of its entries, with or without a filter. The rows on the
    screen add up to it, so a filter never hides one that holds bytes.
 2. A file with several hard links counts once: never twice, and never not at all.
-3. Growth includes the files that appeared, and subtracts those that vanished.
+3. A file that either scan couldn't see never counts as growth or loss, and one that's known to have
+   appeared or vanished always does.
 4. An unreadable folder marks every total above it as incomplete.
 5. The descent only goes where most of the increase is, and doesn't stop while one folder explains it.
 6. My saved scans are never overwritten or removed, and a damaged one is never believed.
@@ -36,8 +39,12 @@
   command line. Blocks that cloned files share count for each of them.
 - A file whose size can't be read marks the totals above it too, if it matches the filter.
 - What only one scan has, in a folder that the other couldn't read or found another disk mounted on,
-  is shown as unreadable or incomplete, and not as new or gone. It still counts in the growth, which
-  is marked with `?`.
+  is shown as unreadable or incomplete, and not as new or gone. Like a file whose size couldn't be
+  read, it adds nothing to the growth, which is marked with `?`. Files that both scans saw still
+  count, even in a partly read folder. If one end of a move couldn't be compared, the other still
+  shows as a loss or a gain.
+- Where `g` finds no increase in a folder that's marked `?`, it says "What could be compared here
+  didn't grow."
 - A filter applies to both scans. It ignores case, and whether an accented letter is stored as one
   character or two. `.mp4` and `*.mp4` match the end of a name, and other text any part of it. A
   `*` is only special at the start. Typing `.` starts one without the `/`. It hides the rows that

@@ -29,8 +29,8 @@ The first run lists each level by size, and saves the scan. Later runs rank by g
 | `q` | Quits |
 
 Sizes are space on the disk. If something couldn't be read, the sizes above it are marked `≥`, and
-their growth `?`. Other disks that are mounted in the tree are left out, unless you pass
-`--all-disks`.
+their growth `?`. A file that either scan couldn't see adds nothing to the growth. Other disks that
+are mounted in the tree are left out, unless you pass `--all-disks`.
 
 Each day's first scan of a folder is saved in `$XDG_STATE_HOME/diskwent`, or else in
 `~/.local/state/diskwent`. If that disk is full, name a folder on another with `--store DIR`. A run
@@ -50,8 +50,14 @@ These hold for the totals that are worked out from any two scans, under any filt
   counts exactly once, however many hard links it has, and no other file counts.
 - A folder's byte count is the sum of its entries', and so is its growth. No entry is larger than a
   folder that it's in.
-- A matching file that appeared adds its size to the growth, and one that vanished subtracts it.
-  With hard links it does so once, provided that the scan saw one size under all of its names.
+- A file adds nothing to the growth if either scan couldn't read its size, or never reached its path.
+  Nor does a hard link to it that only one scan has.
+- A matching file that's known to have appeared adds its size to the growth, and one that's known to
+  have vanished subtracts it. With hard links it does so once, provided that this is known of all of
+  its names, and that the scan saw one size under them.
+- A file that counts under the same name in both scans adds its change in size, whatever else they
+  missed. If neither missed a file, a growth is the difference of the two totals, and with no saved
+  scan it's the size.
 - A linked file counts under the name that NOTES.md gives. While it keeps its size and one matching
   name, a new link to it isn't growth, whatever that replaced, and a removed one isn't a loss. This
   leaves out a file whose inode number changed, or is also another file's in either scan.

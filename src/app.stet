@@ -82,16 +82,18 @@ pub fn App.start_choosing(edit self) {
 
 pub fn App.follow_growth(edit self) {
   stop = @browser.follow_growth()
-  @notice = :info(explanation(stop, @browser.baseline is not none))
+  is_in_doubt = @browser.totals.is_growth_in_doubt(@browser.folder())
+  @notice = :info(explanation(stop, @browser.baseline is not none, is_in_doubt))
 }
 
-table explanation(stop: Stop, has_baseline: Bool) -> Str {
-  :no_increase | true  => "This folder didn't grow."
-  :spread_out  | true  => "No single entry explains most of the increase here."
-  :one_file    | true  => "The selected file explains most of the increase here."
-  :no_increase | false => "Nothing takes up space here."
-  :spread_out  | false => "No single entry takes most of the space here."
-  :one_file    | false => "The selected file takes most of the space here."
+table explanation(stop: Stop, has_baseline: Bool, is_in_doubt: Bool) -> Str {
+  :no_increase | true  | false => "This folder didn't grow."
+  :no_increase | true  | true  => "What could be compared here didn't grow."
+  :spread_out  | true  | _     => "No single entry explains most of the increase here."
+  :one_file    | true  | _     => "The selected file explains most of the increase here."
+  :no_increase | false | _     => "Nothing takes up space here."
+  :spread_out  | false | _     => "No single entry takes most of the space here."
+  :one_file    | false | _     => "The selected file takes most of the space here."
 }
 
 // The start can have two problems, and neither may hide the other.

@@ -1,14 +1,34 @@
-// What files add to the growth as they appear, vanish, and gain or lose hard links.
+// What files add to the growth as they appear, vanish, go unseen, and gain or lose hard links.
 part of tally
 
-// What one name adds to the growth of each folder above it.
-pub spec fn Tally.contribution(self, at: Int) -> Int { @share(at, :now) - @share(at, :before) }
+// One of the scans has no size for the file.
+spec fn is_missed(node: Node) -> Bool {
+  node.now is some(:unreadable_file) or node.before is some(:unreadable_file)
+}
 
-// A node's growth is what the names at and below it add.
-pub proof fn growth_is_sum_of_contributions(totals: Tally, at: Size) {
+// If both scans could see every file, a node's growth is the difference of its two totals.
+pub proof fn growth_is_change_in_size(totals: Tally, at: Size) {
   require at < totals.tree.nodes.size
-  claim totals.increase(at)
-    == range_list(at, totals.tree.ends[at]).sum(below => totals.contribution(below))
+  require every node in totals.tree.nodes { not is_missed(node) }
+  claim totals.increase(at) == totals.total(at, :now) - totals.total(at, :before)
+
+  prove every below in 0..totals.tree.nodes.size {
+    totals.contribution(below) == totals.share(below, :now) - totals.share(below, :before)
+  }
+}
+
+// With no saved scan, it's the node's size, whatever couldn't be read.
+pub proof fn growth_from_nothing_is_size(totals: Tally, at: Size) {
+  require at < totals.tree.nodes.size and totals.tree.entries(:before).is_empty()
+  claim totals.increase(at) == totals.total(at, :now)
+
+  prove every below in 0..totals.tree.nodes.size { totals.tree.nodes[below].before is none } by {
+    tree.unseen_is_marked(totals.tree.value, below, :before)
+  }
+
+  prove every below in 0..totals.tree.nodes.size {
+    totals.contribution(below) == totals.share(below, :now)
+  }
 }
 
 // A matching file with one name adds its size if it appeared, and subtracts it if it vanished.
@@ -50,8 +70,7 @@ pub proof fn link_to_unseen_file_adds_nothing(totals: Tally, unseen: Size, name:
   spec nodes = totals.tree.nodes
 
   require unseen < nodes.size and name < nodes.size and not links.is_in_both_scans(nodes[name])
-  require nodes[unseen].now is some(:unreadable_file)
-    or nodes[unseen].before is some(:unreadable_file)
+  require is_missed(nodes[unseen])
   require inode_in(nodes[unseen], era) is some(inode) and inode_in(nodes[name], era) == inode
 
   claim totals.contribution(name) == 0
@@ -62,8 +81,8 @@ spec fn Tally.is_link(self, name: Int, inode: Inode, era: Era) -> Bool {
   0 <= name < @tree.nodes.size and @is_match[name] and inode_in(@tree.nodes[name], era) == inode
 }
 
-// A file with hard links does the same, once for all of its names. They could only disagree about
-// its size if it was written during the scan.
+// A file with hard links does the same, once for all of its names, unless the other scan missed one
+// of them. They could only disagree about its size if it was written during the scan.
 pub proof fn linked_file_appears_and_vanishes(totals: Tally, inode: Inode, size: Int, era: Era) {
   spec nodes = totals.tree.nodes
   spec names = range_list(0, nodes.size)
@@ -74,6 +93,8 @@ pub proof fn linked_file_appears_and_vanishes(totals: Tally, inode: Inode, size:
       size_in(nodes[name], era) == size and not links.is_in_both_scans(nodes[name])
     }
   }
+
+  require every node in nodes { inode_in(node, era) != inode or not is_missed(node) }
 
   spec growth =
     names.sum(name => if totals.is_link(name, inode, era) { totals.contribution(name) } else { 0 })

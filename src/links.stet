@@ -155,3 +155,33 @@ pub fn counted_names(nodes: [Node], is_match: [Bool], era: Era) -> List<Bool> {
     if file.inode is some(inode) { owners.get(inode) == at } else { is_match[at] }
   })
 }
+
+// The file that one scan has at `at` has a name, this or another, that a scan couldn't see.
+pub spec fn has_unseen_name(nodes: [Node], at: Int, era: Era) -> Bool {
+  node = nodes.get(at) else return false
+  inode = inode_in(node, era) else return node.is_unseen_file()
+  any other in 0..nodes.size {
+    nodes[other].is_unseen_file() and inode_in(nodes[other], era) == inode
+  }
+}
+
+// Returns whether each of one scan's files has a name that the other scan couldn't see.
+pub fn unseen_files(nodes: [Node], era: Era) -> List<Bool> {
+  claim result.size == nodes.size
+  claim every at in 0..nodes.size { result[at] == has_unseen_name(nodes, at, era) }
+
+  var unseen = Set<Inode>()
+  for at, node in nodes {
+    invariant every inode: Inode {
+      unseen.has(inode) == any other in 0..at {
+        nodes[other].is_unseen_file() and inode_in(nodes[other], era) == inode
+      }
+    }
+
+    if node.is_unseen_file() and file_in(node, era)?.inode is some(inode) { unseen.add(inode) }
+  }
+
+  nodes.map(node => {
+    if file_in(node, era)?.inode is some(inode) { unseen.has(inode) } else { node.is_unseen_file() }
+  })
+}

@@ -78,7 +78,9 @@ fn listed_entries(totals: Tally, folder: Size, is_filtered: Bool) -> List<Size> 
   children = totals.tree.children(folder)
   prove every at in children {
     is_shown(totals, at, is_filtered)
-      or (totals.total(at, :now) == 0 and totals.total(at, :before) == 0)
+      or (totals.total(at, :now) == 0
+        and totals.total(at, :before) == 0
+        and totals.increase(at) == 0)
   } by {
     hidden_row_is_empty(totals, at, :now)
     hidden_row_is_empty(totals, at, :before)
@@ -86,6 +88,7 @@ fn listed_entries(totals: Tally, folder: Size, is_filtered: Bool) -> List<Size> 
 
   proof tally.folder_is_sum_of_entries(totals, folder, :now)
   proof tally.folder_is_sum_of_entries(totals, folder, :before)
+  proof tally.growth_is_sum_of_entries(totals, folder)
   rows = children.filter(at => is_listed(totals, at, is_filtered))
   prove rows == children.filter(at => is_shown(totals, at, is_filtered))
   proof filter_sum(children, at => is_shown(totals, at, is_filtered), at => totals.total(at, :now))
@@ -94,6 +97,8 @@ fn listed_entries(totals: Tally, folder: Size, is_filtered: Bool) -> List<Size> 
     at => is_shown(totals, at, is_filtered),
     at => totals.total(at, :before),
   )
+  proof filter_sum(children, at => is_shown(totals, at, is_filtered), at => totals.increase(at))
+  prove rows.sum(at => totals.increase(at)) == totals.increase(folder)
   prove rows.sum(at => totals.total(at, :now)) == totals.total(folder, :now)
   prove rows.sum(at => totals.total(at, :before)) == totals.total(folder, :before)
   rows
@@ -146,8 +151,9 @@ pub fn Listing.select(edit self, row: Int) {
   if 0 <= row < @rows.value.size { @selected = row }
 }
 
-// What a filter hides has no bytes in either scan.
+// What a filter hides has no bytes in either scan, and no growth.
 pub proof fn hidden_row_is_empty(totals: Tally, at: Size, era: Era) {
   require at < totals.tree.nodes.size
   claim is_shown(totals, at, true) or totals.total(at, era) == 0
+  claim is_shown(totals, at, true) or totals.increase(at) == 0
 }

@@ -82,7 +82,7 @@ test "a disk that's mounted over a folder doesn't make its files look deleted" w
   on_machine(() => {
     quit(launch("work", "This scan is saved"))
     scenarios.main_host().edit_disk(disk => disk.mount("work/videos"))
-    quit(launch("work", "/here/work ≥ 4.0 KiB incomplete ? -16.0 KiB since"))
+    quit(launch("work", "/here/work ≥ 4.0 KiB incomplete ? 0 B since"))
   })
 }
 

@@ -50,15 +50,48 @@ fn is_gap(node: Node, is_match: Bool, era: Era) -> Bool {
   content is some(:unreadable_folder) or (is_match and content is some(:unreadable_file))
 }
 
+// What one name adds to the growth. Unless it counts in both scans, it's only an appearance or a
+// loss if the other scan could have seen the file under each of its names.
+spec fn change_at(nodes: [Node], counts_now: [Bool], counted_before: [Bool], at: Int) -> Int {
+  node = nodes.get(at) else return 0
+  match (counts_now.get(at) == true, counted_before.get(at) == true) {
+    (true, true) => size_in(node, :now) - size_in(node, :before)
+    (true, false) if not links.has_unseen_name(nodes, at, :now) => size_in(node, :now)
+    (false, true) if not links.has_unseen_name(nodes, at, :before) => -size_in(node, :before)
+    else => 0
+  }
+}
+
+fn changes(nodes: [Node], counts_now: [Bool], counted_before: [Bool]) -> List<Int> {
+  require counts_now.size == nodes.size and counted_before.size == nodes.size
+  claim result.size == nodes.size
+  claim every at in 0..nodes.size {
+    result[at] == change_at(nodes, counts_now, counted_before, at)
+  }
+
+  may_be_old = links.unseen_files(nodes, :now)
+  may_remain = links.unseen_files(nodes, :before)
+  List.filled_by(nodes.size, at => {
+    is_paired = counts_now[at] and counted_before[at]
+    own_bytes(nodes[at], is_paired or (counts_now[at] and not may_be_old[at]), :now)
+      - own_bytes(nodes[at], is_paired or (counted_before[at] and not may_remain[at]), :before)
+  })
+}
+
 pub type Tally {
   pub readonly tree: Frozen<Tree>,
   pub readonly is_match: ProofOnly<List<Bool>>,
   now: Measure,
   before: Measure,
+  changes: Sums,
   matches: Sums,
 }
   claim @now.describes(@tree.nodes, @is_match, :now)
   claim @before.describes(@tree.nodes, @is_match, :before)
+  claim @changes.amounts.size == @tree.nodes.size
+  claim every at in 0..@tree.nodes.size {
+    @changes.amounts[at] == change_at(@tree.nodes, @now.is_counted, @before.is_counted, at)
+  }
   claim @matches.amounts == @is_match.map(matches => if matches { 1 } else { 0 })
 
 pub fn Tally.new(merged: Frozen<Tree>, wanted: Filter) -> Tally {
@@ -68,11 +101,14 @@ pub fn Tally.new(merged: Frozen<Tree>, wanted: Filter) -> Tally {
 
   nodes = merged.nodes[..]
   is_match = nodes.map(node => not node.is_folder() and wanted.matches(node.name))
+  now = Measure(nodes, is_match, :now)
+  before = Measure(nodes, is_match, :before)
   Tally {
     tree: merged,
     is_match: proof_only(is_match),
-    now: Measure(nodes, is_match, :now),
-    before: Measure(nodes, is_match, :before),
+    changes: Sums(changes(nodes, now.is_counted, before.is_counted)),
+    now,
+    before,
     matches: Sums(is_match.map(matches => if matches { 1 } else { 0 })),
   }
 }
@@ -87,7 +123,12 @@ pub spec fn Tally.total(self, at: Int, era: Era) -> Int {
   range_list(at, @tree.ends.get(at) else at).sum(below => @share(below, era))
 }
 
-pub spec fn Tally.increase(self, at: Int) -> Int { @total(at, :now) - @total(at, :before) }
+// What one name adds to the growth of each folder above it.
+pub spec fn Tally.contribution(self, at: Int) -> Int { @changes.amounts.get(at) else 0 }
+
+pub spec fn Tally.increase(self, at: Int) -> Int {
+  range_list(at, @tree.ends.get(at) else at).sum(below => @contribution(below))
+}
 
 pub spec fn Tally.has_gap(self, at: Int, era: Era) -> Bool {
   0 <= at < @tree.nodes.size and any below in at..@tree.ends[at] {
@@ -114,12 +155,13 @@ pub fn Tally.bytes(self, at: Size, era: Era) -> Int {
   @measure(era).bytes.between(at, @tree.ends[at])
 }
 
-// This is negative for a node that shrank. With no saved scan, it's the node's size.
+// This is negative for a node that shrank, and leaves out what either scan couldn't see. With no
+// saved scan, it's the node's size.
 pub fn Tally.growth(self, at: Size) -> Int {
   require at < @tree.nodes.size
   claim result == @increase(at)
 
-  @bytes(at, :now) - @bytes(at, :before)
+  @changes.between(at, @tree.ends[at])
 }
 
 // Whether something at or below the node couldn't be read, so that it may hold more.
@@ -128,6 +170,14 @@ pub fn Tally.is_incomplete(self, at: Size, era: Era) -> Bool {
   claim result == @has_gap(at, era)
 
   @measure(era).gaps.between(at, @tree.ends[at]) > 0
+}
+
+// Whether either scan is incomplete there, so that the growth may have left something out.
+pub fn Tally.is_growth_in_doubt(self, at: Size) -> Bool {
+  require at < @tree.nodes.size
+  claim result == (@has_gap(at, :now) or @has_gap(at, :before))
+
+  @is_incomplete(at, :now) or @is_incomplete(at, :before)
 }
 
 // Whether a file at or below the node matches, in either scan.
@@ -155,6 +205,8 @@ proof fn tiles_add_up(totals: Tally, children: [Size], start: Int, end: Int, era
   claim start <= end
   claim children.sum(at => totals.total(at, era))
     == range_list(start, end).sum(at => totals.share(at, era))
+  claim children.sum(at => totals.increase(at))
+    == range_list(start, end).sum(at => totals.contribution(at))
 
   if children.last() is some(last) {
     tiles_add_up(totals, children[..children.size - 1], start, last, era)
@@ -173,6 +225,5 @@ pub proof fn growth_is_sum_of_entries(totals: Tally, folder: Size) {
   require every era: Era { totals.tree.nodes[folder].content(era) is not some(:file(_)) }
   claim totals.increase(folder) == totals.tree.children(folder).sum(at => totals.increase(at))
 
-  folder_is_sum_of_entries(totals, folder, :now)
-  folder_is_sum_of_entries(totals, folder, :before)
+  tiles_add_up(totals, totals.tree.children(folder), folder + 1, totals.tree.ends[folder], :now)
 }

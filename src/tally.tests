@@ -256,6 +256,50 @@ fn model_is_incomplete(
   })
 }
 
+fn model_counts(layout: Layout, other: Layout, path: [Text], typed: Typed) -> Bool {
+  some(:file(file)) = layout.get(path) else return false
+  typed.allows(path) and (file.inode is none or model_owner(layout, other, file, typed) == path)
+}
+
+// The bytes that one scan has of files that the other couldn't see, which the growth leaves out.
+fn model_unseen_bytes(
+  layout: Layout,
+  other: Layout,
+  outer: [Text],
+  is_folder: Bool,
+  typed: Typed,
+) -> Int {
+  var total = 0
+  for path, content in layout {
+    :file(file) = content else continue
+    if not is_part_of(path, content, outer, is_folder) { continue }
+    if not model_counts(layout, other, path, typed) or model_counts(other, layout, path, typed) {
+      continue
+    }
+
+    names = layout.keys()
+      .filter(name => name == path or (file.inode is not none and layout.get(name) == content))
+    if names.any(
+      name => other.get(name) is some(:unreadable_file) or model_is_unseen(other, name, false)
+    ) {
+      total += file.bytes
+    }
+  }
+
+  total
+}
+
+fn model_compared_bytes(
+  layout: Layout,
+  other: Layout,
+  outer: [Text],
+  is_folder: Bool,
+  typed: Typed,
+) -> Int {
+  model_bytes(layout, other, outer, is_folder, typed)
+    - model_unseen_bytes(layout, other, outer, is_folder, typed)
+}
+
 test "the totals agree with a model that goes by paths" (
   now: [Item],
   before: [Item],
@@ -275,6 +319,13 @@ test "the totals agree with a model that goes by paths" (
         expect bytes == merged.children(at).sum(child => totals.bytes(child, era))
       }
     }
+  }
+
+  for at, path in paths_of(merged) {
+    is_folder = merged.nodes[at].is_folder()
+    expect totals.growth(at)
+      == model_compared_bytes(new, older, path, is_folder, typed)
+        - model_compared_bytes(older, new, path, is_folder, typed)
   }
 }
 

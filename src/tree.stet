@@ -26,6 +26,11 @@ pub fn Node.is_folder(self) -> Bool {
   (@now else @before) is some(found) and found.is_folder()
 }
 
+// Whether it's a file that one of the scans couldn't see, or couldn't read the size of.
+pub fn Node.is_unseen_file(self) -> Bool {
+  @now is some(:unreadable_file) or @before is some(:unreadable_file)
+}
+
 // The position of the scanned folder.
 pub const top = 0
 

@@ -154,7 +154,7 @@ fn size_text(state: Browser, at: Size) -> Text {
 }
 
 fn growth_text(state: Browser, at: Size) -> Text {
-  figures.growth(state.totals.growth(at), gap_remark(state, at) is not none)
+  figures.growth(state.totals.growth(at), state.totals.is_growth_in_doubt(at))
 }
 
 fn growth_style(state: Browser, at: Size) -> Style {

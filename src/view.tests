@@ -159,8 +159,7 @@ test "another baseline keeps the folder open, if it's still there" {
 test "growth is in doubt if either scan was incomplete" {
   var screen = Screen(["a/locked unreadable_folder", "b/locked/x 8"])
   screen.compare_with(["a/locked/x 1", "b/locked unreadable_folder"])
-  expect screen.rows()
-    == ["? +8 B 8 B ████████████████ b/ was incomplete", "? -1 B ≥ 0 B ░░ a/ incomplete"]
+  expect screen.rows() == ["? 0 B ≥ 0 B a/ incomplete", "? 0 B 8 B b/ was incomplete"]
 }
 
 test "s saves a scan that wasn't saved unasked, and the notice lasts until the next key" {
@@ -329,15 +328,15 @@ test "whatever is pressed, the rows are ranked and add up to the heading" (
 test "files that a mounted disk covers are neither gone nor new, and the growth is in doubt" {
   var covered = Screen(["mnt other_disk"])
   covered.compare_with(["mnt/x 8"])
-  expect covered.line(1).starts_with("≥ 0 B incomplete ? -8 B since")
+  expect covered.line(1).starts_with("≥ 0 B incomplete ? 0 B since")
   covered.press("\r")
-  expect covered.rows() == ["? -8 B ≥ 0 B {"░".repeat(16)} x unreadable"]
+  expect covered.rows() == ["? 0 B ≥ 0 B x unreadable"]
 
   var uncovered = Screen(["mnt/x 8"])
   uncovered.compare_with(["mnt other_disk"])
-  expect uncovered.line(1).starts_with("8 B was incomplete ? +8 B since")
+  expect uncovered.line(1).starts_with("8 B was incomplete ? 0 B since")
   uncovered.press("\r")
-  expect uncovered.rows() == ["? +8 B 8 B ████████████████ x was incomplete"]
+  expect uncovered.rows() == ["? 0 B 8 B x was incomplete"]
 }
 
 // Each key as an arrow, and as a letter. The last three have only one form.
