@@ -405,3 +405,50 @@ test "a folder that was deleted is a loss, with no mark" {
   expect screen.rows()[1] == "-50.0 MiB 0 B {"░".repeat(16)} private/ gone"
   expect screen.line(10) == "This folder didn't grow."
 }
+
+const named_folders: List<Str> = [
+  "app/node_modules/x/i.js 4M",
+  ".cache/blob 8M",
+  "font.cache 2M",
+  "log/old.gz 16M",
+  "log/app.log 1M",
+  "blog/post.md 32M",
+]
+
+test "a folder's whole name matches every file below it" {
+  (typed, size) = each(
+    ("NODE_MODULES", "4.0 MiB"),
+    ("node_mod", "0 B"),
+    ("*node_modules", "0 B"),
+    (".cache", "10.0 MiB"),
+    ("*.cache", "2.0 MiB"),
+    ("log", "17.0 MiB"),
+    (".log", "1.0 MiB"),
+    ("home", "0 B"),
+  )
+  var screen = Screen(named_folders)
+  screen.press("/{typed}")
+  expect screen.line(1) == size
+}
+
+test "a folder's name matches from inside it too" {
+  var screen = Screen(named_folders)
+  screen.press("jjj\r\r\r/node_modules")
+  expect screen.line(0) == "/home/app/node_modules/x" and screen.line(1) == "4.0 MiB"
+}
+
+test "a file counts once, however many of its names and folders match" {
+  linked: List<Str> = [
+    "store/i.js 4M link 1",
+    "a/node_modules/i.js 4M link 1",
+    "b/node_modules/i.js 4M link 1",
+  ]
+  save_scan(31, linked + ["c/node_modules/old.js 1M"])
+  var screen = Screen(linked + ["b/node_modules/y/node_modules/new.js 3M"])
+  screen.press("/node_modules\r")
+  expect screen.line(1).starts_with("7.0 MiB +2.0 MiB since")
+  expect screen.rows()
+    == ["+3.0 MiB 3.0 MiB ████████████████ b/", "0 B 4.0 MiB a/", "-1.0 MiB 0 B ░░░░░░ c/ gone"]
+  screen.press("g")
+  expect screen.selection() == "new.js"
+}
