@@ -171,17 +171,22 @@ test "the largest sizes don't overflow" {
     == [0, -Int.max_value(), Int.max_value()]
 }
 
-table Typed | text: Str | names: [Str] {
-  nothing   | ""        | ["a", "a.log", "b.TXT"]
-  name      | "a"       | ["a", "a.log"]
-  extension | ".txt"    | ["b.TXT"]
+// The names of the files, and of the folders, that each text matches.
+table Typed  | text: Str | files: [Str]            | folders: [Str] {
+  nothing    | ""        | ["a", "a.log", "b.TXT"] | []
+  name       | "a"       | ["a", "a.log"]          | ["a"]
+  other_case | "B.txt"   | ["b.TXT"]               | ["b.TXT"]
+  starred    | "*a"      | ["a", "a.log"]          | []
+  extension  | ".txt"    | ["b.TXT"]               | []
 }
 
 fn is_at_or_below(path: [Text], outer: [Text]) -> Bool {
   path.size >= outer.size and path[..outer.size] == outer
 }
 
-fn Typed.allows(self, path: [Text]) -> Bool { @names.has(path[path.size - 1]) }
+fn Typed.allows(self, path: [Text]) -> Bool {
+  @files.has(path[path.size - 1]) or path[..path.size - 1].any(name => @folders.has(name))
+}
 
 // The path under which a linked file counts. Each kind of name in turn beats the ones after it.
 fn model_owner(layout: Layout, other: Layout, linked: File, typed: Typed) -> List<Text> {
