@@ -6,13 +6,12 @@
   that was unreadable says "new", but isn't growth, and a removed one isn't a loss while an
   unreadable folder may hold another. The `?` stays on the name that was missed. The alternative is
   to go by each name alone, but then `g` could blame an untouched file.
-- **Does a typed name match folders too?** No, only the names of files, as the spec says "matching
-  files".
 
 ## Rules that must always hold
-1. A folder's byte count equals the sum of its entries, with or without a filter. The rows on the
-   screen add up to it, so a filter never hides one that holds bytes.
-2. A file with several hard links counts once: never twice, and never not at all.
+1. A folder's size and growth are the sums of its rows', under any filter. So a filter never hides a
+   row that holds bytes.
+2. A file counts once, however many hard links it has, and however many ways it matches a filter:
+   never twice, and never not at all.
 3. A file that either scan couldn't see never counts as growth or loss, and one that's known to have
    appeared or vanished always does.
 4. An unreadable folder marks every total above it as incomplete.
@@ -49,6 +48,9 @@
   character or two. `.mp4` and `*.mp4` match the end of a name, and other text any part of it. A
   `*` is only special at the start. Typing `.` starts one without the `/`. It hides the rows that
   have no matching file, unless they're incomplete.
+- A file also matches if a folder above it has the typed text as its whole name, with case and
+  accents treated the same way. Text that starts with `*` matches no folder. The scanned folder's
+  own name doesn't count, nor do those above it. Which folder is open makes no difference.
 - A name that the system lists twice counts once. A saved scan that has one twice counts as damaged.
 - Rows that tie are in the byte order of their names.
 - The descent starts from the open folder. If it ends at a file, that file is selected. With no scan

@@ -22,7 +22,7 @@ The first run lists each level by size, and saves the scan. Later runs rank by g
 | ↑ ↓ or `k` `j` | Moves the selection |
 | → Enter or `l` | Opens the selected folder |
 | ← Backspace or `h` | Goes back up |
-| `/` | Counts only the files that match what you type: a part of a name, or an extension such as `.mp4`. Enter keeps the filter, and Esc clears it |
+| `/` | Counts only the files that match what you type: a part of a file's name, an extension such as `.mp4`, or the whole name of a folder that they're in, such as `node_modules`. Enter keeps the filter, and Esc clears it |
 | `r` | Switches between ranking by growth and by size |
 | `c` | Chooses another saved scan to compare with |
 | `s` | Saves this scan, if it isn't saved yet |
@@ -46,6 +46,8 @@ A saved scan knows a file with one name only by its path, which has two limits:
 These hold for the totals that are worked out from any two scans, under any filter.
 - Two entries are paired exactly when they have the same path, and are both folders or both not. No
   file is lost, repeated or made up.
+- A file matches exactly when the filter accepts its name, or that of a folder between it and the
+  top.
 - A total is the bytes of the counted files that its scan has at or below its path. A matching file
   counts exactly once, however many hard links it has, and no other file counts.
 - A folder's byte count is the sum of its entries', and so is its growth. No entry is larger than a

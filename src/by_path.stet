@@ -5,15 +5,31 @@ pub spec fn Tally.matches_entry(self, i: Int, era: Era) -> Bool {
   @is_match.get(@tree.place(i, era)) == true
 }
 
-// A filter goes by the name that the scan has for a file.
+// A filter goes by the name that the scan has for a file, and those of the folders between it and
+// the top.
 pub proof fn entry_matches_by_name(merged: Frozen<Tree>, wanted: Filter, i: Size, era: Era) {
   require i < merged.entries(era).size
 
   spec entry = merged.entries(era)[i]
-  claim Tally(merged, wanted).matches_entry(i, era)
-    == (not entry.content.is_folder() and wanted.matches(entry.name))
+  spec path = path_of(merged.entries(era), i)
+  spec is_in_named_folder = any folder in 1..merged.nodes.size {
+    merged.nodes[folder].is_folder()
+      and is_within(path, merged.path(folder))
+      and wanted.matches_folder(merged.nodes[folder].name)
+  }
 
+  claim Tally(merged, wanted).matches_entry(i, era)
+    == (not entry.content.is_folder() and (wanted.matches(entry.name) or is_in_named_folder))
+
+  spec at = merged.place(i, era)
   tree.entry_has_its_node(merged.value, i, era)
+  prove every above in 1..merged.nodes.size {
+    is_within(path, merged.path(above)) == (above <= at < merged.ends[above])
+      and (merged.nodes[above].is_folder() or merged.ends[above] == above + 1)
+  } by {
+    tree.range_is_path(merged.value, above, at)
+    tree.only_folders_hold_entries(merged.value, above)
+  }
 }
 
 // Whether the bytes of one of a scan's entries are in the totals.

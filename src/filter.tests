@@ -33,3 +33,13 @@ test "an accented letter matches whether it's stored as one character or two" {
   expect Filter(each("r\u{e9}sum\u{e9}", "RE\u{301}SUME\u{301}")).matches(name)
   expect not Filter("resume").matches(name)
 }
+
+test "a folder matches by its whole name, with case and accents treated as for a file" {
+  name: Str = each("R\u{e9}sum\u{e9}s", "Re\u{301}sume\u{301}s")
+  expect Filter(each("r\u{e9}sum\u{e9}s", "RE\u{301}SUME\u{301}S")).matches_folder(name)
+  expect not Filter(each("resumes", "r\u{e9}sum\u{e9}")).matches_folder(name)
+}
+
+test "text that starts with a star matches no folder" {
+  expect not Filter(each("*", "*log")).matches_folder(each("*", "*log", "log"))
+}

@@ -1,5 +1,6 @@
 import system { FakeDisk }
 import unix
+import ./filter { Filter }
 import ./tally { Tally }
 import ./tree { Tree }
 
@@ -120,7 +121,7 @@ test "a folder that changes while the scan is deep inside it is marked" {
 }
 
 fn total_of(entries: [Entry]) -> Int {
-  Tally(Frozen.of(Tree(entries, [])), :everything).bytes(tree.top, :now)
+  Tally(Frozen.of(Tree(entries, [])), Filter("")).bytes(tree.top, :now)
 }
 
 test "a file that gets a hard link during the scan counts once" {

@@ -94,13 +94,47 @@ pub type Tally {
   }
   claim @matches.amounts == @is_match.map(matches => if matches { 1 } else { 0 })
 
+// Whether the filter matches the node's own name.
+fn is_named(node: Node, wanted: Filter) -> Bool {
+  if node.is_folder() { wanted.matches_folder(node.name) } else { wanted.matches(node.name) }
+}
+
+// A file matches if it's named, or is below a named folder other than the top.
+pub spec fn are_matches(merged: Tree, named: [Bool], is_match: [Bool]) -> Bool {
+  named.size == merged.nodes.size and is_match.size <= named.size and every at in 0..is_match.size {
+    is_match[at]
+      == (not merged.nodes[at].is_folder()
+        and any above in 1..at + 1 { named[above] and at < merged.ends[above] })
+  }
+}
+
+fn matching_files(merged: Tree, named: [Bool]) -> List<Bool> {
+  require named.size == merged.nodes.size
+  claim result.size == merged.nodes.size and are_matches(merged, named, result)
+
+  var is_match = List<Bool>()
+  var end = 0  // of the named ranges so far
+  for at, node in merged.nodes {
+    invariant is_match.size == at and are_matches(merged, named, is_match)
+    invariant every above in 1..at {
+      if named[above] { merged.ends[above] <= end }
+    }
+
+    invariant end == 0 or any above in 1..at { named[above] and merged.ends[above] == end }
+
+    if at != tree.top and named[at] { end = max(end, merged.ends[at]) }
+    is_match.push(at < end and not node.is_folder())
+  }
+
+  is_match
+}
+
 pub fn Tally.new(merged: Frozen<Tree>, wanted: Filter) -> Tally {
   claim identical(result.tree, merged)
-  claim result.is_match
-    == merged.nodes.map(node => not node.is_folder() and wanted.matches(node.name))
+  claim are_matches(merged.value, merged.nodes.map(node => is_named(node, wanted)), result.is_match)
 
   nodes = merged.nodes[..]
-  is_match = nodes.map(node => not node.is_folder() and wanted.matches(node.name))
+  is_match = matching_files(merged.value, nodes.map(node => is_named(node, wanted)))
   now = Measure(nodes, is_match, :now)
   before = Measure(nodes, is_match, :before)
   Tally {

@@ -100,7 +100,7 @@ test "while each file keeps a name, no adding, replacing or removing of links is
     )
 
     if keeps_a_name { now = next }
-    totals = Tally(Frozen.of(Tree(entries_on(2, now), entries_on(1, before))), :everything)
+    totals = Tally(Frozen.of(Tree(entries_on(2, now), entries_on(1, before))), Filter(""))
     expect every at in 0..totals.tree.nodes.size { totals.growth(at) <= 0 }
   }
 }

@@ -20,7 +20,7 @@ pub fn Node.content(self, era: Era) -> Content? {
 }
 
 pub fn Node.is_folder(self) -> Bool {
-  // The totals only try a filter on what this calls a file.
+  // The totals only count what this calls a file.
   claim result == ((@now else @before) is some(:folder | :other_disk | :unreadable_folder))
 
   (@now else @before) is some(found) and found.is_folder()
