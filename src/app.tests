@@ -17,6 +17,17 @@ fn damage_every_file() {
   for path in Fs.files.keys() { Fs.files[path] = [0] }
 }
 
+// Saves a scan, and cuts its file short if it's to be damaged.
+fn save_at(local: Str, is_damaged: Bool) {
+  others = Fs.files.keys()
+  home().save(sample_scan(at(local), ["x 1"]))
+  for path in Fs.files.keys() {
+    if is_damaged and not others.has(path) and edit Fs.files.get(path) is some(contents) {
+      contents.truncate(contents.size / 2)
+    }
+  }
+}
+
 test "the first scan is saved, and the next is compared with it" {
   first = start_at("2027-01-06T08:00")
   expect first.is_saved and first.browser.baseline is none and first.notice is some(:info(_))
@@ -70,6 +81,23 @@ test "a damaged scan is reported, whether or not today's can be saved" {
   some(:problem(text)) = app.notice else panic("it isn't a problem")
   expect text.starts_with("Can't load the scan of 2026-12-06 12:00: its file is damaged.")
   expect text.contains("Can't save") == is_full and app.browser.baseline is none
+}
+
+test "damaged scans are passed over, and reported" {
+  (damaged, others) = each(
+    (1, ""),
+    (2, " 1 other scan couldn't be loaded."),
+    (3, " 2 other scans couldn't be loaded."),
+    (4, " 3 other scans couldn't be loaded."),
+  )
+  times = ["2027-01-05T12:00", "2027-01-04T12:00", "2027-01-03T12:00", "2027-01-06T08:00"]
+  for i, local in times { save_at(local, i < damaged) }
+  files = copy Fs.files
+  app = start_at("2027-01-06T10:00")
+  expect app.browser.baseline == times.get(damaged).map(local => at(local))
+  expect app.notice
+    == :problem("Can't load the scan of 2027-01-05 12:00: its file is damaged.{others}")
+  expect Fs.files == files
 }
 
 test "if the saved scans can't be listed, it says so and still shows today's" {

@@ -300,6 +300,16 @@ test "a scan that can't be loaded leaves the baseline as it was" {
   expect screen.line(1).ends_with("(31 days ago)") and screen.frame.text().contains("Can't load")
 }
 
+test "choosing a damaged scan reports it, and tries no other" {
+  save_scan(2, home)
+  for path in Fs.files.keys() { Fs.files[path] = [0] }
+  for days_ago in [1, 3] { save_scan(days_ago, last_month) }
+  var screen = Screen(home)
+  screen.press("cj\r")
+  expect screen.line(1).ends_with("(yesterday)")
+  expect screen.line(10) == "Can't load the scan of 2027-01-04 12:00: its file is damaged."
+}
+
 test "whatever is pressed, the rows are ranked and add up to the heading" (
   now: [Item],
   older: [Item],
