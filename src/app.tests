@@ -110,3 +110,45 @@ test "if the saved scans can't be listed, it says so and still shows today's" {
   app.start_choosing()
   expect app.mode is :browsing and app.notice is some(:problem(_))
 }
+
+type Saved = missing | good | damaged
+
+// The last two are in the future. The rest are in the order in which they're to be tried.
+const saved_times: List<Str> = [
+  "2027-01-05T23:59",
+  "2027-01-05T08:00",
+  "1999-12-31T12:00",
+  "2027-01-06T10:00",
+  "2027-01-06T00:00",
+  "2027-01-06T10:01",
+  "9000-01-01T00:00",
+]
+
+test "whichever scans are damaged, it starts with the first good one, and changes none" (
+  saved: [Saved; 7],
+) {
+  for i, local in saved_times {
+    if saved[i] is not :missing { save_at(local, saved[i] is :damaged) }
+  }
+
+  files = copy Fs.files
+  app = start_at("2027-01-06T10:00")
+  chosen = saved[..5].find(:good)
+  expect app.browser.baseline == chosen.map(i => at(saved_times[i]))
+  expect files.all((path, contents) => Fs.files.get(path) == contents)
+
+  tried = saved[..chosen else 5]
+  report = if app.notice is some(:problem(text)) { copy text } else { "" }
+  first = tried.find(:damaged) else {
+    expect report == ""
+    return
+  }
+
+  others = tried.count(scan => scan is :damaged) - 1
+  expect report.starts_with("Can't load the scan of {saved_times[first].replace("T", " ")}: ")
+  expect if others == 0 {
+    report.ends_with("damaged.")
+  } else {
+    report.contains(". {others} other")
+  }
+}
