@@ -16,7 +16,7 @@
    appeared or vanished always does.
 4. An unreadable folder marks every total above it as incomplete.
 5. The descent only goes where most of the increase is, and doesn't stop while one folder explains it.
-6. My saved scans are never overwritten or removed, and a damaged one is never believed.
+6. My saved scans are never changed or removed, even if damaged, and a damaged one is never believed.
 7. Looking at my files never changes them.
 
 ## Other rules that a user would notice
@@ -61,6 +61,9 @@
   does. A single file that's mounted from another disk still counts.
 - Days are in the local time zone. A saved scan that's dated in the future is only used if it's
   chosen with `c`.
+- At the start, it names the first scan that couldn't be loaded, and says how many others that it
+  tried couldn't. Choosing a damaged scan with `c` reports it, and changes nothing.
+- A damaged scan from today still counts as the day's first, so only `s` saves another.
 - If a scan can't be saved or loaded, the program says so and carries on. It exits with 1 if it has
   no terminal, can't read the top folder, has neither a home folder nor another place for its saved
   scans, or doesn't know the time zone in `TZ`.

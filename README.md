@@ -34,9 +34,9 @@ are mounted in the tree are left out, unless you pass `--all-disks`.
 
 Each day's first scan of a folder is saved in `$XDG_STATE_HOME/diskwent`, or else in
 `~/.local/state/diskwent`. If that disk is full, name a folder on another with `--store DIR`. A run
-starts by comparing with the latest scan from an earlier day, or else with today's latest. Scans are
-kept until you delete their files. A million files take about 27 MB to save, and 550 MB of memory to
-compare.
+starts by comparing with the latest scan that loads from an earlier day, or else with today's latest
+that does. Scans are kept until you delete their files. A million files take about 27 MB to save, and
+550 MB of memory to compare.
 
 A saved scan knows a file with one name only by its path, which has two limits:
 - A file that's moved or renamed shows as a loss in one place and a gain in another.

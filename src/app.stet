@@ -23,11 +23,15 @@ pub type App {
   store: History,
 }
 
-// Chooses what to compare with at the start, from times that have the newest first. An earlier day
-// is preferred, so that a second run doesn't compare with the run of five minutes ago. A scan from
-// the future, which a wrong clock leaves, is never chosen.
-fn first_baseline(saved: [Moment], midnight: Moment, now: Moment) -> Moment? {
-  saved.first_where(taken => taken < midnight) else saved.first_where(taken => taken <= now)
+// The order in which to try the saved scans at the start, from times that have the newest first.
+// Earlier days are preferred, so that a second run doesn't compare with the run of five minutes
+// ago.
+fn baselines_to_try(saved: [Moment], midnight: Moment, now: Moment) -> List<Moment> {
+  // Only a scan from the future, which a wrong clock leaves, is never tried.
+  claim every taken: Moment { result.has(taken) == (saved.has(taken) and taken <= now) }
+
+  past = saved.filter(taken => taken <= now)
+  past.filter(taken => taken < midnight) + past.filter(taken => taken >= midnight)
 }
 
 // Only the day's first scan is saved unasked, since the disk may be nearly full.
@@ -44,7 +48,7 @@ pub fn App.start(root: Str, today: Frozen<Scan>, store: History, time_zone: Froz
   }
 
   midnight = time_zone.start_of_day(time_zone.to_local(today.taken).date)
-  if first_baseline(saved, midnight, today.taken) is some(taken) { app.compare_with(taken) }
+  app.compare_with_first(baselines_to_try(saved, midnight, today.taken))
   if is_first_today(saved, midnight, today.taken) { app.save() }
   app
 }
@@ -60,12 +64,26 @@ pub fn App.save(edit self) {
   }
 }
 
-pub fn App.compare_with(edit self, taken: Moment) {
-  older = @store.load(taken) catch e {
-    return @add_problem("Can't load the scan of {@local_time(taken)}: {e}.")
+// Compares with the first of these scans that loads. If none does, the baseline stays as it was.
+pub fn App.compare_with_first(edit self, times: [Moment]) {
+  var failures = 0
+  for taken in times {
+    older = @store.load(taken) catch e {
+      if failures == 0 {
+        @add_problem("Can't load the scan of {@local_time(taken)}: {e}.")
+      }
+
+      failures += 1
+      continue
+    }
+
+    @browser.compare_with(older)
+    break
   }
 
-  @browser.compare_with(older)
+  if failures > 1 {
+    @add_problem("{(failures - 1).with_noun("other scan")} couldn't be loaded.")
+  }
 }
 
 // The scans are listed afresh, since another run may have saved one.
