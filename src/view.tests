@@ -462,3 +462,21 @@ test "a file counts once, however many of its names and folders match" {
   screen.press("g")
   expect screen.selection() == "new.js"
 }
+
+// The two folders are unchanged, and a file with a long name is gone.
+fn holiday_rows(columns: Int) -> List<Text> {
+  folders: List<Str> = ["holiday-photos/a 3M", "holiday-videos/a 2M"]
+  var entries = samples.sample(folders + ["Screen 9M"])
+  entries[1].name = copy "Screen Recording 2026-11-30 at 09.14.22 final.mov".bytes
+  store().save(Scan { taken: today - 24h, entries })
+  Screen(folders, (columns, 12)).rows()
+}
+
+test "at 80 columns, a long name makes room for its remark" {
+  expect holiday_rows(80)[2] == "-9.0 MiB 0 B {"░".repeat(16)} Screen Recording 2026-11-30 … gone"
+}
+
+test "at 40 columns, the bars make room for the names" {
+  expect holiday_rows(40)
+    == ["0 B 3.0 MiB holiday-pho…", "0 B 2.0 MiB holiday-vid…", "-9.0 MiB 0 B Screen Reco…"]
+}
