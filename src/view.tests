@@ -2,8 +2,8 @@
 import system { FakeDisk }
 import zone { Zone }
 import ./history { History }
-import ./samples { Item, entries_of, layout_of, sample_scan }
-import ./scan { Scan }
+import ./samples { Item, Layout, entries_of, layout_of, sample_scan }
+import ./scan { Content, File, Inode, Scan }
 
 with Fs, Disk, FileInfo, FileControl = FakeDisk.new()
 
@@ -479,4 +479,105 @@ test "at 80 columns, a long name makes room for its remark" {
 test "at 40 columns, the bars make room for the names" {
   expect holiday_rows(40)
     == ["0 B 3.0 MiB holiday-pho…", "0 B 2.0 MiB holiday-vid…", "-9.0 MiB 0 B Screen Reco…"]
+}
+
+table Piece | text: Str {
+  letter    | "x"
+  word      | "xxxxxxx"
+  wide      | "写真"
+  accent    | "e\u{301}"
+  control   | "\n"
+  tab       | "x\tx"
+}
+
+// A large file has the widest figure, 1023.9 KiB.
+table Found         | content: Content? {
+  nothing           | none
+  small             | :file(File { bytes: 1 })
+  large             | :file(File { bytes: 1_048_474 })
+  link              | :file(File { bytes: 8, inode: Inode { device: 1, number: 1 } })
+  folder            | :folder
+  other_disk        | :other_disk
+  unreadable_file   | :unreadable_file
+  unreadable_folder | :unreadable_folder
+}
+
+data DrawnRow { name: List<Piece>, now: Found, before: Found }
+
+// Each name starts with three bytes of its own, so that it can be found on the screen.
+fn scan_of_rows(taken: Moment, rows: [DrawnRow], found: fn(DrawnRow) -> Found) -> Scan {
+  var layout = Layout()
+  for i, row in rows {
+    content = found(row).content else continue
+    tag = "#{i}{if content.is_folder() { "d" } else { "f" }}"
+    name = tag + row.name.first_items(12).map(piece => piece.text).join("")
+    layout[[name]] = content
+    if content is :unreadable_folder { layout[[name, "read"]] = :file(File { bytes: 1_048_474 }) }
+  }
+
+  Scan { taken, entries: entries_of(layout) }
+}
+
+fn screen_of_rows(rows: [DrawnRow], has_baseline: Bool, size: (Int, Int)) -> Screen {
+  var screen = Screen.of(scan_of_rows(today, rows, row => row.now), size)
+  Fs.files.clear()
+  if has_baseline {
+    screen.state.browser.compare_with(scan_of_rows(today - 24h, rows, row => row.before))
+  }
+
+  screen.press("k")
+  screen
+}
+
+// The selected row, in two parts: its figures and bar, and then its name and remarks.
+fn Screen.selected_row(self) -> (Text, Text) {
+  state = @state.browser
+  start = state.name(state.selected_node() else panic("it has no rows")).first_bytes(3)
+  line = @frame.text().lines().first_where(text => text.contains(start)) else ""
+  (figures_and_bar, rest) = line.cut_text(start)
+  (figures_and_bar, "{start}{rest else ""}".trim_end())
+}
+
+fn first_ten_columns(text: Str) -> Text {
+  var start = ""
+  for letter in text.chars {
+    if tui.display_width(start) < 10 { start.push_char(letter) }
+  }
+
+  start
+}
+
+test "a row keeps its figures and its name's start from 40 columns, and its remarks from 80" (
+  rows: [DrawnRow; 4],
+  has_baseline: Bool,
+  extra: u8,
+) {
+  var roomy = screen_of_rows(rows, has_baseline, (250, 8))
+
+  state = copy roomy.state.browser
+  if state.listing.rows.value.is_empty() { return }
+
+  // These have room for two rows, so they scroll.
+  widths = [40, 41 + extra % 39, 80, 81 + extra % 39]
+  var screens = widths.map(columns => screen_of_rows(rows, has_baseline, (columns, 8)))
+  indents = screens.map(screen => tui.display_width(screen.selected_row().0))
+  for at in state.listing.rows.value {
+    whole = roomy.selected_row().1
+    name = roomy.selection()
+    remarks = whole.strip_prefix(name) else panic("the name is highlighted")
+    for i, edit screen in screens {
+      (figures_and_bar, words) = screen.selected_row()
+      expect figures_and_bar.contains(size_text(state, at))
+      expect not has_baseline or figures_and_bar.trim().starts_with(growth_text(state, at))
+      expect tui.display_width(figures_and_bar) == indents[i]
+      expect words.starts_with(first_ten_columns(name))
+      if widths[i] >= 80 {
+        expect words.starts_with(whole) or words.contains("…{remarks}")
+      }
+
+      screen.press("j")
+    }
+
+    roomy.press("j")
+  }
 }
