@@ -52,6 +52,10 @@
   accents treated the same way. Text that starts with `*` matches no folder. The scanned folder's
   own name doesn't count, nor do those above it. Which folder is open makes no difference.
 - A name that the system lists twice counts once. A saved scan that has one twice counts as damaged.
+- From 40 columns up, every row shows its figures, its marks and at least the first ten columns of
+  its name. From 80 up, it also shows its remarks whole, and a long name is shortened with `…` to
+  make room. The bars narrow or go where that needs it, for all of the folder's rows alike.
+- A tab or another control character in a row's name is shown as `?`.
 - Rows that tie are in the byte order of their names.
 - The descent starts from the open folder. If it ends at a file, that file is selected. With no scan
   to compare with, it follows the size.

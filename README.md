@@ -10,11 +10,11 @@ The first run lists each level by size, and saves the scan. Later runs rank by g
     /home/ann
     88.0 MiB  +24.0 MiB since 2026-12-06 09:14 (31 days ago)
     ────────────────────────────────────────────────────────────────
-         ▼ Growth          Size
-        +30.0 MiB      31.0 MiB ████████████████ var/
-         +3.0 MiB       5.0 MiB █▋               .cache/
-              0 B      52.0 MiB                  videos/
-         -9.0 MiB           0 B ░░░░░            old/  gone
+         ▼ Growth         Size
+        +30.0 MiB     31.0 MiB ████████████████ var/
+         +3.0 MiB      5.0 MiB █▋               .cache/
+              0 B     52.0 MiB                  videos/
+         -9.0 MiB          0 B ░░░░░            old/  gone
 
 | Key | What it does |
 |-|-|

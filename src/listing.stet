@@ -1,11 +1,16 @@
 // Which of a folder's entries are listed, and in what order.
+import ./captions { Widths }
 import ./tally { Tally }
 import ./tree { Era }
 
 pub type Order = size | growth
 
 // `rows` is frozen, because the state is copied for each key. `selected` is a position in it.
-pub type Listing { pub readonly rows: Frozen<List<Size>>, pub readonly selected: Size }
+pub type Listing {
+  pub readonly rows: Frozen<List<Size>>,
+  pub readonly selected: Size,
+  pub readonly widths: Widths,  // kept, so that drawing only looks at the rows on the screen
+}
   claim @rows.value.is_empty() or @selected < @rows.value.size
 
 // A filter hides an entry only if nothing in it matches, and both scans read all of it.
@@ -64,9 +69,10 @@ pub fn Listing.new(
     result.selected == 0
   }
 
-  rows = ranked(listed_entries(totals, folder, is_filtered), totals, order)
+  entries = listed_entries(totals, folder, is_filtered)
+  rows = ranked(entries, totals, order)
   selected = rows.find_where(at => wanted == at) else 0
-  Listing { rows: Frozen.of(rows), selected }
+  Listing { rows: Frozen.of(rows), selected, widths: Widths(totals, entries) }
 }
 
 fn listed_entries(totals: Tally, folder: Size, is_filtered: Bool) -> List<Size> {

@@ -3,6 +3,7 @@ import extra/term_ui as ui
 import extra/tui { Run, Style }
 import ./app { App, Choice }
 import ./browser { Browser }
+import ./captions
 import ./figures
 
 // A reversed row would show its bar inside out, so a row highlights just its own name.
@@ -11,8 +12,14 @@ pub const theme = ui.Theme { selection: Style { bold: true } }
 const muted = Style { dim: true }
 const warning = Style { color: :yellow }
 
-// Wide enough for "? +1023.9 KiB".
-const figure_width = 13
+// Wide enough for "? +1023.9 KiB" and "≥ 1023.9 KiB". At 40 columns there's none to spare.
+const growth_width = 13
+const size_width = 12
+
+const scrollbar_width = 1
+
+// On a narrower screen, a name may crowd out its remarks.
+const min_columns_for_remarks = 80
 
 // This runs again after every key, so it changes the state only inside a handler.
 pub fn show(edit session: App) {
@@ -128,7 +135,9 @@ fn heading(session: App) {
 
   folder = state.folder()
   var runs: List<Run> = [Run { text: size_text(state, folder), style: Style { bold: true } }]
-  if gap_remark(state, folder) is some(text) { runs.push(Run { text: "  {text}", style: warning }) }
+  if captions.gap_remark(state.totals.value, folder) is some(text) {
+    runs.push(Run { text: "  {text}", style: warning })
+  }
 
   if state.baseline is some(taken) {
     runs.push(Run { text: "  {growth_text(state, folder)}", style: growth_style(state, folder) })
@@ -166,6 +175,24 @@ fn growth_style(state: Browser, at: Size) -> Style {
   }
 }
 
+// How every row shares out the columns after its figures. `bar` is 0 if there are no bars.
+data RowLayout { bar: Size, caption: Size, keeps_remarks: Bool }
+
+// The bars take a fifth of the screen, or what the captions leave of that. A gap follows each cell.
+fn RowLayout.new(state: Browser, columns: Size) -> RowLayout {
+  growth = if state.baseline is none { 0 } else { growth_width + 1 }
+  room = max(columns - scrollbar_width - growth - (size_width + 1), 0)
+  keeps_remarks = columns >= min_columns_for_remarks
+  needed = if keeps_remarks {
+    state.listing.widths.with_remarks
+  } else {
+    state.listing.widths.names
+  }
+
+  bar = (room - needed - 1).clamp(0, columns / 5)
+  RowLayout { bar, caption: if bar == 0 { room } else { room - bar - 1 }, keeps_remarks }
+}
+
 fn listing(edit state: Browser, columns: Size) {
   rows = state.listing.rows.value[..]
   if rows.is_empty() {
@@ -175,10 +202,10 @@ fn listing(edit state: Browser, columns: Size) {
 
   // The rows are in order, and the last may be a large loss.
   largest = max(state.amount(rows[0]).abs(), state.amount(rows[rows.size - 1]).abs())
-  bar_width = columns / 5
+  layout = RowLayout(state, columns)
   ui.row(gap: 1, style: muted, () => {
-    if state.baseline is not none { column_title("Growth", state.order is :growth) }
-    column_title("Size", state.order is :size)
+    if state.baseline is not none { column_title("Growth", growth_width, state.order is :growth) }
+    column_title("Size", size_width, state.order is :size)
   })
 
   selected = ui.list(
@@ -188,62 +215,46 @@ fn listing(edit state: Browser, columns: Size) {
     takes_focus: false,
     row => ui.row(gap: 1, () => {
       at = rows[row]
-      if state.baseline is not none { figure_cell(growth_text(state, at), growth_style(state, at)) }
-      figure_cell(size_text(state, at), Style {})
-      ui.label(
-        figures.bar(state.amount(at), largest, bar_width),
-        style: if state.order is :growth {
-          growth_style(state, at)
-        } else {
-          Style { color: :cyan }
-        },
-        width: :fixed(bar_width),
-      )
-      name_cell(state, at, row == state.listing.selected)
+      if state.baseline is not none {
+        figure_cell(growth_text(state, at), growth_width, growth_style(state, at))
+      }
+
+      figure_cell(size_text(state, at), size_width, Style {})
+      if layout.bar > 0 { bar_cell(state, at, largest, layout.bar) }
+      caption_cell(state, at, layout, row == state.listing.selected)
     }),
   )
 
   state.select(selected)
 }
 
-fn column_title(title: Str, is_ranked_by: Bool) {
-  figure_cell("{if is_ranked_by { "▼ " } else { "" }}{title}", muted)
+fn column_title(title: Str, width: Size, is_ranked_by: Bool) {
+  figure_cell("{if is_ranked_by { "▼ " } else { "" }}{title}", width, muted)
 }
 
-fn figure_cell(text: Str, style: Style) {
-  ui.label(text, style: style, align: :right, width: :fixed(figure_width))
+fn figure_cell(text: Str, width: Size, style: Style) {
+  ui.label(text, style: style, align: :right, width: :fixed(width))
 }
 
-fn name_cell(state: Browser, at: Size, is_selected: Bool) {
-  is_folder = state.node(at).is_folder()
-  name = Run {
-    text: state.name(at) + if is_folder { "/" } else { "" },
-    style: Style { bold: is_folder, reverse: is_selected },
+fn bar_cell(state: Browser, at: Size, largest: Int, width: Size) {
+  style = if state.order is :growth { growth_style(state, at) } else { Style { color: :cyan } }
+  ui.label(figures.bar(state.amount(at), largest, width), style: style, width: :fixed(width))
+}
+
+fn caption_cell(state: Browser, at: Size, layout: RowLayout, is_selected: Bool) {
+  totals = state.totals.value
+  remarks = remark_runs(captions.change_remark(totals, at), muted)
+    + remark_runs(captions.caution(totals, at), warning)
+  var name = captions.name(totals, at)
+  if layout.keeps_remarks {
+    name = tui.truncate(name, layout.caption - tui.row_width(remarks))
   }
 
-  var runs: List<Run> = [name]
-  if change_remark(state, at) is some(text) { runs.push(Run { text: "  {text}", style: muted }) }
-  if caution(state, at) is some(text) { runs.push(Run { text: "  {text}", style: warning }) }
-  ui.styled_text(runs, wraps: false, width: :fill)
+  style = Style { bold: state.node(at).is_folder(), reverse: is_selected }
+  ui.styled_text([Run { text: name, style }] + remarks, wraps: false, width: :fill)
 }
 
-fn change_remark(state: Browser, at: Size) -> Str? {
-  node = state.node(at)
-  if node.now is none { return "gone" }
-  if node.before is none and state.baseline is not none { "new" } else { none }
-}
-
-// Explains a row whose figures could mislead.
-fn caution(state: Browser, at: Size) -> Str? {
-  match state.node(at).now {
-    some(:unreadable_file | :unreadable_folder) => "unreadable"
-    some(:other_disk) => "other disk, not scanned"
-    some(:file(_)) if not state.totals.is_counted(at, :now) => "extra hard link"
-    some(:file(_) | :folder) | none => gap_remark(state, at)
-  }
-}
-
-fn gap_remark(state: Browser, at: Size) -> Str? {
-  if state.totals.is_incomplete(at, :now) { return "incomplete" }
-  if state.totals.is_incomplete(at, :before) { "was incomplete" } else { none }
+fn remark_runs(remark: Str?, style: Style) -> List<Run> {
+  text = remark else return []
+  [Run { text: captions.separator + text, style }]
 }

@@ -481,6 +481,31 @@ test "at 40 columns, the bars make room for the names" {
     == ["0 B 3.0 MiB holiday-pho…", "0 B 2.0 MiB holiday-vid…", "-9.0 MiB 0 B Screen Reco…"]
 }
 
+test "the bars narrow only as far as a row needs, even one that's out of sight" {
+  lines: List<Str> = ["a 8", "b 4", "mounted-from-far-away other_disk"]
+  var screen = Screen(lines, (80, 8))
+  screen.compare_with([])
+  expect screen.line(4).starts_with("+8 B 8 B █████████ a new")
+    and screen.line(5).contains(" ████▌ b")
+  screen.press("jj")
+  expect screen.line(5).starts_with("0 B 0 B mounted-fro… new other disk, not scanned")
+  screen.press("/b")
+  expect screen.line(4) == "+4 B 4 B ████████████████ b new"
+}
+
+test "at 40 columns, short names leave the bars alone" {
+  save_scan(1, ["a/x 1"])
+  expect Screen(["a/x 9"], (40, 12)).rows() == ["+8 B 9 B ████████ a/"]
+}
+
+test "a tab or a wide character across the tenth column doesn't cost a name its start" {
+  save_scan(1, [])
+  (name, shown) = each(("123456789\tlonger", "123456789?l…"), ("1写真写真写真", "1写真写真写…"))
+  var entries = samples.sample(["x 1"])
+  entries[1].name = copy name.bytes
+  expect Screen.of(Scan { taken: today, entries }, (40, 12)).rows() == ["+1 B 1 B {shown}"]
+}
+
 table Piece | text: Str {
   letter    | "x"
   word      | "xxxxxxx"
@@ -552,7 +577,7 @@ test "a row keeps its figures and its name's start from 40 columns, and its rema
   has_baseline: Bool,
   extra: u8,
 ) {
-  var roomy = screen_of_rows(rows, has_baseline, (250, 8))
+  var roomy = screen_of_rows(rows, has_baseline, (250, 16))
 
   state = copy roomy.state.browser
   if state.listing.rows.value.is_empty() { return }
