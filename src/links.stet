@@ -165,10 +165,11 @@ pub spec fn has_unseen_name(nodes: [Node], at: Int, era: Era) -> Bool {
   }
 }
 
-// Returns whether each of one scan's files has a name that the other scan couldn't see.
-pub fn unseen_files(nodes: [Node], era: Era) -> List<Bool> {
-  claim result.size == nodes.size
-  claim every at in 0..nodes.size { result[at] == has_unseen_name(nodes, at, era) }
+// One scan's linked files that have a name that the other scan couldn't see.
+pub fn unseen_inodes(nodes: [Node], era: Era) -> Set<Inode> {
+  claim every at in 0..nodes.size {
+    is_unseen(nodes[at], result, era) == has_unseen_name(nodes, at, era)
+  }
 
   var unseen = Set<Inode>()
   for at, node in nodes {
@@ -181,7 +182,10 @@ pub fn unseen_files(nodes: [Node], era: Era) -> List<Bool> {
     if node.is_unseen_file() and file_in(node, era)?.inode is some(inode) { unseen.add(inode) }
   }
 
-  nodes.map(node => {
-    if file_in(node, era)?.inode is some(inode) { unseen.has(inode) } else { node.is_unseen_file() }
-  })
+  unseen
+}
+
+// Whether a file is unseen under any of its names, given that scan's `unseen_inodes`.
+pub fn is_unseen(node: Node, unseen: Set<Inode>, era: Era) -> Bool {
+  if file_in(node, era)?.inode is some(inode) { unseen.has(inode) } else { node.is_unseen_file() }
 }

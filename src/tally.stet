@@ -69,12 +69,13 @@ fn changes(nodes: [Node], counts_now: [Bool], counted_before: [Bool]) -> List<In
     result[at] == change_at(nodes, counts_now, counted_before, at)
   }
 
-  may_be_old = links.unseen_files(nodes, :now)
-  may_remain = links.unseen_files(nodes, :before)
+  may_be_old = links.unseen_inodes(nodes, :now)
+  may_remain = links.unseen_inodes(nodes, :before)
   List.filled_by(nodes.size, at => {
-    is_paired = counts_now[at] and counted_before[at]
-    own_bytes(nodes[at], is_paired or (counts_now[at] and not may_be_old[at]), :now)
-      - own_bytes(nodes[at], is_paired or (counted_before[at] and not may_remain[at]), :before)
+    node = nodes[at]
+    if not counted_before[at] and links.is_unseen(node, may_be_old, :now) { return 0 }
+    if not counts_now[at] and links.is_unseen(node, may_remain, :before) { return 0 }
+    own_bytes(node, counts_now[at], :now) - own_bytes(node, counted_before[at], :before)
   })
 }
 
