@@ -30,5 +30,8 @@ fn main() {
   second.press(".dat", "Only files matching: .dat")
   second.press("\x15needle\r", "needle (Esc clears)")
   second.press("g", "needle.log new")
+  second.press("/\x15wide", "No file here matches.")
+  second.press("\x15deep\r", "deep (Esc clears)")
+  second.press("", "needle.log new")
   second.quit()
 }
