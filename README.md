@@ -35,8 +35,8 @@ are mounted in the tree are left out, unless you pass `--all-disks`.
 Each day's first scan of a folder is saved in `$XDG_STATE_HOME/diskwent`, or else in
 `~/.local/state/diskwent`. If that disk is full, name a folder on another with `--store DIR`. A run
 starts by comparing with the latest scan that loads from an earlier day, or else with today's latest
-that does. Scans are kept until you delete their files. A million files take about 27 MB to save, and
-550 MB of memory to compare.
+that does. Scans are kept until you delete their files. A million files take about 27 MB to save,
+and 550 MB of memory to compare.
 
 A saved scan knows a file with one name only by its path, which has two limits:
 - A file that's moved or renamed shows as a loss in one place and a gain in another.
@@ -52,8 +52,8 @@ These hold for the totals that are worked out from any two scans, under any filt
   counts exactly once, however many hard links it has, and no other file counts.
 - A folder's byte count is the sum of its entries', and so is its growth. No entry is larger than a
   folder that it's in.
-- A file adds nothing to the growth if either scan couldn't read its size, or never reached its path.
-  Nor does a hard link to it that only one scan has.
+- A file adds nothing to the growth if either scan couldn't read its size, or never reached its
+  path. Nor does a hard link to it that only one scan has.
 - A matching file that's known to have appeared adds its size to the growth, and one that's known to
   have vanished subtracts it. With hard links it does so once, provided that this is known of all of
   its names, and that the scan saw one size under them.

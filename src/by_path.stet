@@ -30,6 +30,11 @@ pub proof fn entry_matches_by_name(merged: Frozen<Tree>, wanted: Filter, i: Size
     tree.range_is_path(merged.value, above, at)
     tree.only_folders_hold_entries(merged.value, above)
   }
+
+  spec named = merged.nodes.map(node => is_named(node, wanted))
+  prove every above in 1..at {
+    if named[above] and at < merged.ends[above] { is_in_named_folder }
+  }
 }
 
 // Whether the bytes of one of a scan's entries are in the totals.

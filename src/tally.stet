@@ -252,6 +252,13 @@ proof fn tiles_add_up(totals: Tally, children: [Size], start: Int, end: Int, era
 pub proof fn part_is_within_whole(totals: Tally, folder: Size, below: Size, era: Era) {
   require folder < totals.tree.nodes.size and folder <= below < totals.tree.ends[folder]
   claim 0 <= totals.total(below, era) <= totals.total(folder, era)
+
+  spec ends = totals.tree.ends
+  prove ends[below] <= ends[folder]
+  spec earlier = range_list(folder, below).sum(at => totals.share(at, era))
+  spec later = range_list(ends[below], ends[folder]).sum(at => totals.share(at, era))
+  prove earlier >= 0 and later >= 0
+  prove totals.total(folder, era) == earlier + totals.total(below, era) + later
 }
 
 // A folder's growth is the sum of its entries' growth.
