@@ -1,11 +1,9 @@
 # Notes
 
 ## Open questions about the spec
-- **Is a linked file unseen if a scan missed only one of its names?** It's taken to be, under any
-  filter, unless it counts under the same name in both scans. So a new link to a file in a folder
-  that was unreadable says "new", but isn't growth, and a removed one isn't a loss while an
-  unreadable folder may hold another. The `?` stays on the name that was missed. The alternative is
-  to go by each name alone, but then `g` could blame an untouched file.
+- **Is a linked file unchanged if it was written during a scan, between two of its names?** It's
+  taken not to be, even if the other scan agrees with one of those names. Otherwise it could move
+  out with one size and in with another, and the top would have moves.
 
 ## Rules that must always hold
 1. A folder's size and growth are the sums of its rows', under any filter. So a filter never hides a
@@ -18,6 +16,9 @@
 5. The descent only goes where most of the increase is, and doesn't stop while one folder explains it.
 6. My saved scans are never changed or removed, even if damaged, and a damaged one is never believed.
 7. Looking at my files never changes them.
+8. A file that both scans saw unchanged is never growth or loss, wherever it went, under any filter.
+9. Where both scans saw everything, each row's growth plus its moves is its change in size.
+10. A folder's moves are the sum of its rows', and with no filter the top has none.
 
 ## Other rules that a user would notice
 - A size is space on the disk, as in `du`, so a sparse file counts for little, and a tiny one for a
@@ -25,12 +26,36 @@
 - "Most of the increase" is more than half of the folder's net growth. Where some entries shrank,
   several can each have that much, and the descent stops, as it does at +100, +6 and -96.
 - Text such as `.bash` is an extension, so it doesn't find `.bash_history`, which `bash` does.
-- A saved scan keeps no inode for a file with one name. README.md gives the limits of that.
+- A file is unchanged if both scans saw it, under any names, with the same inode number, length,
+  modification time and space on the disk. Device numbers aren't compared, since a restart can
+  renumber them. If that fits two different files in one scan, as on cloned disks, neither is
+  unchanged. The filter has no part in this.
+- An unchanged file adds nothing to any growth, even if the filter matches it in only one scan. The
+  other files are compared by path, as if the unchanged ones weren't there.
+- A row's moves are the bytes of unchanged files that count in it now, less those that counted in it
+  before. Unless that's zero, its last remark is "moved in" or "moved out", and from 100 columns up
+  the amount follows. The heading's figures end with the same for the open folder, if all of it fits.
+- Of the unchanged files that count in the selected row in just one scan, `m` takes the largest. Of
+  equals, it takes one that moved in before one that moved out, and then the first by its path in
+  the row, compared a name at a time. It selects the file where the other scan counts it, even in a
+  folder that's gone. If the filter matches none of its names in that scan, it's cleared first. With
+  no such file, it says "Nothing moved in or out here." It's offered whenever there's a baseline.
+- A scan from a version that didn't know moves is compared by path, with no file taken for unchanged,
+  and no inode number for a file with one name. Choosing it, at the start or with `c`, says "That
+  scan is from an older version, so moves show as growth." That follows any problem, and takes the
+  place of "This scan is saved". `m` says the same.
 - A file with hard links counts under the matching name that it's likeliest to have in both scans.
-  That's one with the same inode number in both, or else one that's a file's only name in the other
-  scan, or else any that's a file in both. Of several, it's the one whose size changed least, and
-  then the first. So a new link to an old file isn't growth anywhere, even if it replaces another
-  file, as long as the file keeps its size, and an old name that matches the filter.
+  That's one with the same inode number in both, even where it had no other name in one, or else one
+  that's a file's only name in the other scan, or else any that's a file in both. Of several, it's
+  the one whose size changed least, and then the first. So a new link to an old file isn't growth
+  anywhere, even if it replaces another file, as long as the file keeps its size, and an old name
+  that matches the filter. An unchanged file that keeps a matching name always counts under such a
+  name, so it hasn't moved. For a file that changed, a name that an unchanged one has in the other
+  scan is no likelier than a new name.
+- A linked file is unseen if a scan missed one of its names, under any filter, unless it counts
+  under the same name in both scans. So a new link to a file in a folder that was unreadable says
+  "new", but isn't growth, and a removed one isn't a loss while an unreadable folder may hold
+  another. The `?` stays on the name that was missed.
 - A file that a scan sees twice counts once, as a linked one does, unless it was written in between.
   That happens if it's linked or moved during the scan, or its folder is bind-mounted twice. One
   that's moved during the scan can also be missed, with no mark.
@@ -40,8 +65,8 @@
 - What only one scan has, in a folder that the other couldn't read or found another disk mounted on,
   is shown as unreadable or incomplete, and not as new or gone. Like a file whose size couldn't be
   read, it adds nothing to the growth, which is marked with `?`. Files that both scans saw still
-  count, even in a partly read folder. If one end of a move couldn't be compared, the other still
-  shows as a loss or a gain.
+  count, even in a partly read folder. If a file was moved to or from a place that the scan of that
+  time couldn't see, the other end still shows as a loss or a gain.
 - Where `g` finds no increase in a folder that's marked `?`, it says "What could be compared here
   didn't grow."
 - A filter applies to both scans. It ignores case, and whether an accented letter is stored as one
