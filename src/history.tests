@@ -1,13 +1,14 @@
 import sim
-import system { FakeDisk }
+import system { FakeDisk, FileTime }
 import tasks
 import ./samples { Item, entries_of, layout_of, sample_scan }
+import ./scan { Stamp }
 
 with Fs, Disk, FileInfo, FileControl = FakeDisk.new()
 
 fn history_of(root: Str, reach: Reach = :one_disk) -> History { History("store", root, reach) }
 
-fn scan_at(seconds: Int, line: Str = "a/x 100 link 1") -> Scan {
+fn scan_at(seconds: Int, line: Str = "a/x 100 link 1 #1@2") -> Scan {
   sample_scan(Moment.from_seconds(seconds) + 5us, [line])
 }
 
@@ -32,7 +33,18 @@ test "a scan that the first release saved is still found, and reads the same" {
     "e unreadable_folder",
   ]
   expect home.list().map(taken => home.load(taken))
-    == [sample_scan(Moment.from_seconds(1) + 5us, lines)]
+    == [Scan { ..sample_scan(Moment.from_seconds(1) + 5us, lines), has_stamps: false }]
+}
+
+test "a stamp reads back, whatever its time and its inode number" (
+  number: Int,
+  length: Int,
+  seconds: Int,
+) {
+  var saved = scan_at(1)
+  modified = FileTime.from_seconds(seconds, each(0, 999_999_999))
+  saved.entries[2].stamp = Stamp { number, length, modified }
+  expect decode(encode(saved)) == saved
 }
 
 test "the saved scans are listed with the newest first" {

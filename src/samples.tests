@@ -1,9 +1,12 @@
 // Makes scans for tests, from lines of text or from generated values.
-import ./scan { ByteCount, Content, Entry, File, Inode, Scan }
+import system { FileTime }
+import ./scan { ByteCount, Content, Entry, File, Inode, Scan, Stamp }
 import ./tree { Tree }
 
 // What's at each path below the top. A path is a list of names.
 pub type Layout = Map<List<Text>, Content>
+
+pub type Stamps = Map<List<Text>, Stamp>
 
 // Adds an entry and the folders above it, unless something else is in the way.
 fn place(edit layout: Layout, path: [Text], content: Content) {
@@ -14,11 +17,12 @@ fn place(edit layout: Layout, path: [Text], content: Content) {
   _ = layout.get_or_insert(copy path, content)
 }
 
-pub fn entries_of(layout: Layout) -> List<Entry> {
+pub fn entries_of(layout: Layout, stamps: Stamps = Map()) -> List<Entry> {
   var entries: List<Entry> = [Entry { depth: 0, name: [], content: :folder }]
   for path in layout.keys().sorted() {
     content = layout.get(path) else panic("the path is a key")
-    entries.push(Entry { depth: path.size, name: path[path.size - 1].bytes, content })
+    name = path[path.size - 1].bytes
+    entries.push(Entry { depth: path.size, name, content, stamp: stamps.get(path) })
   }
 
   entries
@@ -33,12 +37,20 @@ fn file(bytes: ByteCount, link: Int?) -> Content {
   :file(File { bytes, inode: link.map(number => Inode { device: 1, number }) })
 }
 
+// Reads an inode number and any modification time, as in "7" or "7@2".
+fn stamp(text: Str, length: Int) -> Stamp {
+  (inode, seconds) = text.cut('@')
+  Stamp { number: number(inode), length, modified: FileTime.from_seconds(number(seconds else "0")) }
+}
+
 // Each line is a path and what's there: "a/b 100" is a file of 100 bytes, "a/c 100 link 7" is a
-// hard link to inode 7, and "a/d unreadable_folder" names any other content. "3M" is 3 MiB.
+// hard link to inode 7, and "a/d unreadable_folder" names any other content. "3M" is 3 MiB. A
+// file only has a stamp if its line ends with one, as in "a/b 100 #7" or "a/c 100 link 7 #7@2".
 pub fn sample(lines: [Str]) -> List<Entry> {
-  var layout = Layout()
+  var layout = Layout(), stamps = Stamps()
   for line in lines {
-    words = line.words().list()
+    (start, stamp_text) = line.cut('#')
+    words = start.words().list()
     content: Content = match words[1..] {
       ["folder"] => :folder
       ["other_disk"] => :other_disk
@@ -49,13 +61,17 @@ pub fn sample(lines: [Str]) -> List<Entry> {
       else => panic("a sample has a bad line")
     }
 
-    place(edit layout, words[0].split('/').map(name => Text(name)), content)
+    path = words[0].split('/').map(name => Text(name))
+    place(edit layout, path, content)
+    if stamp_text is some(text) { stamps[path] = stamp(text, number(words[1])) }
   }
 
-  entries_of(layout)
+  entries_of(layout, stamps)
 }
 
-pub fn sample_scan(taken: Moment, lines: [Str]) -> Scan { Scan { taken, entries: sample(lines) } }
+pub fn sample_scan(taken: Moment, lines: [Str]) -> Scan {
+  Scan { taken, entries: sample(lines), has_stamps: true }
+}
 
 // There are few names, so that two scans overlap, and a name can be a file in one and a folder in
 // the other. "a.log" sorts between "a" and "a/…" as a path, but not as a name.

@@ -1,5 +1,6 @@
 // What a folder tree held at one time.
 import bytes { Bytes }
+import system { FileTime }
 import ./outline
 
 pub type ByteCount = Int where it >= 0
@@ -22,12 +23,18 @@ pub table Content.is_folder(self) -> Bool {
   :file(_) or :unreadable_file                 => false
 }
 
-// The scanned folder has depth 0. A name is the disk's own bytes, which needn't be UTF-8.
-pub data Entry { depth: Size, name: List<u8>, content: Content }
+// What a file keeps when it's moved, and so how another scan can recognize it. `number` is its
+// inode number. The device is left out, since a restart can renumber it.
+pub data Stamp { number: Int, length: Int, modified: FileTime }
+
+// The scanned folder has depth 0. A name is the disk's own bytes, which needn't be UTF-8. Only a
+// file has a stamp. It's kept out of the content, which a tree holds twice for each path.
+pub data Entry { depth: Size, name: List<u8>, content: Content, stamp: Stamp? = none }
 
 // The entries are an outline: each folder is followed by all that's in it, in the byte order of the
-// names. A flat list needs no recursion, so a tree can be of any depth.
-pub data Scan { taken: Moment, entries: List<Entry> }
+// names. A flat list needs no recursion, so a tree can be of any depth. `has_stamps` is false
+// for a scan that an older version saved.
+pub data Scan { taken: Moment, entries: List<Entry>, has_stamps: Bool = false }
   where is_outline(entries) and has_countable_size(entries)
 
 pub Scan is Bytes { is_saved = true }

@@ -2,9 +2,8 @@
 import file_details
 import file_trees { WalkEntry }
 import io
-import system { FileTime }
 import unix { Metadata }
-import ./scan { ByteCount, Content, Entry, File, Inode, Scan }
+import ./scan { ByteCount, Content, Entry, File, Inode, Scan, Stamp }
 
 // The unit of `Metadata.blocks`.
 const block_bytes = 512
@@ -14,7 +13,7 @@ pub type Reach = one_disk | all_disks
 
 // What tells one file from another during a scan. The inode alone won't do, since a file that's
 // removed meanwhile can pass it on to a new one.
-data Identity { inode: Inode, size: Int, modified: FileTime }
+data Identity { device: Int, stamp: Stamp }
 
 // A scan in progress.
 type Outline {
@@ -23,10 +22,10 @@ type Outline {
   first_names: Map<Identity, Size> = Map(),  // the position at which each file was first seen
 }
 
-fn Outline.add(edit self, depth: Size, name: [u8], content: Content) {
+fn Outline.add(edit self, depth: Size, name: [u8], content: Content, stamp: Stamp? = none) {
   @branch.truncate(depth)
   @branch.push(@entries.size)
-  @entries.push(Entry { depth, name, content })
+  @entries.push(Entry { depth, name, content, stamp })
 }
 
 // The position of the folder's latest entry, if it has this name.
@@ -48,13 +47,14 @@ fn Outline.mark_unreadable(edit self, depth: Size, name: [u8]) {
 // sightings, and a folder may be mounted twice.
 fn Outline.add_file(edit self, depth: Size, name: [u8], bytes: ByteCount, metadata: Metadata) {
   inode = Inode { device: metadata.device, number: metadata.inode }
-  identity = Identity { inode, size: metadata.size, modified: metadata.modified }
+  stamp = Stamp { number: metadata.inode, length: metadata.size, modified: metadata.modified }
+  identity = Identity { device: metadata.device, stamp }
   first = @first_names.get_or_insert(identity, @entries.size)
   was_seen = first < @entries.size
   if was_seen and edit @entries[first].content is :file(file) { file.inode = inode }
 
   is_shared = was_seen or metadata.links > 1
-  @add(depth, name, :file(File { bytes, inode: if is_shared { inode } else { none } }))
+  @add(depth, name, :file(File { bytes, inode: if is_shared { inode } else { none } }), stamp)
 }
 
 fn space_of(entry: WalkEntry, metadata: Metadata) -> ByteCount {
@@ -103,5 +103,5 @@ pub fn scan_folder(path: Path, reach: Reach, on_progress: fn(Size) fails io.Erro
   })
 
   if not scan.has_countable_size(outline.entries) { fail top.error("", :too_large) }
-  Scan { taken, entries: take outline.entries }
+  Scan { taken, entries: take outline.entries, has_stamps: true }
 }

@@ -1,4 +1,5 @@
-import system { FakeDisk }
+import sim
+import system { FakeDisk, FileTime }
 import unix
 import ./filter { Filter }
 import ./tally { Tally }
@@ -40,6 +41,26 @@ test "hard links share an inode, and other files have none" {
   inodes = entries.map(entry => if entry.content is :file(file) { file.inode } else { none })
   [some(a), some(b), some(c), some(d), none] = inodes else panic("the wrong files have inodes")
   expect a == b and c == d and a != c
+}
+
+// The stamp of the only file in t.
+fn only_stamp() -> Stamp {
+  scanned = scan_folder("t", :one_disk, _ => {})
+  [stamp] = scanned.entries.filter_map(entry => entry.stamp) else panic("it isn't one stamp")
+  expect scanned.has_stamps
+  stamp
+}
+
+test "a file keeps its stamp when it's moved, but not when it's written" {
+  sim.set_max_delay(0ms)  // so that the disk's time only moves when the test moves it
+  write("t/a/x", 500)
+  first = only_stamp()
+  expect first.length == 500
+  Fs.time += 1
+  io.rename("t/a/x", "t/y")
+  expect only_stamp() == first
+  io.open_to_write("t/y").write_at(0, "changed")
+  expect only_stamp() == Stamp { ..first, modified: FileTime.from_nanos(Fs.time) }
 }
 
 test "a folder that can't be opened is marked, and the scan goes on" {

@@ -85,7 +85,7 @@ pub spec fn tile(ends: [Size], children: [Size], start: Int, end: Int) -> Bool {
   last < ends.size and ends[last] == end and tile(ends, children[..children.size - 1], start, last)
 }
 
-// What a node was in one scan, as an entry.
+// What a node was in one scan, as an entry without its stamp.
 pub spec fn entry_in(node: Node, era: Era) -> Entry? {
   Entry { depth: node.depth, name: node.name, content: try node.content(era) }
 }
@@ -94,12 +94,14 @@ pub spec fn only_file(entry: Entry?) -> Entry? {
   if entry is some(found) and found.content is :file(_) { found } else { none }
 }
 
+pub spec fn unstamped(entry: Entry) -> Entry { Entry { ..entry, stamp: none } }
+
 // The nodes have every entry of the scan, and exactly its files: none is lost, repeated or made up.
 pub spec fn holds_scan(nodes: [Node], era: Era, entries: [Entry]) -> Bool {
   nodes.filter_map(node => only_file(entry_in(node, era)))
-      == entries.filter_map(entry => only_file(entry))
+      == entries.filter_map(entry => only_file(unstamped(entry)))
     and every entry in entries {
-      any node in nodes { entry_in(node, era) == entry }
+      any node in nodes { entry_in(node, era) == unstamped(entry) }
     }
 }
 
