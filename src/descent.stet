@@ -13,7 +13,7 @@ pub spec fn is_sole_cause(totals: Tally, folder: Size, entries: [Size], at: Size
 fn explains_most(part: Int, increase: Int) -> Bool { increase > 0 and part > increase / 2 }
 
 // The one entry that explains most of a folder's increase. Where others shrank, several can each
-// have more than half of it, as when one of them was only moved. Then none is singled out.
+// have more than half of it, as when one was copied and then deleted. Then none is singled out.
 fn sole_cause(totals: Tally, folder: Size) -> Size? {
   require folder < totals.tree.nodes.size
   claim match result {

@@ -6,14 +6,16 @@ spec fn is_missed(node: Node) -> Bool {
   node.now is some(:unreadable_file) or node.before is some(:unreadable_file)
 }
 
-// If both scans could see every file, a node's growth is the difference of its two totals.
-pub proof fn growth_is_change_in_size(totals: Tally, at: Size) {
+// If both scans could see every file, a node's growth plus its moves is its change in size.
+pub proof fn growth_and_moves_are_change_in_size(totals: Tally, at: Size) {
   require at < totals.tree.nodes.size
   require every node in totals.tree.nodes { not is_missed(node) }
-  claim totals.increase(at) == totals.total(at, :now) - totals.total(at, :before)
+  claim totals.increase(at) + totals.inflow(at)
+    == totals.total(at, :now) - totals.total(at, :before)
 
   prove every below in 0..totals.tree.nodes.size {
-    totals.contribution(below) == totals.share(below, :now) - totals.share(below, :before)
+    totals.contribution(below) + totals.transfer(below)
+      == totals.share(below, :now) - totals.share(below, :before)
   }
 }
 
@@ -31,16 +33,19 @@ pub proof fn growth_from_nothing_is_size(totals: Tally, at: Size) {
   }
 }
 
-// A matching file with one name adds its size if it appeared, and subtracts it if it vanished.
+// A matching file with one name adds its size if it appeared, and subtracts it if it vanished,
+// unless it was only moved.
 pub proof fn appearing_and_vanishing_count(totals: Tally, at: Size) {
   require at < totals.tree.nodes.size and totals.is_match[at]
 
   spec node = totals.tree.nodes[at]
-  claim if node.before is none and node.now is some(:file(file)) and file.inode is none {
+  spec is_new = node.before is none or node.is_unchanged(:before)
+  spec is_gone = node.now is none or node.is_unchanged(:now)
+  claim if is_new and not is_gone and node.now is some(:file(file)) and file.inode is none {
     totals.increase(at) == file.bytes
   }
 
-  claim if node.now is none and node.before is some(:file(file)) and file.inode is none {
+  claim if is_gone and not is_new and node.before is some(:file(file)) and file.inode is none {
     totals.increase(at) == -file.bytes
   }
 
@@ -48,11 +53,14 @@ pub proof fn appearing_and_vanishing_count(totals: Tally, at: Size) {
 }
 
 // A file that counts under the same name in both scans adds its change, whatever else they missed.
+// Two files that only share a name aren't compared if either is an unchanged one.
 pub proof fn file_in_both_scans_counts(totals: Tally, at: Size) {
   require at < totals.tree.nodes.size and every era: Era { totals.is_counted(at, era) }
 
   spec node = totals.tree.nodes[at]
-  claim totals.contribution(at) == size_in(node, :now) - size_in(node, :before)
+  claim if not node.is_unchanged(:now) and not node.is_unchanged(:before) {
+    totals.contribution(at) == size_in(node, :now) - size_in(node, :before)
+  }
 }
 
 // A file adds nothing if either scan couldn't read its size, or never reached its path.
@@ -90,7 +98,9 @@ pub proof fn linked_file_appears_and_vanishes(totals: Tally, inode: Inode, size:
   require any name in 0..nodes.size { totals.is_link(name, inode, era) }
   require every name in 0..nodes.size {
     if totals.is_link(name, inode, era) {
-      size_in(nodes[name], era) == size and not links.is_in_both_scans(nodes[name])
+      size_in(nodes[name], era) == size
+        and not links.is_in_both_scans(nodes[name])
+        and not nodes[name].is_unchanged(era)
     }
   }
 

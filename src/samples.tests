@@ -114,6 +114,41 @@ pub fn layout_of(items: [Item]) -> Layout {
   layout
 }
 
+// A file on one of two disks. There are so few that two scans often have the same one, and two
+// files in one scan are often alike.
+pub data DiskFile { is_on_second_disk: Bool, number: LinkNumber, is_written: Bool }
+
+pub data FileItem { outer: Name?, name: Name, file: DiskFile }
+
+// What a scan found, with the stamps of those files that have one.
+pub data Snapshot { layout: Layout, stamps: Stamps = Map() }
+
+pub fn Snapshot.entries(self) -> List<Entry> { entries_of(@layout, @stamps) }
+
+// Adds files that have stamps to the items, which have none. Names of one inode are linked.
+pub fn snapshot_of(files: [FileItem], items: [Item] = []) -> Snapshot {
+  var layout = layout_of(items), stamps = Stamps(), inodes = Map<List<Text>, Inode>()
+  for item in files {
+    names: List<Name?> = [item.outer, item.name]
+    path = names.filter_map(name => name.map(found => Text(found.text)))
+    if layout.has(path) { continue }
+    DiskFile { is_on_second_disk, number, is_written } = item.file
+    bytes = 1000 * (number + Int(is_written))
+    place(edit layout, path, file(bytes, none))
+    if not layout.has(path) { continue }
+
+    inodes[path] = Inode { device: Int(is_on_second_disk), number: 10 + number }
+    stamps[path] = stamp("{10 + number}@{Int(is_written)}", bytes)
+  }
+
+  for path, inode in inodes {
+    is_linked = inodes.count((_, other) => other == inode) > 1
+    if is_linked and edit layout.get(path) is some(:file(found)) { found.inode = inode }
+  }
+
+  Snapshot { layout, stamps }
+}
+
 // Returns the path of each node, found by going down through the children.
 pub fn paths_of(merged: Tree) -> List<List<Text>> {
   var paths = List.filled(merged.nodes.size, List<Text>())

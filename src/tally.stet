@@ -50,11 +50,14 @@ fn is_gap(node: Node, is_match: Bool, era: Era) -> Bool {
   content is some(:unreadable_folder) or (is_match and content is some(:unreadable_file))
 }
 
-// What one name adds to the growth. Unless it counts in both scans, it's only an appearance or a
-// loss if the other scan could have seen the file under each of its names.
+// What one name adds to the growth, which leaves out unchanged files. Unless it counts in both
+// scans, it's only an appearance or a loss if the other scan could have seen the file under each of
+// its names.
 spec fn change_at(nodes: [Node], counts_now: [Bool], counted_before: [Bool], at: Int) -> Int {
   node = nodes.get(at) else return 0
-  match (counts_now.get(at) == true, counted_before.get(at) == true) {
+  compares_now = counts_now.get(at) == true and node.now_id is none
+  compares_before = counted_before.get(at) == true and node.before_id is none
+  match (compares_now, compares_before) {
     (true, true) => size_in(node, :now) - size_in(node, :before)
     (true, false) if not links.has_unseen_name(nodes, at, :now) => size_in(node, :now)
     (false, true) if not links.has_unseen_name(nodes, at, :before) => -size_in(node, :before)
@@ -73,9 +76,31 @@ fn changes(nodes: [Node], counts_now: [Bool], counted_before: [Bool]) -> List<In
   may_remain = links.unseen_inodes(nodes, :before)
   List.filled_by(nodes.size, at => {
     node = nodes[at]
-    if not counted_before[at] and links.is_unseen(node, may_be_old, :now) { return 0 }
-    if not counts_now[at] and links.is_unseen(node, may_remain, :before) { return 0 }
-    own_bytes(node, counts_now[at], :now) - own_bytes(node, counted_before[at], :before)
+    compares_now = counts_now[at] and not node.is_unchanged(:now)
+    compares_before = counted_before[at] and not node.is_unchanged(:before)
+    if not compares_before and links.is_unseen(node, may_be_old, :now) { return 0 }
+    if not compares_now and links.is_unseen(node, may_remain, :before) { return 0 }
+    own_bytes(node, compares_now, :now) - own_bytes(node, compares_before, :before)
+  })
+}
+
+// The bytes of an unchanged file that count under one name now, less those that did before.
+spec fn move_at(nodes: [Node], counts_now: [Bool], counted_before: [Bool], at: Int) -> Int {
+  node = nodes.get(at) else return 0
+  is_in = counts_now.get(at) == true and node.now_id is not none
+  is_out = counted_before.get(at) == true and node.before_id is not none
+  (if is_in { size_in(node, :now) } else { 0 }) - if is_out { size_in(node, :before) } else { 0 }
+}
+
+fn moves(nodes: [Node], counts_now: [Bool], counted_before: [Bool]) -> List<Int> {
+  require counts_now.size == nodes.size and counted_before.size == nodes.size
+  claim result.size == nodes.size
+  claim every at in 0..nodes.size { result[at] == move_at(nodes, counts_now, counted_before, at) }
+
+  List.filled_by(nodes.size, at => {
+    node = nodes[at]
+    own_bytes(node, counts_now[at] and node.is_unchanged(:now), :now)
+      - own_bytes(node, counted_before[at] and node.is_unchanged(:before), :before)
   })
 }
 
@@ -85,6 +110,7 @@ pub type Tally {
   now: Measure,
   before: Measure,
   changes: Sums,
+  moves: Sums,
   matches: Sums,
 }
   claim @now.describes(@tree.nodes, @is_match, :now)
@@ -92,6 +118,10 @@ pub type Tally {
   claim @changes.amounts.size == @tree.nodes.size
   claim every at in 0..@tree.nodes.size {
     @changes.amounts[at] == change_at(@tree.nodes, @now.is_counted, @before.is_counted, at)
+  }
+  claim @moves.amounts.size == @tree.nodes.size
+  claim every at in 0..@tree.nodes.size {
+    @moves.amounts[at] == move_at(@tree.nodes, @now.is_counted, @before.is_counted, at)
   }
   claim @matches.amounts == @is_match.map(matches => if matches { 1 } else { 0 })
 
@@ -142,6 +172,7 @@ pub fn Tally.new(merged: Frozen<Tree>, wanted: Filter) -> Tally {
     tree: merged,
     is_match: proof_only(is_match),
     changes: Sums(changes(nodes, now.is_counted, before.is_counted)),
+    moves: Sums(moves(nodes, now.is_counted, before.is_counted)),
     now,
     before,
     matches: Sums(is_match.map(matches => if matches { 1 } else { 0 })),
@@ -163,6 +194,13 @@ pub spec fn Tally.contribution(self, at: Int) -> Int { @changes.amounts.get(at) 
 
 pub spec fn Tally.increase(self, at: Int) -> Int {
   range_list(at, @tree.ends.get(at) else at).sum(below => @contribution(below))
+}
+
+// What one name adds to the moves of each folder above it.
+pub spec fn Tally.transfer(self, at: Int) -> Int { @moves.amounts.get(at) else 0 }
+
+pub spec fn Tally.inflow(self, at: Int) -> Int {
+  range_list(at, @tree.ends.get(at) else at).sum(below => @transfer(below))
 }
 
 pub spec fn Tally.has_gap(self, at: Int, era: Era) -> Bool {
@@ -190,13 +228,21 @@ pub fn Tally.bytes(self, at: Size, era: Era) -> Int {
   @measure(era).bytes.between(at, @tree.ends[at])
 }
 
-// This is negative for a node that shrank, and leaves out what either scan couldn't see. With no
-// saved scan, it's the node's size.
+// This is negative for a node that shrank, and leaves out unchanged files and what either scan
+// couldn't see. With no saved scan, it's the node's size.
 pub fn Tally.growth(self, at: Size) -> Int {
   require at < @tree.nodes.size
   claim result == @increase(at)
 
   @changes.between(at, @tree.ends[at])
+}
+
+// The bytes of the unchanged files that count at or below the node, less those that did before.
+pub fn Tally.moved(self, at: Size) -> Int {
+  require at < @tree.nodes.size
+  claim result == @inflow(at)
+
+  @moves.between(at, @tree.ends[at])
 }
 
 // Whether something at or below the node couldn't be read, so that it may hold more.

@@ -1,4 +1,5 @@
-import ./samples { Item, Layout, entries_of, layout_of, paths_of, sample }
+import ./samples { FileItem, Item, Layout, Snapshot, entries_of, layout_of, paths_of, sample }
+import ./samples { snapshot_of }
 import ./scan { Content, Entry, File, Inode }
 
 fn tally_of(before: [Str], now: [Str], typed: Str = "") -> Tally {
@@ -12,6 +13,8 @@ fn Tally.find(self, path: Str) -> Size {
 fn Tally.sizes(self, paths: [Str]) -> List<Int> { paths.map(path => @bytes(@find(path), :now)) }
 
 fn Tally.growths(self, paths: [Str]) -> List<Int> { paths.map(path => @growth(@find(path))) }
+
+fn Tally.moves_of(self, paths: [Str]) -> List<Int> { paths.map(path => @moved(@find(path))) }
 
 fn Tally.incomplete_paths(self) -> List<Text> {
   paths_of(@tree.value)
@@ -171,6 +174,23 @@ test "the largest sizes don't overflow" {
     == [0, -Int.max_value(), Int.max_value()]
 }
 
+test "a moved file isn't growth, and counts in the moves of both folders" {
+  totals = tally_of(["a/x 40 #1", "a/log 1 #2"], ["b/y 40 #1", "a/log 31 #2@1"])
+  expect totals.growths(["", "a", "b"]) == [30, 30, 0]
+  expect totals.moves_of(["", "a", "b"]) == [0, -40, 40]
+}
+
+test "a file that was moved and written to, or copied and deleted, is a loss and a gain" {
+  totals = tally_of(["a/x 5 #1"], [each("b/y 5 #1@1", "b/y 5 #2")])
+  expect totals.growths(["a", "b"]) == [-5, 5] and totals.moves_of(["a", "b"]) == [0, 0]
+}
+
+test "the largest moves don't overflow" {
+  most = Int.max_value()
+  totals = tally_of(["a {most} #1"], ["b {most} #1"])
+  expect totals.moves_of(["", "a", "b"]) == [0, -most, most]
+}
+
 // The names of the files, and of the folders, that each text matches.
 table Typed  | text: Str | files: [Str]            | folders: [Str] {
   nothing    | ""        | ["a", "a.log", "b.TXT"] | []
@@ -188,27 +208,68 @@ fn Typed.allows(self, path: [Text]) -> Bool {
   @files.has(path[path.size - 1]) or path[..path.size - 1].any(name => @folders.has(name))
 }
 
-// The path under which a linked file counts. Each kind of name in turn beats the ones after it.
-fn model_owner(layout: Layout, other: Layout, linked: File, typed: Typed) -> List<Text> {
-  names =
-    layout.keys().sorted().filter(path => typed.allows(path) and layout.get(path) == :file(linked))
-  in_both = names.filter_map(path => if other.get(path) is some(:file(file)) {
-    (copy path, file)
+// The names of the file at a path.
+fn model_names(scanned: Snapshot, path: [Text]) -> List<List<Text>> {
+  some(:file(File { inode: some(inode), .. })) = scanned.layout.get(path) else return [copy path]
+  scanned.layout.keys()
+    .sorted()
+    .filter(name => scanned.layout.get(name) is some(:file(file)) and file.inode == inode)
+}
+
+fn model_size(scanned: Snapshot, path: [Text]) -> Int {
+  if scanned.layout.get(path) is some(:file(file)) { file.bytes } else { 0 }
+}
+
+// The paths in `within` that fit what one scan saw of a file.
+fn model_fits(scanned: Snapshot, path: [Text], within: Snapshot) -> List<List<Text>> {
+  within.stamps.keys().sorted().filter(name => {
+    within.stamps.get(name) == scanned.stamps.get(path)
+      and model_size(within, name) == model_size(scanned, path)
+  })
+}
+
+fn model_is_unchanged(scanned: Snapshot, other: Snapshot, path: [Text]) -> Bool {
+  twins = model_fits(scanned, path, other)
+  not twins.is_empty()
+    and twins == model_names(other, twins[0])
+    and model_fits(scanned, path, scanned) == model_names(scanned, path)
+}
+
+fn without_unchanged(scanned: Snapshot, other: Snapshot) -> Snapshot {
+  var rest = copy scanned
+  rest.layout.retain((path, _) => not model_is_unchanged(scanned, other, path))
+  rest.stamps.retain((path, _) => not model_is_unchanged(scanned, other, path))
+  rest
+}
+
+// The path under which a file counts. Each kind of name in turn beats the ones after it.
+fn model_owner(scanned: Snapshot, other: Snapshot, path: [Text], typed: Typed) -> List<Text> {
+  some(:file(linked)) = scanned.layout.get(path) else panic("it isn't a file")
+  names = model_names(scanned, path).filter(name => typed.allows(name))
+  in_both = names.filter_map(name => if other.layout.get(name) is some(:file(file)) {
+    (copy name, file)
   } else {
     none
   })
 
   for kind in [
-    in_both.filter(((_, file)) => file.inode == linked.inode),
+    in_both.filter(((_, file)) => file.inode?.number == linked.inode?.number),
     in_both.filter(((_, file)) => file.inode is none),
     in_both,
   ] {
-    if kind.min_by(((_, file)) => (file.bytes - linked.bytes).abs()) is some((path, _)) {
-      return path
+    if kind.min_by(((name, file)) => (file.bytes - model_size(scanned, name)).abs())
+        is some((name, _)) {
+      return name
     }
   }
 
   names[0]
+}
+
+fn model_counts(scanned: Snapshot, other: Snapshot, path: [Text], typed: Typed) -> Bool {
+  scanned.layout.get(path) is some(:file(_))
+    and typed.allows(path)
+    and model_owner(scanned, other, path, typed) == path
 }
 
 // Whether an entry is part of a total. A folder and a file can have the same path in two scans.
@@ -220,12 +281,17 @@ fn is_part_of(path: [Text], content: Content, outer: [Text], is_folder: Bool) ->
   }
 }
 
-fn model_bytes(layout: Layout, other: Layout, outer: [Text], is_folder: Bool, typed: Typed) -> Int {
+// The bytes of a total's files, as far as they're wanted.
+fn model_sum(
+  scanned: Snapshot,
+  outer: [Text],
+  is_folder: Bool,
+  is_wanted: fn([Text]) -> Bool,
+) -> Int {
   var total = 0
-  for path, content in layout {
+  for path, content in scanned.layout {
     :file(file) = content else continue
-    if not (is_part_of(path, content, outer, is_folder) and typed.allows(path)) { continue }
-    if file.inode is none or model_owner(layout, other, file, typed) == path { total += file.bytes }
+    if is_part_of(path, content, outer, is_folder) and is_wanted(path) { total += file.bytes }
   }
 
   total
@@ -261,48 +327,47 @@ fn model_is_incomplete(
   })
 }
 
-fn model_counts(layout: Layout, other: Layout, path: [Text], typed: Typed) -> Bool {
-  some(:file(file)) = layout.get(path) else return false
-  typed.allows(path) and (file.inode is none or model_owner(layout, other, file, typed) == path)
+// Whether a file is part of the growth, which leaves out one that the other scan couldn't see.
+fn model_is_compared(scanned: Snapshot, other: Snapshot, path: [Text], typed: Typed) -> Bool {
+  is_unseen = model_names(scanned, path).any(name => {
+    other.layout.get(name) is some(:unreadable_file) or model_is_unseen(other.layout, name, false)
+  })
+
+  model_counts(scanned, other, path, typed)
+    and (model_counts(other, scanned, path, typed) or not is_unseen)
 }
 
-// The bytes that one scan has of files that the other couldn't see, which the growth leaves out.
-fn model_unseen_bytes(
-  layout: Layout,
-  other: Layout,
-  outer: [Text],
-  is_folder: Bool,
-  typed: Typed,
-) -> Int {
-  var total = 0
-  for path, content in layout {
-    :file(file) = content else continue
-    if not is_part_of(path, content, outer, is_folder) { continue }
-    if not model_counts(layout, other, path, typed) or model_counts(other, layout, path, typed) {
-      continue
-    }
+fn model_is_moving(scanned: Snapshot, other: Snapshot, path: [Text], typed: Typed) -> Bool {
+  model_counts(scanned, other, path, typed) and model_is_unchanged(scanned, other, path)
+}
 
-    names = layout.keys()
-      .filter(name => name == path or (file.inode is not none and layout.get(name) == content))
-    if names.any(
-      name => other.get(name) is some(:unreadable_file) or model_is_unseen(other, name, false)
-    ) {
-      total += file.bytes
+fn check_against_model(new: Snapshot, older: Snapshot, typed: Typed) {
+  merged = Tree(new.entries(), older.entries())
+  totals = Tally(Frozen.of(merged), Filter(typed.text))
+  for (era, scanned, other) in [(Era.now, new, older), (Era.before, older, new)] {
+    for at, path in paths_of(merged) {
+      is_folder = merged.nodes[at].is_folder()
+      bytes = totals.bytes(at, era)
+      expect bytes
+        == model_sum(scanned, path, is_folder, name => model_counts(scanned, other, name, typed))
+      expect totals.is_incomplete(at, era)
+        == model_is_incomplete(scanned.layout, other.layout, path, is_folder, typed)
+      if is_folder {
+        expect bytes == merged.children(at).sum(child => totals.bytes(child, era))
+      }
     }
   }
 
-  total
-}
-
-fn model_compared_bytes(
-  layout: Layout,
-  other: Layout,
-  outer: [Text],
-  is_folder: Bool,
-  typed: Typed,
-) -> Int {
-  model_bytes(layout, other, outer, is_folder, typed)
-    - model_unseen_bytes(layout, other, outer, is_folder, typed)
+  (now, before) = (without_unchanged(new, older), without_unchanged(older, new))
+  for at, path in paths_of(merged) {
+    is_folder = merged.nodes[at].is_folder()
+    expect totals.growth(at)
+      == model_sum(now, path, is_folder, name => model_is_compared(now, before, name, typed))
+        - model_sum(before, path, is_folder, name => model_is_compared(before, now, name, typed))
+    expect totals.moved(at)
+      == model_sum(new, path, is_folder, name => model_is_moving(new, older, name, typed))
+        - model_sum(older, path, is_folder, name => model_is_moving(older, new, name, typed))
+  }
 }
 
 test "the totals agree with a model that goes by paths" (
@@ -310,28 +375,7 @@ test "the totals agree with a model that goes by paths" (
   before: [Item],
   typed: Typed,
 ) {
-  (new, older) = (layout_of(now), layout_of(before))
-  merged = Tree(entries_of(new), entries_of(older))
-  totals = Tally(Frozen.of(merged), Filter(typed.text))
-  for (era, layout, other) in [(Era.now, new, older), (Era.before, older, new)] {
-    for at, path in paths_of(merged) {
-      is_folder = merged.nodes[at].is_folder()
-      bytes = totals.bytes(at, era)
-      expect bytes == model_bytes(layout, other, path, is_folder, typed)
-      expect totals.is_incomplete(at, era)
-        == model_is_incomplete(layout, other, path, is_folder, typed)
-      if is_folder {
-        expect bytes == merged.children(at).sum(child => totals.bytes(child, era))
-      }
-    }
-  }
-
-  for at, path in paths_of(merged) {
-    is_folder = merged.nodes[at].is_folder()
-    expect totals.growth(at)
-      == model_compared_bytes(new, older, path, is_folder, typed)
-        - model_compared_bytes(older, new, path, is_folder, typed)
-  }
+  check_against_model(snapshot_of([], now), snapshot_of([], before), typed)
 }
 
 table Obstacle  | content: Content {
@@ -363,4 +407,18 @@ test "if nothing changed on the disk, nothing grew or shrank, whatever each scan
   merged = Tree(entries_of(obstructed(disk, now)), entries_of(obstructed(disk, before)))
   totals = Tally(Frozen.of(merged), Filter(typed.text))
   expect every at in 0..merged.nodes.size { totals.growth(at) == 0 }
+}
+
+test "however files move, growth and moves add up to the change in size, and the top has no moves" (
+  now: [FileItem],
+  before: [FileItem],
+  typed: Typed,
+) {
+  merged = Tree(snapshot_of(now).entries(), snapshot_of(before).entries())
+  totals = Tally(Frozen.of(merged), Filter(typed.text))
+  expect typed is not :nothing or totals.moved(tree.top) == 0
+  for at in 0..merged.nodes.size {
+    expect totals.growth(at) + totals.moved(at)
+      == totals.bytes(at, :now) - totals.bytes(at, :before)
+  }
 }

@@ -4,13 +4,21 @@ part tree_paths
 import ./origin { Origin, Placement }
 import ./outline { Step, path_of }
 import ./scan { Content, Entry }
+import ./unchanged { FileId, FileIds }
 
 // Which scan: today's, or the saved one.
 pub type Era = now | before
 
 // A content is none if that scan showed that nothing was at this path. A file that was replaced by
-// a folder of the same name is two nodes.
-pub data Node { depth: Size, name: List<u8>, now: Content?, before: Content? }
+// a folder of the same name is two nodes. Only an unchanged file has an id.
+pub data Node {
+  depth: Size,
+  name: List<u8>,
+  now: Content?,
+  before: Content?,
+  now_id: FileId? = none,
+  before_id: FileId? = none,
+}
 
 pub fn Node.content(self, era: Era) -> Content? {
   match era {
@@ -18,6 +26,16 @@ pub fn Node.content(self, era: Era) -> Content? {
     :before => @before
   }
 }
+
+pub fn Node.id(self, era: Era) -> FileId? {
+  match era {
+    :now => @now_id
+    :before => @before_id
+  }
+}
+
+// Whether one scan's file here is in the other too, unchanged, under this name or another.
+pub fn Node.is_unchanged(self, era: Era) -> Bool { @id(era) is not none }
 
 pub fn Node.is_folder(self) -> Bool {
   // The totals only count what this calls a file.
@@ -111,7 +129,7 @@ pub fn Tree.new(now: [Entry], before: [Entry]) -> Tree {
   claim holds_scan(result.nodes, :now, now) and holds_scan(result.nodes, :before, before)
   claim result.entries(:now) == now and result.entries(:before) == before
 
-  merged = merge(now, before)
+  merged = merge(now, before, FileIds(now, before))
   var nodes = take merged.nodes
   ends = ends_of(nodes)
   mark_unseen(edit nodes, ends)
@@ -165,7 +183,8 @@ fn comes_first(a: Entry, b: Entry) -> Bool {
 
 type Merged { nodes: List<Node>, origin: ProofOnly<Origin> }
 
-fn merge(now: [Entry], before: [Entry]) -> Merged {
+fn merge(now: [Entry], before: [Entry], ids: FileIds) -> Merged {
+  proved require ids.now.size == now.size and ids.before.size == before.size
   proved require outline.are_in_place(now) and outline.are_in_place(before)
   claim holds_scan(result.nodes, :now, now) and holds_scan(result.nodes, :before, before)
   claim result.origin.now.entries == now and result.origin.before.entries == before
@@ -206,18 +225,23 @@ fn merge(now: [Entry], before: [Entry]) -> Merged {
     if is_new {
       spec paths += [path_of(now, i)]
       spec now_places += [nodes.size]
-      nodes.push(node_at(now[i], now[i].content, none))
+      nodes.push(Node { ..node_at(now[i], now[i].content, none), now_id: ids.now[i] })
       i += 1
     } else if is_gone {
       spec paths += [path_of(before, j)]
       spec before_places += [nodes.size]
-      nodes.push(node_at(before[j], none, before[j].content))
+      nodes.push(Node { ..node_at(before[j], none, before[j].content), before_id: ids.before[j] })
       j += 1
     } else {
       spec paths += [path_of(now, i)]
       spec now_places += [nodes.size]
       spec before_places += [nodes.size]
-      nodes.push(node_at(now[i], now[i].content, before[j].content))
+      nodes.push(Node {
+        ..node_at(now[i], now[i].content, before[j].content),
+        now_id: ids.now[i],
+        before_id: ids.before[j],
+      })
+
       i += 1
       j += 1
     }
