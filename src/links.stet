@@ -9,18 +9,27 @@ pub fn file_in(node: Node, era: Era) -> File? {
 
 // How much a name suggests that it led to the same file in both scans, with the likeliest first.
 table Likeness | rank: Int {
-  same_inode   | 0
-  maybe_same   | 1  // a scan has no inode for a file with one name
-  other_inode  | 2  // it may still be the same file, if the tree was restored from a backup
-  in_one_scan  | 3
+  same_file    | 0  // it's the same unchanged file in both
+  same_inode   | 1
+  maybe_same   | 2  // it's the only name in one scan, for which an older scan has no inode
+  other_inode  | 3  // it may still be the same file, if the tree was restored from a backup
+  in_one_scan  | 4
 }
 
 // The lowest is the best name to count a linked file under: the likeliest, and then the one whose
 // size changed least. Devices aren't compared, since a restart can renumber them.
-fn doubt(node: Node) -> (Int, Int) {
+fn doubt(node: Node, era: Era) -> (Int, Int) {
   (some(:file(now)), some(:file(before))) =
     (node.now, node.before) else return (Likeness.in_one_scan.rank, 0)
+
+  // A file that changed is compared as if the unchanged ones weren't there.
+  if node.is_unchanged(era.other()) and not node.is_unchanged(era) {
+    return (Likeness.in_one_scan.rank, 0)
+  }
+
   likeness: Likeness = match (now.inode, before.inode) {
+    _ if node.is_unchanged(era) and node.now_id == node.before_id => :same_file
+    _ if node.keeps_number => :same_inode
     (some(a), some(b)) => if a.number == b.number { :same_inode } else { :other_inode }
     else => :maybe_same
   }
@@ -66,10 +75,15 @@ pub spec fn is_in_both_scans(node: Node) -> Bool {
   is_file_in(node, :now) and is_file_in(node, :before)
 }
 
+pub spec fn keeps_file(node: Node) -> Bool {
+  node.now_id is not none and node.now_id == node.before_id
+}
+
 pub spec fn keeps_inode(node: Node) -> Bool {
-  inode_in(node, :now) is some(now)
-    and inode_in(node, :before) is some(before)
-    and now.number == before.number
+  node.keeps_number
+    or (inode_in(node, :now) is some(now)
+      and inode_in(node, :before) is some(before)
+      and now.number == before.number)
 }
 
 pub spec fn is_ever_only_name(node: Node) -> Bool {
@@ -80,22 +94,33 @@ spec fn size_change(node: Node) -> Int {
   max(size_in(node, :now) - size_in(node, :before), size_in(node, :before) - size_in(node, :now))
 }
 
-// Whether `a` is likelier than `b` to be a name that their file has in both scans.
-spec fn is_likelier(a: Node, b: Node) -> Bool {
-  if keeps_inode(a) != keeps_inode(b) { return keeps_inode(a) }
-  if is_ever_only_name(a) != is_ever_only_name(b) { return is_ever_only_name(a) }
-  if is_in_both_scans(a) != is_in_both_scans(b) { return is_in_both_scans(a) }
-  is_in_both_scans(a) and size_change(a) < size_change(b)
+// The other scan has a file of this name too. For a file that changed, an unchanged one won't do.
+spec fn has_counterpart(node: Node, era: Era) -> Bool {
+  is_in_both_scans(node) and (node.is_unchanged(era) or not node.is_unchanged(era.other()))
+}
+
+// Whether `a` is likelier than `b` to be a name that one scan's file has in both.
+spec fn is_likelier(a: Node, b: Node, era: Era) -> Bool {
+  if not (has_counterpart(a, era) and has_counterpart(b, era)) { return has_counterpart(a, era) }
+  if keeps_file(a) != keeps_file(b) { return keeps_file(a) }
+  if not keeps_file(a) {
+    if keeps_inode(a) != keeps_inode(b) { return keeps_inode(a) }
+    if not keeps_inode(a) and is_ever_only_name(a) != is_ever_only_name(b) {
+      return is_ever_only_name(a)
+    }
+  }
+
+  size_change(a) < size_change(b)
 }
 
 // Of two names that are equally likely, the first is preferred.
-pub spec fn is_preferred(nodes: [Node], at: Int, other: Int) -> Bool {
+pub spec fn is_preferred(nodes: [Node], at: Int, other: Int, era: Era) -> Bool {
   0 <= at < nodes.size
     and 0 <= other < nodes.size
     and if at <= other {
-      not is_likelier(nodes[other], nodes[at])
+      not is_likelier(nodes[other], nodes[at], era)
     } else {
-      is_likelier(nodes[at], nodes[other])
+      is_likelier(nodes[at], nodes[other], era)
     }
 }
 
@@ -110,7 +135,7 @@ pub spec fn counts_preferred_names(
     if is_counted[at] and inode_in(nodes[at], era) is some(inode) {
       every other in 0..nodes.size {
         if is_match[other] and inode_in(nodes[other], era) == inode {
-          is_preferred(nodes, at, other)
+          is_preferred(nodes, at, other, era)
         }
       }
     }
@@ -136,7 +161,7 @@ pub fn counted_names(nodes: [Node], is_match: [Bool], era: Era) -> List<Bool> {
 
     invariant every seen in 0..at {
       if is_match[seen] and inode_in(nodes[seen], era) is some(inode) {
-        owners.get(inode) is some(owner) and is_preferred(nodes, owner, seen)
+        owners.get(inode) is some(owner) and is_preferred(nodes, owner, seen, era)
       }
     }
 
@@ -144,7 +169,7 @@ pub fn counted_names(nodes: [Node], is_match: [Bool], era: Era) -> List<Bool> {
     inode = file_in(node, era)?.inode else continue
     is_better = match owners.get(inode) {
       none => true
-      some(owner) => doubt(node) < doubt(nodes[owner])
+      some(owner) => doubt(node, era) < doubt(nodes[owner], era)
     }
 
     if is_better { owners[inode] = at }

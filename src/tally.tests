@@ -185,6 +185,31 @@ test "a file that was moved and written to, or copied and deleted, is a loss and
   expect totals.growths(["a", "b"]) == [-5, 5] and totals.moves_of(["a", "b"]) == [0, 0]
 }
 
+test "a link that replaced a file doesn't take the growth from the name that grew" {
+  one: List<Str> = ["a/g 4 #1", "z/g 1 #2"]
+  two: List<Str> = ["a/g 5 link 2 #2@1", "z/g 5 link 2 #2@1"]
+  expect tally_of(one, two).growths(["a", "z"]) == [-4, 4]
+  expect tally_of(two, one).growths(["a", "z"]) == [4, -4]
+}
+
+test "it still does if the saved scan is an older one, which has no inode for a single name" {
+  totals = tally_of(["a/g 4", "z/g 1"], ["a/g 5 link 2 #2@1", "z/g 5 link 2 #2@1"])
+  expect totals.growths(["a", "z"]) == [1, -1]
+}
+
+test "an unchanged file that keeps a name hasn't moved, though its link replaced one like it" {
+  // The second has the same inode number, as a file on another disk can.
+  replaced: Str = each("a 5 #1", "a 5 #2@1")
+  totals = tally_of([replaced, "z 5 #2"], ["a 5 link 2 #2", "z 5 link 2 #2"])
+  expect totals.growths(["a", "z"]) == [-5, 0] and totals.moves_of(["a", "z"]) == [0, 0]
+}
+
+test "a rewritten file isn't compared with one that only moved out of its way" {
+  totals = tally_of(["a 12 #1", "b 10 #2"], ["a 12 link 3 #3", "b 12 link 3 #3", "c 12 #1"])
+  expect totals.growths(["a", "b", "c"]) == [0, 2, 0]
+  expect totals.moves_of(["a", "b", "c"]) == [-12, 0, 12]
+}
+
 test "the largest moves don't overflow" {
   most = Int.max_value()
   totals = tally_of(["a {most} #1"], ["b {most} #1"])
@@ -246,14 +271,24 @@ fn without_unchanged(scanned: Snapshot, other: Snapshot) -> Snapshot {
 fn model_owner(scanned: Snapshot, other: Snapshot, path: [Text], typed: Typed) -> List<Text> {
   some(:file(linked)) = scanned.layout.get(path) else panic("it isn't a file")
   names = model_names(scanned, path).filter(name => typed.allows(name))
-  in_both = names.filter_map(name => if other.layout.get(name) is some(:file(file)) {
+  if names is [only] { return only }
+
+  is_unchanged = model_is_unchanged(scanned, other, path)
+  kept = names.filter(name => is_unchanged and model_fits(scanned, path, other).has(name))
+  if kept.first() is some(name) { return name }
+
+  rivals = if is_unchanged { copy other } else { without_unchanged(other, scanned) }
+  in_both = names.filter_map(name => if rivals.layout.get(name) is some(:file(file)) {
     (copy name, file)
   } else {
     none
   })
 
   for kind in [
-    in_both.filter(((_, file)) => file.inode?.number == linked.inode?.number),
+    in_both.filter(((name, file)) => match (scanned.stamps.get(name), other.stamps.get(name)) {
+      (some(one), some(another)) => one.number == another.number
+      else => file.inode?.number == linked.inode?.number
+    }),
     in_both.filter(((_, file)) => file.inode is none),
     in_both,
   ] {
@@ -376,6 +411,18 @@ test "the totals agree with a model that goes by paths" (
   typed: Typed,
 ) {
   check_against_model(snapshot_of([], now), snapshot_of([], before), typed)
+}
+
+test "so do they if files have stamps, by which they can be seen to move" (
+  now: ([FileItem], [Item]),
+  before: ([FileItem], [Item]),
+  typed: Typed,
+) {
+  check_against_model(
+    snapshot_of(now.0.first_items(8), now.1.first_items(2)),
+    snapshot_of(before.0.first_items(8), before.1.first_items(2)),
+    typed,
+  )
 }
 
 table Obstacle  | content: Content {

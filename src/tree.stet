@@ -9,6 +9,11 @@ import ./unchanged { FileId, FileIds }
 // Which scan: today's, or the saved one.
 pub type Era = now | before
 
+pub table Era.other(self) -> Era {
+  :now    => :before
+  :before => :now
+}
+
 // A content is none if that scan showed that nothing was at this path. A file that was replaced by
 // a folder of the same name is two nodes. Only an unchanged file has an id.
 pub data Node {
@@ -18,6 +23,7 @@ pub data Node {
   before: Content?,
   now_id: FileId? = none,
   before_id: FileId? = none,
+  keeps_number: Bool = false,  // whether both scans have a stamp here, with the same inode number
 }
 
 pub fn Node.content(self, era: Era) -> Content? {
@@ -240,6 +246,7 @@ fn merge(now: [Entry], before: [Entry], ids: FileIds) -> Merged {
         ..node_at(now[i], now[i].content, before[j].content),
         now_id: ids.now[i],
         before_id: ids.before[j],
+        keeps_number: now[i].stamp is some(stamp) and before[j].stamp?.number == stamp.number,
       })
 
       i += 1
