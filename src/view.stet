@@ -21,6 +21,9 @@ const scrollbar_width = 1
 // On a narrower screen, a name may crowd out its remarks.
 const min_columns_for_remarks = 80
 
+// On a narrower screen, a remark on moves doesn't say how much moved.
+const min_columns_for_amounts = 100
+
 // This runs again after every key, so it changes the state only inside a handler.
 pub fn show(edit session: App) {
   // A notice lasts until the next key.
@@ -144,7 +147,14 @@ fn heading(session: App) {
     runs.push(Run { text: " since {session.local_time(taken)} ({session.age(taken)})" })
   }
 
-  ui.styled_text(runs, wraps: false)
+  ui.with_size(height: :fixed(1), (columns, _) => {
+    with_moves = runs + move_runs(state, folder, columns >= min_columns_for_amounts)
+    ui.styled_text(
+      if tui.row_width(with_moves) <= columns { with_moves } else { runs },
+      wraps: false,
+    )
+  })
+
   ui.separator()
 }
 
@@ -176,21 +186,25 @@ fn growth_style(state: Browser, at: Size) -> Style {
 }
 
 // How every row shares out the columns after its figures. `bar` is 0 if there are no bars.
-data RowLayout { bar: Size, caption: Size, keeps_remarks: Bool }
+data RowLayout { bar: Size, caption: Size, keeps_remarks: Bool, has_amounts: Bool }
 
 // The bars take a fifth of the screen, or what the captions leave of that. A gap follows each cell.
 fn RowLayout.new(state: Browser, columns: Size) -> RowLayout {
   growth = if state.baseline is none { 0 } else { growth_width + 1 }
   room = max(columns - scrollbar_width - growth - (size_width + 1), 0)
   keeps_remarks = columns >= min_columns_for_remarks
-  needed = if keeps_remarks {
+  has_amounts = columns >= min_columns_for_amounts
+  needed = if has_amounts {
+    state.listing.widths.with_amounts
+  } else if keeps_remarks {
     state.listing.widths.with_remarks
   } else {
     state.listing.widths.names
   }
 
   bar = (room - needed - 1).clamp(0, columns / 5)
-  RowLayout { bar, caption: if bar == 0 { room } else { room - bar - 1 }, keeps_remarks }
+  caption = if bar == 0 { room } else { room - bar - 1 }
+  RowLayout { bar, caption, keeps_remarks, has_amounts }
 }
 
 fn listing(edit state: Browser, columns: Size) {
@@ -245,6 +259,7 @@ fn caption_cell(state: Browser, at: Size, layout: RowLayout, is_selected: Bool) 
   totals = state.totals.value
   remarks = remark_runs(captions.change_remark(totals, at), muted)
     + remark_runs(captions.caution(totals, at), warning)
+    + move_runs(state, at, layout.has_amounts)
   var name = captions.name(totals, at)
   if layout.keeps_remarks {
     name = tui.truncate(name, layout.caption - tui.row_width(remarks))
@@ -252,6 +267,10 @@ fn caption_cell(state: Browser, at: Size, layout: RowLayout, is_selected: Bool) 
 
   style = Style { bold: state.node(at).is_folder(), reverse: is_selected }
   ui.styled_text([Run { text: name, style }] + remarks, wraps: false, width: :fill)
+}
+
+fn move_runs(state: Browser, at: Size, has_amount: Bool) -> List<Run> {
+  remark_runs(captions.move_remark(state.totals.moved(at), has_amount), Style { color: :cyan })
 }
 
 fn remark_runs(remark: Str?, style: Style) -> List<Run> {

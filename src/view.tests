@@ -1,9 +1,9 @@
 // A Session runs the view with no terminal.
-import system { FakeDisk }
+import system { FakeDisk, FileTime }
 import zone { Zone }
 import ./history { History }
-import ./samples { Item, Layout, entries_of, layout_of, sample_scan }
-import ./scan { Content, File, Inode, Scan }
+import ./samples { Item, Layout, Stamps, entries_of, layout_of, sample_scan }
+import ./scan { Content, File, Inode, Scan, Stamp }
 
 with Fs, Disk, FileInfo, FileControl = FakeDisk.new()
 
@@ -527,20 +527,30 @@ table Found         | content: Content? {
   unreadable_folder | :unreadable_folder
 }
 
-data DrawnRow { name: List<Piece>, now: Found, before: Found }
+// If it `is_moved`, a row's large file is in the folder "#ed" while the row lacks it.
+data DrawnRow { name: List<Piece>, now: Found, before: Found, is_moved: Bool }
 
 // Each name starts with three bytes of its own, so that it can be found on the screen.
 fn scan_of_rows(taken: Moment, rows: [DrawnRow], found: fn(DrawnRow) -> Found) -> Scan {
-  var layout = Layout()
+  var layout = Layout(), stamps = Stamps()
   for i, row in rows {
+    stamp = Stamp { number: i, length: 1, modified: FileTime.from_seconds(0) }
+    if row.is_moved and found(row) is not :large | :unreadable_folder {
+      layout[["#ed"]] = :folder
+      layout[["#ed", "{i}"]] = :file(File { bytes: 1_048_474 })
+      stamps[["#ed", "{i}"]] = stamp
+    }
+
     content = found(row).content else continue
     tag = "#{i}{if content.is_folder() { "d" } else { "f" }}"
     name = tag + row.name.first_items(12).map(piece => piece.text).join("")
     layout[[name]] = content
     if content is :unreadable_folder { layout[[name, "read"]] = :file(File { bytes: 1_048_474 }) }
+    if found(row) is :large { stamps[[name]] = stamp }
+    if content is :unreadable_folder { stamps[[name, "read"]] = stamp }
   }
 
-  Scan { taken, entries: entries_of(layout) }
+  Scan { taken, entries: entries_of(layout, stamps), has_stamps: true }
 }
 
 fn screen_of_rows(rows: [DrawnRow], has_baseline: Bool, size: (Int, Int)) -> Screen {
@@ -572,6 +582,10 @@ fn first_ten_columns(text: Str) -> Text {
   start
 }
 
+fn without_amount(remarks: Str) -> Str {
+  if remarks.contains("moved") { remarks.cut_last(' ').0.cut_last(' ').0 } else { remarks }
+}
+
 test "a row keeps its figures and its name's start from 40 columns, and its remarks from 80" (
   rows: [DrawnRow; 4],
   has_baseline: Bool,
@@ -583,7 +597,7 @@ test "a row keeps its figures and its name's start from 40 columns, and its rema
   if state.listing.rows.value.is_empty() { return }
 
   // These have room for two rows, so they scroll.
-  widths = [40, 41 + extra % 39, 80, 81 + extra % 39]
+  widths = [40, 41 + extra % 39, 80, 81 + extra % 39, 100]
   var screens = widths.map(columns => screen_of_rows(rows, has_baseline, (columns, 8)))
   indents = screens.map(screen => tui.display_width(screen.selected_row().0))
   for at in state.listing.rows.value {
@@ -597,7 +611,8 @@ test "a row keeps its figures and its name's start from 40 columns, and its rema
       expect tui.display_width(figures_and_bar) == indents[i]
       expect words.starts_with(first_ten_columns(name))
       if widths[i] >= 80 {
-        expect words.starts_with(whole) or words.contains("…{remarks}")
+        shown = if widths[i] >= 100 { remarks } else { without_amount(remarks) }
+        expect words.starts_with("{name}{shown}") or words.contains("…{shown}")
       }
 
       screen.press("j")
@@ -605,4 +620,155 @@ test "a row keeps its figures and its name's start from 40 columns, and its rema
 
     roomy.press("j")
   }
+}
+
+// Compares two scans on a screen that's wide enough to say how much moved.
+fn comparing(before: [Str], now: [Str], columns: Int = 120) -> Screen {
+  save_scan(31, before)
+  Screen(now, (columns, 12))
+}
+
+fn Screen.rows_without_bars(self) -> List<Text> {
+  @rows()
+    .map(row => row.words().filter(word => not "█▏▎▍▌▋▊▉░".contains(word.first_bytes(3))).join(" "))
+}
+
+const since = "since 2026-12-06 12:00 (31 days ago)"
+
+const untidy: List<Str> = [
+  "photos/1.jpg 10M #1",
+  "photos/2.jpg 10M #2",
+  "photos/3.jpg 10M #3",
+  "photos/4.jpg 10M #4",
+  "photos/5.jpg 10M #5",
+  "Downloads/film.mkv 40M #6",
+  "Videos/old.mkv 5M #7",
+  "var/log/app.log 1M #8",
+]
+
+const tidied: List<Str> = [
+  "pictures/1.jpg 10M #1",
+  "pictures/2.jpg 10M #2",
+  "pictures/3.jpg 10M #3",
+  "pictures/4.jpg 10M #4",
+  "pictures/5.jpg 10M #5",
+  "Downloads folder",
+  "Videos/film.mkv 40M #6",
+  "Videos/old.mkv 5M #7",
+  "var/log/app.log 31M #8@1",
+]
+
+test "tidying up doesn't hide real growth" {
+  var screen = comparing(untidy, tidied, each(100, 120))
+  expect screen.line(1) == "126.0 MiB +30.0 MiB {since}"
+  expect screen.rows()[0].contains("█")
+    and screen.rows()[1..] == [
+      "0 B 0 B Downloads/ moved out 40.0 MiB",
+      "0 B 45.0 MiB Videos/ moved in 40.0 MiB",
+      "0 B 0 B photos/ gone moved out 50.0 MiB",
+      "0 B 50.0 MiB pictures/ new moved in 50.0 MiB",
+    ]
+  expect screen.rows_without_bars()[0] == "+30.0 MiB 31.0 MiB var/"
+  screen.press("g")
+  expect screen.selection() == "app.log"
+}
+
+test "below 100 columns, the remarks on moves have no amounts" {
+  var screen = comparing(untidy, tidied, each(80, 99))
+  expect screen.rows()[1..] == [
+    "0 B 0 B Downloads/ moved out",
+    "0 B 45.0 MiB Videos/ moved in",
+    "0 B 0 B photos/ gone moved out",
+    "0 B 50.0 MiB pictures/ new moved in",
+  ]
+  screen.press("jj\r")
+  expect screen.line(1) == "45.0 MiB 0 B {since} moved in"
+}
+
+test "the heading only has its moves if they fit" {
+  (columns, ending) = each((60, " moved in"), (59, ""), (50, ""))
+  var screen = comparing(untidy, tidied, columns)
+  screen.press("jj\r")
+  expect screen.line(1) == "45.0 MiB 0 B {since}{ending}"
+}
+
+const logs: List<Str> = ["log 10M #1", "log.1 8M #2", "log.2 6M #3"]
+const rotated_logs: List<Str> = ["log 3M #4", "log.1 10M #1", "log.2 8M #2"]
+
+test "a row can have both growth and moves" {
+  screen = comparing(logs, rotated_logs)
+  expect screen.line(1) == "21.0 MiB -3.0 MiB {since}"
+  expect screen.rows_without_bars() == [
+    "+3.0 MiB 3.0 MiB log moved out 10.0 MiB",
+    "0 B 10.0 MiB log.1 moved in 2.0 MiB",
+    "-6.0 MiB 8.0 MiB log.2 moved in 8.0 MiB",
+  ]
+}
+
+test "a log that grew before its move is compared by path" {
+  screen = comparing(logs, ["log 3M #4", "log.1 12M #1@1", "log.2 8M #2"])
+  expect screen.line(1) == "23.0 MiB -1.0 MiB {since}"
+  expect screen.rows_without_bars() == [
+    "+12.0 MiB 12.0 MiB log.1 moved out 8.0 MiB",
+    "-6.0 MiB 8.0 MiB log.2 moved in 8.0 MiB",
+    "-7.0 MiB 3.0 MiB log",
+  ]
+}
+
+test "a reused inode number isn't a move, and nor is a copy that kept its time" {
+  screen = comparing(["a/x 5M #1", "b folder"], ["a folder", each("b/y 5M #1@1", "b/y 5M #2")])
+  expect screen.rows_without_bars() == ["+5.0 MiB 5.0 MiB b/", "-5.0 MiB 0 B a/"]
+}
+
+test "a move is still one if the disk was renumbered" {
+  save_scan(31, ["a/x 5M link 1 #1", "b folder"])
+  var scanned = sample_scan(today, ["a folder", "b/y 5M #1"])
+  scanned.entries[3].content = :file(File { bytes: 5 << 20, inode: Inode { device: 2, number: 1 } })
+  expect Screen.of(scanned, (120, 12)).rows()
+    == ["0 B 0 B a/ moved out 5.0 MiB", "0 B 5.0 MiB b/ moved in 5.0 MiB"]
+}
+
+fn finished_download() -> Screen {
+  comparing(
+    ["dl/film.part 40M #1", "tv folder"],
+    ["dl folder", "tv/film.mp4 40M #1", "tv/new.mp4 2M #2"],
+  )
+}
+
+test "a file that was renamed into or out of a filter isn't growth" {
+  var screen = finished_download()
+  screen.press(".part\r")
+  expect screen.line(1) == "0 B 0 B {since} moved out 40.0 MiB"
+  screen.press(".mp4\r")
+  expect screen.line(1) == "42.0 MiB +2.0 MiB {since} moved in 40.0 MiB"
+  expect screen.rows_without_bars() == ["+2.0 MiB 42.0 MiB tv/ moved in 40.0 MiB"]
+}
+
+test "a new link isn't a move, unless a filter only matches that name" {
+  var screen = comparing(
+    ["a/g 4M #1", "z/g 1M #2", "store/i.js 3M #3"],
+    [
+      "a/g 5M link 2 #2@1",
+      "z/g 5M link 2 #2@1",
+      "store/i.js 3M link 3 #3",
+      "app/node_modules/i.js 3M link 3 #3",
+    ],
+  )
+  expect screen.rows_without_bars()
+    == ["+4.0 MiB 5.0 MiB z/", "0 B 0 B app/ new", "0 B 3.0 MiB store/", "-4.0 MiB 0 B a/"]
+  screen.press("/node_modules")
+  expect screen.line(1) == "3.0 MiB 0 B {since} moved in 3.0 MiB"
+}
+
+test "a move out of a folder that's now unreadable is known, but one into it isn't" {
+  screen = comparing(
+    ["private/db 50M #1", "inbox/x 7M #2"],
+    ["private unreadable_folder", "pub/db 50M #1", "inbox folder"],
+  )
+  expect screen.line(1) == "≥ 50.0 MiB incomplete ? -7.0 MiB {since}"
+  expect screen.rows_without_bars() == [
+    "? 0 B ≥ 0 B private/ unreadable moved out 50.0 MiB",
+    "0 B 50.0 MiB pub/ new moved in 50.0 MiB",
+    "-7.0 MiB 0 B inbox/",
+  ]
 }
