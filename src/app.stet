@@ -104,6 +104,10 @@ pub fn App.follow_growth(edit self) {
   @notice = :info(explanation(stop, @browser.baseline is not none, is_in_doubt))
 }
 
+pub fn App.follow_move(edit self) {
+  if not @browser.follow_move() { @notice = :info("Nothing moved in or out here.") }
+}
+
 table explanation(stop: Stop, has_baseline: Bool, is_in_doubt: Bool) -> Str {
   :no_increase | true  | false => "This folder didn't grow."
   :no_increase | true  | true  => "What could be compared here didn't grow."

@@ -3,6 +3,7 @@ import system
 import ./descent
 import ./filter { Filter }
 import ./listing { Listing, Order }
+import ./moves
 import ./scan { Scan }
 import ./tally { Tally }
 import ./tree { Node, Tree }
@@ -148,6 +149,29 @@ pub fn Browser.follow_growth(edit self) -> Stop {
 
   if last != @folder() { return :one_file }
   if @totals.growth(last) > 0 { :spread_out } else { :no_increase }
+}
+
+// Selects the other end of the selected row's largest move. Returns false if it has none.
+pub fn Browser.follow_move(edit self) -> Bool {
+  row = @selected_node() else return false
+  end = moves.largest(@totals.value, row) else return false
+  if moves.other_end(@totals.value, end) is none { @set_filter("") }
+  at = moves.other_end(@totals.value, end) else panic("with no filter, each scan counts it")
+  @open(folders_above(@totals.tree.value, at), @order, at)
+  true
+}
+
+// The trail to the folder that a node is in.
+fn folders_above(merged: Tree, at: Size) -> List<Size> {
+  proved require tree.top < at < merged.nodes.size
+  claim is_trail(merged, result) and tree.is_child(merged.ends, result[result.size - 1], at)
+
+  var trail: List<Size> = [tree.top]
+  for above in 1..at {
+    if at < merged.ends[above] { trail.push(above) }
+  }
+
+  trail
 }
 
 // Ranks by growth since `older`. The open folder stays open, unless only the last baseline had it.

@@ -43,6 +43,10 @@ pub fn show(edit session: App) {
 
 fn commands(edit session: App) {
   if ui.is_pressed(:char('g'), help: "find cause") { session.follow_growth() }
+  if session.browser.baseline is not none and ui.is_pressed(:char('m'), help: "move") {
+    session.follow_move()
+  }
+
   browsing_keys(edit session.browser)
   if ui.is_pressed(:char('/'), help: "filter") { session.mode = :filtering }
 

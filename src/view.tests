@@ -165,7 +165,7 @@ test "growth is in doubt if either scan was incomplete" {
 test "s saves a scan that wasn't saved unasked, and the notice lasts until the next key" {
   store().save(sample_scan(today - 1h, home))
   var screen = Screen(home)
-  expect screen.line(10) == "" and screen.line(11).contains("s save")
+  expect screen.line(9) == "" and screen.line(10).ends_with("s save")
   screen.press("s")
   expect screen.line(10).starts_with("This scan is saved") and store().list().size == 2
   screen.press("j")
@@ -596,9 +596,11 @@ test "a row keeps its figures and its name's start from 40 columns, and its rema
   state = copy roomy.state.browser
   if state.listing.rows.value.is_empty() { return }
 
-  // These have room for two rows, so they scroll.
+  // These have room for few rows, so they scroll. At 40 columns, the keys take three lines.
   widths = [40, 41 + extra % 39, 80, 81 + extra % 39, 100]
-  var screens = widths.map(columns => screen_of_rows(rows, has_baseline, (columns, 8)))
+  var screens = widths.map(
+    columns => screen_of_rows(rows, has_baseline, (columns, if columns < 80 { 9 } else { 8 }))
+  )
   indents = screens.map(screen => tui.display_width(screen.selected_row().0))
   for at in state.listing.rows.value {
     whole = roomy.selected_row().1
@@ -771,4 +773,55 @@ test "a move out of a folder that's now unreadable is known, but one into it isn
     "0 B 50.0 MiB pub/ new moved in 50.0 MiB",
     "-7.0 MiB 0 B inbox/",
   ]
+}
+
+test "m goes to the other end of a move, and back" {
+  var screen = comparing(untidy, tidied)
+  screen.press("jjm")
+  expect screen.line(0) == "/home/Downloads" and screen.selection() == "film.mkv"
+  screen.press("m")
+  expect screen.line(0) == "/home/Videos" and screen.selection() == "film.mkv"
+  expect screen.line(1).ends_with("moved in 40.0 MiB")
+}
+
+test "m opens a folder that's gone" {
+  var screen = comparing(untidy, tidied)
+  screen.press("jjjjm")
+  expect screen.line(0) == "/home/photos" and screen.selection() == "1.jpg"
+  screen.press("h")
+  expect screen.line(0) == "/home" and screen.selection() == "photos/"
+}
+
+test "m stays if nothing moved, or no row is selected" {
+  var screen = comparing(untidy, tidied)
+  screen.press("m")
+  expect screen.line(0) == "/home" and screen.selection() == "var/"
+  expect screen.line(10) == "Nothing moved in or out here."
+  screen.press("/nothing\rm")
+  expect screen.line(10) == "Nothing moved in or out here." and screen.state.browser.typed != ""
+}
+
+test "m takes the larger of a file that moved in and one that moved out" {
+  var screen = comparing(logs, rotated_logs)
+  screen.press("jm")
+  expect screen.selection() == "log"
+}
+
+test "m clears the filter only if that hides the other end" {
+  (typed, kept) = each((".mp4", ""), ("/film", "film"))
+  var screen = finished_download()
+  screen.press("{typed}\r")
+  if kept != "" { screen.press("j") }
+  expect screen.selection() == "tv/"
+  screen.press("m")
+  expect screen.line(0) == "/home/dl" and screen.selection() == "film.part"
+  expect screen.state.browser.typed == kept
+}
+
+test "m is only offered with a scan to compare with" {
+  var screen = Screen(tidied)
+  screen.press("m")
+  expect screen.line(10) == "" and not screen.line(11).contains("move")
+  screen.compare_with(untidy)
+  expect screen.line(11).starts_with("g find cause m move ") and screen.line(11).ends_with("q quit")
 }
