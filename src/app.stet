@@ -48,8 +48,9 @@ pub fn App.start(root: Str, today: Frozen<Scan>, store: History, time_zone: Froz
   }
 
   midnight = time_zone.start_of_day(time_zone.to_local(today.taken).date)
-  app.compare_with_first(baselines_to_try(saved, midnight, today.taken))
+  _ = app.compare_with_first(baselines_to_try(saved, midnight, today.taken))
   if is_first_today(saved, midnight, today.taken) { app.save() }
+  app.warn_if_outdated()
   app
 }
 
@@ -64,8 +65,20 @@ pub fn App.save(edit self) {
   }
 }
 
-// Compares with the first of these scans that loads. If none does, the baseline stays as it was.
-pub fn App.compare_with_first(edit self, times: [Moment]) {
+pub fn App.choose(edit self, taken: Moment) {
+  if @compare_with_first([taken]) { @warn_if_outdated() }
+}
+
+// This follows any problem, and takes the place of any other notice.
+fn App.warn_if_outdated(edit self) {
+  if not @browser.is_baseline_outdated { return }
+  text = "That scan is from an older version, so moves show as growth."
+  if @notice is some(:problem(_)) { @add_problem(text) } else { @notice = :info(text) }
+}
+
+// Compares with the first of these scans that loads. If none does, it returns false, and the
+// baseline stays as it was.
+fn App.compare_with_first(edit self, times: [Moment]) -> Bool {
   var failures = 0
   for taken in times {
     older = @store.load(taken) catch e {
@@ -84,6 +97,8 @@ pub fn App.compare_with_first(edit self, times: [Moment]) {
   if failures > 1 {
     @add_problem("{(failures - 1).with_noun("other scan")} couldn't be loaded.")
   }
+
+  failures < times.size
 }
 
 // The scans are listed afresh, since another run may have saved one.
@@ -105,6 +120,7 @@ pub fn App.follow_growth(edit self) {
 }
 
 pub fn App.follow_move(edit self) {
+  if @browser.is_baseline_outdated { return @warn_if_outdated() }
   if not @browser.follow_move() { @notice = :info("Nothing moved in or out here.") }
 }
 

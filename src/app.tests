@@ -100,6 +100,17 @@ test "damaged scans are passed over, and reported" {
   expect Fs.files == files
 }
 
+test "that a scan is from an older version is said after every problem" {
+  home().save(samples.outdated(sample_scan(at("2026-12-06T12:00"), ["x 1"])))
+  save_at("2027-01-05T12:00", true)
+  is_full = each(false, true)
+  if is_full { Fs.free_bytes = 0 }
+  some(:problem(text)) = start_at("2027-01-06T10:00").notice else panic("it isn't a problem")
+  expect text.starts_with("Can't load the scan of 2027-01-05 12:00: its file is damaged. ")
+  expect text.contains("Can't save") == is_full
+  expect text.ends_with(". That scan is from an older version, so moves show as growth.")
+}
+
 test "if the saved scans can't be listed, it says so and still shows today's" {
   _ = start_at("2026-12-06T12:00")
   Fs.denied = Fs.files.keys().map(path => Text(path.cut_last('/').0))

@@ -13,6 +13,7 @@ pub type Browser {
   pub readonly root: Text,  // the path of the scanned folder
   pub readonly today: Frozen<Scan>,
   pub readonly baseline: Moment? = none,  // when the scan that it's compared with was taken
+  pub readonly is_baseline_outdated: Bool = false,  // an older version saved it, with no stamps
   pub readonly order: Order = :size,
   pub readonly typed: Text = "",  // the filter, as it was typed
   pub readonly totals: Frozen<Tally>,
@@ -183,6 +184,7 @@ pub fn Browser.compare_with(edit self, older: Scan) {
   merged = Frozen.of(Tree(@today.entries, older.entries))
   @totals = Frozen.of(Tally(merged, Filter(@typed)))
   @baseline = older.taken
+  @is_baseline_outdated = not older.has_stamps
   @order = :growth
   @trail = trail_to(merged.value, names)
   @listing = Listing(@totals.value, @trail[@trail.size - 1], @order, not @typed.is_empty(), none)

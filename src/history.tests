@@ -33,7 +33,7 @@ test "a scan that the first release saved is still found, and reads the same" {
     "e unreadable_folder",
   ]
   expect home.list().map(taken => home.load(taken))
-    == [Scan { ..sample_scan(Moment.from_seconds(1) + 5us, lines), has_stamps: false }]
+    == [samples.outdated(sample_scan(Moment.from_seconds(1) + 5us, lines))]
 }
 
 test "a stamp reads back, whatever its time and its inode number" (

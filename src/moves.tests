@@ -1,6 +1,5 @@
 import ./browser { Browser }
 import ./samples { FileItem, paths_of, sample_scan, snapshot_of }
-import ./scan { Scan }
 
 fn Browser.selected_path(self) -> Text {
   paths_of(@totals.tree.value)[@selected_node() else panic("nothing is selected")].join("/")
@@ -51,9 +50,8 @@ test "from any row, it selects the file that a sort of the row's moves puts firs
   before: [FileItem],
   row: u8,
 ) {
-  var state =
-    Browser("/", Frozen.of(Scan { taken: Moment.epoch(), entries: snapshot_of(now).entries() }))
-  state.compare_with(Scan { taken: Moment.epoch(), entries: snapshot_of(before).entries() })
+  var state = Browser("/", Frozen.of(snapshot_of(now).scan(Moment.epoch())))
+  state.compare_with(snapshot_of(before).scan(Moment.epoch()))
   unfiltered = copy state.totals
   typed: Str = each("", "a", ".txt")
   state.set_filter(typed)

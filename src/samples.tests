@@ -73,6 +73,12 @@ pub fn sample_scan(taken: Moment, lines: [Str]) -> Scan {
   Scan { taken, entries: sample(lines), has_stamps: true }
 }
 
+// The same scan, as a version that kept no stamps saved it.
+pub fn outdated(scanned: Scan) -> Scan {
+  entries = scanned.entries.map(entry => Entry { ..entry, stamp: none })
+  Scan { taken: scanned.taken, entries }
+}
+
 // There are few names, so that two scans overlap, and a name can be a file in one and a folder in
 // the other. "a.log" sorts between "a" and "a/…" as a path, but not as a name.
 pub table Name | text: Str {
@@ -124,6 +130,10 @@ pub data FileItem { outer: Name?, name: Name, file: DiskFile }
 pub data Snapshot { layout: Layout, stamps: Stamps = Map() }
 
 pub fn Snapshot.entries(self) -> List<Entry> { entries_of(@layout, @stamps) }
+
+pub fn Snapshot.scan(self, taken: Moment) -> Scan {
+  Scan { taken, entries: @entries(), has_stamps: true }
+}
 
 // Adds files that have stamps to the items, which have none. Names of one inode are linked.
 pub fn snapshot_of(files: [FileItem], items: [Item] = []) -> Snapshot {

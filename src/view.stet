@@ -100,7 +100,7 @@ fn baseline_dialog(edit session: App) {
 
     if ui.is_pressed(:enter, help: "compare") {
       session.mode = :browsing
-      session.compare_with_first([times[selected]])
+      session.choose(times[selected])
     }
 
     if ui.is_pressed(:escape, help: "cancel") { session.mode = :browsing }

@@ -2,7 +2,7 @@
 import system { FakeDisk, FileTime }
 import zone { Zone }
 import ./history { History }
-import ./samples { Item, Layout, Stamps, entries_of, layout_of, sample_scan }
+import ./samples { FileItem, Item, Layout, Stamps, entries_of, sample_scan, snapshot_of }
 import ./scan { Content, File, Inode, Scan, Stamp }
 
 with Fs, Disk, FileInfo, FileControl = FakeDisk.new()
@@ -311,15 +311,14 @@ test "choosing a damaged scan reports it, and tries no other" {
 }
 
 test "whatever is pressed, the rows are ranked and add up to the heading" (
-  now: [Item],
-  older: [Item],
+  now: ([FileItem], [Item]),
+  older: ([FileItem], [Item]),
   size: (u8, u8),
   choices: [u8],
 ) {
-  store().save(Scan { taken: today - 24h, entries: entries_of(layout_of(older)) })
-  save_scan(2, home)
-  var screen =
-    Screen.of(Scan { taken: today, entries: entries_of(layout_of(now)) }, (size.0, size.1 % 30))
+  store().save(snapshot_of(older.0, older.1).scan(today - 24h))
+  store().save(samples.outdated(sample_scan(today - 48h, home)))
+  var screen = Screen.of(snapshot_of(now.0, now.1).scan(today), (size.0, size.1 % 30))
   for choice in choices.first_items(30) {
     var events = screen.session.active_events()
     events.push(:key(:char('a'), :plain))
@@ -331,6 +330,7 @@ test "whatever is pressed, the rows are ranked and add up to the heading" (
     expect rows.map(at => -state.amount(at)).is_sorted()
     expect rows.sum(at => state.amount(at)) == state.amount(state.folder())
     expect rows.sum(at => state.totals.bytes(at, :now)) == state.totals.bytes(state.folder(), :now)
+    expect rows.sum(at => state.totals.moved(at)) == state.totals.moved(state.folder())
     expect rows.is_empty() or state.listing.selected < rows.size
   }
 }
@@ -824,4 +824,42 @@ test "m is only offered with a scan to compare with" {
   expect screen.line(10) == "" and not screen.line(11).contains("move")
   screen.compare_with(untidy)
   expect screen.line(11).starts_with("g find cause m move ") and screen.line(11).ends_with("q quit")
+}
+
+const outdated_notice = "That scan is from an older version, so moves show as growth."
+
+test "a scan from an older version is compared by path, and the start and m say so" {
+  store().save(samples.outdated(sample_scan(today - 24h * 31, untidy)))
+  files = copy Fs.files
+  var screen = Screen(tidied, (120, 12))
+  expect screen.rows_without_bars() == [
+    "+50.0 MiB 50.0 MiB pictures/ new",
+    "+40.0 MiB 45.0 MiB Videos/",
+    "+30.0 MiB 31.0 MiB var/",
+    "-40.0 MiB 0 B Downloads/",
+    "-50.0 MiB 0 B photos/ gone",
+  ]
+  expect screen.line(10) == outdated_notice
+  screen.press("j")
+  expect screen.line(10) == ""
+  screen.press("m")
+  expect screen.line(10) == outdated_notice and screen.selection() == "Videos/"
+  expect files.all((path, contents) => Fs.files.get(path) == contents)
+}
+
+test "c says so when it chooses such a scan, even one with no files, but not when it fails to" {
+  save_scan(31, untidy)
+  store().save(samples.outdated(sample_scan(today - 24h * 60, [])))
+  var screen = Screen(tidied)
+  screen.press("cj\r")
+  expect screen.line(10) == outdated_notice
+  screen.press("ck\r")
+  expect screen.line(10) == ""
+  screen.press("m")
+  expect screen.line(10) == "Nothing moved in or out here."
+
+  screen.press("cj\r")
+  for path in Fs.files.keys() { Fs.files[path] = [0] }
+  screen.press("ck\r")
+  expect screen.line(10) == "Can't load the scan of 2026-12-06 12:00: its file is damaged."
 }
