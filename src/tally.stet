@@ -35,8 +35,14 @@ fn Measure.new(nodes: [Node], is_match: [Bool], era: Era) -> Measure {
   claim result.describes(nodes, is_match, era)
 
   is_counted = links.counted_names(nodes, is_match, era)
-  bytes = List.filled_by(nodes.size, at => own_bytes(nodes[at], is_counted[at], era))
-  gaps = List.filled_by(nodes.size, at => if is_gap(nodes[at], is_match[at], era) { 1 } else { 0 })
+
+  // This runs at each key of a filter, and most of its time goes on reading the nodes.
+  var bytes = List.filled(nodes.size, 0), gaps = List.filled(nodes.size, 0)
+  for at, node in nodes {
+    bytes[at] = own_bytes(node, is_counted[at], era)
+    if is_gap(node, is_match[at], era) { gaps[at] = 1 }
+  }
+
   Measure { is_counted, bytes: Sums(bytes), gaps: Sums(gaps) }
 }
 

@@ -75,32 +75,44 @@ pub spec fn FileIds.describe(self, now: [Entry], before: [Entry]) -> Bool {
 pub fn FileIds.new(now: [Entry], before: [Entry]) -> FileIds {
   claim result.describe(now, before)
 
-  var files = distinct_files(before)
-  if not files.is_empty() {
-    remaining = distinct_files(now)
-    files.retain((look, _) => remaining.has(look))
+  // Hashing a look is the slow part, so each is replaced by where the saved scan first has it.
+  var firsts = Map<Look, FileId>(), before_looks = List<FileId?>()
+  for at, entry in before {
+    before_looks.push(
+      if look_of(entry) is some(look) { firsts.get_or_insert(look, at) } else { none }
+    )
   }
 
+  now_looks = now.map(entry => firsts.get(try look_of(entry)))
+  fits_now = fit_one_file(now, now_looks, before.size)
+  fits_before = fit_one_file(before, before_looks, before.size)
   FileIds {
-    now: now.map(entry => files.get(try look_of(entry))),
-    before: before.map(entry => files.get(try look_of(entry))),
+    now: now_looks.map(look => id_of(try look, fits_now, fits_before)),
+    before: before_looks.map(look => id_of(try look, fits_now, fits_before)),
   }
 }
 
-// The position of each distinct file's first name, by its look.
-fn distinct_files(entries: [Entry]) -> Map<Look, Size> {
-  var files = Map<Look, Size>(), first_links = Map<Inode, Size>(), in_doubt = Set<Size>()
+fn id_of(look: FileId, fits_now: [Bool], fits_before: [Bool]) -> FileId? {
+  if fits_now[look] and fits_before[look] { look } else { none }
+}
+
+// For each of `count` looks, whether the entries that have it are all of one file's names.
+fn fit_one_file(entries: [Entry], looks: [FileId?], count: Size) -> List<Bool> {
+  var first_alike = List<Size?>.filled(count, none), first_links = Map<Inode, Size>()
+  var in_doubt = Set<FileId?>()
   for at, entry in entries {
-    first_alike = if look_of(entry) is some(look) { files.get_or_insert(look, at) } else { at }
     first_name = if link_of(entry) is some(inode) {
       first_links.get_or_insert(inode, at)
     } else {
       at
     }
 
-    if first_alike != first_name { in_doubt.extend([first_alike, first_name]) }
+    if looks[first_name] != looks[at] { in_doubt.extend([looks[first_name], looks[at]]) }
+
+    look = looks[at] else continue
+    if first_alike[look] is none { first_alike[look] = at }
+    if first_alike[look] != first_name { in_doubt.add(look) }
   }
 
-  files.retain((_, first) => not in_doubt.has(first))
-  files
+  List.filled_by(count, look => first_alike[look] is not none and not in_doubt.has(look))
 }
