@@ -34,4 +34,12 @@ fn main() {
   second.press("\x15deep\r", "deep (Esc clears)")
   second.press("", "needle.log new")
   second.quit()
+
+  // The files are empty, so only m shows that they moved.
+  io.rename("work/wide", "work/broad")
+  var third = Driver.start()
+  third.press("", "broad/ new")
+  third.press("jm", "/work/wide/0 ")
+  third.press("m", "/work/broad/0 ")
+  third.quit()
 }

@@ -60,4 +60,17 @@ fn main() {
   fourth.press("", "0 B {shown(film)} videos/")
   fourth.press("", "-{shown(small)} {shown(logs - small)} {"░".repeat(16)} var/")
   fourth.quit()
+
+  // A move isn't growth, but one whose file was also written to is a loss and a gain.
+  io.rename("work/var/log/a.log", "work/videos/a.log")
+  io.rename("work/var/log/b.log", "work/b.log")
+  io.append_lines("work/b.log", "One more line.\n")
+
+  var fifth = Driver.start()
+  fifth.press("", "+{shown(space("work/b.log"))} {shown(space("work/b.log"))}")
+  fifth.press("", "0 B {shown(film + space("work/videos/a.log"))} videos/ moved in")
+  fifth.press("jjjm", "/work/var/log 0 B")
+  fifth.press("", "a.log gone moved out")
+  fifth.press("m", "a.log new moved in")
+  fifth.quit()
 }
