@@ -1,5 +1,5 @@
 import sim
-import system { FakeDisk, FileTime }
+import system { FakeDisk }
 import tasks
 import ./samples { Item, entries_of, layout_of, sample_scan }
 import ./scan { Stamp }
@@ -42,7 +42,7 @@ test "a stamp reads back, whatever its time and its inode number" (
   seconds: Int,
 ) {
   var saved = scan_at(1)
-  modified = FileTime.from_seconds(seconds, each(0, 999_999_999))
+  modified = (seconds, each(0, 999_999_999))
   saved.entries[2].stamp = Stamp { number, length, modified }
   expect decode(encode(saved)) == saved
 }

@@ -1,5 +1,4 @@
 // Makes scans for tests, from lines of text or from generated values.
-import system { FileTime }
 import ./scan { ByteCount, Content, Entry, File, Inode, Scan, Stamp }
 import ./tree { Tree }
 
@@ -40,7 +39,7 @@ fn file(bytes: ByteCount, link: Int?) -> Content {
 // Reads an inode number and any modification time, as in "7" or "7@2".
 fn stamp(text: Str, length: Int) -> Stamp {
   (inode, seconds) = text.cut('@')
-  Stamp { number: number(inode), length, modified: FileTime.from_seconds(number(seconds else "0")) }
+  Stamp { number: number(inode), length, modified: (number(seconds else "0"), 0) }
 }
 
 // Each line is a path and what's there: "a/b 100" is a file of 100 bytes, "a/c 100 link 7" is a

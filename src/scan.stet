@@ -1,6 +1,5 @@
 // What a folder tree held at one time.
 import bytes { Bytes }
-import system { FileTime }
 import ./outline
 
 pub type ByteCount = Int where it >= 0
@@ -24,8 +23,9 @@ pub table Content.is_folder(self) -> Bool {
 }
 
 // What a file keeps when it's moved, and so how another scan can recognize it. `number` is its
-// inode number. The device is left out, since a restart can renumber it.
-pub data Stamp { number: Int, length: Int, modified: FileTime }
+// inode number. The device is left out, since a restart can renumber it. The time is in seconds and
+// nanoseconds, and isn't a FileTime, since not every value of that type reads back from bytes.
+pub data Stamp { number: Int, length: Int, modified: (Int, Int) }
 
 // The scanned folder has depth 0. A name is the disk's own bytes, which needn't be UTF-8. Only a
 // file has a stamp. It's kept out of the content, which a tree holds twice for each path.

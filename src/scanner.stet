@@ -47,7 +47,8 @@ fn Outline.mark_unreadable(edit self, depth: Size, name: [u8]) {
 // sightings, and a folder may be mounted twice.
 fn Outline.add_file(edit self, depth: Size, name: [u8], bytes: ByteCount, metadata: Metadata) {
   inode = Inode { device: metadata.device, number: metadata.inode }
-  stamp = Stamp { number: metadata.inode, length: metadata.size, modified: metadata.modified }
+  modified = (metadata.modified.seconds, metadata.modified.subsecond_nanos)
+  stamp = Stamp { number: metadata.inode, length: metadata.size, modified }
   identity = Identity { device: metadata.device, stamp }
   first = @first_names.get_or_insert(identity, @entries.size)
   was_seen = first < @entries.size

@@ -60,7 +60,7 @@ test "a file keeps its stamp when it's moved, but not when it's written" {
   io.rename("t/a/x", "t/y")
   expect only_stamp() == first
   io.open_to_write("t/y").write_at(0, "changed")
-  expect only_stamp() == Stamp { ..first, modified: FileTime.from_nanos(Fs.time) }
+  expect only_stamp() == Stamp { ..first, modified: (first.modified.0, first.modified.1 + 1) }
 }
 
 test "a folder that can't be opened is marked, and the scan goes on" {

@@ -1,5 +1,5 @@
 // A Session runs the view with no terminal.
-import system { FakeDisk, FileTime }
+import system { FakeDisk }
 import zone { Zone }
 import ./history { History }
 import ./samples { FileItem, Item, Layout, Stamps, entries_of, sample_scan, snapshot_of }
@@ -534,7 +534,7 @@ data DrawnRow { name: List<Piece>, now: Found, before: Found, is_moved: Bool }
 fn scan_of_rows(taken: Moment, rows: [DrawnRow], found: fn(DrawnRow) -> Found) -> Scan {
   var layout = Layout(), stamps = Stamps()
   for i, row in rows {
-    stamp = Stamp { number: i, length: 1, modified: FileTime.from_seconds(0) }
+    stamp = Stamp { number: i, length: 1, modified: (0, 0) }
     if row.is_moved and found(row) is not :large | :unreadable_folder {
       layout[["#ed"]] = :folder
       layout[["#ed", "{i}"]] = :file(File { bytes: 1_048_474 })
