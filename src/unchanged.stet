@@ -78,18 +78,66 @@ pub fn FileIds.new(now: [Entry], before: [Entry]) -> FileIds {
   // Hashing a look is the slow part, so each is replaced by where the saved scan first has it.
   var firsts = Map<Look, FileId>(), before_looks = List<FileId?>()
   for at, entry in before {
+    invariant before_looks.size == at
+    invariant every look, first in firsts { first < at and look_of(before[first]) == look }
+    invariant every seen in 0..at {
+      if look_of(before[seen]) is some(look) {
+        firsts.has(look) and before_looks[seen] == firsts.get(look)
+      } else {
+        before_looks[seen] is none
+      }
+    }
+
     before_looks.push(
       if look_of(entry) is some(look) { firsts.get_or_insert(look, at) } else { none }
     )
   }
 
   now_looks = now.map(entry => firsts.get(try look_of(entry)))
+  prove ids_agree(now, now_looks, now, now_looks)
+  prove ids_agree(now, now_looks, before, before_looks)
+  prove ids_agree(before, before_looks, now, now_looks)
+  prove ids_agree(before, before_looks, before, before_looks)
+  prove every i in 0..now.size {
+    if now_looks[i] is none {
+      every j in 0..before.size { not are_alike(now[i], before[j]) }
+    }
+  }
+
+  prove every j in 0..before.size {
+    if before_looks[j] is none {
+      every i in 0..now.size { not are_alike(before[j], now[i]) }
+    }
+  }
+
   fits_now = fit_one_file(now, now_looks, before.size)
   fits_before = fit_one_file(before, before_looks, before.size)
-  FileIds {
+  ids = FileIds {
     now: now_looks.map(look => id_of(try look, fits_now, fits_before)),
     before: before_looks.map(look => id_of(try look, fits_now, fits_before)),
   }
+
+  prove every i in 0..now.size {
+    ids.now[i]
+      == if now_looks[i] is some(look) and fits_now[look] and fits_before[look] {
+        now_looks[i]
+      } else {
+        none
+      }
+  }
+
+  prove every j in 0..before.size {
+    ids.before[j]
+      == if before_looks[j] is some(look) and fits_now[look] and fits_before[look] {
+        before_looks[j]
+      } else {
+        none
+      }
+  }
+
+  prove marks_unchanged(now, ids.now, before)
+  prove marks_unchanged(before, ids.before, now)
+  ids
 }
 
 fn id_of(look: FileId, fits_now: [Bool], fits_before: [Bool]) -> FileId? {
@@ -98,9 +146,47 @@ fn id_of(look: FileId, fits_now: [Bool], fits_before: [Bool]) -> FileId? {
 
 // For each of `count` looks, whether the entries that have it are all of one file's names.
 fn fit_one_file(entries: [Entry], looks: [FileId?], count: Size) -> List<Bool> {
+  proved require ids_agree(entries, looks, entries, looks)
+  proved require every i in 0..looks.size { looks[i] is none or (looks[i] else 0) < count }
+  claim result.size == count
+  claim every i in 0..looks.size {
+    if looks[i] is some(look) { result[look] == is_distinct(entries, i) }
+  }
+
+  claim every look in 0..count {
+    not result[look] or any i in 0..looks.size { looks[i] == look }
+  }
+
   var first_alike = List<Size?>.filled(count, none), first_links = Map<Inode, Size>()
   var in_doubt = Set<FileId?>()
   for at, entry in entries {
+    invariant first_alike.size == count
+    invariant every inode, first in first_links { first < at and link_of(entries[first]) == inode }
+    invariant every look in 0..count {
+      if first_alike[look] is some(first) { first < at and looks[first] == look }
+    }
+
+    invariant every seen in 0..at {
+      if link_of(entries[seen]) is some(inode) {
+        first_links.get(inode) is some(first)
+          and first <= seen
+          and (looks[first] == looks[seen]
+            or (in_doubt.has(looks[first]) and in_doubt.has(looks[seen])))
+      }
+    }
+
+    invariant every seen in 0..at {
+      if looks[seen] is some(look) {
+        first_alike[look] is some(first)
+          and first <= seen
+          and (first == seen or are_linked(entries[first], entries[seen]) or in_doubt.has(look))
+      }
+    }
+
+    invariant every i in 0..entries.size {
+      if looks[i] is not none and in_doubt.has(looks[i]) { not is_distinct(entries, i) }
+    }
+
     first_name = if link_of(entry) is some(inode) {
       first_links.get_or_insert(inode, at)
     } else {
