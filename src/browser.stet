@@ -154,11 +154,30 @@ pub fn Browser.follow_growth(edit self) -> Stop {
 
 // Selects the other end of the selected row's largest move. Returns false if it has none.
 pub fn Browser.follow_move(edit self) -> Bool {
+  claim match (old self).selected_node() {
+    none => not result
+    some(row) => match moves.largest((old @totals).value, row) {
+      none => not result
+      some(end) => result
+        and @selected_node() is some(at)
+        and @totals.counts_file(end.id, at, end.era.other())
+        and @typed
+          == if moves.other_end((old @totals).value, end) is none { "" } else { old @typed }
+    }
+  }
+
+  claim result or identical(self, old self)
+
   row = @selected_node() else return false
   end = moves.largest(@totals.value, row) else return false
   if moves.other_end(@totals.value, end) is none { @set_filter("") }
   at = moves.other_end(@totals.value, end) else panic("with no filter, each scan counts it")
+  prove @totals.counts_file(end.id, at, end.era.other())
+  prove @totals.holds_match(at)
   @open(folders_above(@totals.tree.value, at), @order, at)
+  prove @listing.rows.value.has(at)
+  prove @selected_node() == at
+  prove @totals.counts_file(end.id, at, end.era.other())
   true
 }
 
@@ -168,7 +187,17 @@ fn folders_above(merged: Tree, at: Size) -> List<Size> {
   claim is_trail(merged, result) and tree.is_child(merged.ends, result[result.size - 1], at)
 
   var trail: List<Size> = [tree.top]
+  proof tree.only_folders_hold_entries(merged, tree.top)
   for above in 1..at {
+    invariant is_trail(merged, trail)
+    invariant trail[trail.size - 1] < above and at < merged.ends[trail[trail.size - 1]]
+    invariant every between in trail[trail.size - 1] + 1..above { merged.ends[between] <= at }
+
+    proof tree.only_folders_hold_entries(merged, above)
+    prove every between in 0..above {
+      if above < merged.ends[between] { merged.ends[above] <= merged.ends[between] }
+    }
+
     if at < merged.ends[above] { trail.push(above) }
   }
 

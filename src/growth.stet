@@ -28,6 +28,14 @@ pub proof fn growth_from_nothing_is_size(totals: Tally, at: Size) {
     tree.unseen_is_marked(totals.tree.value, below, :before)
   }
 
+  prove every below in 0..totals.tree.nodes.size { totals.tree.nodes[below].before_id is none } by {
+    tree.id_is_in_both_scans(totals.tree.value, below, :before)
+  }
+
+  prove every below in 0..totals.tree.nodes.size { totals.tree.nodes[below].now_id is none } by {
+    tree.id_is_in_both_scans(totals.tree.value, below, :now)
+  }
+
   prove every below in 0..totals.tree.nodes.size {
     totals.contribution(below) == totals.share(below, :now)
   }
@@ -50,6 +58,8 @@ pub proof fn appearing_and_vanishing_count(totals: Tally, at: Size) {
   }
 
   tree.only_folders_hold_entries(totals.tree.value, at)
+  tree.id_is_in_both_scans(totals.tree.value, at, :now)
+  tree.id_is_in_both_scans(totals.tree.value, at, :before)
 }
 
 // A file that counts under the same name in both scans adds its change, whatever else they missed.
@@ -128,13 +138,24 @@ pub proof fn linked_file_appears_and_vanishes(totals: Tally, inode: Inode, size:
   }
 }
 
+spec fn are_linked(a: Node, b: Node, era: Era) -> Bool {
+  inode_in(a, era) is some(inode) and inode_in(b, era) == inode
+}
+
 // The linked file that one scan has at `kept` is there in the other too, with the same size. Its
-// inode number isn't some other file's, as it could be on a second disk or after being reused.
+// inode number isn't some other file's, as it could be on a second disk or after being reused, and
+// the stamps don't show that the name has passed to another file.
 spec fn stayed_at(nodes: [Node], kept: Int, era: Era) -> Bool {
   node = nodes.get(kept) else return false
   inode = inode_in(node, era) else return false
   (links.keeps_inode(node) or links.is_ever_only_name(node))
     and size_in(node, :now) == size_in(node, :before)
+    and node.is_unchanged(:now) == node.is_unchanged(:before)
+    and (every at, other in nodes {
+      if at != kept and links.keeps_inode(other) {
+        are_linked(node, other, :now) == are_linked(node, other, :before)
+      }
+    })
     and every other in nodes {
       (inode_in(other, :now)?.number != inode.number
           or inode_in(other, :now) == inode_in(node, :now))
@@ -152,6 +173,8 @@ pub proof fn new_link_is_not_growth(totals: Tally, kept: Size, name: Size) {
   require name < nodes.size and inode_in(nodes[name], :now) == inode_in(nodes[kept], :now)
 
   claim totals.contribution(name) <= 0
+
+  link_adds_nothing(totals, kept, name, :now)
 }
 
 // Nor is a removed link a loss, under any of the names that the file had.
@@ -162,6 +185,42 @@ pub proof fn removed_link_is_not_loss(totals: Tally, kept: Size, name: Size) {
   require name < nodes.size and inode_in(nodes[name], :before) == inode_in(nodes[kept], :before)
 
   claim totals.contribution(name) >= 0
+
+  link_adds_nothing(totals, kept, name, :before)
+}
+
+proof fn link_adds_nothing(totals: Tally, kept: Size, name: Size, era: Era) {
+  spec nodes = totals.tree.nodes
+
+  require stayed_at(nodes, kept, era) and totals.is_match[kept]
+  require name < nodes.size and inode_in(nodes[name], era) == inode_in(nodes[kept], era)
+
+  claim if totals.is_counted(name, era) and not nodes[name].is_unchanged(era) {
+    totals.is_counted(name, era.other())
+      and not nodes[name].is_unchanged(era.other())
+      and size_in(nodes[name], :now) == size_in(nodes[name], :before)
+  }
+
+  if totals.is_counted(name, era) and not nodes[name].is_unchanged(era) {
+    tree.id_is_one_file(totals.tree.value, kept, name, era)
+    prove not nodes[kept].is_unchanged(:now) and not nodes[kept].is_unchanged(:before)
+    prove totals.is_match[name] and links.is_preferred(nodes, name, kept, era)
+    prove links.is_in_both_scans(nodes[name]) and not nodes[name].is_unchanged(era.other())
+    prove size_in(nodes[name], :now) == size_in(nodes[name], :before)
+    if inode_in(nodes[name], era.other()) is some(inode) {
+      prove links.keeps_inode(nodes[name]) and inode_in(nodes[kept], era.other()) == inode
+      prove every owner in 0..nodes.size {
+        if totals.is_counted(owner, era.other()) and inode_in(nodes[owner], era.other()) == inode {
+          owner == name
+        }
+      } by {
+        tree.id_is_one_file(totals.tree.value, owner, name, era.other())
+        prove totals.is_match[owner] and links.is_preferred(nodes, owner, name, era.other())
+        prove links.keeps_inode(nodes[owner]) and are_linked(nodes[kept], nodes[owner], era)
+        prove links.is_preferred(nodes, name, owner, era)
+      }
+    }
+  }
 }
 
 // A file that's down to one name shows no change there, if its other names are gone or are now
@@ -179,4 +238,18 @@ pub proof fn last_name_is_not_growth(totals: Tally, kept: Size) {
   require inode_in(nodes[kept], :now) is none
 
   claim totals.contribution(kept) == 0
+
+  prove totals.is_counted(kept, :now)
+  if not nodes[kept].is_unchanged(:before) {
+    prove every owner in 0..nodes.size {
+      if totals.is_counted(owner, :before) and are_linked(nodes[kept], nodes[owner], :before) {
+        owner == kept
+      }
+    } by {
+      tree.id_is_one_file(totals.tree.value, owner, kept, :before)
+      prove links.is_preferred(nodes, owner, kept, :before)
+    }
+
+    prove totals.is_counted(kept, :before)
+  }
 }

@@ -80,7 +80,7 @@ pub spec fn keeps_file(node: Node) -> Bool {
 }
 
 pub spec fn keeps_inode(node: Node) -> Bool {
-  node.keeps_number
+  (is_in_both_scans(node) and node.keeps_number)
     or (inode_in(node, :now) is some(now)
       and inode_in(node, :before) is some(before)
       and now.number == before.number)

@@ -44,11 +44,12 @@ pub spec fn is_ranked(rows: [Size], totals: Tally, order: Order) -> Bool {
   }
 }
 
-// The rows' sizes in each scan add up to the folder's, and so does their growth.
+// The rows' sizes in each scan add up to the folder's, and so do their growth and their moves.
 pub spec fn adds_up(rows: [Size], totals: Tally, folder: Int) -> Bool {
   rows.sum(at => totals.total(at, :now)) == totals.total(folder, :now)
     and rows.sum(at => totals.total(at, :before)) == totals.total(folder, :before)
     and rows.sum(at => totals.increase(at)) == totals.increase(folder)
+    and rows.sum(at => totals.inflow(at)) == totals.inflow(folder)
 }
 
 // Lists a folder, and selects the node `wanted` if it's there, or else the first row.
@@ -86,7 +87,8 @@ fn listed_entries(totals: Tally, folder: Size, is_filtered: Bool) -> List<Size> 
     is_shown(totals, at, is_filtered)
       or (totals.total(at, :now) == 0
         and totals.total(at, :before) == 0
-        and totals.increase(at) == 0)
+        and totals.increase(at) == 0
+        and totals.inflow(at) == 0)
   } by {
     hidden_row_is_empty(totals, at, :now)
     hidden_row_is_empty(totals, at, :before)
@@ -104,6 +106,8 @@ fn listed_entries(totals: Tally, folder: Size, is_filtered: Bool) -> List<Size> 
     at => totals.total(at, :before),
   )
   proof filter_sum(children, at => is_shown(totals, at, is_filtered), at => totals.increase(at))
+  proof filter_sum(children, at => is_shown(totals, at, is_filtered), at => totals.inflow(at))
+  prove rows.sum(at => totals.inflow(at)) == totals.inflow(folder)
   prove rows.sum(at => totals.increase(at)) == totals.increase(folder)
   prove rows.sum(at => totals.total(at, :now)) == totals.total(folder, :now)
   prove rows.sum(at => totals.total(at, :before)) == totals.total(folder, :before)
@@ -157,9 +161,10 @@ pub fn Listing.select(edit self, row: Int) {
   if 0 <= row < @rows.value.size { @selected = row }
 }
 
-// What a filter hides has no bytes in either scan, and no growth.
+// What a filter hides has no bytes in either scan, and no growth or moves.
 pub proof fn hidden_row_is_empty(totals: Tally, at: Size, era: Era) {
   require at < totals.tree.nodes.size
   claim is_shown(totals, at, true) or totals.total(at, era) == 0
   claim is_shown(totals, at, true) or totals.increase(at) == 0
+  claim is_shown(totals, at, true) or totals.inflow(at) == 0
 }

@@ -3,11 +3,12 @@
 import ./outline { Step, follows, path_of }
 import ./scan { Entry }
 import ./tree { Era, Node }
+import ./unchanged { FileId, FileIds }
 
 // One scan's entries, and the position of each one's node.
 pub spec data Placement { entries: List<Entry>, places: List<Int> }
 
-pub spec data Origin { paths: List<List<Step>>, now: Placement, before: Placement }
+pub spec data Origin { paths: List<List<Step>>, now: Placement, before: Placement, ids: FileIds }
 
 pub spec fn Origin.placement(self, era: Era) -> Placement {
   if era is :now { @now } else { @before }
@@ -76,4 +77,39 @@ pub spec fn marks_unseen(nodes: [Node], ends: [Size], era: Era, places: [Int]) -
         nodes[at].content(era) is none
       }
   }
+}
+
+// The nodes of a scan's first entries have those entries' ids, and no other node has one.
+pub spec fn are_identified(nodes: [Node], era: Era, ids: [FileId?], places: [Int]) -> Bool {
+  places.size <= ids.size
+    and (every i in 0..places.size {
+      0 <= places[i] < nodes.size and nodes[places[i]].id(era) == ids[i]
+    })
+    and every at in 0..nodes.size { nodes[at].id(era) is none or places.has(at) }
+}
+
+pub spec fn have_one_number(a: Entry, b: Entry) -> Bool {
+  a.stamp is some(one) and b.stamp is some(other) and one.number == other.number
+}
+
+// A node that has an entry in both scans says whether those have the same inode number.
+pub spec fn compares_numbers(nodes: [Node], now: Placement, before: Placement) -> Bool {
+  now.places.size <= now.entries.size
+    and before.places.size <= before.entries.size
+    and every i in 0..now.places.size {
+      0 <= now.places[i] < nodes.size and every j in 0..before.places.size {
+        if now.places[i] == before.places[j] {
+          nodes[now.places[i]].keeps_number == have_one_number(now.entries[i], before.entries[j])
+        }
+      }
+    }
+}
+
+// The nodes have what the scans' stamps show. Few proofs need that.
+pub spec fn has_ids(nodes: [Node], source: Origin) -> Bool {
+  opaque
+  source.ids.describe(source.now.entries, source.before.entries)
+    and are_identified(nodes, :now, source.ids.now, source.now.places)
+    and are_identified(nodes, :before, source.ids.before, source.before.places)
+    and compares_numbers(nodes, source.now, source.before)
 }

@@ -1,5 +1,5 @@
 // The totals of every node in a tree, for the files that match a filter.
-part by_path, growth
+part balance, by_path, growth
 
 import ./filter { Filter }
 import ./links { inode_in, is_file_in, size_in }
@@ -7,6 +7,7 @@ import ./outline { is_within, path_of }
 import ./scan { Entry, Inode }
 import ./sums { Sums }
 import ./tree { Era, Node, Tree }
+import ./unchanged
 
 // The totals of one scan. `gaps` counts the places that couldn't be read.
 type Measure { is_counted: List<Bool>, bytes: Sums, gaps: Sums }
@@ -294,6 +295,8 @@ proof fn tiles_add_up(totals: Tally, children: [Size], start: Int, end: Int, era
     == range_list(start, end).sum(at => totals.share(at, era))
   claim children.sum(at => totals.increase(at))
     == range_list(start, end).sum(at => totals.contribution(at))
+  claim children.sum(at => totals.inflow(at))
+    == range_list(start, end).sum(at => totals.transfer(at))
 
   if children.last() is some(last) {
     tiles_add_up(totals, children[..children.size - 1], start, last, era)
@@ -313,11 +316,12 @@ pub proof fn part_is_within_whole(totals: Tally, folder: Size, below: Size, era:
   prove totals.total(folder, era) == earlier + totals.total(below, era) + later
 }
 
-// A folder's growth is the sum of its entries' growth.
+// A folder's growth is the sum of its entries' growth, and its moves are the sum of theirs.
 pub proof fn growth_is_sum_of_entries(totals: Tally, folder: Size) {
   require folder < totals.tree.nodes.size
   require every era: Era { totals.tree.nodes[folder].content(era) is not some(:file(_)) }
   claim totals.increase(folder) == totals.tree.children(folder).sum(at => totals.increase(at))
+  claim totals.inflow(folder) == totals.tree.children(folder).sum(at => totals.inflow(at))
 
   tiles_add_up(totals, totals.tree.children(folder), folder + 1, totals.tree.ends[folder], :now)
 }

@@ -1,6 +1,7 @@
 // Two scans laid over each other, with one node for each path that's in either.
-part tree_paths
+part tree_ids, tree_paths
 
+import ./links
 import ./origin { Origin, Placement }
 import ./outline { Step, path_of }
 import ./scan { Content, Entry }
@@ -70,6 +71,7 @@ pub type Tree {
   claim origin.places_scan(@nodes, @origin.paths, :before, @origin.before)
   claim origin.marks_unseen(@nodes, @ends, :now, @origin.now.places)
   claim origin.marks_unseen(@nodes, @ends, :before, @origin.before.places)
+  claim origin.has_ids(@nodes, @origin)
 
 pub spec fn Tree.path(self, at: Int) -> [Step] { @origin.paths.get(at) else [] }
 
@@ -199,6 +201,10 @@ fn merge(now: [Entry], before: [Entry], ids: FileIds) -> Merged {
   claim origin.places_scan(result.nodes, result.origin.paths, :before, result.origin.before)
   claim origin.has_no_more(result.nodes, :now, result.origin.now.places)
   claim origin.has_no_more(result.nodes, :before, result.origin.before.places)
+  claim result.origin.ids == ids
+  claim origin.are_identified(result.nodes, :now, ids.now, result.origin.now.places)
+  claim origin.are_identified(result.nodes, :before, ids.before, result.origin.before.places)
+  claim origin.compares_numbers(result.nodes, result.origin.now, result.origin.before)
 
   var nodes = List<Node>(), i = 0, j = 0
   spec var paths: List<List<Step>> = []
@@ -217,6 +223,13 @@ fn merge(now: [Entry], before: [Entry], ids: FileIds) -> Merged {
     invariant origin.are_placed(nodes, paths, :before, before, before_places)
     invariant origin.has_no_more(nodes, :now, now_places)
     invariant origin.has_no_more(nodes, :before, before_places)
+    invariant origin.are_identified(nodes, :now, ids.now, now_places)
+    invariant origin.are_identified(nodes, :before, ids.before, before_places)
+    invariant origin.compares_numbers(
+      nodes,
+      Placement { entries: now, places: now_places },
+      Placement { entries: before, places: before_places },
+    )
 
     has_both = i < now.size and j < before.size
     is_new = j == before.size or (has_both and comes_first(now[i], before[j]))
@@ -261,6 +274,7 @@ fn merge(now: [Entry], before: [Entry], ids: FileIds) -> Merged {
         paths,
         now: Placement { entries: now, places: now_places },
         before: Placement { entries: before, places: before_places },
+        ids,
       }
     ),
   }
@@ -298,6 +312,9 @@ spec fn is_filled_in(node: Node, marked: Node) -> Bool {
   unseen: Content = if node.is_folder() { :unreadable_folder } else { :unreadable_file }
   marked.depth == node.depth
     and marked.name == node.name
+    and marked.now_id == node.now_id
+    and marked.before_id == node.before_id
+    and marked.keeps_number == node.keeps_number
     and (marked.now == node.now or (node.now is none and marked.now == unseen))
     and (marked.before == node.before or (node.before is none and marked.before == unseen))
 }
