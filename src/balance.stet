@@ -56,7 +56,6 @@ pub proof fn unchanged_file_counts_once(totals: Tally, id: Int, name: Int, era: 
     if totals.counts_file(id, at, era) and totals.counts_file(id, name, era) { at == name }
   }
 
-  tree.id_is_in_both_scans(totals.tree.value, name, era)
   prove every at in 0..count {
     (totals.tree.nodes[at].id(era) == totals.tree.nodes[name].id(era))
       == (at == name or are_linked(totals.tree.nodes[name], totals.tree.nodes[at], era))
@@ -75,19 +74,8 @@ pub proof fn file_that_keeps_a_name_stays(totals: Tally, id: Int, kept: Size, na
   claim totals.counts_file(id, name, :now) == totals.counts_file(id, name, :before)
 
   counts_first_kept_name(totals, id, kept, name, :now)
-  counts_first_kept_name(totals, id, kept, name, :before)
   unchanged_file_counts_once(totals, id, kept, :now)
   unchanged_file_counts_once(totals, id, kept, :before)
-  prove every at in 0..nodes.size {
-    every era: Era {
-      if totals.counts_file(id, at, era) and totals.counts_file(id, name, era.other()) {
-        at == name
-      }
-    }
-  } by {
-    counts_first_kept_name(totals, id, kept, at, :now)
-    counts_first_kept_name(totals, id, kept, at, :before)
-  }
 }
 
 spec fn Tally.is_kept_name(self, id: Int, at: Int) -> Bool {
@@ -111,8 +99,6 @@ proof fn counts_first_kept_name(totals: Tally, id: Int, kept: Int, name: Int, er
       tree.id_is_in_both_scans(totals.tree.value, at, :now)
       tree.id_is_in_both_scans(totals.tree.value, at, :before)
       tree.id_is_one_file(totals.tree.value, name, at, era)
-      tree.id_is_one_file(totals.tree.value, at, at, era)
-      tree.id_is_one_file(totals.tree.value, name, name, era)
       prove at == name or links.is_preferred(totals.tree.nodes, name, at, era)
     }
   }
@@ -167,9 +153,6 @@ proof fn files_balance(totals: Tally, limit: Int) {
     file_balances(totals, limit - 1)
     total_of_ids_splits(totals, limit - 1, :now)
     total_of_ids_splits(totals, limit - 1, :before)
-  } else {
-    prove totals.total_of_ids(0, 0, :now) == 0
-    prove totals.total_of_ids(0, 0, :before) == 0
   }
 }
 
@@ -177,11 +160,6 @@ proof fn total_of_ids_splits(totals: Tally, id: Int, era: Era) {
   require id >= 0
   claim totals.total_of_ids(0, id + 1, era)
     == totals.total_of_ids(0, id, era) + totals.total_of_ids(id, id + 1, era)
-
-  prove every at in 0..totals.tree.nodes.size {
-    totals.share_of_ids(0, id + 1, at, era)
-      == totals.share_of_ids(0, id, at, era) + totals.share_of_ids(id, id + 1, at, era)
-  }
 }
 
 proof fn file_balances(totals: Tally, id: Int) {

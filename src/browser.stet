@@ -189,14 +189,10 @@ fn folders_above(merged: Tree, at: Size) -> List<Size> {
   var trail: List<Size> = [tree.top]
   proof tree.only_folders_hold_entries(merged, tree.top)
   for above in 1..at {
-    invariant is_trail(merged, trail)
     invariant trail[trail.size - 1] < above and at < merged.ends[trail[trail.size - 1]]
     invariant every between in trail[trail.size - 1] + 1..above { merged.ends[between] <= at }
 
     proof tree.only_folders_hold_entries(merged, above)
-    prove every between in 0..above {
-      if above < merged.ends[between] { merged.ends[above] <= merged.ends[between] }
-    }
 
     if at < merged.ends[above] { trail.push(above) }
   }

@@ -28,14 +28,6 @@ pub proof fn growth_from_nothing_is_size(totals: Tally, at: Size) {
     tree.unseen_is_marked(totals.tree.value, below, :before)
   }
 
-  prove every below in 0..totals.tree.nodes.size { totals.tree.nodes[below].before_id is none } by {
-    tree.id_is_in_both_scans(totals.tree.value, below, :before)
-  }
-
-  prove every below in 0..totals.tree.nodes.size { totals.tree.nodes[below].now_id is none } by {
-    tree.id_is_in_both_scans(totals.tree.value, below, :now)
-  }
-
   prove every below in 0..totals.tree.nodes.size {
     totals.contribution(below) == totals.share(below, :now)
   }
@@ -203,12 +195,9 @@ proof fn link_adds_nothing(totals: Tally, kept: Size, name: Size, era: Era) {
 
   if totals.is_counted(name, era) and not nodes[name].is_unchanged(era) {
     tree.id_is_one_file(totals.tree.value, kept, name, era)
-    prove not nodes[kept].is_unchanged(:now) and not nodes[kept].is_unchanged(:before)
     prove totals.is_match[name] and links.is_preferred(nodes, name, kept, era)
     prove links.is_in_both_scans(nodes[name]) and not nodes[name].is_unchanged(era.other())
-    prove size_in(nodes[name], :now) == size_in(nodes[name], :before)
     if inode_in(nodes[name], era.other()) is some(inode) {
-      prove links.keeps_inode(nodes[name]) and inode_in(nodes[kept], era.other()) == inode
       prove every owner in 0..nodes.size {
         if totals.is_counted(owner, era.other()) and inode_in(nodes[owner], era.other()) == inode {
           owner == name
@@ -216,7 +205,6 @@ proof fn link_adds_nothing(totals: Tally, kept: Size, name: Size, era: Era) {
       } by {
         tree.id_is_one_file(totals.tree.value, owner, name, era.other())
         prove totals.is_match[owner] and links.is_preferred(nodes, owner, name, era.other())
-        prove links.keeps_inode(nodes[owner]) and are_linked(nodes[kept], nodes[owner], era)
         prove links.is_preferred(nodes, name, owner, era)
       }
     }
@@ -239,7 +227,6 @@ pub proof fn last_name_is_not_growth(totals: Tally, kept: Size) {
 
   claim totals.contribution(kept) == 0
 
-  prove totals.is_counted(kept, :now)
   if not nodes[kept].is_unchanged(:before) {
     prove every owner in 0..nodes.size {
       if totals.is_counted(owner, :before) and are_linked(nodes[kept], nodes[owner], :before) {
@@ -247,9 +234,6 @@ pub proof fn last_name_is_not_growth(totals: Tally, kept: Size) {
       }
     } by {
       tree.id_is_one_file(totals.tree.value, owner, kept, :before)
-      prove links.is_preferred(nodes, owner, kept, :before)
     }
-
-    prove totals.is_counted(kept, :before)
   }
 }

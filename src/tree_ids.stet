@@ -7,10 +7,6 @@ pub proof fn entry_has_its_id(merged: Tree, i: Int, era: Era) {
   claim 0 <= merged.place(i, era) < merged.nodes.size
   claim merged.nodes[merged.place(i, era)].is_unchanged(era)
     == unchanged.is_unchanged(merged.entries(era), i, merged.entries(era.other()))
-
-  prove origin.has_ids(merged.nodes, merged.origin) by {
-    unfold origin.has_ids(merged.nodes, merged.origin)
-  }
 }
 
 // A path that both scans have keeps its number exactly if their stamps have the same one.

@@ -94,36 +94,14 @@ pub fn FileIds.new(now: [Entry], before: [Entry]) -> FileIds {
   }
 
   now_looks = now.map(entry => firsts.get(try look_of(entry)))
-  prove ids_agree(now, now_looks, now, now_looks)
   prove ids_agree(now, now_looks, before, before_looks)
   prove ids_agree(before, before_looks, now, now_looks)
-  prove ids_agree(before, before_looks, before, before_looks)
-  prove every i in 0..now.size {
-    if now_looks[i] is none {
-      every j in 0..before.size { not are_alike(now[i], before[j]) }
-    }
-  }
-
-  prove every j in 0..before.size {
-    if before_looks[j] is none {
-      every i in 0..now.size { not are_alike(before[j], now[i]) }
-    }
-  }
 
   fits_now = fit_one_file(now, now_looks, before.size)
   fits_before = fit_one_file(before, before_looks, before.size)
   ids = FileIds {
     now: now_looks.map(look => id_of(try look, fits_now, fits_before)),
     before: before_looks.map(look => id_of(try look, fits_now, fits_before)),
-  }
-
-  prove every i in 0..now.size {
-    ids.now[i]
-      == if now_looks[i] is some(look) and fits_now[look] and fits_before[look] {
-        now_looks[i]
-      } else {
-        none
-      }
   }
 
   prove every j in 0..before.size {
@@ -135,7 +113,6 @@ pub fn FileIds.new(now: [Entry], before: [Entry]) -> FileIds {
       }
   }
 
-  prove marks_unchanged(now, ids.now, before)
   prove marks_unchanged(before, ids.before, now)
   ids
 }
@@ -160,7 +137,6 @@ fn fit_one_file(entries: [Entry], looks: [FileId?], count: Size) -> List<Bool> {
   var first_alike = List<Size?>.filled(count, none), first_links = Map<Inode, Size>()
   var in_doubt = Set<FileId?>()
   for at, entry in entries {
-    invariant first_alike.size == count
     invariant every inode, first in first_links { first < at and link_of(entries[first]) == inode }
     invariant every look in 0..count {
       if first_alike[look] is some(first) { first < at and looks[first] == look }
