@@ -31,7 +31,8 @@
   renumber them. If that fits two different files in one scan, as on cloned disks, neither is
   unchanged. The filter has no part in this.
 - An unchanged file adds nothing to any growth, even if the filter matches it in only one scan. The
-  other files are compared by path, as if the unchanged ones weren't there.
+  other files are compared by path, as if the unchanged ones weren't there. But a path at which a
+  scan found an unchanged file was seen, even in a partly read folder.
 - A row's moves are the bytes of unchanged files that count in it now, less those that counted in it
   before. Unless that's zero, its last remark is "moved in" or "moved out", and from 100 columns up
   the amount follows. The heading's figures end with the same for the open folder, if all of it fits.

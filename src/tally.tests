@@ -210,6 +210,12 @@ test "a rewritten file isn't compared with one that only moved out of its way" {
   expect totals.moves_of(["a", "b", "c"]) == [-12, 0, 12]
 }
 
+test "a file that took a moved one's name is known to be new, even in a partly read folder" {
+  before: List<Str> = ["a unreadable_folder", "a/log 10 #1"]
+  totals = tally_of(before, ["a/log 3 #2", "b 10 #1"])
+  expect totals.growths(["a", "b"]) == [3, 0] and totals.moves_of(["a", "b"]) == [-10, 10]
+}
+
 test "the largest moves don't overflow" {
   most = Int.max_value()
   totals = tally_of(["a {most} #1"], ["b {most} #1"])
@@ -363,13 +369,15 @@ fn model_is_incomplete(
 }
 
 // Whether a file is part of the growth, which leaves out one that the other scan couldn't see.
+// It did see a path at which it found an unchanged file.
 fn model_is_compared(scanned: Snapshot, other: Snapshot, path: [Text], typed: Typed) -> Bool {
   is_unseen = model_names(scanned, path).any(name => {
     other.layout.get(name) is some(:unreadable_file) or model_is_unseen(other.layout, name, false)
   })
 
-  model_counts(scanned, other, path, typed)
-    and (model_counts(other, scanned, path, typed) or not is_unseen)
+  (rest, other_rest) = (without_unchanged(scanned, other), without_unchanged(other, scanned))
+  model_counts(rest, other_rest, path, typed)
+    and (model_counts(other_rest, rest, path, typed) or not is_unseen)
 }
 
 fn model_is_moving(scanned: Snapshot, other: Snapshot, path: [Text], typed: Typed) -> Bool {
@@ -393,12 +401,11 @@ fn check_against_model(new: Snapshot, older: Snapshot, typed: Typed) {
     }
   }
 
-  (now, before) = (without_unchanged(new, older), without_unchanged(older, new))
   for at, path in paths_of(merged) {
     is_folder = merged.nodes[at].is_folder()
     expect totals.growth(at)
-      == model_sum(now, path, is_folder, name => model_is_compared(now, before, name, typed))
-        - model_sum(before, path, is_folder, name => model_is_compared(before, now, name, typed))
+      == model_sum(new, path, is_folder, name => model_is_compared(new, older, name, typed))
+        - model_sum(older, path, is_folder, name => model_is_compared(older, new, name, typed))
     expect totals.moved(at)
       == model_sum(new, path, is_folder, name => model_is_moving(new, older, name, typed))
         - model_sum(older, path, is_folder, name => model_is_moving(older, new, name, typed))
