@@ -11,10 +11,12 @@ const short_name_width = 12
 // This goes before each remark.
 pub const separator = "  "
 
-// A tab is shown as any other control character is, since its run of columns can't be cut short.
+// Control characters are replaced here, and not left to the label. A tab's run of columns can't be
+// cut short, and a label that's too long drops the line breaks at its end.
 pub fn name(totals: Tally, at: Size) -> Text {
   node = totals.tree.nodes[at]
-  system.decode_file_name(node.name).replace("\t", "?") + if node.is_folder() { "/" } else { "" }
+  shown = node.name.map(byte => if byte < ' ' { u8('?') } else { byte })
+  system.decode_file_name(shown) + if node.is_folder() { "/" } else { "" }
 }
 
 pub fn change_remark(totals: Tally, at: Size) -> Str? {

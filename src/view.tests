@@ -863,3 +863,10 @@ test "c says so when it chooses such a scan, even one with no files, but not whe
   screen.press("ck\r")
   expect screen.line(10) == "Can't load the scan of 2026-12-06 12:00: its file is damaged."
 }
+
+test "line breaks at the end of a name don't cost it its start" {
+  var entries = samples.sample(["x 1"])
+  entries[1].name = copy "123456789{each("\n", "\r", "\r\n", "\x0b", "\x0c").repeat(5)}".bytes
+  store().save(Scan { taken: today - 24h, entries })
+  expect Screen.of(Scan { taken: today, entries }, (40, 12)).rows() == ["0 B 1 B 123456789??…"]
+}
