@@ -35,16 +35,16 @@
   scan found an unchanged file was seen, even in a partly read folder.
 - A row's moves are the bytes of unchanged files that count in it now, less those that counted in it
   before. Unless that's zero, its last remark is "moved in" or "moved out", and from 100 columns up
-  the amount follows. The heading's figures end with the same for the open folder, if all of it fits.
+  the amount follows. The heading's figures end with the same for the open folder, if it all fits.
 - Of the unchanged files that count in the selected row in just one scan, `m` takes the largest. Of
   equals, it takes one that moved in before one that moved out, and then the first by its path in
   the row, compared a name at a time. It selects the file where the other scan counts it, even in a
   folder that's gone. If the filter matches none of its names in that scan, it's cleared first. With
   no such file, it says "Nothing moved in or out here." It's offered whenever there's a baseline.
-- A scan from a version that didn't know moves is compared by path, with no file taken for unchanged,
-  and no inode number for a file with one name. Choosing it, at the start or with `c`, says "That
-  scan is from an older version, so moves show as growth." That follows any problem, and takes the
-  place of "This scan is saved". `m` says the same.
+- A scan that an older version saved is compared by path, with no file taken for unchanged, and no
+  inode number for a file with one name in either scan. Choosing it, at the start or with `c`, says
+  "That scan is from an older version, so moves show as growth." That follows any problem, and takes
+  the place of "This scan is saved". `m` says the same.
 - A file with hard links counts under the matching name that it's likeliest to have in both scans.
   That's one with the same inode number in both, even where it had no other name in one, or else one
   that's a file's only name in the other scan, or else any that's a file in both. Of several, it's
@@ -93,7 +93,8 @@
   chosen with `c`.
 - At the start, it names the first scan that couldn't be loaded, and says how many others that it
   tried couldn't. Choosing a damaged scan with `c` reports it, and changes nothing.
-- A damaged scan from today still counts as the day's first, so only `s` saves another.
+- A scan from today counts as the day's first even if it's damaged or from an older version, so only
+  `s` saves another.
 - If a scan can't be saved or loaded, the program says so and carries on. It exits with 1 if it has
   no terminal, can't read the top folder, has neither a home folder nor another place for its saved
   scans, or doesn't know the time zone in `TZ`.

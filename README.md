@@ -13,12 +13,14 @@ The first run lists each level by size, and saves the scan. Later runs rank by g
          ▼ Growth         Size
         +30.0 MiB     31.0 MiB ████████████████ var/
          +3.0 MiB      5.0 MiB █▋               .cache/
-              0 B     52.0 MiB                  videos/
+              0 B     12.0 MiB                  downloads/  moved out
+              0 B     40.0 MiB                  videos/  moved in
          -9.0 MiB          0 B ░░░░░            old/  gone
 
 | Key | What it does |
 |-|-|
 | `g` | Descends until no single entry explains most of the increase |
+| `m` | Goes to the other end of the largest move into or out of the selected row. It clears the filter if that hides it |
 | ↑ ↓ or `k` `j` | Moves the selection |
 | → Enter or `l` | Opens the selected folder |
 | ← Backspace or `h` | Goes back up |
@@ -32,15 +34,23 @@ Sizes are space on the disk. If something couldn't be read, the sizes above it a
 their growth `?`. A file that either scan couldn't see adds nothing to the growth. Other disks that
 are mounted in the tree are left out, unless you pass `--all-disks`.
 
+A file that was only moved or renamed isn't growth. It's recognized by its inode number, length,
+modification time and space on the disk. Its rows say "moved in" or "moved out", with the net amount
+from 100 columns up.
+
 Each day's first scan of a folder is saved in `$XDG_STATE_HOME/diskwent`, or else in
 `~/.local/state/diskwent`. If that disk is full, name a folder on another with `--store DIR`. A run
 starts by comparing with the latest scan that loads from an earlier day, or else with today's latest
-that does. Scans are kept until you delete their files. A million files take about 27 MB to save,
-and 550 MB of memory to compare.
+that does. Scans are kept until you delete their files. A million files take about 50 MB to save,
+and 750 MB of memory to compare, or 1.2 GB if they all moved.
 
-A saved scan knows a file with one name only by its path, which has two limits:
-- A file that's moved or renamed shows as a loss in one place and a gain in another.
-- A hard link that replaced a file can show the growth under the wrong one of its names.
+Telling moves from growth has these limits:
+- A file that was both moved and written to, or was copied and then deleted, still shows as a loss
+  in one place and a gain in another. A move between disks is such a copy.
+- So does a move of a file that can't be told from another in the same scan, as on cloned disks.
+- A scan that an older version saved is compared by path alone. Its moves show as growth, and a hard
+  link that replaced a file can show the growth under the wrong one of its names. An older version
+  can't load this one's scans.
 
 ## What's proved
 These hold for the totals that are worked out from any two scans, under any filter.
@@ -50,16 +60,21 @@ These hold for the totals that are worked out from any two scans, under any filt
   top.
 - A total is the bytes of the counted files that its scan has at or below its path. A matching file
   counts exactly once, however many hard links it has, and no other file counts.
-- A folder's byte count is the sum of its entries', and so is its growth. No entry is larger than a
-  folder that it's in.
+- A folder's byte count is the sum of its entries', and so are its growth and its moves. No entry is
+  larger than a folder that it's in.
+- A file is taken for unchanged exactly when both scans have its inode number, length, modification
+  time and space, and in each of them that fits all of one file's names and no others.
+- An unchanged file adds nothing to the growth, wherever it went. An entry's moves are the bytes of
+  the unchanged files that count in it now, less those that did before. If every file matches, the
+  top has none. One that keeps a matching name counts under the same name in both scans.
 - A file adds nothing to the growth if either scan couldn't read its size, or never reached its
   path. Nor does a hard link to it that only one scan has.
 - A matching file that's known to have appeared adds its size to the growth, and one that's known to
-  have vanished subtracts it. With hard links it does so once, provided that this is known of all of
-  its names, and that the scan saw one size under them.
-- A file that counts under the same name in both scans adds its change in size, whatever else they
-  missed. If neither missed a file, a growth is the difference of the two totals, and with no saved
-  scan it's the size.
+  have vanished subtracts it, unless it's unchanged. With hard links it does so once, provided that
+  this is known of all of its names, and that the scan saw one size under them.
+- A name under which both scans count a file adds its change in size, whatever else they missed,
+  unless either file is unchanged. If neither scan missed a file, growth plus moves is the
+  difference of the two totals. With no saved scan, the growth is the size.
 - A linked file counts under the name that NOTES.md gives. While it keeps its size and one matching
   name, a new link to it isn't growth, whatever that replaced, and a removed one isn't a loss. This
   leaves out a file whose inode number changed, or is also another file's in either scan.
@@ -76,9 +91,13 @@ These hold whatever keys have been pressed.
   no baseline, it's compared with nothing.
 - The rows are the open folder's entries, each once. A filter hides just those that have no matching
   file and aren't incomplete, in either scan.
-- The rows' sizes add up to the folder's, and so does their growth, so no hidden row holds bytes.
+- The rows' sizes add up to the folder's, and so do their growth and their moves, so no hidden row
+  holds bytes.
 - The rows are ranked by size or by growth, with the largest first, and ties in the order of their
   names.
+- Following a move takes the file that NOTES.md gives for `m`, and selects it where the other scan
+  counts it. The filter is cleared just if that scan counts it nowhere under the filter. With no
+  such file, nothing changes.
 
 A scan's bytes also decode to the same scan. The program changes the disk only by making folders and
 adding new files, so it never overwrites or removes one.
@@ -87,10 +106,11 @@ The proofs start from the two scans, and end at the exact figures in a list of r
 filter's answer for each name as given, and say nothing of a run that panics or runs out of memory.
 
 ## What's only tested
-Reading the disk, which includes recognizing hard links and unreadable folders. Which names a filter
-matches. Choosing the scan to compare with, refusing a damaged one, reading one that an earlier
-release saved, and saving through a power cut or a full disk. What each key does, and how the
-figures, bars, marks and remarks are drawn.
+Reading the disk, which includes recognizing hard links and unreadable folders, and noting each
+file's inode number, length and time. Which names a filter matches, and that an empty one matches
+them all. Choosing the scan to compare with, refusing a damaged one, reading one that an earlier
+release saved and saying so, and saving through a power cut or a full disk. What each key does, and
+how the figures, bars, marks and remarks are drawn.
 
 It's checked at run time that a scan is a well-formed tree, whose names are in order and whose sizes
 can be added up without overflow, and that files are only written in the folder for saved scans.
