@@ -1,9 +1,13 @@
 # Notes
 
 ## Open questions about the spec
-- **Is a linked file unchanged if it was written during a scan, between two of its names?** It's
-  taken not to be, even if the other scan agrees with one of those names. Otherwise it could move
-  out with one size and in with another, and the top would have moves.
+- **Where does a file count that was moved into the updated folder from outside it?** Its old name
+  isn't scanned again, and rule 2 says that it counts once. So it's taken for a linked file: it
+  usually still counts under the old name, and the new one says "extra hard link", until a folder
+  that holds the old name is updated.
+- **May `u` change a figure outside the open folder?** It's taken that it may, for a file that has
+  names both inside and outside. All of them get the size that was found. Otherwise cutting a linked
+  log short could seem to free nothing.
 
 ## Rules that must always hold
 1. A folder's size and growth are the sums of its rows', under any filter. So a filter never hides a
@@ -19,6 +23,9 @@
 8. A file that both scans saw unchanged is never growth or loss, wherever it went, under any filter.
 9. Where both scans saw everything, each row's growth plus its moves is its change in size.
 10. A folder's moves are the sum of its rows', and with no filter the top has none.
+11. After `u` at the top, every figure, mark and remark is what a fresh run would show against the
+    same saved scan.
+12. Updating a small folder never waits for a scan of the whole tree.
 
 ## Other rules that a user would notice
 - A size is space on the disk, as in `du`, so a sparse file counts for little, and a tiny one for a
@@ -29,7 +36,8 @@
 - A file is unchanged if both scans saw it, under any names, with the same inode number, length,
   modification time and space on the disk. Device numbers aren't compared, since a restart can
   renumber them. If that fits two different files in one scan, as on cloned disks, neither is
-  unchanged. The filter has no part in this.
+  unchanged. Nor is a linked file that was written between a scan's visits to two of its names. The
+  filter has no part in this.
 - An unchanged file adds nothing to any growth, even if the filter matches it in only one scan. The
   other files are compared by path, as if the unchanged ones weren't there. But a path at which a
   scan found an unchanged file was seen, even in a partly read folder.
@@ -60,6 +68,18 @@
 - A file that a scan sees twice counts once, as a linked one does, unless it was written in between.
   That happens if it's linked or moved during the scan, or its folder is bind-mounted twice. One
   that's moved during the scan can also be missed, with no mark.
+- A file that `u` finds is one that the rest of the tree has if it has the same device and inode
+  number, and either has the same length and modification time, or is still at one of its old names.
+  Only those names are looked up outside the folder. If one can't be, it's enough that the file has
+  hard links. Otherwise they're two files, since an inode number can be reused. So one that was both
+  moved in and written, or whose disk was renumbered during the run, counts in both places until
+  both are updated.
+- If a folder above the open one has become unreadable, or has had another disk mounted on it, `u`
+  shows that folder as a scan would. The open folder stays open if the baseline has it. Otherwise
+  the nearest one above it that's still listed is opened.
+- `u` below a folder that was unreadable or covered reads only the open folder. The one above keeps
+  its mark until it's updated itself.
+- `u` says "Can't update:" if the folder named on the command line now has another real path.
 - A symbolic link counts as a small file, and is only followed if it's the folder named on the
   command line. Blocks that cloned files share count for each of them.
 - A file whose size can't be read marks the totals above it too, if it matches the filter.
