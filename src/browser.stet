@@ -4,7 +4,7 @@ import ./descent
 import ./filter { Filter }
 import ./listing { Listing, Order }
 import ./moves
-import ./scan { Scan }
+import ./scan { Entry, Scan }
 import ./tally { Tally }
 import ./tree { Node, Tree }
 
@@ -14,6 +14,7 @@ pub type Browser {
   pub readonly today: Frozen<Scan>,
   pub readonly baseline: Moment? = none,  // when the scan that it's compared with was taken
   pub readonly is_baseline_outdated: Bool = false,  // an older version saved it, with no stamps
+  baseline_entries: Frozen<List<Entry>>,  // kept for an update, since its file may be deleted
   pub readonly order: Order = :size,
   pub readonly typed: Text = "",  // the filter, as it was typed
   pub readonly totals: Frozen<Tally>,
@@ -21,15 +22,17 @@ pub type Browser {
   pub readonly listing: Listing,
 }
   // The totals are those of today's scan, under the filter that's typed.
-  claim every method { identical(@today, old @today) }
+  claim every method except [update] { identical(@today, old @today) }
   claim @totals.tree.entries(:now) == @today.entries
   claim identical(@totals.value, Tally(@totals.tree, Filter(@typed)))
   // With no baseline, it's compared with nothing, so its growth is its size.
   claim if @baseline is none { @totals.tree.entries(:before).is_empty() }
   // Nothing but choosing a baseline changes what today's scan is compared with.
+  claim @totals.tree.entries(:before) == @baseline_entries.value
   claim every method except [compare_with] {
-    identical(@totals.tree, old @totals.tree) and @baseline == old @baseline
+    identical(@baseline_entries, old @baseline_entries) and @baseline == old @baseline
   }
+  claim every method except [compare_with, update] { identical(@totals.tree, old @totals.tree) }
   claim is_trail(@totals.tree.value, @trail)
   // Whatever the user has done, the rows are those of the open folder, and add up to its totals.
   claim listing.are_shown_entries(
@@ -52,7 +55,13 @@ pub fn Browser.new(root: Str, today: Frozen<Scan>) -> Browser {
   claim identical(result.today, today) and result.baseline is none
 
   totals = Frozen.of(Tally(Frozen.of(Tree(today.entries, [])), Filter("")))
-  Browser { root, today, totals, listing: Listing(totals.value, tree.top, :size, false, none) }
+  Browser {
+    root,
+    today,
+    baseline_entries: Frozen.of(List<Entry>()),
+    totals,
+    listing: Listing(totals.value, tree.top, :size, false, none),
+  }
 }
 
 pub fn Browser.folder(self) -> Size { @trail[@trail.size - 1] }
@@ -201,18 +210,65 @@ fn folders_above(merged: Tree, at: Size) -> List<Size> {
 }
 
 // Ranks by growth since `older`. The open folder stays open, unless only the last baseline had it.
-pub fn Browser.compare_with(edit self, older: Scan) {
+pub fn Browser.compare_with(edit self, take older: Scan) {
   claim @baseline == older.taken and @totals.tree.entries(:before) == older.entries
   claim @order is :growth
 
-  names = @trail[1..].map(at => copy @node(at).name)
+  names = names_along(@totals.tree.value, @trail)
   merged = Frozen.of(Tree(@today.entries, older.entries))
   @totals = Frozen.of(Tally(merged, Filter(@typed)))
   @baseline = older.taken
   @is_baseline_outdated = not older.has_stamps
+  @baseline_entries = Frozen.of(take older.entries)
   @order = :growth
   @trail = trail_to(merged.value, names)
   @listing = Listing(@totals.value, @trail[@trail.size - 1], @order, not @typed.is_empty(), none)
+}
+
+// The names that lead to the open folder or, if that's gone, to the nearest above it that isn't.
+pub fn Browser.folder_to_update(self) -> List<List<u8>> {
+  names_along(@totals.tree.value, until_gone(@totals.tree.value, @trail))
+}
+
+// Shows a newer scan in place of today's. The open folder and its selected entry stay, unless that
+// folder is gone from either of the two.
+pub fn Browser.update(edit self, newer: Frozen<Scan>) {
+  merged = Frozen.of(Tree(newer.entries, @baseline_entries.value))
+  trail = until_gone(merged.value, trail_to(merged.value, @folder_to_update()))
+  folder = trail[trail.size - 1]
+  wanted = if trail.size == @trail.size and @selected_node() is some(at) {
+    child_named(merged.value, folder, @node(at).name, @node(at).is_folder())
+  } else {
+    none
+  }
+
+  @today = newer
+  @totals = Frozen.of(Tally(merged, Filter(@typed)))
+  @trail = trail
+  @listing = Listing(@totals.value, folder, @order, not @typed.is_empty(), wanted)
+}
+
+// The part of a trail that's above its first folder that's gone.
+fn until_gone(merged: Tree, trail: [Size]) -> List<Size> {
+  proved require is_trail(merged, trail)
+  claim is_trail(merged, result)
+
+  for level in 1..trail.size {
+    if merged.nodes[trail[level]].now is none { return copy trail[..level] }
+  }
+
+  copy trail
+}
+
+fn names_along(merged: Tree, trail: [Size]) -> List<List<u8>> {
+  trail[1..].map(at => copy merged.nodes[at].name)
+}
+
+fn child_named(merged: Tree, folder: Size, name: [u8], is_folder: Bool) -> Size? {
+  children = merged.children(folder)
+  children.first_where(
+    at => merged.nodes[at].is_folder() == is_folder and merged.nodes[at].name == name
+  )
 }
 
 // Goes down by the names of folders, as far as they're there.
@@ -222,10 +278,7 @@ fn trail_to(merged: Tree, names: [List<u8>]) -> List<Size> {
 
   var trail: List<Size> = [tree.top]
   for name in names {
-    children = merged.children(trail[trail.size - 1])
-    child = children.first_where(
-      at => merged.nodes[at].is_folder() and merged.nodes[at].name == name
-    ) else break
+    child = child_named(merged, trail[trail.size - 1], name, true) else break
     trail.push(child)
   }
 
