@@ -11,8 +11,8 @@ import zone
 import extra/term_ui as ui
 import ./app { App }
 import ./history { History }
-import ./scan { Scan }
 import ./scanner
+import ./survey { Survey }
 import ./view
 
 // No file is ever changed, replaced or removed. It only adds new ones, which are saved scans.
@@ -34,7 +34,7 @@ const progress_interval = 100ms
 const erase_line = "\r\x1b[K"
 
 // Shows a count on the shell's line, since a large scan can take minutes.
-fn scan_with_progress(path: Path, reach: scanner.Reach) -> Scan {
+fn scan_with_progress(path: Path, reach: scanner.Reach) -> Survey {
   var shown_at = Clock.monotonic()
   scanner.scan_folder(path, reach, count => {
     now = Clock.monotonic()
@@ -82,7 +82,7 @@ fn open(options: Options) -> App {
 
   today = scan_with_progress(path, reach)
   io.write_stdout(erase_line)
-  App.start(root, Frozen.of(today), store, Frozen.of(time_zone))
+  App.start(root, today.scan, store, Frozen.of(time_zone))
 }
 
 fn main() -> u8 {

@@ -2,8 +2,10 @@
 import file_details
 import file_trees { WalkEntry }
 import io
-import unix { Metadata }
+import system
+import unix { FileInfo, Metadata }
 import ./scan { ByteCount, Content, Entry, File, Inode, Scan, Stamp }
+import ./survey { Patch, Survey }
 
 // The unit of `Metadata.blocks`.
 const block_bytes = 512
@@ -18,14 +20,23 @@ data Identity { device: Int, stamp: Stamp }
 // A scan in progress.
 type Outline {
   entries: List<Entry> = [],
+  devices: List<Int> = [],
   branch: List<Size> = [],  // the positions of the latest entry and the folders above it
   first_names: Map<Identity, Size> = Map(),  // the position at which each file was first seen
 }
 
-fn Outline.add(edit self, depth: Size, name: [u8], content: Content, stamp: Stamp? = none) {
+fn Outline.add(
+  edit self,
+  depth: Size,
+  name: [u8],
+  content: Content,
+  stamp: Stamp? = none,
+  device: Int = 0,
+) {
   @branch.truncate(depth)
   @branch.push(@entries.size)
   @entries.push(Entry { depth, name, content, stamp })
+  @devices.push(device)
 }
 
 // The position of the folder's latest entry, if it has this name.
@@ -55,7 +66,8 @@ fn Outline.add_file(edit self, depth: Size, name: [u8], bytes: ByteCount, metada
   if was_seen and edit @entries[first].content is :file(file) { file.inode = inode }
 
   is_shared = was_seen or metadata.links > 1
-  @add(depth, name, :file(File { bytes, inode: if is_shared { inode } else { none } }), stamp)
+  content: Content = :file(File { bytes, inode: if is_shared { inode } else { none } })
+  @add(depth, name, content, stamp, metadata.device)
 }
 
 fn space_of(entry: WalkEntry, metadata: Metadata) -> ByteCount {
@@ -64,45 +76,144 @@ fn space_of(entry: WalkEntry, metadata: Metadata) -> ByteCount {
 }
 
 // Adds nothing if the file was removed after its folder was listed.
-fn Outline.examine_file(edit self, entry: WalkEntry) {
-  found = file_trees.metadata_of(entry) catch _ {
-    return @add(entry.depth, entry.name, :unreadable_file)
-  }
+fn Outline.examine_file(edit self, depth: Size, entry: WalkEntry) {
+  found = file_trees.metadata_of(entry) catch _ { return @add(depth, entry.name, :unreadable_file) }
 
   metadata = found else return
-  @add_file(entry.depth, entry.name, space_of(entry, metadata), metadata)
+  @add_file(depth, entry.name, space_of(entry, metadata), metadata)
 }
 
-// Scans everything below `path`, without following symbolic links. `on_progress` is told how many
-// entries have been found so far.
-pub fn scan_folder(path: Path, reach: Reach, on_progress: fn(Size) fails io.Error) -> Scan {
+// Adds all that's below `folder`, which is the latest entry. `device` is the top folder's.
+fn Outline.walk(
+  edit self,
+  folder: io.Folder,
+  reach: Reach,
+  device: Int,
+  on_progress: fn(Size) fails io.Error,
+) {
+  folder_depth = @entries[@entries.size - 1].depth
+  file_trees.walk_in(folder, entry => {
+    on_progress(@entries.size)
+    depth = folder_depth + entry.depth
+    match entry.event {
+      // A name that's removed and made again while its folder is being listed can be listed twice.
+      :found(_) if @find_latest(depth, entry.name) is not none => return :skip
+      :found(:folder) => {
+        if reach is :one_disk and file_trees.metadata_of(entry)?.device != device {
+          @add(depth, entry.name, :other_disk)
+          return :skip
+        }
+
+        @add(depth, entry.name, :folder)
+      }
+      :found(_) => @examine_file(depth, entry)
+      :failed(_) => @mark_unreadable(depth, entry.name)
+      :leaving(_) => {}
+    }
+
+    :enter
+  })
+}
+
+// A walk can't start in a folder that may only be listed, so this adds what a walk from above would
+// find there. Returns false if it can't be listed either.
+fn Outline.add_names(edit self, depth: Size, folder: io.Folder) -> Bool {
+  var listed = List<unix.Entry>()
+  loop {
+    :ok(batch) = FileInfo.read_names(folder.handle, listed.is_empty()) else return false
+    if batch.is_empty() { break }
+    listed.extend(batch)
+  }
+
+  for entry in listed.sorted_by(entry => entry.name[..]) {
+    if @find_latest(depth, entry.name) is not none { continue }
+    may_be_folder = entry.kind is :folder | :unknown
+    @add(depth, entry.name, if may_be_folder { :unreadable_folder } else { :unreadable_file })
+  }
+
+  true
+}
+
+// Whether a call failed because its path no longer leads through folders, as a scan sees them.
+fn is_gone(failure: io.Error) -> Bool { failure.reason is :missing | :not_folder | :link }
+
+// Adds the folders on the way down by `names`, as far as they're still there, and lists none of
+// them. Returns the last that it added, or none if a scan wouldn't enter that one.
+fn Outline.descend(
+  edit self,
+  take top: io.Folder,
+  names: [List<u8>],
+  reach: Reach,
+  device: Int,
+) -> io.Folder? {
+  var folder = top
+  for above, name in names {
+    text = system.decode_file_name(name)
+    content: Content = {
+      metadata = file_details.metadata_in(folder, text) else break
+      if metadata.kind is not :folder { break }
+      if reach is :one_disk and metadata.device != device {
+        Content.other_disk
+      } else {
+        folder = folder.subfolder(text)
+        Content.folder
+      }
+    } catch e {
+      if is_gone(e) { break }
+      Content.unreadable_folder
+    }
+
+    @entries[above].content = :unreadable_folder
+    @add(above + 1, name, content)
+    if content is not :folder { return none }
+  }
+
+  folder
+}
+
+// Scans the folder that `names` lead to from `path`, or the nearest above it that a scan would
+// find.
+fn scan_below(
+  path: Path,
+  reach: Reach,
+  names: [List<u8>],
+  on_progress: fn(Size) fails io.Error,
+) -> Patch {
   taken = Clock.now()
   top = io.Folder.open_to_read(path)
   device = file_details.metadata_of(top).device
   var outline = Outline {}
   outline.add(0, [], :folder)
 
-  file_trees.walk_in(top, entry => {
-    on_progress(outline.entries.size)
-    match entry.event {
-      // A name that's removed and made again while its folder is being listed can be listed twice.
-      :found(_) if outline.find_latest(entry.depth, entry.name) is not none => return :skip
-      :found(:folder) => {
-        if reach is :one_disk and file_trees.metadata_of(entry)?.device != device {
-          outline.add(entry.depth, entry.name, :other_disk)
-          return :skip
-        }
-
-        outline.add(entry.depth, entry.name, :folder)
-      }
-      :found(_) => outline.examine_file(entry)
-      :failed(_) => outline.mark_unreadable(entry.depth, entry.name)
-      :leaving(_) => {}
+  entered = outline.descend(top, names, reach, device)
+  depth = outline.entries.size - 1
+  if entered is some(folder) {
+    outline.walk(folder, reach, device, on_progress) catch e {
+      if depth == 0 or e.reason is :too_large { fail e }
+      is_listed = e.reason is :denied and outline.add_names(depth + 1, folder)
+      if not is_listed { outline.entries[depth].content = :unreadable_folder }
     }
+  }
 
-    :enter
-  })
+  if not scan.has_countable_size(outline.entries) { fail io.error(path, :too_large) }
+  scanned = Scan { taken, entries: take outline.entries, has_stamps: true }
+  Patch { depth, found: Survey { scan: Frozen.of(scanned), devices: take outline.devices } }
+}
 
-  if not scan.has_countable_size(outline.entries) { fail top.error("", :too_large) }
-  Scan { taken, entries: take outline.entries, has_stamps: true }
+// Scans everything below `path`, without following symbolic links. `on_progress` is told how many
+// entries have been found so far.
+pub fn scan_folder(path: Path, reach: Reach, on_progress: fn(Size) fails io.Error) -> Survey {
+  scan_below(path, reach, [], on_progress).found
+}
+
+// Scans the folder that `names` lead to again, and returns all of `older` with what it found.
+pub fn update(
+  path: Path,
+  reach: Reach,
+  older: Survey,
+  names: [List<u8>],
+  on_progress: fn(Size) fails io.Error,
+) -> Survey {
+  patch = scan_below(path, reach, names, on_progress)
+  older.patched(patch) else fail io.error(path, :too_large)
 }

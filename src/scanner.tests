@@ -11,7 +11,11 @@ fn write(path: Str, size: Size) { Fs.files[path] = List.filled(size, u8(1)) }
 
 // Scans the folder t, and returns a line for each entry below it.
 fn outline(reach: Reach = :one_disk) -> List<Text> {
-  scan_folder("t", reach, _ => {}).entries[1..].map(entry => {
+  lines_of(scan_folder("t", reach, _ => {}))
+}
+
+fn lines_of(found: Survey) -> List<Text> {
+  found.scan.entries[1..].map(entry => {
     detail = if entry.content is :file(file) { "{file.bytes}" } else { "{entry.content}" }
     "{" ".repeat(entry.depth - 1)}{entry.name.utf8_lossy()} {detail}"
   })
@@ -29,7 +33,8 @@ test "a symbolic link isn't followed" {
   write("t/a", 512)
   write("elsewhere/large", 100_000)
   file_details.make_symlink("../elsewhere", "t/link")
-  [_, _, link] = scan_folder("t", :one_disk, _ => {}).entries else panic("it isn't two entries")
+  [_, _, link] =
+    scan_folder("t", :one_disk, _ => {}).scan.entries else panic("it isn't two entries")
   expect link.content is :file(file) and file.bytes <= 512
 }
 
@@ -37,7 +42,7 @@ test "hard links share an inode, and other files have none" {
   for name in ["a", "c", "e"] { write("t/{name}", 512) }
   file_details.make_hard_link("t/a", "t/b")
   file_details.make_hard_link("t/c", "t/d")
-  entries = scan_folder("t", :one_disk, _ => {}).entries[1..]
+  entries = scan_folder("t", :one_disk, _ => {}).scan.entries[1..]
   inodes = entries.map(entry => if entry.content is :file(file) { file.inode } else { none })
   [some(a), some(b), some(c), some(d), none] = inodes else panic("the wrong files have inodes")
   expect a == b and c == d and a != c
@@ -45,7 +50,7 @@ test "hard links share an inode, and other files have none" {
 
 // The stamp of the only file in t.
 fn only_stamp() -> Stamp {
-  scanned = scan_folder("t", :one_disk, _ => {})
+  scanned = scan_folder("t", :one_disk, _ => {}).scan
   [stamp] = scanned.entries.filter_map(entry => entry.stamp) else panic("it isn't one stamp")
   expect scanned.has_stamps
   stamp
@@ -134,7 +139,7 @@ test "a folder that changes while the scan is deep inside it is marked" {
   entries = scan_folder("t", :one_disk, count => if count == 100 {
     Fs.time += 1_000_000_000
     io.save("t/a/added", "")
-  }).entries
+  }).scan.entries
 
   expect entries[1].content is :unreadable_folder
   expect entries.filter(entry => entry.content is :file(_)).map(file => file.name.utf8_lossy())
@@ -151,7 +156,7 @@ test "a file that gets a hard link during the scan counts once" {
   io.make_folders("t/z")
   entries = scan_folder("t", :one_disk, count => if count == 4 and not io.exists("t/z/film") {
     file_details.make_hard_link("t/a/film", "t/z/film")
-  }).entries
+  }).scan.entries
 
   expect entries.count(entry => entry.name == "film".bytes) == 2
   expect total_of(entries) == 4096
@@ -163,7 +168,7 @@ test "a folder that's moved during the scan, and so is seen twice, counts once" 
   io.make_folders("t/z")
   entries = scan_folder("t", :one_disk, count => if count == 4 and io.exists("t/a") {
     io.rename("t/a", "t/z/a")
-  }).entries
+  }).scan.entries
 
   expect entries.count(entry => entry.name == "film".bytes) == 2
   expect total_of(entries) == 4096
@@ -213,8 +218,88 @@ test "however names come and go during the scan, each file that it saw counts on
   entries = scan_folder("t", :one_disk, _ => {
     if during.get(turn) is some(some(meddling)) { meddle(meddling) }
     turn += 1
-  }).entries
+  }).scan.entries
 
   sizes = entries.filter_map(entry => if entry.content is :file(file) { file.bytes } else { none })
   expect total_of(entries) == Set.of(sizes).keys().sum()
+}
+
+fn survey_now() -> Survey {
+  scan_folder("t", :one_disk, _ => {})
+}
+
+fn updated(older: Survey, folder: Str, reach: Reach = :one_disk) -> Survey {
+  update("t", reach, older, folder.split('/').map(name => copy name.bytes), _ => {})
+}
+
+test "an update scans one folder, and lists no other" {
+  for path in ["a/x", "m/b/x", "m/c/old", "m/c.log", "z"] { write("t/{path}", 512) }
+  older = survey_now()
+  io.remove("t/m/c/old")
+  for path in ["a/x", "m/c/d/new", "m/n", "z"] { write("t/{path}", 1024) }
+
+  listings = FileInfo.read_folder.calls.size
+  expect lines_of(updated(older, "m/c")).join(",")
+    == "a folder, x 512,m folder, b folder,  x 512, c folder,  d folder,   new 1024, c.log 512,z 512"
+  for_update = FileInfo.read_folder.calls.size - listings
+  _ = scan_folder("t/m/c", :one_disk, _ => {})
+  expect FileInfo.read_folder.calls.size == listings + 2 * for_update
+}
+
+type Fate = removed | now_file | now_link | locked | only_listed | covered
+
+test "whatever became of a folder or one above it, an update shows it as a scan would" {
+  for path in ["a/b/c/x", "a/b/c/y/z", "a/w", "z/c/x"] { write("t/{path}", 512) }
+  older = survey_now()
+  name = each("t/a/b", "t/a/b/c")
+  path: Path = if name == "t/a/b" { "t/a/b" } else { "t/a/b/c" }
+  fate = each(Fate.all)
+  if fate is :removed | :now_file | :now_link { io.remove_tree(path) }
+  match fate {
+    :removed => {}
+    :now_file => io.save(path, "text")
+    :now_link => file_details.make_symlink("/here/t/z", path)
+    :locked => file_details.chmod(path, 0)
+    :only_listed => file_details.chmod(path, 0o400)
+    :covered => Fs.mount(name)
+  }
+
+  reach = each(Reach.all)
+  expect lines_of(updated(older, "a/b/c", reach)) == outline(reach)
+}
+
+test "an update below a folder that was unreadable leaves the rest of that one unread" {
+  for path in ["a/b/c/x", "a/b/y", "a/d/x", "z"] { write("t/{path}", 512) }
+  file_details.chmod("t/a", 0)
+  older = survey_now()
+  file_details.chmod("t/a", 0o700)
+  expect lines_of(updated(updated(older, "a/d"), "a/b/c")).join(",")
+    == "a unreadable_folder, b unreadable_folder,  c folder,   x 512, d folder,  x 512,z 512"
+}
+
+test "an updated folder takes the place of a file that had its name, or that of one above it" {
+  write("t/a", 512)
+  older = survey_now()
+  io.remove("t/a")
+  write("t/a/b/x", 512)
+  expect lines_of(updated(older, "a")) == outline()
+  expect lines_of(updated(older, "a/b")) == ["a unreadable_folder", " b folder", "  x 512"]
+}
+
+test "whichever read fails, an update fails or marks just what it missed" {
+  for path in ["a/b/x", "c"] { write("t/{path}", 512) }
+  older = survey_now()
+  var outcomes = Set<Text>()
+  for call in 0..30 {
+    Fs.failing_calls = [call]
+    outcomes.add((lines_of(updated(older, "a/b")) catch io.Error { .. } { ["failed"] }).join(","))
+  }
+
+  expect outcomes == Set.of([
+    "failed",
+    "a unreadable_folder,c 512",
+    "a folder, b unreadable_folder,c 512",
+    "a folder, b folder,  x unreadable_file,c 512",
+    "a folder, b folder,  x 512,c 512",
+  ])
 }
