@@ -215,5 +215,17 @@ pub fn update(
   on_progress: fn(Size) fails io.Error,
 ) -> Survey {
   patch = scan_below(path, reach, names, on_progress)
-  older.patched(patch) else fail io.error(path, :too_large)
+  top = io.Folder.open_to_read(path)
+  older.patched(patch, (old_names, inode) => leads_to(top, old_names, inode))
+    else fail top.error("", :too_large)
+}
+
+// Whether the file at a path has this inode. It's none if the path can't be looked up.
+fn leads_to(top: io.Folder, names: [List<u8>], inode: Inode) -> Bool? {
+  path = names.map(name => system.decode_file_name(name)).join("/")
+  found = file_details.metadata_in(top, path) catch e {
+    return if is_gone(e) { false } else { none }
+  }
+
+  found is some(metadata) and metadata.device == inode.device and metadata.inode == inode.number
 }

@@ -1,5 +1,6 @@
 // This run's scan, with what it takes to bring one folder of it up to date.
-import ./scan { Entry, Scan }
+import ./relink
+import ./scan { Entry, Inode, Scan }
 
 // `devices` has the device of each entry that's a file. A scan only has those of linked files, but
 // any file may have another name by the next update. They aren't saved, since a restart can
@@ -51,10 +52,18 @@ fn Splice.apply<T: Copy + Owned>(self, older: [T], newer: [T]) -> List<T> {
 }
 
 // The result has the patch's date. It's none if the sizes would no longer add up to an Int.
-pub fn Survey.patched(self, patch: Patch) -> Survey? {
+// `leads_to` says whether a path has an inode on the disk, or returns none if it can't tell.
+pub fn Survey.patched(self, patch: Patch, leads_to: fn([List<u8>], Inode) -> Bool?) -> Survey? {
+  if patch.depth == 0 { return patch.found }
+
   splice = Splice(@scan.entries, patch)
-  entries = splice.apply(@scan.entries, patch.found.scan.entries)
-  devices = splice.apply(@devices, patch.found.devices)
+  var entries = splice.apply(@scan.entries, patch.found.scan.entries)
+  var devices = splice.apply(@devices, patch.found.devices)
+
+  end = splice.start + patch.found.scan.entries.size - splice.first
+  common = relink.shared_inodes(entries, devices, splice.start, end)
+  kept = relink.kept_inodes(self, entries, common, leads_to)
+  relink.relink(edit entries, edit devices, splice.start, end, common, kept)
   if not scan.has_countable_size(entries) { return none }
 
   updated = Scan { taken: patch.found.scan.taken, entries, has_stamps: true }

@@ -1,0 +1,160 @@
+// These tests change files on a fake disk, whose folder t has the folders a, b and c.
+import file_details
+import io
+import system { FakeDisk }
+import ./filter { Filter }
+import ./samples { sample_scan }
+import ./scanner
+import ./survey { Patch }
+import ./tally { Tally }
+import ./tree { Tree }
+
+with Fs, Disk, FileInfo, FileControl = FakeDisk.new()
+
+fn make_folders() {
+  for name in ["a", "b", "c"] { io.make_folders("t/{name}") }
+}
+
+// The file keeps its inode, if it exists.
+fn write(path: Path, size: Size) {
+  file = io.open_to_write(path)
+  file.resize(0)
+  file.write_at(0, List.filled(size, u8(1)))
+}
+
+fn survey_now() -> Survey {
+  scanner.scan_folder("t", :one_disk, _ => {})
+}
+
+fn updated(older: Survey, folder: Str) -> Survey {
+  scanner.update("t", :one_disk, older, [copy folder.bytes], _ => {})
+}
+
+// The size of each of the top's entries.
+fn sizes(now: Survey, before: [Entry] = []) -> List<Int> {
+  totals = Tally(Frozen.of(Tree(now.scan.entries, before)), Filter(""))
+  totals.tree.children(tree.top).map(at => totals.bytes(at, :now))
+}
+
+test "a file that's linked or moved into the updated folder counts once" {
+  make_folders()
+  write("t/b/x", 512)
+  older = survey_now()
+  is_moved = each(true, false)
+  if is_moved { io.rename("t/b/x", "t/a/x") } else { file_details.make_hard_link("t/b/x", "t/a/x") }
+  newer = updated(older, "a")
+  expect sizes(newer, older.scan.entries) == [0, 512, 0]
+  expect sizes(updated(newer, "b"), older.scan.entries) == sizes(survey_now(), older.scan.entries)
+}
+
+test "removing one of a file's names frees nothing" {
+  make_folders()
+  write("t/a/x", 512)
+  file_details.make_hard_link("t/a/x", "t/b/x")
+  older = survey_now()
+  io.remove("t/a/x")
+  expect sizes(updated(older, "a")) == [0, 512, 0]
+}
+
+type Afterwards = nothing | other_name_removed | renamed | renamed_and_other_locked
+
+test "a linked file that was cut short has its new size, whichever of its names is left" {
+  make_folders()
+  write("t/a/x", 4096)
+  file_details.make_hard_link("t/a/x", "t/b/x")
+  older = survey_now()
+  write("t/a/x", 512)
+  match each(Afterwards.all) {
+    :nothing => {}
+    :other_name_removed => io.remove("t/b/x")
+    :renamed => io.rename("t/a/x", "t/a/y")
+    :renamed_and_other_locked => {
+      io.rename("t/a/x", "t/a/y")
+      file_details.chmod("t/b", 0)
+    }
+  }
+
+  expect sizes(updated(older, "a"), older.scan.entries).sum() == 512
+}
+
+fn on_device(device: Int, lines: [Str]) -> Survey {
+  scanned = sample_scan(Moment.epoch(), lines)
+  Survey { devices: scanned.entries.map(_ => device), scan: Frozen.of(scanned) }
+}
+
+// None of the old names leads to a file that was found.
+fn patched(older: Survey, found: Survey) -> Survey {
+  older.patched(Patch { depth: 1, found }, (_, _) => false) else panic("the sizes are small")
+}
+
+test "a new file that has a removed one's inode is another file, however often that happens" {
+  older = on_device(1, ["a folder", "b folder", "c/x 1 link 7 #7", "c/y 1 link 7 #7"])
+  once = patched(older, on_device(1, ["b/x 20 link 7 #7@1", "b/y 20 link 7 #7@1"]))
+  twice = patched(once, on_device(1, ["a/x 300 link 7 #7@2", "a/y 300 link 7 #7@2"]))
+  expect sizes(twice) == [300, 20, 1]
+}
+
+test "a file isn't taken for its like on a cloned disk" {
+  older = on_device(1, ["a folder", "b/x 5 #7"])
+  expect sizes(patched(older, on_device(2, ["a/x 5 #7"]))) == [5, 5]
+}
+
+test "an update is refused if the sizes would overflow" {
+  older = on_device(1, ["a folder", "b/x {Int.max_value()}"])
+  expect older.patched(Patch { depth: 1, found: on_device(1, ["a/x 1"]) }, (_, _) => false) is none
+}
+
+type Folder = a | b | c
+data Slot { folder: Folder, is_second: Bool }
+
+fn Slot.path(self) -> Path { "t/{@folder.name}/{Int(@is_second)}" }
+
+type Action = link(Slot, Slot) | rename(Slot, Slot) | remove(Slot) | update(Folder)
+
+// It does nothing if a name is missing, or is in the way.
+fn act(action: Action, edit current: Survey) {
+  match action {
+    :link(from, to) => file_details.make_hard_link(from.path(), to.path())
+    :rename(from, to) => io.rename(from.path(), to.path())
+    :remove(slot) => io.remove(slot.path())
+    :update(folder) => current = updated(current, folder.name)
+  } catch io.Error { reason: :missing | :exists, .. } {}
+}
+
+// Each file has a size of its own, so the sizes tell which files a scan has.
+fn three_files() -> Survey {
+  make_folders()
+  for i, folder in Folder.all { write("t/{folder.name}/0", 512 << i) }
+  survey_now()
+}
+
+fn counts_each_once(current: Survey) -> Bool {
+  lengths = current.scan.entries.filter_map(entry => entry.stamp?.length)
+  sizes(current).sum() == Set.of(lengths).keys().sum()
+}
+
+test "however names come and go between updates, each file counts once" (actions: [Action]) {
+  first = three_files()
+  var current = copy first
+  for action in actions.first_items(20) {
+    act(action, edit current)
+    expect counts_each_once(current)
+  }
+
+  for folder in Folder.all { act(:update(folder), edit current) }
+  expect sizes(current, first.scan.entries) == sizes(survey_now(), first.scan.entries)
+}
+
+test "after a linked file is written, updating any folder that has it gives the true total" (
+  rounds: [(Slot, Slot, Slot)],
+) {
+  first = three_files()
+  var current = copy first
+  for round, (from, to, written) in rounds.first_items(8) {
+    act(:link(from, to), edit current)
+    if not io.exists(written.path()) { continue }
+    write(written.path(), 512 * (20 - round))
+    act(:update(written.folder), edit current)
+    expect sizes(current, first.scan.entries).sum() == sizes(survey_now()).sum()
+  }
+}
