@@ -1,9 +1,10 @@
-// A session with the program: a browser, and the saving and loading of its scans.
+// A session with the program: a browser, and the saving, loading and updating of its scans.
 import time
 import zone { Zone }
 import ./browser { Browser, Stop }
 import ./history { History }
-import ./scan { Scan }
+import ./scanner { Source }
+import ./survey { Survey }
 
 // What the last action had to say.
 pub type Notice = info(Text) | problem(Text)
@@ -21,6 +22,8 @@ pub type App {
   pub readonly is_saved: Bool = false,
   pub readonly time_zone: Frozen<Zone>,
   store: History,
+  source: Source,
+  survey: Frozen<Survey>,
 }
 
 // The order in which to try the saved scans at the start, from times that have the newest first.
@@ -40,8 +43,21 @@ fn is_first_today(saved: [Moment], midnight: Moment, now: Moment) -> Bool {
 }
 
 // A failure to load or save is only a notice, since today's sizes are still worth seeing.
-pub fn App.start(root: Str, today: Frozen<Scan>, store: History, time_zone: Frozen<Zone>) -> App {
-  var app = App { browser: Browser(root, today), time_zone, store }
+pub fn App.start(
+  source: Source,
+  take found: Survey,
+  store: History,
+  time_zone: Frozen<Zone>,
+) -> App {
+  today = copy found.scan
+  var app = App {
+    browser: Browser(source.root, today),
+    time_zone,
+    store,
+    source,
+    survey: Frozen.of(found),
+  }
+
   saved = store.list() catch e {
     app.add_problem("Can't list the saved scans: {e}.")
     return app
@@ -63,6 +79,18 @@ pub fn App.save(edit self) {
   if @notice is none {
     @notice = :info("This scan is saved, for a later one to be compared with.")
   }
+}
+
+// Scans the open folder again.
+pub fn App.update(edit self) {
+  newer = @source.update(@survey.value, @browser.folder_to_update(), _ => {}) catch e {
+    return @add_problem("Can't update: {e}.")
+  }
+
+  @survey = Frozen.of(newer)
+  @browser.update(@survey.scan)
+  @is_saved = false
+  @notice = :info("This folder is up to date.")
 }
 
 pub fn App.choose(edit self, taken: Moment) {

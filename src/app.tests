@@ -1,5 +1,5 @@
 import system { FakeDisk }
-import ./samples { sample_scan }
+import ./samples { sample_scan, survey_of }
 
 with Fs, Disk, FileInfo, FileControl = FakeDisk.new()
 
@@ -10,7 +10,8 @@ fn home() -> History { History("store", "/home", :one_disk) }
 // Starts the program in Tokyo, where midnight isn't UTC's.
 fn start_at(local: Str) -> App {
   tokyo = zone.parse_posix("JST-9") else panic("it isn't a zone")
-  App.start("/home", Frozen.of(sample_scan(at(local), ["x 1"])), home(), Frozen.of(tokyo))
+  source = Source { path: "/home", root: "/home", reach: :one_disk }
+  App.start(source, survey_of(sample_scan(at(local), ["x 1"])), home(), Frozen.of(tokyo))
 }
 
 fn damage_every_file() {

@@ -5,13 +5,13 @@ import cli
 import io
 import screen_io { ScreenIo }
 import settings
-import system { Disk }
+import system
 import terminal
 import zone
 import extra/term_ui as ui
 import ./app { App }
 import ./history { History }
-import ./scanner
+import ./scanner { Source }
 import ./survey { Survey }
 import ./view
 
@@ -59,13 +59,6 @@ fn run_on_screen(edit state: App) -> ui.Ending {
   ending
 }
 
-fn real_path(path: Path) -> Text {
-  match Disk.real_path(path) {
-    :ok(text) => text
-    :failed(reason) => fail io.error(path, reason)
-  }
-}
-
 fn store_folder(options: Options) -> Path {
   if options.store is some(folder) { return folder.path() }
   settings.path("XDG_STATE_HOME/diskwent")
@@ -76,13 +69,13 @@ fn store_folder(options: Options) -> Path {
 fn open(options: Options) -> App {
   path: Path = if options.folder is some(folder) { folder.path() } else { "." }
   reach: scanner.Reach = if options.all_disks { :all_disks } else { :one_disk }
-  root = real_path(path)
-  store = History(store_folder(options), root, reach)
+  source = Source(path, reach)
+  store = History(store_folder(options), source.root, reach)
   time_zone = zone.local(system.time_zone())
 
   today = scan_with_progress(path, reach)
   io.write_stdout(erase_line)
-  App.start(root, today.scan, store, Frozen.of(time_zone))
+  App.start(source, today, store, Frozen.of(time_zone))
 }
 
 fn main() -> u8 {

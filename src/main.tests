@@ -126,3 +126,14 @@ test "it says so if there's no such folder" with scenarios {
     expect launch("work/logs/app.log", "folder").wait_for_exit(10s) == 1
   })
 }
+
+test "u stays on one disk, unless the run has --all-disks" with scenarios {
+  on_machine(() => {
+    (arguments, size) = each(("work", "12.0 KiB"), ("work --all-disks", "28.0 KiB"))
+    scenarios.main_host().edit_disk(disk => disk.mount("work/videos"))
+    app = launch(arguments, "u update")
+    write_kib("work/logs/app.log", 12)
+    press(app, "u", "/here/work {size}")
+    quit(app)
+  })
+}

@@ -3,7 +3,7 @@ import file_details
 import io
 import system { FakeDisk }
 import ./filter { Filter }
-import ./samples { sample_scan }
+import ./samples { sample_scan, survey_of }
 import ./scanner
 import ./survey { Patch }
 import ./tally { Tally }
@@ -27,7 +27,7 @@ fn survey_now() -> Survey {
 }
 
 fn updated(older: Survey, folder: Str) -> Survey {
-  scanner.update("t", :one_disk, older, [copy folder.bytes], _ => {})
+  scanner.Source("t", :one_disk).update(older, [copy folder.bytes], _ => {})
 }
 
 // The size of each of the top's entries.
@@ -78,8 +78,7 @@ test "a linked file that was cut short has its new size, whichever of its names 
 }
 
 fn on_device(device: Int, lines: [Str]) -> Survey {
-  scanned = sample_scan(Moment.epoch(), lines)
-  Survey { devices: scanned.entries.map(_ => device), scan: Frozen.of(scanned) }
+  survey_of(sample_scan(Moment.epoch(), lines), device)
 }
 
 // None of the old names leads to a file that was found.

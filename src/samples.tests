@@ -1,5 +1,6 @@
 // Makes scans for tests, from lines of text or from generated values.
 import ./scan { ByteCount, Content, Entry, File, Inode, Scan, Stamp }
+import ./survey { Survey }
 import ./tree { Tree }
 
 // What's at each path below the top. A path is a list of names.
@@ -70,6 +71,10 @@ pub fn sample(lines: [Str]) -> List<Entry> {
 
 pub fn sample_scan(taken: Moment, lines: [Str]) -> Scan {
   Scan { taken, entries: sample(lines), has_stamps: true }
+}
+
+pub fn survey_of(take scanned: Scan, device: Int = 1) -> Survey {
+  Survey { devices: scanned.entries.map(_ => device), scan: Frozen.of(scanned) }
 }
 
 // The same scan, as a version that kept no stamps saved it.

@@ -2,7 +2,7 @@
 import file_details
 import file_trees { WalkEntry }
 import io
-import system
+import system { Disk }
 import unix { FileInfo, Metadata }
 import ./scan { ByteCount, Content, Entry, File, Inode, Scan, Stamp }
 import ./survey { Patch, Survey }
@@ -12,6 +12,20 @@ const block_bytes = 512
 
 // Whether to enter a folder on which another disk is mounted.
 pub type Reach = one_disk | all_disks
+
+// What's scanned. `root` is the real path that `path` had at the start.
+pub data Source { path: Path, root: Text, reach: Reach }
+
+pub fn Source.new(path: Path, reach: Reach) -> Source {
+  Source { path, root: real_path(path), reach }
+}
+
+fn real_path(path: Path) -> Text {
+  match Disk.real_path(path) {
+    :ok(text) => text
+    :failed(reason) => fail io.error(path, reason)
+  }
+}
 
 // What tells one file from another during a scan. The inode alone won't do, since a file that's
 // removed meanwhile can pass it on to a new one.
@@ -207,15 +221,17 @@ pub fn scan_folder(path: Path, reach: Reach, on_progress: fn(Size) fails io.Erro
 }
 
 // Scans the folder that `names` lead to again, and returns all of `older` with what it found.
-pub fn update(
-  path: Path,
-  reach: Reach,
+pub fn Source.update(
+  self,
   older: Survey,
   names: [List<u8>],
   on_progress: fn(Size) fails io.Error,
 ) -> Survey {
-  patch = scan_below(path, reach, names, on_progress)
-  top = io.Folder.open_to_read(path)
+  // A link can be pointed elsewhere, and "." can still be opened once it's removed.
+  if real_path(@path) != @root { fail io.error(@path, :changed) }
+
+  patch = scan_below(@path, @reach, names, on_progress)
+  top = io.Folder.open_to_read(@path)
   older.patched(patch, (old_names, inode) => leads_to(top, old_names, inode))
     else fail top.error("", :too_large)
 }

@@ -229,7 +229,7 @@ fn survey_now() -> Survey {
 }
 
 fn updated(older: Survey, folder: Str, reach: Reach = :one_disk) -> Survey {
-  update("t", reach, older, folder.split('/').map(name => copy name.bytes), _ => {})
+  Source("t", reach).update(older, folder.split('/').map(name => copy name.bytes), _ => {})
 }
 
 test "an update scans one folder, and lists no other" {
@@ -302,4 +302,14 @@ test "whichever read fails, an update fails or marks just what it missed" {
     "a folder, b folder,  x unreadable_file,c 512",
     "a folder, b folder,  x 512,c 512",
   ])
+}
+
+test "an update is refused if the top is a link that now leads elsewhere" {
+  for path in ["t/x", "other/x"] { write(path, 512) }
+  file_details.make_symlink("t", "link")
+  source = Source("link", :one_disk)
+  expect source.update(survey_now(), [], _ => {}) succeeds
+  io.remove("link")
+  file_details.make_symlink("other", "link")
+  expect source.update(survey_now(), [], _ => {}) fails io.Error { reason: :changed, .. }
 }

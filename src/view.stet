@@ -56,6 +56,7 @@ fn commands(edit session: App) {
     session.browser.set_filter(".")
   }
 
+  if ui.is_pressed(:char('u'), help: "update") { session.update() }
   if ui.is_pressed(:char('c'), help: "compare") { session.start_choosing() }
   if not session.is_saved and ui.is_pressed(:char('s'), help: "save") { session.save() }
   if ui.is_pressed(:char('q'), help: "quit") { ui.quit() }

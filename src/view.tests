@@ -1,9 +1,14 @@
 // A Session runs the view with no terminal.
+import file_details
+import io
 import system { FakeDisk }
+import tasks
 import zone { Zone }
 import ./history { History }
 import ./samples { FileItem, Item, Layout, Stamps, entries_of, sample_scan, snapshot_of }
 import ./scan { Content, File, Inode, Scan, Stamp }
+import ./scanner { Source }
+import ./survey { Survey }
 
 with Fs, Disk, FileInfo, FileControl = FakeDisk.new()
 
@@ -43,7 +48,12 @@ fn Screen.new(lines: [Str], size: (Int, Int) = (80, 12)) -> Screen {
 }
 
 fn Screen.of(scanned: Scan, size: (Int, Int)) -> Screen {
-  state = App.start("/home", Frozen.of(scanned), store(), Frozen.of(Zone.new_utc()))
+  Screen.start(samples.survey_of(scanned), size)
+}
+
+fn Screen.start(found: Survey, size: (Int, Int)) -> Screen {
+  source = Source { path: "/home", root: "/home", reach: :one_disk }
+  state = App.start(source, found, store(), Frozen.of(Zone.new_utc()))
   var screen = Screen { state, session: ui.Session.new(size, theme) }
   screen.press("")
   screen
@@ -66,6 +76,17 @@ fn Screen.line(self, row: Int) -> Text { @frame.text().lines()[row].words().list
 fn Screen.rows(self) -> List<Text> {
   List.filled_by(@state.browser.listing.rows.value.size, row => @line(4 + row))
 }
+
+// The row on which the list of keys starts. It ends the screen, and may take several.
+fn Screen.keys_row(self) -> Size {
+  @frame.text().lines().find_where(line => line.starts_with("g find")) else panic("it has no keys")
+}
+
+fn Screen.keys(self) -> Text {
+  @frame.text().lines()[@keys_row()..].join(" ").words().list().join(" ")
+}
+
+fn Screen.notice(self) -> Text { @line(@keys_row() - 1) }
 
 fn Screen.selection(self) -> Text { ui.highlighted_text(@frame).trim() }
 
@@ -165,11 +186,11 @@ test "growth is in doubt if either scan was incomplete" {
 test "s saves a scan that wasn't saved unasked, and the notice lasts until the next key" {
   store().save(sample_scan(today - 1h, home))
   var screen = Screen(home)
-  expect screen.line(9) == "" and screen.line(10).ends_with("s save")
+  expect screen.notice() == "" and screen.keys().ends_with("s save q quit")
   screen.press("s")
-  expect screen.line(10).starts_with("This scan is saved") and store().list().size == 2
+  expect screen.notice().starts_with("This scan is saved") and store().list().size == 2
   screen.press("j")
-  expect screen.line(10) == "" and not screen.line(11).contains("save")
+  expect screen.notice() == "" and not screen.keys().contains("save")
 }
 
 test "g descends to the cause, and says why it stopped" {
@@ -177,7 +198,7 @@ test "g descends to the cause, and says why it stopped" {
   var screen = Screen(["big/x 901", "var/log/a 21", "var/log/b 20", "var/run/c 2"])
   screen.press("rg")
   expect screen.line(0) == "/home/var/log" and screen.line(3) == "▼ Growth Size"
-  expect screen.line(10) == "No single entry explains most of the increase here."
+  expect screen.notice() == "No single entry explains most of the increase here."
   screen.press("hh")
   expect screen.line(0) == "/home" and screen.selection() == "var/"
 }
@@ -187,30 +208,30 @@ test "g starts from the open folder, and selects a file that's the cause" {
   var screen = Screen(home)
   screen.press("j\rg")
   expect screen.line(0) == "/home/videos/raw" and screen.selection() == "one.mp4"
-  expect screen.line(10) == "The selected file explains most of the increase here."
+  expect screen.notice() == "The selected file explains most of the increase here."
 }
 
 test "g stays in a folder that didn't grow" {
   save_scan(31, home)
   var screen = Screen(home)
   screen.press("g")
-  expect screen.line(0) == "/home" and screen.line(10) == "This folder didn't grow."
+  expect screen.line(0) == "/home" and screen.notice() == "This folder didn't grow."
 }
 
 test "with no baseline, g follows the size" {
   var screen = Screen(home)
   screen.press("g")
   expect screen.line(0) == "/home/videos/raw" and screen.selection() == "one.mp4"
-  expect screen.line(10) == "The selected file takes most of the space here."
+  expect screen.notice() == "The selected file takes most of the space here."
 }
 
 test "with no baseline, g says why it stayed" {
   var screen = Screen(["a 5", "b 5", "c folder"])
   screen.press("rg")
-  expect screen.line(10) == "No single entry takes most of the space here."
+  expect screen.notice() == "No single entry takes most of the space here."
   expect screen.line(3) == "▼ Size"
   screen.press("jj\rg")
-  expect screen.line(0) == "/home/c" and screen.line(10) == "Nothing takes up space here."
+  expect screen.line(0) == "/home/c" and screen.notice() == "Nothing takes up space here."
 }
 
 test "each key of a filter recomputes the totals" {
@@ -288,7 +309,7 @@ test "j and k move among the saved scans" {
 test "c says so if there's nothing to choose" {
   var screen = Screen(home)
   screen.press("c")
-  expect screen.line(10) == "No other scan of this folder has been saved yet."
+  expect screen.notice() == "No other scan of this folder has been saved yet."
 }
 
 test "a scan that can't be loaded leaves the baseline as it was" {
@@ -307,7 +328,7 @@ test "choosing a damaged scan reports it, and tries no other" {
   var screen = Screen(home)
   screen.press("cj\r")
   expect screen.line(1).ends_with("(yesterday)")
-  expect screen.line(10) == "Can't load the scan of 2027-01-04 12:00: its file is damaged."
+  expect screen.notice() == "Can't load the scan of 2027-01-04 12:00: its file is damaged."
 }
 
 test "whatever is pressed, the rows are ranked and add up to the heading" (
@@ -402,9 +423,9 @@ test "g only speaks for what could be compared" {
   var screen = Screen(if is_locked_now { locked } else { private_and_log })
   screen.press("g")
   expect screen.line(0) == "/home" and screen.line(1).contains(" ? 0 B since")
-  expect screen.line(10) == "What could be compared here didn't grow."
+  expect screen.notice() == "What could be compared here didn't grow."
   screen.press("j\rg")
-  expect screen.line(0) == "/home/var" and screen.line(10) == "This folder didn't grow."
+  expect screen.line(0) == "/home/var" and screen.notice() == "This folder didn't grow."
 }
 
 test "a folder that was deleted is a loss, with no mark" {
@@ -413,7 +434,7 @@ test "a folder that was deleted is a loss, with no mark" {
   screen.press("g")
   expect screen.line(1).starts_with("1.0 MiB -50.0 MiB since")
   expect screen.rows()[1] == "-50.0 MiB 0 B {"░".repeat(16)} private/ gone"
-  expect screen.line(10) == "This folder didn't grow."
+  expect screen.notice() == "This folder didn't grow."
 }
 
 const named_folders: List<Str> = [
@@ -483,7 +504,7 @@ test "at 40 columns, the bars make room for the names" {
 
 test "the bars narrow only as far as a row needs, even one that's out of sight" {
   lines: List<Str> = ["a 8", "b 4", "mounted-from-far-away other_disk"]
-  var screen = Screen(lines, (80, 8))
+  var screen = Screen(lines, (80, 9))
   screen.compare_with([])
   expect screen.line(4).starts_with("+8 B 8 B █████████ a new")
     and screen.line(5).contains(" ████▌ b")
@@ -796,9 +817,9 @@ test "m stays if nothing moved, or no row is selected" {
   var screen = comparing(untidy, tidied)
   screen.press("m")
   expect screen.line(0) == "/home" and screen.selection() == "var/"
-  expect screen.line(10) == "Nothing moved in or out here."
+  expect screen.notice() == "Nothing moved in or out here."
   screen.press("/nothing\rm")
-  expect screen.line(10) == "Nothing moved in or out here." and screen.state.browser.typed != ""
+  expect screen.notice() == "Nothing moved in or out here." and screen.state.browser.typed != ""
 }
 
 test "m takes the larger of a file that moved in and one that moved out" {
@@ -821,9 +842,9 @@ test "m clears the filter only if that hides the other end" {
 test "m is only offered with a scan to compare with" {
   var screen = Screen(tidied)
   screen.press("m")
-  expect screen.line(10) == "" and not screen.line(11).contains("move")
+  expect screen.notice() == "" and not screen.keys().contains("move")
   screen.compare_with(untidy)
-  expect screen.line(11).starts_with("g find cause m move ") and screen.line(11).ends_with("q quit")
+  expect screen.keys().starts_with("g find cause m move ") and screen.keys().ends_with("q quit")
 }
 
 const outdated_notice = "That scan is from an older version, so moves show as growth."
@@ -839,11 +860,11 @@ test "a scan from an older version is compared by path, and the start and m say 
     "-40.0 MiB 0 B Downloads/",
     "-50.0 MiB 0 B photos/ gone",
   ]
-  expect screen.line(10) == outdated_notice
+  expect screen.notice() == outdated_notice
   screen.press("j")
-  expect screen.line(10) == ""
+  expect screen.notice() == ""
   screen.press("m")
-  expect screen.line(10) == outdated_notice and screen.selection() == "Videos/"
+  expect screen.notice() == outdated_notice and screen.selection() == "Videos/"
   expect files.all((path, contents) => Fs.files.get(path) == contents)
 }
 
@@ -852,16 +873,16 @@ test "c says so when it chooses such a scan, even one with no files, but not whe
   store().save(samples.outdated(sample_scan(today - 24h * 60, [])))
   var screen = Screen(tidied)
   screen.press("cj\r")
-  expect screen.line(10) == outdated_notice
+  expect screen.notice() == outdated_notice
   screen.press("ck\r")
-  expect screen.line(10) == ""
+  expect screen.notice() == ""
   screen.press("m")
-  expect screen.line(10) == "Nothing moved in or out here."
+  expect screen.notice() == "Nothing moved in or out here."
 
   screen.press("cj\r")
   for path in Fs.files.keys() { Fs.files[path] = [0] }
   screen.press("ck\r")
-  expect screen.line(10) == "Can't load the scan of 2026-12-06 12:00: its file is damaged."
+  expect screen.notice() == "Can't load the scan of 2026-12-06 12:00: its file is damaged."
 }
 
 test "line breaks at the end of a name don't cost it its start" {
@@ -869,4 +890,167 @@ test "line breaks at the end of a name don't cost it its start" {
   entries[1].name = copy "123456789{each("\n", "\r", "\r\n", "\x0b", "\x0c").repeat(5)}".bytes
   store().save(Scan { taken: today - 24h, entries })
   expect Screen.of(Scan { taken: today, entries }, (40, 12)).rows() == ["0 B 1 B 123456789??…"]
+}
+
+// The tests from here on scan the fake disk's /home.
+fn home_folder() -> io.Folder { io.Folder.open_or_create("/home") }
+
+// Each line is a path and a size in MiB.
+fn write_files(lines: [Str]) {
+  for line in lines {
+    (path, some(digits)) = line.cut(' ') else panic("it has no size")
+    mebibytes = digits.to_int() else panic("it isn't a size")
+    if path.cut_last('/') is (folder, some(_)) { home_folder().make_folders(folder) }
+    home_folder().save(path, List.filled(mebibytes << 20, u8(1)), durable: false)
+  }
+}
+
+// A minute passes before its first key.
+fn new_run() -> Screen {
+  screen = Screen.start(scanner.scan_folder("/home", :one_disk, _ => {}), (120, 12))
+  _ = tasks.sleep(1m)
+  screen
+}
+
+fn after_cleaning_logs() -> Screen {
+  write_files(["var/log/app.log 1", "var/db/data 10", "home/a.txt 2"])
+  _ = new_run()
+  write_files(["var/log/app.log 31", "var/log/old.log 8"])
+  var screen = new_run()
+  expect screen.line(1).starts_with("51.0 MiB +38.0 MiB since")
+  screen.press("\r\rj")
+  expect screen.selection() == "old.log"
+  io.remove("/home/var/log/old.log")
+  io.open_to_write("/home/var/log/app.log").resize(4 << 20)
+  screen
+}
+
+test "u shows what a cleanup freed, in the folder and above it" {
+  var screen = after_cleaning_logs()
+  expect screen.keys().contains("u update")
+  screen.press("u")
+  expect screen.line(1).starts_with("4.0 MiB +3.0 MiB since")
+  expect screen.notice() == "This folder is up to date."
+  expect screen.rows().size == 1 and screen.selection() == "app.log"
+  screen.press("hh")
+  expect screen.line(1).starts_with("16.0 MiB +3.0 MiB since")
+}
+
+test "a change elsewhere waits until a folder that holds it is updated" {
+  var screen = after_cleaning_logs()
+  write_files(["home/b.iso 20"])
+  screen.press("uhh")
+  expect screen.line(1).starts_with("16.0 MiB +3.0 MiB since")
+  screen.press("u")
+  expect screen.line(1).starts_with("36.0 MiB +23.0 MiB since")
+  expect screen.rows_without_bars() == ["+20.0 MiB 22.0 MiB home/", "+3.0 MiB 14.0 MiB var/"]
+  expect screen.selection() == "var/"
+}
+
+// The folder a is open.
+fn three_files(has_baseline: Bool = true) -> Screen {
+  write_files(["a/x 5", "a/sub/y 3", "b/z 1"])
+  if has_baseline { _ = new_run() }
+  var screen = new_run()
+  screen.press("\r")
+  screen
+}
+
+test "u tells a move from a loss" {
+  var screen = three_files()
+  io.rename("/home/a/x", "/home/a/sub/x")
+  io.remove("/home/a/sub/y")
+  screen.press("u")
+  expect screen.line(1).starts_with("5.0 MiB -3.0 MiB since") and screen.line(1).ends_with(")")
+  expect screen.rows_without_bars()
+    == ["0 B 0 B x gone moved out 5.0 MiB", "-3.0 MiB 5.0 MiB sub/ moved in 5.0 MiB"]
+  screen.press("km")
+  expect screen.line(0) == "/home/a/sub" and screen.selection() == "x"
+}
+
+test "u in a folder that was deleted opens the nearest one that's left" {
+  var screen = three_files()
+  screen.press("\r")
+  io.remove_tree("/home/a")
+  screen.press("u")
+  expect screen.line(0) == "/home" and screen.line(1).starts_with("1.0 MiB -8.0 MiB since")
+  expect screen.rows_without_bars() == ["0 B 1.0 MiB b/", "-8.0 MiB 0 B a/ gone"]
+  expect screen.selection() == "b/"
+}
+
+test "all of that folder is updated, whether the open one is gone from the disk or on the screen" {
+  var screen = three_files()
+  io.remove_tree("/home/a/sub")
+  screen.press(each("\r", "u\r"))
+  expect screen.line(0) == "/home/a/sub"
+  write_files(["a/new 2", "b/waits 1"])
+  screen.press("u")
+  expect screen.line(0) == "/home/a" and screen.selection() == "new"
+  screen.press("h")
+  expect screen.line(1).starts_with("8.0 MiB -1.0 MiB since")
+}
+
+test "if the top can't be read, u says why and changes nothing" {
+  var screen = three_files()
+  screen.press("s\r")
+  rows = screen.rows()
+  is_deleted = each(true, false)
+  if is_deleted { io.remove_tree("/home") } else { file_details.chmod("/home", 0) }
+  screen.press("u")
+  reason = if is_deleted { "no such file or folder" } else { "access is denied" }
+  expect screen.notice() == "Can't update: \"/home\": {reason}."
+  expect screen.line(0) == "/home/a/sub" and screen.line(1).starts_with("3.0 MiB 0 B since")
+  expect screen.rows() == rows and not screen.keys().contains("save")
+}
+
+test "u marks a folder that became unreadable, and clears the marks once it's readable" {
+  var screen = three_files()
+  file_details.chmod("/home/a", 0)
+  screen.press("u")
+  expect screen.line(0) == "/home/a"
+  screen.press("h")
+  expect screen.line(1).starts_with("≥ 1.0 MiB incomplete ? 0 B since")
+  expect screen.rows()[0] == "? 0 B ≥ 0 B a/ unreadable"
+  file_details.chmod("/home/a", 0o700)
+  screen.press("\ruh")
+  expect screen.line(1).starts_with("9.0 MiB 0 B since")
+  expect screen.rows() == ["0 B 8.0 MiB a/", "0 B 1.0 MiB b/"]
+}
+
+test "u keeps the filter, and is only a letter while one is being typed" {
+  var screen = three_files()
+  screen.press(".log\r")
+  write_files(["a/n.log 2", "a/n.bin 6"])
+  screen.press("u")
+  expect screen.line(1).starts_with("2.0 MiB +2.0 MiB since")
+  expect screen.rows_without_bars() == ["+2.0 MiB 2.0 MiB n.log new"]
+  screen.press(escape)
+  expect screen.line(1).starts_with("16.0 MiB +8.0 MiB since")
+  write_files(["a/u 1"])
+  screen.press("/u")
+  expect screen.state.browser.typed == "u" and screen.line(3) == "No file here matches."
+}
+
+test "after u, s saves a second scan with its date, and c offers the first" {
+  var screen = three_files(has_baseline: false)
+  first = store().list()
+  io.remove("/home/a/x")
+  pressed = Clock.now()
+  expect screen.keys().contains("u update") and not screen.keys().contains("save")
+  screen.press("u")
+  expect screen.line(1) == "3.0 MiB" and store().list() == first and first.size == 1
+  _ = tasks.sleep(1h)
+  screen.press("sc")
+  expect store().list() is [second, _] and pressed <= second < pressed + 1m
+  expect screen.state.mode is :choosing(choice) and choice.times == first
+  screen.press("\r")
+  expect screen.line(0) == "/home/a" and screen.line(1).starts_with("3.0 MiB -5.0 MiB since")
+}
+
+test "u keeps the baseline even if the cleanup deleted its file" {
+  var screen = three_files()
+  io.remove_tree("store")
+  io.remove("/home/a/x")
+  screen.press("u")
+  expect screen.line(1).starts_with("3.0 MiB -5.0 MiB since")
 }
