@@ -1054,3 +1054,65 @@ test "u keeps the baseline even if the cleanup deleted its file" {
   screen.press("u")
   expect screen.line(1).starts_with("3.0 MiB -5.0 MiB since")
 }
+
+data Place { outer: samples.Name?, name: samples.Name }
+
+fn Place.path(self) -> Path {
+  if @outer is some(outer) { "/home/{outer.text}/{@name.text}" } else { "/home/{@name.text}" }
+}
+
+// What can be done in another window.
+type Chore =
+  | append(Place)
+  | make_folder(Place)
+  | link(Place, Place)
+  | rename(Place, Place)
+  | remove(Place)
+  | lock(Place)
+  | unlock(Place)
+
+// It does nothing if the disk refuses.
+fn Chore.perform(self) {
+  match self {
+    :append(place) => io.open_to_write(place.path()).add(List.filled(512, u8(1)))
+    :make_folder(place) => io.make_folders(place.path())
+    :link(from, to) => file_details.make_hard_link(from.path(), to.path())
+    :rename(from, to) => io.rename(from.path(), to.path())
+    :remove(place) => io.remove_tree(place.path())
+    :lock(place) => file_details.chmod(place.path(), 0)
+    :unlock(place) => file_details.chmod(place.path(), 0o700)
+  } catch io.Error { .. } {}
+}
+
+table Command | keys: Str {
+  next        | "j"
+  open        | "l"
+  back        | "h"
+  update      | "u"
+  update_row  | "lu"
+}
+
+test "after u at the top, every folder looks as it would in a fresh run" (
+  rounds: [(Chore, Command)],
+) {
+  for i, folder in ["a", "a.log"] {
+    home_folder().make_folders(folder)
+    home_folder().save("{folder}/a", List.filled(1024 << i, u8(1)))
+  }
+
+  _ = new_run()
+  var screen = new_run()
+  for (chore, command) in rounds.first_items(12) {
+    chore.perform()
+    screen.press(command.keys)
+  }
+
+  screen.press("{"h".repeat(12)}u")
+  var fresh = new_run()
+  expect screen.state.browser.totals.tree.nodes == fresh.state.browser.totals.tree.nodes
+  for keys in ["kkkkkk", "l", "hjl", "hjl", "hjl"] {
+    screen.press(keys)
+    fresh.press(keys)
+    expect screen.frame.text().lines()[..10] == fresh.frame.text().lines()[..10]
+  }
+}

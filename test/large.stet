@@ -33,6 +33,8 @@ fn main() {
   second.press("/\x15wide", "No file here matches.")
   second.press("\x15deep\r", "deep (Esc clears)")
   second.press("", "needle.log new")
+  bottom.rename("needle.log", "pin.log")
+  second.press("u", "pin.log new")
   second.quit()
 
   // The files are empty, so only m shows that they moved.

@@ -72,5 +72,14 @@ fn main() {
   fifth.press("jjjm", "/work/var/log 0 B")
   fifth.press("", "a.log gone moved out")
   fifth.press("m", "a.log new moved in")
+
+  // An update counts a new link once, and gives both of its names the size that it's cut to.
+  io.remove("work/videos/a.log")
+  fifth.press("u", "/work/videos {shown(film)}")
+  file_details.make_hard_link("work/b.log", "work/videos/b.log")
+  io.open_to_write("work/b.log").resize(4096)
+  fifth.press("uh", "/work {shown(film + space("work/b.log") + rest)}")
+  io.remove_tree("work")
+  fifth.press("u", "Can't update:")
   fifth.quit()
 }
