@@ -1,4 +1,5 @@
 // A session with the program: a browser, and the saving, loading and updating of its scans.
+import io
 import time
 import zone { Zone }
 import ./browser { Browser, Stop }
@@ -82,8 +83,8 @@ pub fn App.save(edit self) {
 }
 
 // Scans the open folder again.
-pub fn App.update(edit self) {
-  newer = @source.update(@survey.value, @browser.folder_to_update(), _ => {}) catch e {
+pub fn App.update(edit self, on_progress: fn(Size) fails io.Error) {
+  newer = @source.update(@survey.value, @browser.folder_to_update(), on_progress) catch e {
     return @add_problem("Can't update: {e}.")
   }
 

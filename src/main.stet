@@ -11,8 +11,8 @@ import zone
 import extra/term_ui as ui
 import ./app { App }
 import ./history { History }
+import ./progress { Progress }
 import ./scanner { Source }
-import ./survey { Survey }
 import ./view
 
 // No file is ever changed, replaced or removed. It only adds new ones, which are saved scans.
@@ -29,21 +29,6 @@ Options is cli.Cli { folder as "FOLDER", store as "--store DIR" }
 
 // How long the program has to finish after a signal such as SIGTERM.
 const time_to_stop = 5s
-
-const progress_interval = 100ms
-const erase_line = "\r\x1b[K"
-
-// Shows a count on the shell's line, since a large scan can take minutes.
-fn scan_with_progress(path: Path, reach: scanner.Reach) -> Survey {
-  var shown_at = Clock.monotonic()
-  scanner.scan_folder(path, reach, count => {
-    now = Clock.monotonic()
-    if now - shown_at >= progress_interval {
-      shown_at = now
-      io.write_stdout("{erase_line}Scanning: {count.with_commas()} entries\r")
-    }
-  })
-}
 
 // Takes over the terminal, runs the view until it ends, and then puts the terminal back.
 fn run_on_screen(edit state: App) -> ui.Ending {
@@ -73,8 +58,9 @@ fn open(options: Options) -> App {
   store = History(store_folder(options), source.root, reach)
   time_zone = zone.local(system.time_zone())
 
-  today = scan_with_progress(path, reach)
-  io.write_stdout(erase_line)
+  var counter = Progress(:current)
+  today = scanner.scan_folder(path, reach, count => counter.show(count))
+  progress.erase()
   App.start(source, today, store, Frozen.of(time_zone))
 }
 

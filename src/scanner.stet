@@ -203,7 +203,7 @@ fn scan_below(
   depth = outline.entries.size - 1
   if entered is some(folder) {
     outline.walk(folder, reach, device, on_progress) catch e {
-      if depth == 0 or e.reason is :too_large { fail e }
+      if depth == 0 or e.reason is :too_large | :canceled | :closed { fail e }
       is_listed = e.reason is :denied and outline.add_names(depth + 1, folder)
       if not is_listed { outline.entries[depth].content = :unreadable_folder }
     }

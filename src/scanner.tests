@@ -313,3 +313,13 @@ test "an update is refused if the top is a link that now leads elsewhere" {
   file_details.make_symlink("other", "link")
   expect source.update(survey_now(), [], _ => {}) fails io.Error { reason: :changed, .. }
 }
+
+test "an update that's canceled fails, and doesn't take its folder for unreadable" {
+  write("t/a/x", 512)
+  source = Source("t", :one_disk)
+  expect source.update(
+    survey_now(),
+    [copy "a".bytes],
+    _ => fail io.error("t", :canceled),
+  ) fails io.Error { reason: :canceled, .. }
+}

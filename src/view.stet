@@ -5,6 +5,7 @@ import ./app { App, Choice }
 import ./browser { Browser }
 import ./captions
 import ./figures
+import ./progress { Progress }
 
 // A reversed row would show its bar inside out, so a row highlights just its own name.
 pub const theme = ui.Theme { selection: Style { bold: true } }
@@ -56,10 +57,17 @@ fn commands(edit session: App) {
     session.browser.set_filter(".")
   }
 
-  if ui.is_pressed(:char('u'), help: "update") { session.update() }
+  if ui.is_pressed(:char('u'), help: "update") { update(edit session) }
   if ui.is_pressed(:char('c'), help: "compare") { session.start_choosing() }
   if not session.is_saved and ui.is_pressed(:char('s'), help: "save") { session.save() }
   if ui.is_pressed(:char('q'), help: "quit") { ui.quit() }
+}
+
+// No frame is drawn until the update ends, so its progress is written over the last one.
+fn update(edit session: App) {
+  var counter = Progress(:last)
+  session.update(count => counter.show(count))
+  ui.repaint()
 }
 
 fn filter_line(edit session: App) {
