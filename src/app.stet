@@ -84,6 +84,8 @@ pub fn App.save(edit self) {
 
 // Scans the open folder again.
 pub fn App.update(edit self, on_progress: fn(Size) fails io.Error) {
+  claim History.save never called
+
   newer = @source.update(@survey.value, @browser.folder_to_update(), on_progress) catch e {
     return @add_problem("Can't update: {e}.")
   }

@@ -233,6 +233,14 @@ pub fn Browser.folder_to_update(self) -> List<List<u8>> {
 // Shows a newer scan in place of today's. The open folder and its selected entry stay, unless that
 // folder is gone from either of the two.
 pub fn Browser.update(edit self, newer: Frozen<Scan>) {
+  claim identical(@today, newer) and @typed == old @typed and @order == old @order
+
+  // It never opens a folder that's gone, or one that wasn't on the way to the open one.
+  claim @trail.size <= (old @trail).size and every level in 1..@trail.size {
+    @node(@trail[level]).now is not none
+      and @node(@trail[level]).name == (old self).node((old @trail)[level]).name
+  }
+
   merged = Frozen.of(Tree(newer.entries, @baseline_entries.value))
   trail = until_gone(merged.value, trail_to(merged.value, @folder_to_update()))
   folder = trail[trail.size - 1]
@@ -251,7 +259,8 @@ pub fn Browser.update(edit self, newer: Frozen<Scan>) {
 // The part of a trail that's above its first folder that's gone.
 fn until_gone(merged: Tree, trail: [Size]) -> List<Size> {
   proved require is_trail(merged, trail)
-  claim is_trail(merged, result)
+  claim is_trail(merged, result) and result.is_prefix_of(trail)
+  claim every level in 1..result.size { merged.nodes[result[level]].now is not none }
 
   for level in 1..trail.size {
     if merged.nodes[trail[level]].now is none { return copy trail[..level] }
@@ -265,6 +274,12 @@ fn names_along(merged: Tree, trail: [Size]) -> List<List<u8>> {
 }
 
 fn child_named(merged: Tree, folder: Size, name: [u8], is_folder: Bool) -> Size? {
+  claim if result is some(at) {
+    tree.is_child(merged.ends, folder, at)
+      and merged.nodes[at].is_folder() == is_folder
+      and merged.nodes[at].name == name
+  }
+
   children = merged.children(folder)
   children.first_where(
     at => merged.nodes[at].is_folder() == is_folder and merged.nodes[at].name == name
@@ -274,10 +289,14 @@ fn child_named(merged: Tree, folder: Size, name: [u8], is_folder: Bool) -> Size?
 // Goes down by the names of folders, as far as they're there.
 fn trail_to(merged: Tree, names: [List<u8>]) -> List<Size> {
   proved require merged.nodes.size > 0
-  claim is_trail(merged, result)
+  claim is_trail(merged, result) and result.size <= names.size + 1
+  claim every level in 1..result.size { merged.nodes[result[level]].name == names[level - 1] }
 
   var trail: List<Size> = [tree.top]
-  for name in names {
+  for done, name in names {
+    invariant trail.size == done + 1
+    invariant every level in 1..trail.size { merged.nodes[trail[level]].name == names[level - 1] }
+
     child = child_named(merged, trail[trail.size - 1], name, true) else break
     trail.push(child)
   }

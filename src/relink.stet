@@ -1,6 +1,7 @@
 // Keeps a file counted once when an update scans some of its names again, and not the others.
 import ./scan { Entry, File, Inode }
 import ./survey { Survey }
+import ./unchanged
 
 fn inode_of(entry: Entry, device: Int) -> Inode? {
   Inode { device, number: try entry.stamp?.number }
@@ -11,8 +12,17 @@ fn is_linked(entry: Entry) -> Bool { entry.content is :file(file) and file.inode
 // Takes an updated scan, whose new entries are in `start..end`. For each inode that's both among
 // them and elsewhere, returns the last of them that has it.
 pub fn shared_inodes(entries: [Entry], devices: [Int], start: Size, end: Size) -> Map<Inode, Size> {
+  require end <= entries.size and devices.size == entries.size
+  claim every inode, newest in result {
+    start <= newest < end and inode_of(entries[newest], devices[newest]) == inode
+  }
+
   var found = Map<Inode, Size>(), common = Map<Inode, Size>()
   for at in start..end {
+    invariant every inode, newest in found {
+      start <= newest < end and inode_of(entries[newest], devices[newest]) == inode
+    }
+
     if inode_of(entries[at], devices[at]) is some(inode) { found[inode] = at }
   }
 
@@ -49,6 +59,11 @@ pub fn kept_inodes(
   kept
 }
 
+// They differ at most in how they're linked.
+spec fn is_same_finding(a: Entry, b: Entry) -> Bool {
+  a == b or (a.depth == b.depth and a.name == b.name and unchanged.are_alike(a, b))
+}
+
 // Links each old name of a kept inode to the new ones, and gives it the size that was found. An old
 // name of any other shared inode gets a device that nothing else has, so that it's another file's.
 pub fn relink(
@@ -59,8 +74,28 @@ pub fn relink(
   common: Map<Inode, Size>,
   kept: Set<Inode>,
 ) {
+  proved require every _, newest in common {
+    start <= newest < end and entries.get(newest)?.stamp is not none
+  }
+
+  // What was just found is never overruled, and nor is an old entry whose inode wasn't found.
+  claim every at in 0..entries.size {
+    if start <= at < end { is_same_finding((old entries)[at], entries[at]) }
+  }
+
+  claim every at in 0..min(entries.size, devices.size) {
+    start <= at < end
+      or entries[at] == (old entries)[at]
+      or (inode_of((old entries)[at], (old devices)[at]) is some(inode) and common.has(inode))
+  }
+
   unused_device = (devices.min() else return) - 1
   for at in 0..entries.size {
+    invariant every later in at..min(entries.size, devices.size) {
+      start <= later < end
+        or (entries[later] == (old entries)[later] and devices[later] == (old devices)[later])
+    }
+
     if start <= at < end { continue }
     inode = inode_of(entries[at], devices[at]) else continue
     newest = common.get(inode) else continue

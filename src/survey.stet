@@ -54,6 +54,10 @@ fn Splice.apply<T: Copy + Owned>(self, older: [T], newer: [T]) -> List<T> {
 // The result has the patch's date. It's none if the sizes would no longer add up to an Int.
 // `leads_to` says whether a path has an inode on the disk, or returns none if it can't tell.
 pub fn Survey.patched(self, patch: Patch, leads_to: fn([List<u8>], Inode) -> Bool?) -> Survey? {
+  // Nothing of the old scan outlives an update of the top.
+  claim if patch.depth == 0 { result is some(whole) and identical(whole, patch.found) }
+  claim if result is some(newer) { newer.scan.taken == patch.found.scan.taken }
+
   if patch.depth == 0 { return patch.found }
 
   splice = Splice(@scan.entries, patch)
