@@ -246,7 +246,7 @@ test "an update scans one folder, and lists no other" {
   expect FileInfo.read_folder.calls.size == listings + 2 * for_update
 }
 
-type Fate = removed | now_file | now_link | locked | only_listed | covered
+type Fate = removed | now_file | now_link | locked | only_listed | only_entered | covered
 
 test "whatever became of a folder or one above it, an update shows it as a scan would" {
   for path in ["a/b/c/x", "a/b/c/y/z", "a/w", "z/c/x"] { write("t/{path}", 512) }
@@ -261,6 +261,7 @@ test "whatever became of a folder or one above it, an update shows it as a scan 
     :now_link => file_details.make_symlink("/here/t/z", path)
     :locked => file_details.chmod(path, 0)
     :only_listed => file_details.chmod(path, 0o400)
+    :only_entered => file_details.chmod(path, 0o100)
     :covered => Fs.mount(name)
   }
 
@@ -322,4 +323,12 @@ test "an update that's canceled fails, and doesn't take its folder for unreadabl
     [copy "a".bytes],
     _ => fail io.error("t", :canceled),
   ) fails io.Error { reason: :canceled, .. }
+}
+
+test "an update of any folder is refused if a scan couldn't read the top" {
+  write("t/a/x", 512)
+  older = survey_now()
+  file_details.chmod("t", each(0, 0o100, 0o400))
+  expect survey_now() fails io.Error { reason: :denied, .. }
+  expect updated(older, "a") fails io.Error { reason: :denied, .. }
 }
