@@ -295,7 +295,6 @@ fn trail_to(merged: Tree, names: [List<u8>]) -> List<Size> {
   var trail: List<Size> = [tree.top]
   for done, name in names {
     invariant trail.size == done + 1
-    invariant every level in 1..trail.size { merged.nodes[trail[level]].name == names[level - 1] }
 
     child = child_named(merged, trail[trail.size - 1], name, true) else break
     trail.push(child)

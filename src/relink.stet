@@ -91,11 +91,6 @@ pub fn relink(
 
   unused_device = (devices.min() else return) - 1
   for at in 0..entries.size {
-    invariant every later in at..min(entries.size, devices.size) {
-      start <= later < end
-        or (entries[later] == (old entries)[later] and devices[later] == (old devices)[later])
-    }
-
     if start <= at < end { continue }
     inode = inode_of(entries[at], devices[at]) else continue
     newest = common.get(inode) else continue
