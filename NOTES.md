@@ -79,6 +79,7 @@
   the nearest one above it that's still listed is opened.
 - `u` below a folder that was unreadable or covered reads only the open folder. The one above keeps
   its mark until it's updated itself.
+- While a long update runs, the last row counts the entries that it has found.
 - `u` says "Can't update:" if the folder named on the command line now has another real path.
 - A symbolic link counts as a small file, and is only followed if it's the folder named on the
   command line. Blocks that cloned files share count for each of them.

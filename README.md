@@ -26,8 +26,9 @@ The first run lists each level by size, and saves the scan. Later runs rank by g
 | ← Backspace or `h` | Goes back up |
 | `/` | Counts only the files that match what you type: a part of a file's name, an extension such as `.mp4`, or the whole name of a folder that they're in, such as `node_modules`. Enter keeps the filter, and Esc clears it |
 | `r` | Switches between ranking by growth and by size |
+| `u` | Scans the open folder again, with everything below it. If it's gone, the nearest folder above it is updated and opened |
 | `c` | Chooses another saved scan to compare with |
-| `s` | Saves this scan, if it isn't saved yet |
+| `s` | Saves this scan, if it isn't saved yet. An updated scan is a new one, dated at the latest `u` |
 | `q` | Quits |
 
 Sizes are space on the disk. If something couldn't be read, the sizes above it are marked `≥`, and
@@ -38,11 +39,17 @@ A file that was only moved or renamed isn't growth. It's recognized by its inode
 modification time and space on the disk. Its rows say "moved in" or "moved out", with the net amount
 from 100 columns up.
 
+`u` doesn't scan the rest of the tree, so a change there waits until a folder that holds it is
+updated. That goes for the other end of a move too: until then, a file that was moved out of the
+folder shows as a loss, and one that was moved in as a hard link. A file that also has names outside
+the folder still counts once, with the size that was just found. Every total is worked out again,
+which takes about a second for a million files. Keys, including Ctrl-C, wait until the update ends.
+
 Each day's first scan of a folder is saved in `$XDG_STATE_HOME/diskwent`, or else in
 `~/.local/state/diskwent`. If that disk is full, name a folder on another with `--store DIR`. A run
 starts by comparing with the latest scan that loads from an earlier day, or else with today's latest
 that does. Scans are kept until you delete their files. A million files take about 50 MB to save,
-and 750 MB of memory to compare, or 1.2 GB if they all moved.
+and 900 MB of memory to compare and update, or 1.3 GB if they all moved.
 
 Telling moves from growth has these limits:
 - A file that was both moved and written to, or was copied and then deleted, still shows as a loss
@@ -95,6 +102,9 @@ These hold whatever keys have been pressed.
   holds bytes.
 - The rows are ranked by size or by growth, with the largest first, and ties in the order of their
   names.
+- An update keeps the baseline, the filter and the kind of ranking, and saves nothing. It leaves
+  open the same folder or one above it, and never one that's gone. After an update of the top,
+  today's scan is just what was found, with nothing left of the old one.
 - Following a move takes the file that NOTES.md gives for `m`, and selects it where the other scan
   counts it. The filter is cleared just if that scan counts it nowhere under the filter. With no
   such file, nothing changes.
@@ -111,6 +121,9 @@ file's inode number, length and time. Which names a filter matches, and that an 
 them all. Choosing the scan to compare with, refusing a damaged one, reading one that an earlier
 release saved and saying so, and saving through a power cut or a full disk. What each key does, and
 how the figures, bars, marks and remarks are drawn.
+
+For `u`: which folder is scanned, that no other is listed, putting what's found in its place, telling
+which files outside it are the same ones, and which folder and row stay open and selected.
 
 It's checked at run time that a scan is a well-formed tree, whose names are in order and whose sizes
 can be added up without overflow, and that files are only written in the folder for saved scans.
