@@ -103,8 +103,9 @@ These hold whatever keys have been pressed.
 - The rows are ranked by size or by growth, with the largest first, and ties in the order of their
   names.
 - An update keeps the baseline, the filter and the kind of ranking, and saves nothing. It leaves
-  open the same folder or one above it, and never one that's gone. After an update of the top,
-  today's scan is just what was found, with nothing left of the old one.
+  open the same folder or one above it, and never one that's gone. Fitting a new scan of the top
+  into the old scan leaves nothing of the old one. That `u` at the top then shows what a fresh run
+  would is only tested.
 - Following a move takes the file that NOTES.md gives for `m`, and selects it where the other scan
   counts it. The filter is cleared just if that scan counts it nowhere under the filter. With no
   such file, nothing changes.
