@@ -60,42 +60,54 @@ Telling moves from growth has these limits:
   can't load this one's scans.
 
 ## What's proved
-These hold for the totals that are worked out from any two scans, under any filter.
-- Two entries are paired exactly when they have the same path, and are both folders or both not. No
-  file is lost, repeated or made up.
+The proofs start from two scans, today's and the saved one (the baseline), and end at the exact
+figures in a list of rows. They don't show that a scan matches the disk. After `u` below the top it
+may not, since the rest of it is older: a file that was moved in and also written counts twice.
+They take a filter's answer for each name as given, and say nothing of a run that panics or runs
+out of memory.
+
+Sizes, for any two scans and under any filter:
+- An entry is paired with one in the other scan exactly when they have the same path, and are both
+  folders or both not. No file is lost, repeated or made up.
 - A file matches exactly when the filter accepts its name, or that of a folder between it and the
   top.
 - A total is the bytes of the counted files that its scan has at or below its path. A matching file
   counts exactly once, however many hard links it has, and no other file counts.
 - A folder's byte count is the sum of its entries', and so are its growth and its moves. No entry is
   larger than a folder that it's in.
-- A file is taken for unchanged exactly when both scans have its inode number, length, modification
-  time and space, and in each of them that fits all of one file's names and no others.
+- A total is marked incomplete exactly when its scan missed a folder or a matching file at or below
+  it. "Missed" means that it was unreadable, or that only the other scan has it, in a folder that
+  this one couldn't read or left out as another disk.
+
+Growth and moves, likewise:
+- A file is taken for unchanged exactly when both scans saw it with the same inode number, length,
+  modification time and space. In each scan, all of its names must agree on those, and no other
+  file may share them all.
 - An unchanged file adds nothing to the growth, wherever it went. An entry's moves are the bytes of
   the unchanged files that count in it now, less those that did before. If every file matches, the
-  top has none. One that keeps a matching name counts under the same name in both scans.
+  top has none. An unchanged file that keeps a matching name counts under the same name in both
+  scans.
 - A file adds nothing to the growth if either scan couldn't read its size, or never reached its
-  path. Nor does a hard link to it that only one scan has.
+  path. Nor does a hard link to it that only one scan has. But a file that was moved into or out of
+  an unreadable folder still shows as a loss or a gain at the other end.
 - A matching file that's known to have appeared adds its size to the growth, and one that's known to
-  have vanished subtracts it, unless it's unchanged. With hard links it does so once, provided that
-  this is known of all of its names, and that the scan saw one size under them.
-- A name under which both scans count a file adds its change in size, whatever else they missed,
-  unless either file is unchanged. If neither scan missed a file, growth plus moves is the
-  difference of the two totals. With no saved scan, the growth is the size.
+  have vanished subtracts it, unless it's unchanged. With hard links it does so once, if all of its
+  names are known to have appeared or vanished, and the scan saw one size under them.
+- Where both scans count a file under the same name, the growth there is the change in size,
+  whatever else they missed. This leaves out a name that an unchanged file moved to or from.
+- If neither scan missed a file, growth plus moves is the difference of the two totals. With no
+  saved scan, the growth is the size.
 - A linked file counts under the name that NOTES.md gives. While it keeps its size and one matching
   name, a new link to it isn't growth, whatever that replaced, and a removed one isn't a loss. This
   leaves out a file whose inode number changed, or is also another file's in either scan.
-- A total is incomplete exactly when its scan missed a folder or a matching file at or below its
-  path. That's one that was unreadable, or one that only the other scan has, in a folder that this
-  one couldn't read or left out as another disk.
 - An entry is only taken for new or gone if the scan that lacks it read all of its folder, or lacks
   that folder too.
 - Each step of the descent goes to the only entry with more than half of its folder's increase, and
   it stops only where there's no such entry. That folder is then opened, or that file selected.
 
-These hold whatever keys have been pressed.
-- The totals are those of today's scan and the chosen baseline, under the filter that's typed. With
-  no baseline, it's compared with nothing.
+The list of rows, whatever keys have been pressed:
+- The totals are those of today's scan and the chosen baseline, if any, under the filter that's
+  typed.
 - The rows are the open folder's entries, each once. A filter hides just those that have no matching
   file and aren't incomplete, in either scan.
 - The rows' sizes add up to the folder's, and so do their growth and their moves, so no hidden row
@@ -103,18 +115,17 @@ These hold whatever keys have been pressed.
 - The rows are ranked by size or by growth, with the largest first, and ties in the order of their
   names.
 - An update keeps the baseline, the filter and the kind of ranking, and saves nothing. It leaves
-  open the same folder or one above it, and never one that's gone. Fitting a new scan of the top
-  into the old scan leaves nothing of the old one. That `u` at the top then shows what a fresh run
-  would is only tested.
+  open the same folder or one above it, and never one that the updated scan shows as gone.
+- A new scan of the top replaces all of this run's earlier one. That `u` at the top then shows what
+  a fresh run would is only tested.
 - Following a move takes the file that NOTES.md gives for `m`, and selects it where the other scan
-  counts it. The filter is cleared just if that scan counts it nowhere under the filter. With no
-  such file, nothing changes.
+  counts it. The filter is cleared exactly when none of the file's names in that scan match it.
+  With no such file, nothing changes.
 
-A scan's bytes also decode to the same scan. The program changes the disk only by making folders and
-adding new files, so it never overwrites or removes one.
-
-The proofs start from the two scans, and end at the exact figures in a list of rows. They take a
-filter's answer for each name as given, and say nothing of a run that panics or runs out of memory.
+Saving:
+- The bytes that are saved for a scan decode to that same scan.
+- The program changes the disk only by making folders and adding new files, so it never overwrites
+  or removes one.
 
 ## What's only tested
 Reading the disk, which includes recognizing hard links and unreadable folders, and noting each
