@@ -55,3 +55,60 @@ The program does each of these as NOTES.md or README.md says, but they could hur
   not that today now has no good scan. Only `s` saves one.
 - **`c` can't tell apart scans from the same minute.** After `u`, `s`, `u` and `s`, its rows can all
   read the same. This one isn't in the notes.
+
+## 2027-01-06, a second review, of fb6bb35
+I looked where the review above didn't, and found one small bug. I saw no panic, no lost scan and no
+total that breaks a rule. The code hasn't changed since that review, so its findings still stand.
+
+### What I tried
+All of it was with the built program, on a terminal.
+- 300 random trees, with writes, links, moves and deletions across three folders, and `u` in one of
+  them between rounds. Once each folder had been updated, the top and every folder matched a fresh
+  run's, and so did the folders under a filter.
+- A full disk, a quota, an I/O error and a kill during a save, and read errors during a scan and
+  during `u`. These were injected into system calls. Also a limit of 20 open files.
+- Twenty ways to start it, such as with `..`, links, an empty `XDG_STATE_HOME` or a deleted working
+  folder. Ten odd names for the top folder. Deleting the top and the store, and making the top anew.
+- A scan saved by a build of 93282ec, which predates moves. A run across midnight, and `c` with
+  3,000 saved scans on a short screen.
+- Clicks, Home and End, arrows while typing a filter, and Esc in `c` with a filter kept. Ctrl-C
+  during the first scan, and SIGTERM, a resize and `s` during `u`.
+- 2.5 million files, of which a million had non-ASCII names and had moved: 11 s to start, 2 s for
+  `u` in a small folder, and about 1 s for each letter of a filter. Memory peaked at 3 GB, and stayed
+  level over eight updates.
+
+I didn't try a disk that's really full, a network disk, or mounting a disk during a run.
+
+### Bugs
+1. **A folder that wasn't read is said to be empty.**
+   - Input: have another disk mounted on a folder in the tree, with a 40 MiB file on it. Start
+     without `--all-disks` and with no saved scan, open that folder, and press `g` and then `u`.
+     Or make `a/x` (5 MiB), run `chmod 000 a`, and do the same in `a`. File modes have to apply.
+   - Right: it says that the folder wasn't scanned, or couldn't be read, as its row in the folder
+     above does. The program never looked inside, and someone who's cleaning up may delete a folder
+     that they're told is empty.
+   - Seen: both say "This folder is empty.", and `g` says "Nothing takes up space here." The locked
+     folder's heading at least has `≥ 0 B  incomplete`. The other disk's has a plain `0 B`, nothing
+     on that screen says that it was left out, and `u` adds "This folder is up to date."
+
+### For the owner to decide
+None of these is against the spec or the notes, but they could hurt a user.
+- **Growth in folders' own blocks can't be seen.** After 50,000 empty folders were made on ext4, `du`
+  gave 198 MiB. The program showed `1.0 MiB` and `0 B`, and `g` said "This folder didn't grow."
+  NOTES.md has this rule, but README.md only says that sizes are space on the disk.
+- **No total is marked for a disk that was left out.** With 40 MiB newly written to one, the top
+  shows `0 B` of growth, and `g` says "This folder didn't grow." Only that disk's own row tells, and
+  it ranks as 0. By NOTES.md that goes for a Btrfs subvolume too, which fills the same disk.
+- **`u` takes a deleted file for freed while a program still has it open.** A 41 MiB log that was
+  held open showed as `0 B` and "gone", though it still had all of its blocks. A scan can't see
+  this, but deleting a live log is a likely use of `u`, and README.md doesn't warn of it.
+- **A mostly old scan can become the day's only one.** Leave a run open overnight, while `b` grows by
+  40 MiB, and then press `u` and `s` in `a`. A full scan later that day isn't saved unasked, and the
+  one with that day's date lacks the 40 MiB.
+- **Some likely filters find nothing.** `node_modules/`, typed as its row shows it, gives `0 B`. So
+  do `app*.log` and `*.log*`, where there are `app1.log` and `app.log.1`.
+- **One folder's saved scans can't be moved and linked to.** If its subfolder of the store is a link
+  to a place outside the store, the run has no baseline and can't save. It says "access is denied",
+  though the modes allow it. A link in place of the whole store works.
+- **A save that's killed leaves a hidden file** of up to the scan's size, which ends in `.saving~`.
+  Later saves don't remove it. The large scan above took 146 MB.
