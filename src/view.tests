@@ -968,6 +968,46 @@ test "u tells a move from a loss" {
   expect screen.line(0) == "/home/a/sub" and screen.selection() == "x"
 }
 
+type WayIn = moved | moved_and_replaced | linked_and_removed
+
+test "u counts a file that was moved in, and shows its old name as gone" {
+  var screen = three_files()
+  screen.press("hj\r")
+  way = each(WayIn.all)
+  if way is :linked_and_removed {
+    file_details.make_hard_link("/home/a/x", "/home/b/x")
+    screen.press("u")
+    expect screen.line(1).starts_with("1.0 MiB 0 B since")
+    expect screen.rows()[0] == "0 B 0 B x new extra hard link"
+    io.remove("/home/a/x")
+  } else {
+    io.rename("/home/a/x", "/home/b/x")
+  }
+
+  if way is :moved_and_replaced { write_files(["a/x 2"]) }
+  screen.press("u")
+  expect screen.line(1).starts_with("6.0 MiB 0 B since")
+  expect screen.line(1).ends_with("moved in 5.0 MiB")
+  expect screen.rows() == ["0 B 5.0 MiB x new moved in 5.0 MiB", "0 B 1.0 MiB z"]
+  screen.press("km")
+  expect screen.line(0) == "/home/a" and screen.line(1).starts_with("3.0 MiB 0 B since")
+  expect screen.selection() == "x" and screen.rows()[1] == "0 B 0 B x gone moved out 5.0 MiB"
+  screen.press("h")
+  expect screen.line(1).starts_with("9.0 MiB 0 B since")
+}
+
+test "u counts a file once that was moved in and written" {
+  var screen = three_files()
+  screen.press("hj\r")
+  io.rename("/home/a/x", "/home/b/x")
+  io.open_to_write("/home/b/x").add(List.filled(1 << 20, u8(1)))
+  screen.press("u")
+  expect screen.line(1).starts_with("7.0 MiB +6.0 MiB since")
+  screen.press("h")
+  expect screen.line(1).starts_with("10.0 MiB +1.0 MiB since")
+  expect screen.rows_without_bars() == ["+6.0 MiB 7.0 MiB b/", "-5.0 MiB 3.0 MiB a/"]
+}
+
 test "u in a folder that was deleted opens the nearest one that's left" {
   var screen = three_files()
   screen.press("\r")
