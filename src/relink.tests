@@ -157,3 +157,60 @@ test "after a linked file is written, updating any folder that has it gives the 
     expect sizes(current, first.scan.entries).sum() == sizes(survey_now()).sum()
   }
 }
+
+// What a scan has under a file's name.
+data Sighting { number: Int, bytes: Int, is_counted: Bool }
+
+fn sightings(current: Survey) -> Map<List<Text>, Sighting> {
+  entries = current.scan.entries[..]
+  totals = Tally(Frozen.of(Tree(entries, [])), Filter(""))
+  var files = Map<List<Text>, Sighting>()
+  for at, path in samples.paths_of(totals.tree.value) {
+    (:file(file), some(stamp)) = (entries[at].content, entries[at].stamp) else continue
+    is_counted = totals.is_counted(at, :now)
+    files[path] = Sighting { number: stamp.number, bytes: file.bytes, is_counted }
+  }
+
+  files
+}
+
+// `locked` can't be looked into while `folder` is updated.
+data Round { actions: [Action?; 3], written: Slot?, folder: Folder, locked: Folder? }
+
+test "a file that an update finds counts once, and loses just the names that it's known to have lost" (
+  rounds: [Round],
+) {
+  var current = three_files()
+  for i, round in rounds.first_items(10) {
+    for action in round.actions.filter_map(action => action) { act(action, edit current) }
+    if round.written is some(slot) { write(slot.path(), 512 * (20 - i)) }
+
+    older = sightings(current)
+    on_disk = sightings(survey_now())
+    locked = if round.locked == round.folder { none } else { round.locked }
+    if locked is some(folder) { file_details.chmod("t/{folder.name}", 0) }
+    current = updated(current, round.folder.name)
+    if locked is some(folder) { file_details.chmod("t/{folder.name}", 0o700) }
+    newer = sightings(current)
+
+    found = on_disk.filter((path, _) => path[0] == round.folder.name).values()
+    for path, was in older {
+      if path[0] == round.folder.name { continue }
+      is_found = found.any(file => file.number == was.number)
+      is_lost = is_found and on_disk.get(path)?.number != was.number
+      expect newer.has(path) == (not is_lost or locked?.name == path[0])
+      expect is_found or newer.get(path)?.bytes == was.bytes
+    }
+
+    // Whatever has taken a name elsewhere waits.
+    for path, now in newer {
+      expect path[0] == round.folder.name or older.get(path)?.number == now.number
+    }
+
+    for file in found {
+      names = newer.filter((_, now) => now.number == file.number)
+      if names.any((path, _) => locked?.name == path[0]) { continue }
+      expect names.values().filter(now => now.is_counted).map(now => now.bytes) == [file.bytes]
+    }
+  }
+}
