@@ -1,10 +1,6 @@
 # Notes
 
 ## Open questions about the spec
-- **Where does a file count that was moved into the updated folder from outside it?** Its old name
-  isn't scanned again, and rule 2 says that it counts once. So it's taken for a linked file: it
-  usually still counts under the old name, and the new one says "extra hard link", until a folder
-  that holds the old name is updated.
 - **May `u` change a figure outside the open folder?** It's taken that it may, for a file that has
   names both inside and outside. All of them get the size that was found. Otherwise cutting a linked
   log short could seem to free nothing.
@@ -26,6 +22,8 @@
 11. After `u` at the top, every figure, mark and remark is what a fresh run would show against the
     same saved scan.
 12. Updating a small folder never waits for a scan of the whole tree.
+13. After `u`, a file in the updated folder counts once, and never under a name that it's known to
+    have lost.
 
 ## Other rules that a user would notice
 - A size is space on the disk, as in `du`, so a sparse file counts for little, and a tiny one for a
@@ -68,12 +66,14 @@
 - A file that a scan sees twice counts once, as a linked one does, unless it was written in between.
   That happens if it's linked or moved during the scan, or its folder is bind-mounted twice. One
   that's moved during the scan can also be missed, with no mark.
-- A file that `u` finds is one that the rest of the tree has if it has the same device and inode
-  number, and either has the same length and modification time, or is still at one of its old names.
-  Only those names are looked up outside the folder. If one can't be, it's enough that the file has
-  hard links. Otherwise they're two files, since an inode number can be reused. So one that was both
-  moved in and written, or whose disk was renumbered during the run, counts in both places until
-  both are updated.
+- When `u` finds a file, its old names are those that the scan had with the same device and inode
+  number. Only they are looked up outside the folder. One that no longer leads to the file is gone,
+  whether or not the file was written. Whatever has taken that name waits, and so does a folder that
+  it was in. So a deleted file is gone too, if a file that `u` finds has reused its inode number.
+- An old name that can't be looked up stays. It's a link to the file that was found if that has the
+  same length and modification time, has hard links, or is still at another of its old names.
+  Otherwise it's another file. A file whose disk was renumbered during the run has no old names, so
+  it can count in two places until both are updated.
 - If a folder above the open one has become unreadable, or has had another disk mounted on it, `u`
   shows that folder as a scan would. The open folder stays open if the baseline has it. Otherwise
   the nearest one above it that's still listed is opened.

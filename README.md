@@ -40,10 +40,14 @@ modification time and space on the disk. Its rows say "moved in" or "moved out",
 from 100 columns up.
 
 `u` doesn't scan the rest of the tree, so a change there waits until a folder that holds it is
-updated. That goes for the other end of a move too: until then, a file that was moved out of the
-folder shows as a loss, and one that was moved in as a hard link. A file that also has names outside
-the folder still counts once, with the size that was just found. Every total is worked out again,
-which takes about a second for a million files. Keys, including Ctrl-C, wait until the update ends.
+updated. Until then, a file that was moved out of the folder shows as a loss. But a file that `u`
+finds counts once, with the size that was just found, and any of its old names that no longer leads
+to it is gone. Every total is worked out again, which takes about a second for a million files.
+Keys, including Ctrl-C, wait until the update ends.
+
+That has a limit: an old name stays if it can't be looked up, as in a folder that's now unreadable.
+A file that was moved in from there then shows as a hard link, or may count twice if it was also
+written.
 
 Each day's first scan of a folder is saved in `$XDG_STATE_HOME/diskwent`, or else in
 `~/.local/state/diskwent`. If that disk is full, name a folder on another with `--store DIR`. A run
@@ -62,7 +66,7 @@ Telling moves from growth has these limits:
 ## What's proved
 The proofs start from two scans, today's and the saved one (the baseline), and end at the exact
 figures in a list of rows. They don't show that a scan matches the disk. After `u` below the top it
-may not, since the rest of it is older: a file that was moved in and also written counts twice.
+may not, since the rest of it is older: a file that was moved out of that folder counts nowhere.
 They take a filter's answer for each name as given, and say nothing of a run that panics or runs
 out of memory.
 
@@ -135,7 +139,8 @@ release saved and saying so, and saving through a power cut or a full disk. What
 how the figures, bars, marks and remarks are drawn.
 
 For `u`: which folder is scanned, that no other is listed, putting what's found in its place, telling
-which files outside it are the same ones, and which folder and row stay open and selected.
+which files outside it are the same ones and which of their names are gone, and which folder and row
+stay open and selected.
 
 It's checked at run time that a scan is a well-formed tree, whose names are in order and whose sizes
 can be added up without overflow, and that files are only written in the folder for saved scans.

@@ -43,7 +43,7 @@ test "a file that's linked or moved into the updated folder counts once" {
   is_moved = each(true, false)
   if is_moved { io.rename("t/b/x", "t/a/x") } else { file_details.make_hard_link("t/b/x", "t/a/x") }
   newer = updated(older, "a")
-  expect sizes(newer, older.scan.entries) == [0, 512, 0]
+  expect sizes(newer, older.scan.entries) == if is_moved { [512, 0, 0] } else { [0, 512, 0] }
   expect sizes(updated(newer, "b"), older.scan.entries) == sizes(survey_now(), older.scan.entries)
 }
 
@@ -86,11 +86,39 @@ fn patched(older: Survey, found: Survey) -> Survey {
   older.patched(Patch { depth: 1, found }, (_, _) => false) else panic("the sizes are small")
 }
 
-test "a new file that has a removed one's inode is another file, however often that happens" {
+test "a new file that has a removed one's inode shows that one as gone, however often that happens" {
   older = on_device(1, ["a folder", "b folder", "c/x 1 link 7 #7", "c/y 1 link 7 #7"])
   once = patched(older, on_device(1, ["b/x 20 link 7 #7@1", "b/y 20 link 7 #7@1"]))
   twice = patched(once, on_device(1, ["a/x 300 link 7 #7@2", "a/y 300 link 7 #7@2"]))
-  expect sizes(twice) == [300, 20, 1]
+  expect sizes(once) == [0, 20, 0] and sizes(twice) == [300, 0, 0]
+}
+
+test "an old name that can't be looked up stays, until it can be" {
+  make_folders()
+  write("t/b/x", 512)
+  if each(false, true) { file_details.make_hard_link("t/b/x", "t/b/y") }
+  older = survey_now()
+  io.rename("t/b/x", "t/a/x")
+  io.remove("t/b/y")
+  (size, meanwhile) = each((512, [0, 512, 0]), (1024, [1024, 512, 0]))
+  if size != 512 { write("t/a/x", size) }
+
+  file_details.chmod("t/b", 0)
+  once = updated(older, "a")
+  twice = updated(once, "a")
+  expect sizes(once, older.scan.entries) == meanwhile
+  expect sizes(twice, older.scan.entries) == meanwhile
+  file_details.chmod("t/b", 0o700)
+  expect sizes(updated(twice, "a"), older.scan.entries) == [size, 0, 0]
+}
+
+test "an old name is lost if only a symbolic link on its way leads to the file" {
+  make_folders()
+  write("t/b/x", 512)
+  older = survey_now()
+  io.rename("t/b", "t/a/b")
+  file_details.make_symlink("a/b", "t/b")
+  expect sizes(updated(older, "a"), older.scan.entries) == [512, 0, 0]
 }
 
 test "a file isn't taken for its like on a cloned disk" {

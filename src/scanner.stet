@@ -29,7 +29,7 @@ fn real_path(path: Path) -> Text {
 
 // What tells one file from another during a scan. The inode alone won't do, since a file that's
 // removed meanwhile can pass it on to a new one.
-data Identity { device: Int, stamp: Stamp }
+pub data Identity { device: Int, stamp: Stamp }
 
 // A scan in progress.
 type Outline {

@@ -1,5 +1,5 @@
 // This run's scan, with what it takes to bring one folder of it up to date.
-import ./relink
+import ./relink { Fates }
 import ./scan { Entry, Inode, Scan }
 
 // `devices` has the device of each entry that's a file. A scan only has those of linked files, but
@@ -51,6 +51,16 @@ fn Splice.apply<T: Copy + Owned>(self, older: [T], newer: [T]) -> List<T> {
   items
 }
 
+fn remove_lost<T>(edit items: List<T>, is_lost: [Bool]) {
+  require is_lost.size == items.size
+
+  var at = -1
+  items.retain(_ => {
+    at += 1
+    not is_lost[at]
+  })
+}
+
 // The result has the patch's date. It's none if the sizes would no longer add up to an Int.
 // `leads_to` says whether a path has an inode on the disk, or returns none if it can't tell.
 pub fn Survey.patched(self, patch: Patch, leads_to: fn([List<u8>], Inode) -> Bool?) -> Survey? {
@@ -66,8 +76,11 @@ pub fn Survey.patched(self, patch: Patch, leads_to: fn([List<u8>], Inode) -> Boo
 
   end = splice.start + patch.found.scan.entries.size - splice.first
   common = relink.shared_inodes(entries, devices, splice.start, end)
-  kept = relink.kept_inodes(self, entries, common, leads_to)
-  relink.relink(edit entries, edit devices, splice.start, end, common, kept)
+  var fates = Fates(self, splice.start, splice.end, entries, common, leads_to)
+  fates.is_lost = splice.apply(fates.is_lost, patch.found.devices.map(_ => false))
+  relink.relink(edit entries, devices, splice.start, end, common, fates)
+  remove_lost(edit entries, fates.is_lost)
+  remove_lost(edit devices, fates.is_lost)
   if not scan.has_countable_size(entries) { return none }
 
   updated = Scan { taken: patch.found.scan.taken, entries, has_stamps: true }
