@@ -9,6 +9,7 @@ import ./samples { FileItem, Item, Layout, Stamps, entries_of, sample_scan, snap
 import ./scan { Content, File, Inode, Scan, Stamp }
 import ./scanner { Source }
 import ./survey { Survey }
+import ./tree
 
 with Fs, Disk, FileInfo, FileControl = FakeDisk.new()
 
@@ -1085,6 +1086,47 @@ test "after u, s saves a second scan with its date, and c offers the first" {
   expect screen.state.mode is :choosing(choice) and choice.times == first
   screen.press("\r")
   expect screen.line(0) == "/home/a" and screen.line(1).starts_with("3.0 MiB -5.0 MiB since")
+}
+
+// The folder a is open and updated, with sub/ selected.
+fn after_moving_out() -> Screen {
+  var screen = three_files()
+  io.rename("/home/a/x", "/home/b/x")
+  screen.press("u")
+  expect screen.selection() == "sub/"
+  expect screen.state.browser.totals.bytes(tree.top, :now) == 4 << 20
+  expect screen.state.browser.totals.growth(tree.top) == -(5 << 20)
+  screen
+}
+
+test "after u below the top, s updates the whole tree, and shows and saves that" {
+  var screen = after_moving_out()
+  _ = tasks.sleep(1h)
+  pressed = Clock.now()
+  screen.press("s")
+  expect screen.notice().starts_with("This scan is saved") and not screen.keys().contains("save")
+  expect screen.line(0) == "/home/a" and screen.selection() == "sub/"
+  expect screen.line(1).starts_with("3.0 MiB 0 B since")
+  expect screen.line(1).ends_with("moved out 5.0 MiB")
+  screen.press("h")
+  expect screen.line(1).starts_with("9.0 MiB 0 B since")
+  expect store().list() is [second, _] and pressed <= second < pressed + 1m
+
+  _ = tasks.sleep(1m)
+  next = new_run()
+  expect next.state.browser.baseline == store().list()[0]
+  expect next.line(1).starts_with("9.0 MiB 0 B since")
+  expect next.rows() == ["0 B 3.0 MiB a/", "0 B 6.0 MiB b/"]
+}
+
+test "if that update fails, s says why, and saves and changes nothing" {
+  var screen = after_moving_out()
+  (heading, rows, saved) = (screen.line(1), screen.rows(), store().list())
+  io.remove_tree("/home")
+  screen.press("s")
+  expect screen.notice() == "Can't update: \"/home\": no such file or folder."
+  expect screen.line(1) == heading and screen.rows() == rows and screen.selection() == "sub/"
+  expect store().list() == saved and screen.keys().contains("s save")
 }
 
 test "u keeps the baseline even if the cleanup deleted its file" {
