@@ -1174,9 +1174,7 @@ table Command | keys: Str {
   update_row  | "lu"
 }
 
-test "after u at the top, every folder looks as it would in a fresh run" (
-  rounds: [(Chore, Command)],
-) {
+fn after_rounds(rounds: [(Chore, Command)]) -> Screen {
   for i, folder in ["a", "a.log"] {
     home_folder().make_folders(folder)
     home_folder().save("{folder}/a", List.filled(1024 << i, u8(1)))
@@ -1189,6 +1187,13 @@ test "after u at the top, every folder looks as it would in a fresh run" (
     screen.press(command.keys)
   }
 
+  screen
+}
+
+test "after u at the top, every folder looks as it would in a fresh run" (
+  rounds: [(Chore, Command)],
+) {
+  var screen = after_rounds(rounds)
   screen.press("{"h".repeat(12)}u")
   var fresh = new_run()
   expect screen.state.browser.totals.tree.nodes == fresh.state.browser.totals.tree.nodes
@@ -1196,5 +1201,18 @@ test "after u at the top, every folder looks as it would in a fresh run" (
     screen.press(keys)
     fresh.press(keys)
     expect screen.frame.text().lines()[..10] == fresh.frame.text().lines()[..10]
+  }
+}
+
+test "whatever was updated, a run shows no growth if nothing changed after the scan that s saved" (
+  rounds: [(Chore, Command)],
+) {
+  var screen = after_rounds(rounds)
+  screen.press(each("us", "lus", "hus"))
+  _ = tasks.sleep(1m)
+  next = new_run().state.browser
+  expect next.baseline == screen.state.browser.today.taken
+  for at in 0..next.totals.tree.nodes.size {
+    expect next.totals.growth(at) == 0 and next.totals.moved(at) == 0
   }
 }
