@@ -24,6 +24,7 @@
 12. Updating a small folder never waits for a scan of the whole tree.
 13. After `u`, a file in the updated folder counts once, and never under a name that it's known to
     have lost.
+14. If nothing changes after a scan that was saved, a run that compares with it shows no growth.
 
 ## Other rules that a user would notice
 - A size is space on the disk, as in `du`, so a sparse file counts for little, and a tiny one for a
@@ -79,6 +80,9 @@
   the nearest one above it that's still listed is opened.
 - `u` below a folder that was unreadable or covered reads only the open folder. The one above keeps
   its mark until it's updated itself.
+- The update that `s` may start with is like any other. So it leaves a folder that's gone for the
+  nearest above it, and is still shown if the save then fails. A `u` whose folder is gone, and that
+  scans the top in its place, counts as a scan of the whole tree.
 - While a long update runs, the last row counts the entries that it has found.
 - `u` says "Can't update:" if the folder named on the command line now has another real path.
 - A symbolic link counts as a small file, and is only followed if it's the folder named on the

@@ -28,7 +28,7 @@ The first run lists each level by size, and saves the scan. Later runs rank by g
 | `r` | Switches between ranking by growth and by size |
 | `u` | Scans the open folder again, with everything below it. If it's gone, the nearest folder above it is updated and opened |
 | `c` | Chooses another saved scan to compare with |
-| `s` | Saves this scan, if it isn't saved yet. An updated scan is a new one, dated at the latest `u` |
+| `s` | Saves this scan, if it isn't saved yet. An updated scan is a new one, dated at its latest update. If a folder below the top was updated since the whole tree was scanned, it first updates the whole tree, and saves nothing if it can't |
 | `q` | Quits |
 
 Sizes are space on the disk. If something couldn't be read, the sizes above it are marked `≥`, and
@@ -127,6 +127,8 @@ The list of rows, whatever keys have been pressed:
   With no such file, nothing changes.
 
 Saving:
+- A scan is only saved if all of it is from one scan of the top, and saving such a scan doesn't scan
+  again. That the next run then shows no growth, if nothing changed, is only tested.
 - The bytes that are saved for a scan decode to that same scan.
 - The program changes the disk only by making folders and adding new files, so it never overwrites
   or removes one.

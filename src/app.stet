@@ -66,14 +66,22 @@ pub fn App.start(
 
   midnight = time_zone.start_of_day(time_zone.to_local(today.taken).date)
   _ = app.compare_with_first(baselines_to_try(saved, midnight, today.taken))
-  if is_first_today(saved, midnight, today.taken) { app.save() }
+  if is_first_today(saved, midnight, today.taken) {
+    app.save(_ => {})
+  }
+
   app.warn_if_outdated()
   app
 }
 
-pub fn App.save(edit self) {
+// A scan whose parts are of different ages can miss a file that moved between them, which would be
+// growth to a later run. So the whole tree is scanned again first.
+pub fn App.save(edit self, on_progress: fn(Size) fails io.Error) {
+  claim if (old @survey).is_whole { Source.update never called }
+
+  if not @survey.is_whole and not @rescan([], on_progress) { return }
   if not @is_saved {
-    @store.save(@browser.today.value) catch e { return @add_problem("Can't save this scan: {e}.") }
+    @write_scan() catch e { return @add_problem("Can't save this scan: {e}.") }
     @is_saved = true
   }
 
@@ -82,18 +90,34 @@ pub fn App.save(edit self) {
   }
 }
 
+fn App.write_scan(self) {
+  proved require @survey.is_whole
+
+  @store.save(@survey.scan.value)
+}
+
 // Scans the open folder again.
 pub fn App.update(edit self, on_progress: fn(Size) fails io.Error) {
   claim History.save never called
 
-  newer = @source.update(@survey.value, @browser.folder_to_update(), on_progress) catch e {
-    return @add_problem("Can't update: {e}.")
+  if @rescan(@browser.folder_to_update(), on_progress) {
+    @notice = :info("This folder is up to date.")
+  }
+}
+
+// Scans the folder that `names` lead to, and shows the result. If it can't, it only says why.
+fn App.rescan(edit self, names: [List<u8>], on_progress: fn(Size) fails io.Error) -> Bool {
+  claim if result and names.is_empty() { @survey.is_whole }
+
+  newer = @source.update(@survey.value, names, on_progress) catch e {
+    @add_problem("Can't update: {e}.")
+    return false
   }
 
   @survey = Frozen.of(newer)
   @browser.update(@survey.scan)
   @is_saved = false
-  @notice = :info("This folder is up to date.")
+  true
 }
 
 pub fn App.choose(edit self, taken: Moment) {

@@ -57,8 +57,8 @@ test "a scan from the future isn't a baseline, and doesn't stop today's from bei
 test "saving twice makes one file" {
   _ = start_at("2027-01-06T08:00")
   var app = start_at("2027-01-06T09:00")
-  app.save()
-  app.save()
+  app.save(_ => {})
+  app.save(_ => {})
   expect app.notice is some(:info(_)) and home().list().size == 2
 }
 
@@ -69,7 +69,7 @@ test "on a full disk it still compares, and can save once there's room" {
   expect app.browser.baseline is not none and not app.is_saved
   expect app.notice is some(:problem(text)) and text.starts_with("Can't save this scan: ")
   Fs.free_bytes = 1_000_000
-  app.save()
+  app.save(_ => {})
   expect app.is_saved and home().list().size == 2
 }
 

@@ -74,7 +74,7 @@ pub fn sample_scan(taken: Moment, lines: [Str]) -> Scan {
 }
 
 pub fn survey_of(take scanned: Scan, device: Int = 1) -> Survey {
-  Survey { devices: scanned.entries.map(_ => device), scan: Frozen.of(scanned) }
+  Survey { devices: scanned.entries.map(_ => device), scan: Frozen.of(scanned), is_whole: true }
 }
 
 // The same scan, as a version that kept no stamps saved it.

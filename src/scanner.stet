@@ -211,7 +211,8 @@ fn scan_below(
 
   if not scan.has_countable_size(outline.entries) { fail io.error(path, :too_large) }
   scanned = Scan { taken, entries: take outline.entries, has_stamps: true }
-  Patch { depth, found: Survey { scan: Frozen.of(scanned), devices: take outline.devices } }
+  found = Survey { scan: Frozen.of(scanned), devices: take outline.devices, is_whole: depth == 0 }
+  Patch { depth, found }
 }
 
 // Scans everything below `path`, without following symbolic links. `on_progress` is told how many
@@ -227,6 +228,8 @@ pub fn Source.update(
   names: [List<u8>],
   on_progress: fn(Size) fails io.Error,
 ) -> Survey {
+  claim if succeeds and names.is_empty() { result.is_whole }
+
   // A link can be pointed elsewhere, and "." can still be opened once it's removed.
   if real_path(@path) != @root { fail io.error(@path, :changed) }
 

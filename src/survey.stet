@@ -4,8 +4,9 @@ import ./scan { Entry, Inode, Scan }
 
 // `devices` has the device of each entry that's a file. A scan only has those of linked files, but
 // any file may have another name by the next update. They aren't saved, since a restart can
-// renumber them.
-pub data Survey { scan: Frozen<Scan>, devices: List<Int> } where devices.size == scan.entries.size
+// renumber them. It `is_whole` if all of it is from one scan of the top.
+pub data Survey { scan: Frozen<Scan>, devices: List<Int>, is_whole: Bool }
+  where devices.size == scan.entries.size
 
 // A new scan of the one folder that's at `depth`, which is also its position. Before it come the
 // folders above it, as partly read.
@@ -67,6 +68,7 @@ pub fn Survey.patched(self, patch: Patch, leads_to: fn([List<u8>], Inode) -> Boo
   // Nothing of the old scan outlives an update of the top.
   claim if patch.depth == 0 { result is some(whole) and identical(whole, patch.found) }
   claim if result is some(newer) { newer.scan.taken == patch.found.scan.taken }
+  claim if patch.depth > 0 and result is some(newer) { not newer.is_whole }
 
   if patch.depth == 0 { return patch.found }
 
@@ -84,5 +86,5 @@ pub fn Survey.patched(self, patch: Patch, leads_to: fn([List<u8>], Inode) -> Boo
   if not scan.has_countable_size(entries) { return none }
 
   updated = Scan { taken: patch.found.scan.taken, entries, has_stamps: true }
-  Survey { scan: Frozen.of(updated), devices }
+  Survey { scan: Frozen.of(updated), devices, is_whole: false }
 }

@@ -59,7 +59,7 @@ fn commands(edit session: App) {
 
   if ui.is_pressed(:char('u'), help: "update") { update(edit session) }
   if ui.is_pressed(:char('c'), help: "compare") { session.start_choosing() }
-  if not session.is_saved and ui.is_pressed(:char('s'), help: "save") { session.save() }
+  if not session.is_saved and ui.is_pressed(:char('s'), help: "save") { save(edit session) }
   if ui.is_pressed(:char('q'), help: "quit") { ui.quit() }
 }
 
@@ -67,6 +67,13 @@ fn commands(edit session: App) {
 fn update(edit session: App) {
   var counter = Progress(:last)
   session.update(count => counter.show(count))
+  ui.repaint()
+}
+
+// This may have to update the whole tree first.
+fn save(edit session: App) {
+  var counter = Progress(:last)
+  session.save(count => counter.show(count))
   ui.repaint()
 }
 

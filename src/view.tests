@@ -1072,15 +1072,17 @@ test "u keeps the filter, and is only a letter while one is being typed" {
   expect screen.state.browser.typed == "u" and screen.line(3) == "No file here matches."
 }
 
-test "after u, s saves a second scan with its date, and c offers the first" {
+test "after u, s saves a second scan with the latest update's date, and c offers the first" {
   var screen = three_files(has_baseline: false)
   first = store().list()
   io.remove("/home/a/x")
-  pressed = Clock.now()
+  var pressed = Clock.now()
   expect screen.keys().contains("u update") and not screen.keys().contains("save")
-  screen.press("u")
+  is_at_top = each(true, false)
+  screen.press(if is_at_top { "hul" } else { "u" })
   expect screen.line(1) == "3.0 MiB" and store().list() == first and first.size == 1
   _ = tasks.sleep(1h)
+  if not is_at_top { pressed = Clock.now() }
   screen.press("sc")
   expect store().list() is [second, _] and pressed <= second < pressed + 1m
   expect screen.state.mode is :choosing(choice) and choice.times == first
@@ -1127,6 +1129,39 @@ test "if that update fails, s says why, and saves and changes nothing" {
   expect screen.notice() == "Can't update: \"/home\": no such file or folder."
   expect screen.line(1) == heading and screen.rows() == rows and screen.selection() == "sub/"
   expect store().list() == saved and screen.keys().contains("s save")
+}
+
+test "s doesn't scan unless a folder below the top was updated since the whole tree was" {
+  var screen = three_files()
+  match each(0..3) {
+    0 => {}
+    1 => screen.press("uhu")
+    else => {
+      // The update of a is that of the top, since a is gone.
+      io.remove_tree("/home/a")
+      screen.press("u")
+    }
+  }
+
+  shown = copy screen.state.browser.today.value
+  write_files(["b/later 2"])
+  screen.press("s")
+  expect store().load(store().list()[0]) == shown and screen.state.browser.today.value == shown
+}
+
+test "s keeps the filter and the ranking, and if it can't save, doesn't scan at the next try" {
+  var screen = after_moving_out()
+  screen.press("r/y\r")
+  write_files(["a/sub/y2 2"])
+  Fs.free_bytes = 0
+  screen.press("s")
+  expect screen.notice().starts_with("Can't save this scan: ")
+  expect screen.line(1).starts_with("5.0 MiB +2.0 MiB since") and screen.line(3) == "Growth ▼ Size"
+
+  Fs.free_bytes = 1_000_000
+  io.remove("/home/a/sub/y2")
+  screen.press("s")
+  expect screen.line(1).starts_with("5.0 MiB") and store().list().size == 2
 }
 
 test "u keeps the baseline even if the cleanup deleted its file" {
