@@ -1058,6 +1058,39 @@ test "u marks a folder that became unreadable, and clears the marks once it's re
   expect screen.rows() == ["0 B 8.0 MiB a/", "0 B 1.0 MiB b/"]
 }
 
+test "an unreadable folder isn't said to be empty, or up to date" {
+  write_files(["a/x 5"])
+  file_details.chmod("/home/a", 0)
+  var screen = new_run()
+  screen.press("g")
+  expect screen.notice() == "Nothing that could be read takes up space here."
+  for keys in ["\r", "/x\r"] {
+    screen.press(keys)
+    expect screen.line(3) == "This folder couldn't be read."
+    for key in ["g", "u"] {
+      screen.press(key)
+      expect screen.notice() == "This folder couldn't be read."
+    }
+  }
+
+  file_details.chmod("/home/a", 0o700)
+  screen.press("u")
+  expect screen.line(1) == "5.0 MiB" and screen.notice() == "This folder is up to date."
+}
+
+test "nor is a folder that was left out as another disk" {
+  write_files(["m/x 40"])
+  Fs.mount("/home/m")
+  if each(false, true) { _ = new_run() }
+  var screen = new_run()
+  screen.press("\r")
+  expect screen.line(3) == "This folder is on another disk, and wasn't scanned."
+  for key in ["g", "u"] {
+    screen.press(key)
+    expect screen.notice() == "This folder is on another disk, and wasn't scanned."
+  }
+}
+
 test "u keeps the filter, and is only a letter while one is being typed" {
   var screen = three_files()
   screen.press(".log\r")
