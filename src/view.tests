@@ -893,6 +893,61 @@ test "line breaks at the end of a name don't cost it its start" {
   expect Screen.of(Scan { taken: today, entries }, (40, 12)).rows() == ["0 B 1 B 123456789??…"]
 }
 
+// Checks what's said in the open folder, whose own row reads `row`, and in each folder below it.
+fn check_what_is_said(edit screen: Screen, row: Str) {
+  state = copy screen.state.browser
+  node = state.node(state.folder())
+  rows = state.listing.rows.value
+  unread: Str? = if row.contains(" unreadable") {
+    "This folder couldn't be read."
+  } else if row.contains(" other disk") {
+    "This folder is on another disk, and wasn't scanned."
+  } else {
+    none
+  }
+
+  if rows.is_empty() {
+    was_read = (node.now else node.before) is some(:folder)
+    expect (screen.line(3) == "This folder is empty.") == (was_read and state.typed.is_empty())
+    if unread is some(sentence) { expect screen.line(3) == sentence }
+  }
+
+  if state.totals.growth(state.folder()) <= 0 {
+    screen.press("g")
+    if unread is some(sentence) {
+      expect screen.notice() == sentence
+    } else if state.baseline is not none {
+      expect screen.notice().ends_with("didn't grow.")
+    } else if screen.line(1).starts_with("≥ 0 B") {
+      expect screen.notice() == "Nothing that could be read takes up space here."
+    } else {
+      expect screen.notice() == "Nothing takes up space here."
+    }
+  }
+
+  for i, at in rows {
+    if state.node(at).is_folder() {
+      inner = screen.rows()[i]
+      screen.press("l")
+      check_what_is_said(edit screen, inner)
+      screen.press("h")
+    }
+
+    screen.press("j")
+  }
+}
+
+test "only a folder that was read is called empty, and one that wasn't says so" (
+  now: [Item; 5],
+  older: [Item; 5]?,
+  is_filtered: Bool,
+) {
+  if older is some(items) { store().save(snapshot_of([], items).scan(today - 24h)) }
+  var screen = Screen.of(snapshot_of([], now).scan(today), (120, 16))
+  if is_filtered { screen.press(".log\r") }
+  check_what_is_said(edit screen, "")
+}
+
 // The tests from here on scan the fake disk's /home.
 fn home_folder() -> io.Folder { io.Folder.open_or_create("/home") }
 
