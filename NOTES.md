@@ -25,6 +25,7 @@
 13. After `u`, a file in the updated folder counts once, and never under a name that it's known to
     have lost.
 14. If nothing changes after a scan that was saved, a run that compares with it shows no growth.
+15. A folder that wasn't read is never called empty.
 
 ## Other rules that a user would notice
 - A size is space on the disk, as in `du`, so a sparse file counts for little, and a tiny one for a
@@ -95,6 +96,13 @@
   time couldn't see, the other end still shows as a loss or a gain.
 - Where `g` finds no increase in a folder that's marked `?`, it says "What could be compared here
   didn't grow."
+- A folder whose own row says "unreadable" says "This folder couldn't be read.", and one that was
+  left out says "This folder is on another disk, and wasn't scanned." That's its line for having no
+  rows, under any filter, and the answer of `u`, and of `g` where that finds no increase or no size.
+  In any other folder of `≥ 0 B`, `g` with no scan to compare with says "Nothing that could be read
+  takes up space here."
+- A folder that's gone, and that the saved scan didn't read, says "This folder is gone." where
+  another would be called empty.
 - A filter applies to both scans. It ignores case, and whether an accented letter is stored as one
   character or two. `.mp4` and `*.mp4` match the end of a name, and other text any part of it. A
   `*` is only special at the start. Typing `.` starts one without the `/`. It hides the rows that

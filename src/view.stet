@@ -229,10 +229,7 @@ fn RowLayout.new(state: Browser, columns: Size) -> RowLayout {
 
 fn listing(edit state: Browser, columns: Size) {
   rows = state.listing.rows.value[..]
-  if rows.is_empty() {
-    reason = if state.typed.is_empty() { "This folder is empty." } else { "No file here matches." }
-    return ui.label(reason, style: muted)
-  }
+  if rows.is_empty() { return ui.text(why_no_rows(state), style: muted) }
 
   // The rows are in order, and the last may be a large loss.
   largest = max(state.amount(rows[0]).abs(), state.amount(rows[rows.size - 1]).abs())
@@ -260,6 +257,14 @@ fn listing(edit state: Browser, columns: Size) {
   )
 
   state.select(selected)
+}
+
+fn why_no_rows(state: Browser) -> Str {
+  folder = state.node(state.folder())
+  if captions.why_unread(folder.now) is some(reason) { return reason }
+  if not state.typed.is_empty() { return "No file here matches." }
+  was_read = folder.now is not none or folder.before is some(:folder)
+  if was_read { "This folder is empty." } else { "This folder is gone." }
 }
 
 fn column_title(title: Str, width: Size, is_ranked_by: Bool) {

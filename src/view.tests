@@ -120,6 +120,20 @@ test "an empty folder says so" {
   expect screen.line(0) == "/home/empty" and screen.line(3) == "This folder is empty."
 }
 
+test "a folder that's gone isn't called empty if it was never read" {
+  save_scan(31, [each("a unreadable_folder", "a other_disk")])
+  var screen = Screen([])
+  screen.press("\r")
+  expect screen.line(0) == "/home/a" and screen.line(3) == "This folder is gone."
+}
+
+test "at 40 columns, why a folder has no rows is still said whole" {
+  var screen = Screen(["m other_disk"], (40, 12))
+  screen.press("\r")
+  expect "{screen.line(3)} {screen.line(4)}"
+    == "This folder is on another disk, and wasn't scanned."
+}
+
 test "every total above an unreadable folder is marked" {
   var screen = Screen(["a/locked unreadable_folder", "a/x 100", "b/y 50"])
   expect screen.line(1).starts_with("≥ 150 B incomplete")
