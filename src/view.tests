@@ -1127,6 +1127,19 @@ test "u marks a folder that became unreadable, and clears the marks once it's re
   expect screen.rows() == ["0 B 8.0 MiB a/", "0 B 1.0 MiB b/"]
 }
 
+test "u shows a folder above that can now only be listed as a scan would" {
+  var screen = three_files()
+  screen.press("\r")
+  file_details.chmod("/home/a", 0o444)
+  screen.press("u")
+  expect screen.line(0) == "/home/a/sub" and screen.notice() == "This folder couldn't be read."
+  screen.press("h")
+  expect screen.line(1).starts_with("≥ 0 B incomplete ? 0 B since")
+  expect screen.rows() == ["? 0 B ≥ 0 B sub/ unreadable", "? 0 B ≥ 0 B x unreadable"]
+  screen.press("h")
+  expect screen.line(1).starts_with("≥ 1.0 MiB incomplete ? 0 B since")
+}
+
 test "an unreadable folder isn't said to be empty, or up to date" {
   write_files(["a/x 5"])
   file_details.chmod("/home/a", 0)
