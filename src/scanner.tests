@@ -269,6 +269,32 @@ test "whatever became of a folder or one above it, an update shows it as a scan 
   expect lines_of(updated(older, "a/b/c", reach)) == outline(reach)
 }
 
+table Access   | mode: Int {
+  full         | 0o700
+  only_listed  | 0o400
+  only_entered | 0o100
+  locked       | 0
+}
+
+// Each folder on the way has a file and a folder on both sides of the next.
+test "whatever modes the folders on the way down are given, an update shows what a scan would" {
+  way: List<Str> = ["t/a", "t/a/m", "t/a/m/m"]
+  for folder in way {
+    for path in ["b", "c/x", "y", "z/x"] { write("{folder}/{path}", 512) }
+  }
+
+  older = survey_now()
+  if each(false, true) {
+    io.remove_tree("t/a/m/m")
+  } else {
+    file_details.chmod("t/a/m/m", each(Access.all).mode)
+  }
+
+  file_details.chmod("t/a/m", each(Access.all).mode)
+  file_details.chmod("t/a", each(Access.all).mode)
+  expect lines_of(updated(older, "a/m/m")) == outline()
+}
+
 test "an update below a folder that was unreadable leaves the rest of that one unread" {
   for path in ["a/b/c/x", "a/b/y", "a/d/x", "z"] { write("t/{path}", 512) }
   file_details.chmod("t/a", 0)
