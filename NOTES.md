@@ -76,9 +76,10 @@
   same length and modification time, has hard links, or is still at another of its old names.
   Otherwise it's another file. A file whose disk was renumbered during the run has no old names, so
   it can count in two places until both are updated.
-- If a folder above the open one has become unreadable, or has had another disk mounted on it, `u`
-  shows that folder as a scan would. The open folder stays open if the baseline has it. Otherwise
-  the nearest one above it that's still listed is opened.
+- If a folder above the open one has become unreadable, can now only be listed, or has had another
+  disk mounted on it, `u` shows that folder as a scan would. The open folder stays open if that
+  still lists it, or the baseline has it. Otherwise the nearest one above it that's still listed is
+  opened.
 - `u` below a folder that was unreadable or covered reads only the open folder. The one above keeps
   its mark until it's updated itself.
 - The update that `s` may start with is like any other. So it leaves a folder that's gone for the

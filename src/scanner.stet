@@ -151,8 +151,15 @@ fn Outline.add_names(edit self, depth: Size, folder: io.Folder) -> Bool {
 // Whether a call failed because its path no longer leads through folders, as a scan sees them.
 fn is_gone(failure: io.Error) -> Bool { failure.reason is :missing | :not_folder | :link }
 
-// Adds the folders on the way down by `names`, as far as they're still there, and lists none of
-// them. Returns the last that it added, or none if a scan wouldn't enter that one.
+// Such a folder denies a lookup of any name, even one that it doesn't have.
+fn bars_lookups(folder: io.Folder) -> Bool {
+  _ = file_details.metadata_in(folder, "any name") catch e { return e.reason is :denied }
+  false
+}
+
+// Adds the folders on the way down by `names`, as far as they're still there and can be looked up,
+// and lists none of them. Returns the last that it added, or none if a scan wouldn't enter that
+// one.
 fn Outline.descend(
   edit self,
   take top: io.Folder,
@@ -173,7 +180,7 @@ fn Outline.descend(
         Content.folder
       }
     } catch e {
-      if is_gone(e) { break }
+      if is_gone(e) or (e.reason is :denied and bars_lookups(folder)) { break }
       Content.unreadable_folder
     }
 

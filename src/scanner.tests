@@ -295,6 +295,15 @@ test "whatever modes the folders on the way down are given, an update shows what
   expect lines_of(updated(older, "a/m/m")) == outline()
 }
 
+// Another user's FUSE mount does this.
+test "a folder that itself denies its lookup doesn't make an update scan the one above" {
+  for path in ["a/x", "z"] { write("t/{path}", 512) }
+  older = survey_now()
+  write("t/z", 1024)
+  FileInfo.stat.answer_next(:failed(:denied))
+  expect lines_of(updated(older, "a")) == ["a unreadable_folder", "z 512"]
+}
+
 test "an update below a folder that was unreadable leaves the rest of that one unread" {
   for path in ["a/b/c/x", "a/b/y", "a/d/x", "z"] { write("t/{path}", 512) }
   file_details.chmod("t/a", 0)
