@@ -281,6 +281,20 @@ test "Esc ends the typing too" {
   expect screen.rows().size == 3 and screen.selection() == "photos/"
 }
 
+test "a narrow screen shows the filter, while it's typed and once it's kept" {
+  var screen = Screen(home, (each(40, 46, 50), 12))
+  screen.press("/node_modules")
+  expect screen.frame.text().contains("node_modules")
+  screen.press("\r")
+  expect screen.frame.text().contains("node_modules")
+}
+
+test "it shows the end of a long filter that's being typed" {
+  var screen = Screen(home, (40, 12))
+  screen.press("/abcdefghijklmnopqrstuvwxyz")
+  expect screen.frame.text().contains("ghijklmnopqrstuvwxyz")
+}
+
 test "a filter doesn't hide a folder that may hold matches" {
   var screen = Screen(["a/locked unreadable_folder", "b/x 1"])
   screen.press(".mp4")
