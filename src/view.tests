@@ -674,6 +674,46 @@ test "a row keeps its figures and its name's start from 40 columns, and its rema
   }
 }
 
+table Keystroke | keys: Str {
+  letter        | "Q"
+  word          | "0123456"
+  wide          | "写"
+  wide_word     | "真写真写"
+  backspace     | "\x7f"
+  backspaces    | "\x7f\x7f\x7f\x7f\x7f"
+}
+
+fn last_twenty_columns(text: Str) -> Text {
+  var end = ""
+  for letter in text.char_list().reversed() {
+    if tui.display_width(end) < 20 { end = "{letter}{end}" }
+  }
+
+  end
+}
+
+test "from 40 columns, a filter shows its last 20 as it's typed, and once kept if that's all of it" (
+  strokes: [(Keystroke, u8?)],
+  extra: u8,
+) {
+  var screen = Screen(home, (40 + extra % 50, 12))
+  screen.press("/")
+  for (stroke, resized) in strokes.first_items(16) {
+    screen.press(stroke.keys)
+    if resized is some(more) {
+      screen.session.resize((40 + more % 50, 12))
+      screen.press("")
+    }
+
+    expect screen.frame.text().contains(last_twenty_columns(screen.state.browser.typed))
+  }
+
+  screen.press("\r")
+  typed = screen.state.browser.typed
+  expect screen.state.mode is :browsing
+  expect tui.display_width(typed) > 20 or screen.frame.text().contains(typed)
+}
+
 // Compares two scans on a screen that's wide enough to say how much moved.
 fn comparing(before: [Str], now: [Str], columns: Int = 120) -> Screen {
   save_scan(31, before)
