@@ -115,6 +115,8 @@
 - From 40 columns up, every row shows its figures, its marks and at least the first ten columns of
   its name. From 80 up, it also shows its remarks whole, and a long name is shortened with `…` to
   make room. The bars narrow or go where that needs it, for all of the folder's rows alike.
+- From 40 columns up, a filter of up to 20 columns shows whole, both while it's typed and once it's
+  kept. A longer one shows at least its last 20 while it's typed. The words around it shorten or go.
 - A tab or another control character in a row's name is shown as `?`.
 - Rows that tie are in the byte order of their names.
 - The descent starts from the open folder. If it ends at a file, that file is selected. With no scan

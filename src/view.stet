@@ -25,6 +25,9 @@ const min_columns_for_remarks = 80
 // On a narrower screen, a remark on moves doesn't say how much moved.
 const min_columns_for_amounts = 100
 
+// Enough for the last 20 columns of a filter, a wide character across their start, and the cursor.
+const min_input_width = 22
+
 // This runs again after every key, so it changes the state only inside a handler.
 pub fn show(edit session: App) {
   // A notice lasts until the next key.
@@ -81,8 +84,10 @@ fn filter_line(edit session: App) {
   is_typing = session.mode is :filtering
   if not is_typing and session.browser.typed.is_empty() { return }
 
-  ui.row(gap: 1, () => {
-    ui.label("Only files matching:", style: Style { color: :magenta, bold: true })
+  ui.with_size(height: :fixed(1), (columns, _) => ui.row(gap: 1, () => {
+    needed = if is_typing { min_input_width } else { tui.display_width(session.browser.typed) }
+    (title, hint) = filter_words(is_typing, columns - needed)
+    ui.label(title, style: Style { color: :magenta, bold: true }, width: :fixed(title.size))
     if is_typing {
       var typed = copy session.browser.typed
       is_done =
@@ -93,13 +98,23 @@ fn filter_line(edit session: App) {
       ui.label(session.browser.typed)
     }
 
-    ui.label(if is_typing { "Enter keeps, Esc clears" } else { "(Esc clears)" }, style: muted)
-  })
+    if hint is some(text) { ui.label(text, style: muted) }
+  }))
 
   if ui.is_pressed(:escape) {
     session.browser.set_filter("")
     session.mode = :browsing
   }
+}
+
+// The words before and after a filter, which shorten or go to fit in `room`. Each needs a gap.
+fn filter_words(is_typing: Bool, room: Int) -> (Str, Str?) {
+  hint: Str = if is_typing { "Enter keeps, Esc clears" } else { "(Esc clears)" }
+  for title in ["Only files matching:", "Filter:"] {
+    if title.size + 1 + hint.size + 1 <= room { return (title, hint) }
+  }
+
+  ("Filter:", none)
 }
 
 fn baseline_dialog(edit session: App) {
