@@ -26,7 +26,7 @@ pub fn Driver.start() -> Driver {
 }
 
 // The screen's text, with one space between its words.
-fn Driver.text(self) -> Text { @screen.frame(0).text().words().list().join(" ") }
+pub fn Driver.text(self) -> Text { @screen.frame(0).text().words().list().join(" ") }
 
 // Types the keys, and waits for the screen to show the text.
 pub fn Driver.press(edit self, keys: Str, expected: Str) {

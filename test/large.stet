@@ -43,5 +43,13 @@ fn main() {
   third.press("", "broad/ new")
   third.press("jm", "/work/wide/0 ")
   third.press("m", "/work/broad/0 ")
+
+  // Every old name is looked up, and is gone.
+  io.rename("work/broad", "work/deep/broad")
+  third.press("hh/deep\r\r", "/work/deep ")
+  third.press("u", "broad/ new")
+  third.press("h/\x15.dat\r", "wide/ gone")
+  if third.text().contains("broad/") { panic("a lost name is still listed") }
+  third.press("s", "This scan is saved")
   third.quit()
 }

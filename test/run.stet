@@ -79,7 +79,27 @@ fn main() {
   file_details.make_hard_link("work/b.log", "work/videos/b.log")
   io.open_to_write("work/b.log").resize(4096)
   fifth.press("uh", "/work {shown(film + space("work/b.log") + rest)}")
-  io.remove_tree("work")
-  fifth.press("u", "Can't update:")
   fifth.quit()
+
+  // A file that's moved in and written counts once, and s also finds where another was moved to.
+  var sixth = Driver.start()
+  sixth.press("", " since ")
+  sixth.press("rk\r", "/work/videos ")
+  io.remove("work/videos/b.log")
+  io.rename("work/b.log", "work/videos/c.log")
+  io.append_lines("work/videos/c.log", "One more line.\n".repeat(1000))
+  io.rename("work/videos/one.mp4", "work/var/one.mp4")
+  io.remove("work/var/log/c.txt")
+  total = film + space("work/videos/c.log") + rest
+  sixth.press("u", "c.log new")
+  sixth.press("h", "/work {shown(total)}")
+  sixth.press("s", "This scan is saved")
+  sixth.quit()
+
+  var seventh = Driver.start()
+  seventh.press("", "/work {shown(total)} 0 B since")
+  seventh.press("g", "This folder didn't grow.")
+  io.remove_tree("work")
+  seventh.press("u", "Can't update:")
+  seventh.quit()
 }
