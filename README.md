@@ -42,8 +42,8 @@ from 100 columns up.
 `u` doesn't scan the rest of the tree, so a change there waits until a folder that holds it is
 updated. Until then, a file that was moved out of the folder shows as a loss. But a file that `u`
 finds counts once, with the size that was just found, and any of its old names that no longer leads
-to it is gone. Every total is worked out again, which takes about a second for a million files.
-Keys, including Ctrl-C, wait until the update ends.
+to it is gone. Looking up a million such names takes a few seconds. Every total is worked out again,
+which takes about a second for a million files. Keys, including Ctrl-C, wait until the update ends.
 
 That has a limit: an old name stays if it can't be looked up, as in a folder that's now unreadable.
 A file that was moved in from there then shows as a hard link, or may count twice if it was also
@@ -118,8 +118,8 @@ The list of rows, whatever keys have been pressed:
   holds bytes.
 - The rows are ranked by size or by growth, with the largest first, and ties in the order of their
   names.
-- An update keeps the baseline, the filter and the kind of ranking, and saves nothing. It leaves
-  open the same folder or one above it, and never one that the updated scan shows as gone.
+- An update keeps the baseline, the filter and the kind of ranking. It leaves open the same folder
+  or one above it, and never one that the updated scan shows as gone. `u` saves nothing.
 - A new scan of the top replaces all of this run's earlier one. That `u` at the top then shows what
   a fresh run would is only tested.
 - Following a move takes the file that NOTES.md gives for `m`, and selects it where the other scan
@@ -127,8 +127,9 @@ The list of rows, whatever keys have been pressed:
   With no such file, nothing changes.
 
 Saving:
-- A scan is only saved if all of it is from one scan of the top, and saving such a scan doesn't scan
-  again. That the next run then shows no growth, if nothing changed, is only tested.
+- `s` never saves a scan that's pieced together from an update below the top, and doesn't scan again
+  to save any other. That it saves what's shown, and that the next run then shows no growth if
+  nothing changed, is only tested.
 - The bytes that are saved for a scan decode to that same scan.
 - The program changes the disk only by making folders and adding new files, so it never overwrites
   or removes one.
@@ -137,8 +138,8 @@ Saving:
 Reading the disk, which includes recognizing hard links and unreadable folders, and noting each
 file's inode number, length and time. Which names a filter matches, and that an empty one matches
 them all. Choosing the scan to compare with, refusing a damaged one, reading one that an earlier
-release saved and saying so, and saving through a power cut or a full disk. What each key does, and
-how the figures, bars, marks and remarks are drawn.
+release saved and saying so, and saving through a power cut or a full disk. What each key does, how
+the figures, bars, marks, remarks and filter are drawn, and what's said in a folder that wasn't read.
 
 For `u`: which folder is scanned, that no other is listed, putting what's found in its place, telling
 which files outside it are the same ones and which of their names are gone, and which folder and row
