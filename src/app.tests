@@ -1,4 +1,5 @@
 import system { FakeDisk }
+import ./fake_disk { damage_saved_scans }
 import ./samples { sample_scan, survey_of }
 
 with Fs, Disk, FileInfo, FileControl = FakeDisk.new()
@@ -12,10 +13,6 @@ fn start_at(local: Str) -> App {
   tokyo = zone.parse_posix("JST-9") else panic("it isn't a zone")
   source = Source { path: "/home", root: "/home", reach: :one_disk }
   App.start(source, survey_of(sample_scan(at(local), ["x 1"])), home(), Frozen.of(tokyo))
-}
-
-fn damage_every_file() {
-  for path in Fs.files.keys() { Fs.files[path] = [0] }
 }
 
 // Saves a scan, and cuts its file short if it's to be damaged.
@@ -75,7 +72,7 @@ test "on a full disk it still compares, and can save once there's room" {
 
 test "a damaged scan is reported, whether or not today's can be saved" {
   _ = start_at("2026-12-06T12:00")
-  damage_every_file()
+  damage_saved_scans()
   is_full = each(false, true)
   if is_full { Fs.free_bytes = 0 }
   app = start_at("2027-01-06T10:00")

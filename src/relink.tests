@@ -2,9 +2,9 @@
 import file_details
 import io
 import system { FakeDisk }
+import ./fake_disk { survey_now, updated, write }
 import ./filter { Filter }
 import ./samples { sample_scan, survey_of }
-import ./scanner
 import ./survey { Patch }
 import ./tally { Tally }
 import ./tree { Tree }
@@ -13,21 +13,6 @@ with Fs, Disk, FileInfo, FileControl = FakeDisk.new()
 
 fn make_folders() {
   for name in ["a", "b", "c"] { io.make_folders("t/{name}") }
-}
-
-// The file keeps its inode, if it exists.
-fn write(path: Path, size: Size) {
-  file = io.open_to_write(path)
-  file.resize(0)
-  file.write_at(0, List.filled(size, u8(1)))
-}
-
-fn survey_now() -> Survey {
-  scanner.scan_folder("t", :one_disk, _ => {})
-}
-
-fn updated(older: Survey, folder: Str) -> Survey {
-  scanner.Source("t", :one_disk).update(older, [copy folder.bytes], _ => {})
 }
 
 // The size of each of the top's entries.
@@ -180,7 +165,7 @@ test "after a linked file is written, updating any folder that has it gives the 
   for round, (from, to, written) in rounds.first_items(8) {
     act(:link(from, to), edit current)
     if not io.exists(written.path()) { continue }
-    write(written.path(), 512 * (20 - round))
+    write("{written.path()}", 512 * (20 - round))
     act(:update(written.folder), edit current)
     expect sizes(current, first.scan.entries).sum() == sizes(survey_now()).sum()
   }
@@ -211,7 +196,7 @@ test "a file that an update finds counts once, and loses just the names that it'
   var current = three_files()
   for i, round in rounds.first_items(10) {
     for action in round.actions.filter_map(action => action) { act(action, edit current) }
-    if round.written is some(slot) { write(slot.path(), 512 * (20 - i)) }
+    if round.written is some(slot) { write("{slot.path()}", 512 * (20 - i)) }
 
     older = sightings(current)
     on_disk = sightings(survey_now())

@@ -1,18 +1,15 @@
 import sim
 import system { FakeDisk, FileTime }
 import unix
+import ./fake_disk { survey_now, updated, write }
 import ./filter { Filter }
 import ./tally { Tally }
 import ./tree { Tree }
 
 with Fs, Disk, FileInfo, FileControl = FakeDisk.new()
 
-fn write(path: Str, size: Size) { Fs.files[path] = List.filled(size, u8(1)) }
-
 // Scans the folder t, and returns a line for each entry below it.
-fn outline(reach: Reach = :one_disk) -> List<Text> {
-  lines_of(scan_folder("t", reach, _ => {}))
-}
+fn outline(reach: Reach = :one_disk) -> List<Text> { lines_of(survey_now(reach)) }
 
 fn lines_of(found: Survey) -> List<Text> {
   found.scan.entries[1..].map(entry => {
@@ -33,8 +30,7 @@ test "a symbolic link isn't followed" {
   write("t/a", 512)
   write("elsewhere/large", 100_000)
   file_details.make_symlink("../elsewhere", "t/link")
-  [_, _, link] =
-    scan_folder("t", :one_disk, _ => {}).scan.entries else panic("it isn't two entries")
+  [_, _, link] = survey_now().scan.entries else panic("it isn't two entries")
   expect link.content is :file(file) and file.bytes <= 512
 }
 
@@ -42,7 +38,7 @@ test "hard links share an inode, and other files have none" {
   for name in ["a", "c", "e"] { write("t/{name}", 512) }
   file_details.make_hard_link("t/a", "t/b")
   file_details.make_hard_link("t/c", "t/d")
-  entries = scan_folder("t", :one_disk, _ => {}).scan.entries[1..]
+  entries = survey_now().scan.entries[1..]
   inodes = entries.map(entry => if entry.content is :file(file) { file.inode } else { none })
   [some(a), some(b), some(c), some(d), none] = inodes else panic("the wrong files have inodes")
   expect a == b and c == d and a != c
@@ -50,7 +46,7 @@ test "hard links share an inode, and other files have none" {
 
 // The stamp of the only file in t.
 fn only_stamp() -> Stamp {
-  scanned = scan_folder("t", :one_disk, _ => {}).scan
+  scanned = survey_now().scan
   [stamp] = scanned.entries.filter_map(entry => entry.stamp) else panic("it isn't one stamp")
   expect scanned.has_stamps
   stamp
@@ -222,14 +218,6 @@ test "however names come and go during the scan, each file that it saw counts on
 
   sizes = entries.filter_map(entry => if entry.content is :file(file) { file.bytes } else { none })
   expect total_of(entries) == Set.of(sizes).keys().sum()
-}
-
-fn survey_now() -> Survey {
-  scan_folder("t", :one_disk, _ => {})
-}
-
-fn updated(older: Survey, folder: Str, reach: Reach = :one_disk) -> Survey {
-  Source("t", reach).update(older, folder.split('/').map(name => copy name.bytes), _ => {})
 }
 
 test "an update scans one folder, and lists no other" {

@@ -4,6 +4,7 @@ import io
 import system { FakeDisk }
 import tasks
 import zone { Zone }
+import ./fake_disk { damage_saved_scans, write }
 import ./history { History }
 import ./samples { FileItem, Item, Layout, Stamps, entries_of, sample_scan, snapshot_of }
 import ./scan { Content, File, Inode, Scan, Stamp }
@@ -352,7 +353,7 @@ test "a scan that can't be loaded leaves the baseline as it was" {
 
 test "choosing a damaged scan reports it, and tries no other" {
   save_scan(2, home)
-  for path in Fs.files.keys() { Fs.files[path] = [0] }
+  damage_saved_scans()
   for days_ago in [1, 3] { save_scan(days_ago, last_month) }
   var screen = Screen(home)
   screen.press("cj\r")
@@ -949,7 +950,7 @@ test "c says so when it chooses such a scan, even one with no files, but not whe
   expect screen.notice() == "Nothing moved in or out here."
 
   screen.press("cj\r")
-  for path in Fs.files.keys() { Fs.files[path] = [0] }
+  damage_saved_scans()
   screen.press("ck\r")
   expect screen.notice() == "Can't load the scan of 2026-12-06 12:00: its file is damaged."
 }
@@ -1017,15 +1018,13 @@ test "only a folder that was read is called empty, and one that wasn't says so" 
 }
 
 // The tests from here on scan the fake disk's /home.
-fn home_folder() -> io.Folder { io.Folder.open_or_create("/home") }
 
 // Each line is a path and a size in MiB.
 fn write_files(lines: [Str]) {
   for line in lines {
     (path, some(digits)) = line.cut(' ') else panic("it has no size")
     mebibytes = digits.to_int() else panic("it isn't a size")
-    if path.cut_last('/') is (folder, some(_)) { home_folder().make_folders(folder) }
-    home_folder().save(path, List.filled(mebibytes << 20, u8(1)), durable: false)
+    write("/home/{path}", mebibytes << 20)
   }
 }
 
@@ -1379,10 +1378,7 @@ table Command | keys: Str {
 }
 
 fn after_rounds(rounds: [(Chore, Command)]) -> Screen {
-  for i, folder in ["a", "a.log"] {
-    home_folder().make_folders(folder)
-    home_folder().save("{folder}/a", List.filled(1024 << i, u8(1)))
-  }
+  for i, folder in ["a", "a.log"] { write("/home/{folder}/a", 1024 << i) }
 
   _ = new_run()
   var screen = new_run()
