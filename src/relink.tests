@@ -2,6 +2,7 @@
 import file_details
 import io
 import system { FakeDisk }
+import ./chores { Folder, NameChange, Slot, change_name }
 import ./fake_disk { survey_now, updated, write }
 import ./filter { Filter }
 import ./samples { sample_scan, survey_of }
@@ -116,27 +117,15 @@ test "an update is refused if the sizes would overflow" {
   expect older.patched(Patch { depth: 1, found: on_device(1, ["a/x 1"]) }, (_, _) => false) is none
 }
 
-type Folder = a | b | c
-data Slot { folder: Folder, is_second: Bool }
+data Step { change: NameChange, then_update: Folder? }
 
-fn Slot.path(self) -> Path { "t/{@folder.name}/{Int(@is_second)}" }
-
-type Action = link(Slot, Slot) | rename(Slot, Slot) | remove(Slot) | update(Folder)
-
-// It does nothing if a name is missing, or is in the way.
-fn act(action: Action, edit current: Survey) {
-  match action {
-    :link(from, to) => file_details.make_hard_link(from.path(), to.path())
-    :rename(from, to) => io.rename(from.path(), to.path())
-    :remove(slot) => io.remove(slot.path())
-    :update(folder) => current = updated(current, folder.name)
-  } catch io.Error { reason: :missing | :exists, .. } {}
+fn take_step(step: Step, edit current: Survey) {
+  change_name(step.change)
+  if step.then_update is some(folder) { current = updated(current, folder.name) }
 }
 
-// Each file has a size of its own, so the sizes tell which files a scan has.
 fn three_files() -> Survey {
-  make_folders()
-  for i, folder in Folder.all { write("t/{folder.name}/0", 512 << i) }
+  chores.fill_first_slots()
   survey_now()
 }
 
@@ -145,15 +134,15 @@ fn counts_each_once(current: Survey) -> Bool {
   sizes(current).sum() == Set.of(lengths).keys().sum()
 }
 
-test "however names come and go between updates, each file counts once" (actions: [Action]) {
+test "however names come and go between updates, each file counts once" (steps: [Step]) {
   first = three_files()
   var current = copy first
-  for action in actions.first_items(20) {
-    act(action, edit current)
+  for step in steps.first_items(20) {
+    take_step(step, edit current)
     expect counts_each_once(current)
   }
 
-  for folder in Folder.all { act(:update(folder), edit current) }
+  for folder in Folder.all { current = updated(current, folder.name) }
   expect sizes(current, first.scan.entries) == sizes(survey_now(), first.scan.entries)
 }
 
@@ -163,10 +152,10 @@ test "after a linked file is written, updating any folder that has it gives the 
   first = three_files()
   var current = copy first
   for round, (from, to, written) in rounds.first_items(8) {
-    act(:link(from, to), edit current)
+    change_name(:link(from, to))
     if not io.exists(written.path()) { continue }
     write("{written.path()}", 512 * (20 - round))
-    act(:update(written.folder), edit current)
+    current = updated(current, written.folder.name)
     expect sizes(current, first.scan.entries).sum() == sizes(survey_now()).sum()
   }
 }
@@ -188,14 +177,14 @@ fn sightings(current: Survey) -> Map<List<Text>, Sighting> {
 }
 
 // `locked` can't be looked into while `folder` is updated.
-data Round { actions: [Action?; 3], written: Slot?, folder: Folder, locked: Folder? }
+data Round { steps: [Step?; 3], written: Slot?, folder: Folder, locked: Folder? }
 
 test "a file that an update finds counts once, and loses just the names that it's known to have lost" (
   rounds: [Round],
 ) {
   var current = three_files()
   for i, round in rounds.first_items(10) {
-    for action in round.actions.filter_map(action => action) { act(action, edit current) }
+    for step in round.steps.filter_map(step => step) { take_step(step, edit current) }
     if round.written is some(slot) { write("{slot.path()}", 512 * (20 - i)) }
 
     older = sightings(current)

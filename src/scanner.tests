@@ -1,6 +1,7 @@
 import sim
 import system { FakeDisk, FileTime }
 import unix
+import ./chores { NameChange, change_name }
 import ./fake_disk { survey_now, updated, write }
 import ./filter { Filter }
 import ./tally { Tally }
@@ -185,34 +186,16 @@ test "a new file that gets a removed one's inode during the scan is another file
   expect total_of(partial.entries) == 1024
 }
 
-// There are three folders, with room for two files in each.
-type Slot = Int where 0 <= it < 6
-
-fn path_in(slot: Slot) -> Path { "t/{slot / 2}/{slot % 2}" }
-
-// What another program can do while the scan is between two entries.
-type Meddling = link(Slot, Slot) | rename(Slot, Slot) | remove(Slot)
-
-// It does nothing if a name is missing, or is in the way.
-fn meddle(meddling: Meddling) {
-  match meddling {
-    :link(from, to) => file_details.make_hard_link(path_in(from), path_in(to))
-    :rename(from, to) => io.rename(path_in(from), path_in(to))
-    :remove(slot) => io.remove(path_in(slot))
-  } catch io.Error { reason: :missing | :exists, .. } {}
-}
-
-// Each file has a size of its own, so the sizes tell which files the scan saw.
 test "however names come and go during the scan, each file that it saw counts once" (
-  earlier: [Meddling],
-  during: [Meddling?],
+  earlier: [NameChange],
+  during: [NameChange?],
 ) {
-  for folder in 0..3 { write("t/{folder}/0", 512 << folder) }
-  for meddling in earlier.first_items(4) { meddle(meddling) }
+  chores.fill_first_slots()
+  for change in earlier.first_items(4) { change_name(change) }
 
   var turn = 0
   entries = scan_folder("t", :one_disk, _ => {
-    if during.get(turn) is some(some(meddling)) { meddle(meddling) }
+    if during.get(turn) is some(some(change)) { change_name(change) }
     turn += 1
   }).scan.entries
 

@@ -4,6 +4,7 @@ import io
 import system { FakeDisk }
 import tasks
 import zone { Zone }
+import ./chores { Chore, Place }
 import ./fake_disk { damage_saved_scans, write }
 import ./history { History }
 import ./samples { FileItem, Item, Layout, Stamps, entries_of, sample_scan, snapshot_of }
@@ -1340,35 +1341,6 @@ test "u keeps the baseline even if the cleanup deleted its file" {
   expect screen.line(1).starts_with("3.0 MiB -5.0 MiB since")
 }
 
-data Place { outer: samples.Name?, name: samples.Name }
-
-fn Place.path(self) -> Path {
-  if @outer is some(outer) { "/home/{outer.text}/{@name.text}" } else { "/home/{@name.text}" }
-}
-
-// What can be done in another window.
-type Chore =
-  | append(Place)
-  | make_folder(Place)
-  | link(Place, Place)
-  | rename(Place, Place)
-  | remove(Place)
-  | lock(Place)
-  | unlock(Place)
-
-// It does nothing if the disk refuses.
-fn Chore.perform(self) {
-  match self {
-    :append(place) => io.open_to_write(place.path()).add(List.filled(512, u8(1)))
-    :make_folder(place) => io.make_folders(place.path())
-    :link(from, to) => file_details.make_hard_link(from.path(), to.path())
-    :rename(from, to) => io.rename(from.path(), to.path())
-    :remove(place) => io.remove_tree(place.path())
-    :lock(place) => file_details.chmod(place.path(), 0)
-    :unlock(place) => file_details.chmod(place.path(), 0o700)
-  } catch io.Error { .. } {}
-}
-
 table Command | keys: Str {
   next        | "j"
   open        | "l"
@@ -1377,13 +1349,13 @@ table Command | keys: Str {
   update_row  | "lu"
 }
 
-fn after_rounds(rounds: [(Chore, Command)]) -> Screen {
+fn after_rounds(rounds: [(Chore<Place>, Command)]) -> Screen {
   for i, folder in ["a", "a.log"] { write("/home/{folder}/a", 1024 << i) }
 
   _ = new_run()
   var screen = new_run()
   for (chore, command) in rounds.first_items(12) {
-    chore.perform()
+    chores.perform(chore)
     screen.press(command.keys)
   }
 
@@ -1391,7 +1363,7 @@ fn after_rounds(rounds: [(Chore, Command)]) -> Screen {
 }
 
 test "after u at the top, every folder looks as it would in a fresh run" (
-  rounds: [(Chore, Command)],
+  rounds: [(Chore<Place>, Command)],
 ) {
   var screen = after_rounds(rounds)
   screen.press("{"h".repeat(12)}u")
@@ -1405,7 +1377,7 @@ test "after u at the top, every folder looks as it would in a fresh run" (
 }
 
 test "whatever was updated, a run shows no growth if nothing changed after the scan that s saved" (
-  rounds: [(Chore, Command)],
+  rounds: [(Chore<Place>, Command)],
 ) {
   var screen = after_rounds(rounds)
   screen.press(each("us", "lus", "hus"))
