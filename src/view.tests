@@ -3,95 +3,17 @@ import file_details
 import io
 import system { FakeDisk }
 import tasks
-import zone { Zone }
+import extra/tui
 import ./chores { Chore, Place }
 import ./fake_disk { damage_saved_scans, write }
-import ./history { History }
 import ./samples { FileItem, Item, Layout, Stamps, entries_of, sample_scan, snapshot_of }
 import ./scan { Content, File, Inode, Scan, Stamp }
-import ./scanner { Source }
-import ./survey { Survey }
+import ./scanner
 import ./tree
+import ./view_tests/screen { Screen, down, escape, left, right, store, today, up }
+import ./view_tests/made_up/scans { comparing, home, last_month, save_scan, since, tidied, untidy }
 
 with Fs, Disk, FileInfo, FileControl = FakeDisk.new()
-
-const today = Moment.from_seconds(1_799_236_800)  // noon on 2027-01-06
-
-const up = "\x1b[A"
-const down = "\x1b[B"
-const right = "\x1b[C"
-const left = "\x1b[D"
-const escape = "\x1b"
-
-const home: List<Str> = [
-  "notes.txt 100",
-  "photos/cat.jpg 200",
-  "videos/raw/one.mp4 500",
-  "videos/raw/notes.txt 20",
-  "videos/two.mp4 280",
-]
-
-const last_month: List<Str> = [
-  "notes.txt 100",
-  "old/cat.jpg 100",
-  "videos/raw/one.mp4 470",
-  "videos/two.mp4 280",
-]
-
-fn store() -> History { History("store", "/home", :one_disk) }
-
-fn save_scan(days_ago: Int, lines: [Str]) {
-  store().save(sample_scan(today - 24h * days_ago, lines))
-}
-
-type Screen { state: App, session: ui.Session, frame: tui.Frame = tui.Frame.new((0, 0)) }
-
-fn Screen.new(lines: [Str], size: (Int, Int) = (80, 12)) -> Screen {
-  Screen.of(sample_scan(today, lines), size)
-}
-
-fn Screen.of(scanned: Scan, size: (Int, Int)) -> Screen {
-  Screen.start(samples.survey_of(scanned), size)
-}
-
-fn Screen.start(found: Survey, size: (Int, Int)) -> Screen {
-  source = Source { path: "/home", root: "/home", reach: :one_disk }
-  state = App.start(source, found, store(), Frozen.of(Zone.new_utc()))
-  var screen = Screen { state, session: ui.Session.new(size, theme) }
-  screen.press("")
-  screen
-}
-
-fn Screen.press(edit self, typed: Str) {
-  @session.send_keys(typed)
-  edit state = @state
-  @frame = @session.render((edit provider) => with ui.View = edit provider { show(edit state) })
-}
-
-fn Screen.compare_with(edit self, lines: [Str]) {
-  @state.browser.compare_with(sample_scan(today - 24h, lines))
-  @press("")
-}
-
-// A line of the screen, with one space between its words.
-fn Screen.line(self, row: Int) -> Text { @frame.text().lines()[row].words().list().join(" ") }
-
-fn Screen.rows(self) -> List<Text> {
-  List.filled_by(@state.browser.listing.rows.value.size, row => @line(4 + row))
-}
-
-// The row on which the list of keys starts. It ends the screen, and may take several.
-fn Screen.keys_row(self) -> Size {
-  @frame.text().lines().find_where(line => line.starts_with("g find")) else panic("it has no keys")
-}
-
-fn Screen.keys(self) -> Text {
-  @frame.text().lines()[@keys_row()..].join(" ").words().list().join(" ")
-}
-
-fn Screen.notice(self) -> Text { @line(@keys_row() - 1) }
-
-fn Screen.selection(self) -> Text { ui.highlighted_text(@frame).trim() }
 
 test "a level is listed by size, with bars in proportion" {
   screen = Screen(home)
@@ -715,42 +637,6 @@ test "from 40 columns, a filter shows its last 20 as it's typed, and once kept i
   expect screen.state.mode is :browsing
   expect tui.display_width(typed) > 20 or screen.frame.text().contains(typed)
 }
-
-// Compares two scans on a screen that's wide enough to say how much moved.
-fn comparing(before: [Str], now: [Str], columns: Int = 120) -> Screen {
-  save_scan(31, before)
-  Screen(now, (columns, 12))
-}
-
-fn Screen.rows_without_bars(self) -> List<Text> {
-  @rows()
-    .map(row => row.words().filter(word => not "█▏▎▍▌▋▊▉░".contains(word.first_bytes(3))).join(" "))
-}
-
-const since = "since 2026-12-06 12:00 (31 days ago)"
-
-const untidy: List<Str> = [
-  "photos/1.jpg 10M #1",
-  "photos/2.jpg 10M #2",
-  "photos/3.jpg 10M #3",
-  "photos/4.jpg 10M #4",
-  "photos/5.jpg 10M #5",
-  "Downloads/film.mkv 40M #6",
-  "Videos/old.mkv 5M #7",
-  "var/log/app.log 1M #8",
-]
-
-const tidied: List<Str> = [
-  "pictures/1.jpg 10M #1",
-  "pictures/2.jpg 10M #2",
-  "pictures/3.jpg 10M #3",
-  "pictures/4.jpg 10M #4",
-  "pictures/5.jpg 10M #5",
-  "Downloads folder",
-  "Videos/film.mkv 40M #6",
-  "Videos/old.mkv 5M #7",
-  "var/log/app.log 31M #8@1",
-]
 
 test "tidying up doesn't hide real growth" {
   var screen = comparing(untidy, tidied, each(100, 120))
