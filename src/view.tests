@@ -2,16 +2,14 @@
 import file_details
 import io
 import system { FakeDisk }
-import tasks
 import extra/tui
 import ./chores { Chore, Place }
-import ./fake_disk { damage_saved_scans, write }
+import ./fake_disk { damage_saved_scans }
 import ./samples { FileItem, Item, Layout, Stamps, entries_of, sample_scan, snapshot_of }
 import ./scan { Content, File, Inode, Scan, Stamp }
-import ./scanner
-import ./tree
 import ./view_tests/screen { Screen, down, escape, left, right, store, today, up }
 import ./view_tests/made_up/scans { comparing, home, last_month, save_scan, since, tidied, untidy }
+import ./view_tests/on_disk/runs { Command, after_rounds, new_run, three_files, write_files }
 
 with Fs, Disk, FileInfo, FileControl = FakeDisk.new()
 
@@ -904,24 +902,6 @@ test "only a folder that was read is called empty, and one that wasn't says so" 
   check_what_is_said(edit screen, "")
 }
 
-// The tests from here on scan the fake disk's /home.
-
-// Each line is a path and a size in MiB.
-fn write_files(lines: [Str]) {
-  for line in lines {
-    (path, some(digits)) = line.cut(' ') else panic("it has no size")
-    mebibytes = digits.to_int() else panic("it isn't a size")
-    write("/home/{path}", mebibytes << 20)
-  }
-}
-
-// A minute passes before its first key.
-fn new_run() -> Screen {
-  screen = Screen.start(scanner.scan_folder("/home", :one_disk, _ => {}), (120, 12))
-  _ = tasks.sleep(1m)
-  screen
-}
-
 fn after_cleaning_logs() -> Screen {
   write_files(["var/log/app.log 1", "var/db/data 10", "home/a.txt 2"])
   _ = new_run()
@@ -955,15 +935,6 @@ test "a change elsewhere waits until a folder that holds it is updated" {
   expect screen.line(1).starts_with("36.0 MiB +23.0 MiB since")
   expect screen.rows_without_bars() == ["+20.0 MiB 22.0 MiB home/", "+3.0 MiB 14.0 MiB var/"]
   expect screen.selection() == "var/"
-}
-
-// The folder a is open.
-fn three_files(has_baseline: Bool = true) -> Screen {
-  write_files(["a/x 5", "a/sub/y 3", "b/z 1"])
-  if has_baseline { _ = new_run() }
-  var screen = new_run()
-  screen.press("\r")
-  screen
 }
 
 test "u tells a move from a loss" {
@@ -1127,125 +1098,12 @@ test "u keeps the filter, and is only a letter while one is being typed" {
   expect screen.state.browser.typed == "u" and screen.line(3) == "No file here matches."
 }
 
-test "after u, s saves a second scan with the latest update's date, and c offers the first" {
-  var screen = three_files(has_baseline: false)
-  first = store().list()
-  io.remove("/home/a/x")
-  var pressed = Clock.now()
-  expect screen.keys().contains("u update") and not screen.keys().contains("save")
-  is_at_top = each(true, false)
-  screen.press(if is_at_top { "hul" } else { "u" })
-  expect screen.line(1) == "3.0 MiB" and store().list() == first and first.size == 1
-  _ = tasks.sleep(1h)
-  if not is_at_top { pressed = Clock.now() }
-  screen.press("sc")
-  expect store().list() is [second, _] and pressed <= second < pressed + 1m
-  expect screen.state.mode is :choosing(choice) and choice.times == first
-  screen.press("\r")
-  expect screen.line(0) == "/home/a" and screen.line(1).starts_with("3.0 MiB -5.0 MiB since")
-}
-
-// The folder a is open and updated, with sub/ selected.
-fn after_moving_out() -> Screen {
-  var screen = three_files()
-  io.rename("/home/a/x", "/home/b/x")
-  screen.press("u")
-  expect screen.selection() == "sub/"
-  expect screen.state.browser.totals.bytes(tree.top, :now) == 4 << 20
-  expect screen.state.browser.totals.growth(tree.top) == -(5 << 20)
-  screen
-}
-
-test "after u below the top, s updates the whole tree, and shows and saves that" {
-  var screen = after_moving_out()
-  _ = tasks.sleep(1h)
-  pressed = Clock.now()
-  screen.press("s")
-  expect screen.notice().starts_with("This scan is saved") and not screen.keys().contains("save")
-  expect screen.line(0) == "/home/a" and screen.selection() == "sub/"
-  expect screen.line(1).starts_with("3.0 MiB 0 B since")
-  expect screen.line(1).ends_with("moved out 5.0 MiB")
-  screen.press("h")
-  expect screen.line(1).starts_with("9.0 MiB 0 B since")
-  expect store().list() is [second, _] and pressed <= second < pressed + 1m
-
-  _ = tasks.sleep(1m)
-  next = new_run()
-  expect next.state.browser.baseline == store().list()[0]
-  expect next.line(1).starts_with("9.0 MiB 0 B since")
-  expect next.rows() == ["0 B 3.0 MiB a/", "0 B 6.0 MiB b/"]
-}
-
-test "if that update fails, s says why, and saves and changes nothing" {
-  var screen = after_moving_out()
-  (heading, rows, saved) = (screen.line(1), screen.rows(), store().list())
-  io.remove_tree("/home")
-  screen.press("s")
-  expect screen.notice() == "Can't update: \"/home\": no such file or folder."
-  expect screen.line(1) == heading and screen.rows() == rows and screen.selection() == "sub/"
-  expect store().list() == saved and screen.keys().contains("s save")
-}
-
-test "s doesn't scan unless a folder below the top was updated since the whole tree was" {
-  var screen = three_files()
-  match each(0..3) {
-    0 => {}
-    1 => screen.press("uhu")
-    else => {
-      // The update of a is that of the top, since a is gone.
-      io.remove_tree("/home/a")
-      screen.press("u")
-    }
-  }
-
-  shown = copy screen.state.browser.today.value
-  write_files(["b/later 2"])
-  screen.press("s")
-  expect store().load(store().list()[0]) == shown and screen.state.browser.today.value == shown
-}
-
-test "s keeps the filter and the ranking, and if it can't save, doesn't scan at the next try" {
-  var screen = after_moving_out()
-  screen.press("r/y\r")
-  write_files(["a/sub/y2 2"])
-  Fs.free_bytes = 0
-  screen.press("s")
-  expect screen.notice().starts_with("Can't save this scan: ")
-  expect screen.line(1).starts_with("5.0 MiB +2.0 MiB since") and screen.line(3) == "Growth ▼ Size"
-
-  Fs.free_bytes = 1_000_000
-  io.remove("/home/a/sub/y2")
-  screen.press("s")
-  expect screen.line(1).starts_with("5.0 MiB") and store().list().size == 2
-}
-
 test "u keeps the baseline even if the cleanup deleted its file" {
   var screen = three_files()
   io.remove_tree("store")
   io.remove("/home/a/x")
   screen.press("u")
   expect screen.line(1).starts_with("3.0 MiB -5.0 MiB since")
-}
-
-table Command | keys: Str {
-  next        | "j"
-  open        | "l"
-  back        | "h"
-  update      | "u"
-  update_row  | "lu"
-}
-
-fn after_rounds(rounds: [(Chore<Place>, Command)]) -> Screen {
-  for i, folder in ["a", "a.log"] { write("/home/{folder}/a", 1024 << i) }
-
-  _ = new_run()
-  var screen = new_run()
-  for (chore, command) in rounds.first_items(12) {
-    chores.perform(chore)
-    screen.press(command.keys)
-  }
-
-  screen
 }
 
 test "after u at the top, every folder looks as it would in a fresh run" (
@@ -1259,18 +1117,5 @@ test "after u at the top, every folder looks as it would in a fresh run" (
     screen.press(keys)
     fresh.press(keys)
     expect screen.frame.text().lines()[..10] == fresh.frame.text().lines()[..10]
-  }
-}
-
-test "whatever was updated, a run shows no growth if nothing changed after the scan that s saved" (
-  rounds: [(Chore<Place>, Command)],
-) {
-  var screen = after_rounds(rounds)
-  screen.press(each("us", "lus", "hus"))
-  _ = tasks.sleep(1m)
-  next = new_run().state.browser
-  expect next.baseline == screen.state.browser.today.taken
-  for at in 0..next.totals.tree.nodes.size {
-    expect next.totals.growth(at) == 0 and next.totals.moved(at) == 0
   }
 }
