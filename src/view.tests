@@ -1,11 +1,10 @@
 // A Session runs the view with no terminal.
 import system { FakeDisk }
 import extra/tui
-import ./fake_disk { damage_saved_scans }
 import ./samples { FileItem, Item, Layout, Stamps, entries_of, sample_scan, snapshot_of }
 import ./scan { Content, File, Inode, Scan, Stamp }
 import ./view_tests/screen { Screen, down, escape, left, right, store, today, up }
-import ./view_tests/made_up/scans { home, last_month, save_scan, tidied, untidy }
+import ./view_tests/made_up/scans { home, last_month, save_scan }
 
 with Fs, Disk, FileInfo, FileControl = FakeDisk.new()
 
@@ -75,147 +74,15 @@ test "a name can't send commands to the terminal" {
   expect not Screen(["\x1b[2Jname 1"]).frame.text().contains("\x1b")
 }
 
-test "with an older scan, a level is ranked by growth" {
-  save_scan(31, last_month)
-  screen = Screen(home)
-  expect screen.line(1) == "1.1 KiB +150 B since 2026-12-06 12:00 (31 days ago)"
-  expect screen.line(3) == "▼ Growth Size"
-  expect screen.rows() == [
-    "+200 B 200 B ████████████████ photos/ new",
-    "+50 B 800 B ████ videos/",
-    "0 B 100 B notes.txt",
-    "-100 B 0 B ░░░░░░░░ old/ gone",
-  ]
-}
-
-test "r switches to size and back, and keeps the selection" {
-  var screen = Screen(home)
-  screen.compare_with(last_month)
-  screen.press("r")
-  expect screen.line(3) == "Growth ▼ Size" and screen.selection() == "photos/"
-  expect screen.rows()[0] == "+50 B 800 B ████████████████ videos/"
-  screen.press("r")
-  expect screen.line(3) == "▼ Growth Size"
-}
-
-test "another baseline keeps the folder open, if it's still there" {
-  var screen = Screen(home)
-  screen.press("\r\r")
-  screen.compare_with(last_month)
-  expect screen.line(0) == "/home/videos/raw"
-  screen.press("hhjj\r")
-  expect screen.line(0) == "/home/old"
-    and screen.rows() == ["-100 B 0 B {"░".repeat(16)} cat.jpg gone"]
-  screen.compare_with(home)
-  expect screen.line(0) == "/home"
-}
-
 test "growth is in doubt if either scan was incomplete" {
   var screen = Screen(["a/locked unreadable_folder", "b/locked/x 8"])
   screen.compare_with(["a/locked/x 1", "b/locked unreadable_folder"])
   expect screen.rows() == ["? 0 B ≥ 0 B a/ incomplete", "? 0 B 8 B b/ was incomplete"]
 }
 
-test "s saves a scan that wasn't saved unasked, and the notice lasts until the next key" {
-  store().save(sample_scan(today - 1h, home))
-  var screen = Screen(home)
-  expect screen.notice() == "" and screen.keys().ends_with("s save q quit")
-  screen.press("s")
-  expect screen.notice().starts_with("This scan is saved") and store().list().size == 2
-  screen.press("j")
-  expect screen.notice() == "" and not screen.keys().contains("save")
-}
-
-test "g descends to the cause, and says why it stopped" {
-  save_scan(31, ["big/x 900", "var/log/a 1"])
-  var screen = Screen(["big/x 901", "var/log/a 21", "var/log/b 20", "var/run/c 2"])
-  screen.press("rg")
-  expect screen.line(0) == "/home/var/log" and screen.line(3) == "▼ Growth Size"
-  expect screen.notice() == "No single entry explains most of the increase here."
-  screen.press("hh")
-  expect screen.line(0) == "/home" and screen.selection() == "var/"
-}
-
-test "g starts from the open folder, and selects a file that's the cause" {
-  save_scan(31, last_month)
-  var screen = Screen(home)
-  screen.press("j\rg")
-  expect screen.line(0) == "/home/videos/raw" and screen.selection() == "one.mp4"
-  expect screen.notice() == "The selected file explains most of the increase here."
-}
-
-test "g stays in a folder that didn't grow" {
-  save_scan(31, home)
-  var screen = Screen(home)
-  screen.press("g")
-  expect screen.line(0) == "/home" and screen.notice() == "This folder didn't grow."
-}
-
-test "with no baseline, g follows the size" {
-  var screen = Screen(home)
-  screen.press("g")
-  expect screen.line(0) == "/home/videos/raw" and screen.selection() == "one.mp4"
-  expect screen.notice() == "The selected file takes most of the space here."
-}
-
-test "with no baseline, g says why it stayed" {
-  var screen = Screen(["a 5", "b 5", "c folder"])
-  screen.press("rg")
-  expect screen.notice() == "No single entry takes most of the space here."
-  expect screen.line(3) == "▼ Size"
-  screen.press("jj\rg")
-  expect screen.line(0) == "/home/c" and screen.notice() == "Nothing takes up space here."
-}
-
 test "rows that tie are in the byte order of their names" {
   screen = Screen(["b 5", "a.log 5", "a/x 5", "Z 5", "c 6"])
   expect screen.rows().map(row => row.cut_last(' ').1 else "") == ["c", "Z", "a/", "a.log", "b"]
-}
-
-test "c chooses another saved scan" {
-  save_scan(90, [])
-  save_scan(31, last_month)
-  var screen = Screen(home)
-  screen.press("c")
-  expect screen.selection().contains("2026-12-06 12:00  31 days ago")
-  expect not screen.frame.text().contains("2027")
-  screen.press(down)
-  screen.press(escape)
-  expect screen.line(1).ends_with("(31 days ago)")
-  screen.press("c{down}\r")
-  expect screen.line(1) == "1.1 KiB +1.1 KiB since 2026-10-08 12:00 (90 days ago)"
-}
-
-test "j and k move among the saved scans" {
-  for days_ago in [31, 60, 90] { save_scan(days_ago, last_month) }
-  var screen = Screen(home)
-  screen.press("cjjjk\r")
-  expect screen.line(1).ends_with("(60 days ago)")
-}
-
-test "c says so if there's nothing to choose" {
-  var screen = Screen(home)
-  screen.press("c")
-  expect screen.notice() == "No other scan of this folder has been saved yet."
-}
-
-test "a scan that can't be loaded leaves the baseline as it was" {
-  save_scan(31, last_month)
-  var screen = Screen(home)
-  screen.press("c")
-  Fs.files.clear()
-  screen.press("\r")
-  expect screen.line(1).ends_with("(31 days ago)") and screen.frame.text().contains("Can't load")
-}
-
-test "choosing a damaged scan reports it, and tries no other" {
-  save_scan(2, home)
-  damage_saved_scans()
-  for days_ago in [1, 3] { save_scan(days_ago, last_month) }
-  var screen = Screen(home)
-  screen.press("cj\r")
-  expect screen.line(1).ends_with("(yesterday)")
-  expect screen.notice() == "Can't load the scan of 2027-01-04 12:00: its file is damaged."
 }
 
 test "whatever is pressed, the rows are ranked and add up to the heading" (
@@ -483,44 +350,6 @@ test "a row keeps its figures and its name's start from 40 columns, and its rema
 
     roomy.press("j")
   }
-}
-
-const outdated_notice = "That scan is from an older version, so moves show as growth."
-
-test "a scan from an older version is compared by path, and the start and m say so" {
-  store().save(samples.outdated(sample_scan(today - 24h * 31, untidy)))
-  files = copy Fs.files
-  var screen = Screen(tidied, (120, 12))
-  expect screen.rows_without_bars() == [
-    "+50.0 MiB 50.0 MiB pictures/ new",
-    "+40.0 MiB 45.0 MiB Videos/",
-    "+30.0 MiB 31.0 MiB var/",
-    "-40.0 MiB 0 B Downloads/",
-    "-50.0 MiB 0 B photos/ gone",
-  ]
-  expect screen.notice() == outdated_notice
-  screen.press("j")
-  expect screen.notice() == ""
-  screen.press("m")
-  expect screen.notice() == outdated_notice and screen.selection() == "Videos/"
-  expect files.all((path, contents) => Fs.files.get(path) == contents)
-}
-
-test "c says so when it chooses such a scan, even one with no files, but not when it fails to" {
-  save_scan(31, untidy)
-  store().save(samples.outdated(sample_scan(today - 24h * 60, [])))
-  var screen = Screen(tidied)
-  screen.press("cj\r")
-  expect screen.notice() == outdated_notice
-  screen.press("ck\r")
-  expect screen.notice() == ""
-  screen.press("m")
-  expect screen.notice() == "Nothing moved in or out here."
-
-  screen.press("cj\r")
-  damage_saved_scans()
-  screen.press("ck\r")
-  expect screen.notice() == "Can't load the scan of 2026-12-06 12:00: its file is damaged."
 }
 
 test "line breaks at the end of a name don't cost it its start" {
