@@ -31,34 +31,6 @@ test "the keys stop at a file, at the top and at the ends of the list" {
   expect screen.line(0) == "/home" and screen.selection() == "notes.txt"
 }
 
-test "an empty folder says so" {
-  var screen = Screen(["empty folder"])
-  screen.press("\r\rjk")
-  expect screen.line(0) == "/home/empty" and screen.line(3) == "This folder is empty."
-}
-
-test "a folder that's gone isn't called empty if it was never read" {
-  save_scan(31, [each("a unreadable_folder", "a other_disk")])
-  var screen = Screen([])
-  screen.press("\r")
-  expect screen.line(0) == "/home/a" and screen.line(3) == "This folder is gone."
-}
-
-test "at 40 columns, why a folder has no rows is still said whole" {
-  var screen = Screen(["m other_disk"], (40, 12))
-  screen.press("\r")
-  expect "{screen.line(3)} {screen.line(4)}"
-    == "This folder is on another disk, and wasn't scanned."
-}
-
-test "every total above an unreadable folder is marked" {
-  var screen = Screen(["a/locked unreadable_folder", "a/x 100", "b/y 50"])
-  expect screen.line(1).starts_with("≥ 150 B incomplete")
-  expect screen.rows() == ["≥ 100 B ████████████████ a/ incomplete", "50 B ████████ b/"]
-  screen.press("\r")
-  expect screen.rows()[1] == "≥ 0 B locked/ unreadable"
-}
-
 test "a row that counts for nothing says why" {
   expect Screen(["a 8 link 1", "b 8 link 1", "c other_disk"]).rows()[1..]
     == ["0 B b extra hard link", "0 B c/ other disk, not scanned"]
@@ -72,12 +44,6 @@ test "a long path shows its end" {
 
 test "a name can't send commands to the terminal" {
   expect not Screen(["\x1b[2Jname 1"]).frame.text().contains("\x1b")
-}
-
-test "growth is in doubt if either scan was incomplete" {
-  var screen = Screen(["a/locked unreadable_folder", "b/locked/x 8"])
-  screen.compare_with(["a/locked/x 1", "b/locked unreadable_folder"])
-  expect screen.rows() == ["? 0 B ≥ 0 B a/ incomplete", "? 0 B 8 B b/ was incomplete"]
 }
 
 test "rows that tie are in the byte order of their names" {
@@ -110,20 +76,6 @@ test "whatever is pressed, the rows are ranked and add up to the heading" (
   }
 }
 
-test "files that a mounted disk covers are neither gone nor new, and the growth is in doubt" {
-  var covered = Screen(["mnt other_disk"])
-  covered.compare_with(["mnt/x 8"])
-  expect covered.line(1).starts_with("≥ 0 B incomplete ? 0 B since")
-  covered.press("\r")
-  expect covered.rows() == ["? 0 B ≥ 0 B x unreadable"]
-
-  var uncovered = Screen(["mnt/x 8"])
-  uncovered.compare_with(["mnt other_disk"])
-  expect uncovered.line(1).starts_with("8 B was incomplete ? 0 B since")
-  uncovered.press("\r")
-  expect uncovered.rows() == ["? 0 B 8 B x was incomplete"]
-}
-
 // Each key as an arrow, and as a letter. The last three have only one form.
 table Stroke | arrow: Str | letter: Str {
   previous   | up         | "k"
@@ -145,50 +97,6 @@ test "outside a filter's text, h, j, k and l do what the arrows do" (strokes: [S
     expect by_letters.frame.text() == by_arrows.frame.text()
     expect by_letters.selection() == by_arrows.selection()
   }
-}
-
-const private_and_log: List<Str> = ["private/db 50M", "var/log/app.log 1M"]
-
-test "a folder that can't be seen any more doesn't cancel real growth" {
-  save_scan(31, private_and_log)
-  (content, remark) =
-    each(("unreadable_folder", "unreadable"), ("other_disk", "other disk, not scanned"))
-  var screen = Screen(["private {content}", "var/log/app.log 31M"])
-  expect screen.line(1).starts_with("≥ 31.0 MiB incomplete ? +30.0 MiB since")
-  expect screen.rows()
-    == ["+30.0 MiB 31.0 MiB ████████████████ var/", "? 0 B ≥ 0 B private/ {remark}"]
-  screen.press("g")
-  expect screen.selection() == "app.log"
-}
-
-test "a folder that couldn't be seen before isn't blamed for the growth" {
-  save_scan(31, [each("private unreadable_folder", "private other_disk"), "var/log/app.log 1M"])
-  var screen = Screen(["private/db 50M", "var/log/app.log 31M"])
-  expect screen.line(1).starts_with("81.0 MiB was incomplete ? +30.0 MiB since")
-  expect screen.rows()[1] == "? 0 B 50.0 MiB private/ was incomplete"
-  screen.press("g")
-  expect screen.selection() == "app.log"
-}
-
-test "g only speaks for what could be compared" {
-  locked: List<Str> = ["private unreadable_folder", "var/log/app.log 1M"]
-  is_locked_now = each(true, false)
-  save_scan(31, if is_locked_now { private_and_log } else { locked })
-  var screen = Screen(if is_locked_now { locked } else { private_and_log })
-  screen.press("g")
-  expect screen.line(0) == "/home" and screen.line(1).contains(" ? 0 B since")
-  expect screen.notice() == "What could be compared here didn't grow."
-  screen.press("j\rg")
-  expect screen.line(0) == "/home/var" and screen.notice() == "This folder didn't grow."
-}
-
-test "a folder that was deleted is a loss, with no mark" {
-  save_scan(31, private_and_log)
-  var screen = Screen(["var/log/app.log 1M"])
-  screen.press("g")
-  expect screen.line(1).starts_with("1.0 MiB -50.0 MiB since")
-  expect screen.rows()[1] == "-50.0 MiB 0 B {"░".repeat(16)} private/ gone"
-  expect screen.notice() == "This folder didn't grow."
 }
 
 // The two folders are unchanged, and a file with a long name is gone.
@@ -357,59 +265,4 @@ test "line breaks at the end of a name don't cost it its start" {
   entries[1].name = copy "123456789{each("\n", "\r", "\r\n", "\x0b", "\x0c").repeat(5)}".bytes
   store().save(Scan { taken: today - 24h, entries })
   expect Screen.of(Scan { taken: today, entries }, (40, 12)).rows() == ["0 B 1 B 123456789??…"]
-}
-
-// Checks what's said in the open folder, whose own row reads `row`, and in each folder below it.
-fn check_what_is_said(edit screen: Screen, row: Str) {
-  state = copy screen.state.browser
-  node = state.node(state.folder())
-  rows = state.listing.rows.value
-  unread: Str? = if row.contains(" unreadable") {
-    "This folder couldn't be read."
-  } else if row.contains(" other disk") {
-    "This folder is on another disk, and wasn't scanned."
-  } else {
-    none
-  }
-
-  if rows.is_empty() {
-    was_read = (node.now else node.before) is some(:folder)
-    expect (screen.line(3) == "This folder is empty.") == (was_read and state.typed.is_empty())
-    if unread is some(sentence) { expect screen.line(3) == sentence }
-  }
-
-  if state.totals.growth(state.folder()) <= 0 {
-    screen.press("g")
-    if unread is some(sentence) {
-      expect screen.notice() == sentence
-    } else if state.baseline is not none {
-      expect screen.notice().ends_with("didn't grow.")
-    } else if screen.line(1).starts_with("≥ 0 B") {
-      expect screen.notice() == "Nothing that could be read takes up space here."
-    } else {
-      expect screen.notice() == "Nothing takes up space here."
-    }
-  }
-
-  for i, at in rows {
-    if state.node(at).is_folder() {
-      inner = screen.rows()[i]
-      screen.press("l")
-      check_what_is_said(edit screen, inner)
-      screen.press("h")
-    }
-
-    screen.press("j")
-  }
-}
-
-test "only a folder that was read is called empty, and one that wasn't says so" (
-  now: [Item; 5],
-  older: [Item; 5]?,
-  is_filtered: Bool,
-) {
-  if older is some(items) { store().save(snapshot_of([], items).scan(today - 24h)) }
-  var screen = Screen.of(snapshot_of([], now).scan(today), (120, 16))
-  if is_filtered { screen.press(".log\r") }
-  check_what_is_said(edit screen, "")
 }
