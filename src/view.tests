@@ -1,103 +1,13 @@
-// A Session runs the view with no terminal.
+// How a path and a row are fitted to the screen. The tests of what each key does are in
+// view_tests/.
 import system { FakeDisk }
 import extra/tui
-import ./samples { FileItem, Item, Layout, Stamps, entries_of, sample_scan, snapshot_of }
+import ./samples { Layout, Stamps, entries_of }
 import ./scan { Content, File, Inode, Scan, Stamp }
-import ./view_tests/screen { Screen, down, escape, left, right, store, today, up }
-import ./view_tests/made_up/scans { home, last_month, save_scan }
+import ./view_tests/screen { Screen, store, today }
+import ./view_tests/made_up/scans { save_scan }
 
 with Fs, Disk, FileInfo, FileControl = FakeDisk.new()
-
-test "a level is listed by size, with bars in proportion" {
-  screen = Screen(home)
-  expect screen.line(0) == "/home" and screen.line(1).starts_with("1.1 KiB")
-  expect screen.rows()
-    == ["800 B ████████████████ videos/", "200 B ████ photos/", "100 B ██ notes.txt"]
-}
-
-test "a folder opens, and going back selects it again" {
-  var screen = Screen(home)
-  screen.press(each(down + right, "j\r", "jl"))
-  expect screen.line(0) == "/home/photos" and screen.selection() == "cat.jpg"
-  screen.press(each(Text(left), "\x7f", "h"))
-  expect screen.line(0) == "/home" and screen.selection() == "photos/"
-}
-
-test "the keys stop at a file, at the top and at the ends of the list" {
-  var screen = Screen(home)
-  screen.press("{left}{up}k")
-  expect screen.line(0) == "/home" and screen.selection() == "videos/"
-  screen.press("jjjj{right}")
-  expect screen.line(0) == "/home" and screen.selection() == "notes.txt"
-}
-
-test "a row that counts for nothing says why" {
-  expect Screen(["a 8 link 1", "b 8 link 1", "c other_disk"]).rows()[1..]
-    == ["0 B b extra hard link", "0 B c/ other disk, not scanned"]
-}
-
-test "a long path shows its end" {
-  var screen = Screen(["{"a".repeat(50)}/end/x 1"], (20, 8))
-  screen.press("\r\r")
-  expect screen.line(0) == "…aaaaaaaaaaaaaaa/end"
-}
-
-test "a name can't send commands to the terminal" {
-  expect not Screen(["\x1b[2Jname 1"]).frame.text().contains("\x1b")
-}
-
-test "rows that tie are in the byte order of their names" {
-  screen = Screen(["b 5", "a.log 5", "a/x 5", "Z 5", "c 6"])
-  expect screen.rows().map(row => row.cut_last(' ').1 else "") == ["c", "Z", "a/", "a.log", "b"]
-}
-
-test "whatever is pressed, the rows are ranked and add up to the heading" (
-  now: ([FileItem], [Item]),
-  older: ([FileItem], [Item]),
-  size: (u8, u8),
-  choices: [u8],
-) {
-  store().save(snapshot_of(older.0, older.1).scan(today - 24h))
-  store().save(samples.outdated(sample_scan(today - 48h, home)))
-  var screen = Screen.of(snapshot_of(now.0, now.1).scan(today), (size.0, size.1 % 30))
-  for choice in choices.first_items(30) {
-    var events = screen.session.active_events()
-    events.push(:key(:char('a'), :plain))
-    screen.session.send_event(events[choice % events.size])
-    screen.press("")
-
-    state = screen.state.browser
-    rows = state.listing.rows.value
-    expect rows.map(at => -state.amount(at)).is_sorted()
-    expect rows.sum(at => state.amount(at)) == state.amount(state.folder())
-    expect rows.sum(at => state.totals.bytes(at, :now)) == state.totals.bytes(state.folder(), :now)
-    expect rows.sum(at => state.totals.moved(at)) == state.totals.moved(state.folder())
-    expect rows.is_empty() or state.listing.selected < rows.size
-  }
-}
-
-// Each key as an arrow, and as a letter. The last three have only one form.
-table Stroke | arrow: Str | letter: Str {
-  previous   | up         | "k"
-  next       | down       | "j"
-  open       | right      | "l"
-  back       | left       | "h"
-  compare    | "c"        | "c"
-  confirm    | "\r"       | "\r"
-  cancel     | escape     | escape
-}
-
-test "outside a filter's text, h, j, k and l do what the arrows do" (strokes: [Stroke]) {
-  for days_ago in [31, 60, 90] { save_scan(days_ago, last_month) }
-  save_scan(0, home)
-  var by_arrows = Screen(home), by_letters = Screen(home)
-  for stroke in strokes.first_items(20) {
-    by_arrows.press(stroke.arrow)
-    by_letters.press(stroke.letter)
-    expect by_letters.frame.text() == by_arrows.frame.text()
-    expect by_letters.selection() == by_arrows.selection()
-  }
-}
 
 // The two folders are unchanged, and a file with a long name is gone.
 fn holiday_rows(columns: Int) -> List<Text> {
@@ -106,40 +16,6 @@ fn holiday_rows(columns: Int) -> List<Text> {
   entries[1].name = copy "Screen Recording 2026-11-30 at 09.14.22 final.mov".bytes
   store().save(Scan { taken: today - 24h, entries })
   Screen(folders, (columns, 12)).rows()
-}
-
-test "at 80 columns, a long name makes room for its remark" {
-  expect holiday_rows(80)[2] == "-9.0 MiB 0 B {"░".repeat(16)} Screen Recording 2026-11-30 … gone"
-}
-
-test "at 40 columns, the bars make room for the names" {
-  expect holiday_rows(40)
-    == ["0 B 3.0 MiB holiday-pho…", "0 B 2.0 MiB holiday-vid…", "-9.0 MiB 0 B Screen Reco…"]
-}
-
-test "the bars narrow only as far as a row needs, even one that's out of sight" {
-  lines: List<Str> = ["a 8", "b 4", "mounted-from-far-away other_disk"]
-  var screen = Screen(lines, (80, 9))
-  screen.compare_with([])
-  expect screen.line(4).starts_with("+8 B 8 B █████████ a new")
-    and screen.line(5).contains(" ████▌ b")
-  screen.press("jj")
-  expect screen.line(5).starts_with("0 B 0 B mounted-fro… new other disk, not scanned")
-  screen.press("/b")
-  expect screen.line(4) == "+4 B 4 B ████████████████ b new"
-}
-
-test "at 40 columns, short names leave the bars alone" {
-  save_scan(1, ["a/x 1"])
-  expect Screen(["a/x 9"], (40, 12)).rows() == ["+8 B 9 B ████████ a/"]
-}
-
-test "a tab or a wide character across the tenth column doesn't cost a name its start" {
-  save_scan(1, [])
-  (name, shown) = each(("123456789\tlonger", "123456789?l…"), ("1写真写真写真", "1写真写真写…"))
-  var entries = samples.sample(["x 1"])
-  entries[1].name = copy name.bytes
-  expect Screen.of(Scan { taken: today, entries }, (40, 12)).rows() == ["+1 B 1 B {shown}"]
 }
 
 table Piece | text: Str {
@@ -222,6 +98,57 @@ fn without_amount(remarks: Str) -> Str {
   if remarks.contains("moved") { remarks.cut_last(' ').0.cut_last(' ').0 } else { remarks }
 }
 
+test "a long path shows its end" {
+  var screen = Screen(["{"a".repeat(50)}/end/x 1"], (20, 8))
+  screen.press("\r\r")
+  expect screen.line(0) == "…aaaaaaaaaaaaaaa/end"
+}
+
+test "a name can't send commands to the terminal" {
+  expect not Screen(["\x1b[2Jname 1"]).frame.text().contains("\x1b")
+}
+
+test "at 80 columns, a long name makes room for its remark" {
+  expect holiday_rows(80)[2] == "-9.0 MiB 0 B {"░".repeat(16)} Screen Recording 2026-11-30 … gone"
+}
+
+test "at 40 columns, the bars make room for the names" {
+  expect holiday_rows(40)
+    == ["0 B 3.0 MiB holiday-pho…", "0 B 2.0 MiB holiday-vid…", "-9.0 MiB 0 B Screen Reco…"]
+}
+
+test "the bars narrow only as far as a row needs, even one that's out of sight" {
+  lines: List<Str> = ["a 8", "b 4", "mounted-from-far-away other_disk"]
+  var screen = Screen(lines, (80, 9))
+  screen.compare_with([])
+  expect screen.line(4).starts_with("+8 B 8 B █████████ a new")
+    and screen.line(5).contains(" ████▌ b")
+  screen.press("jj")
+  expect screen.line(5).starts_with("0 B 0 B mounted-fro… new other disk, not scanned")
+  screen.press("/b")
+  expect screen.line(4) == "+4 B 4 B ████████████████ b new"
+}
+
+test "at 40 columns, short names leave the bars alone" {
+  save_scan(1, ["a/x 1"])
+  expect Screen(["a/x 9"], (40, 12)).rows() == ["+8 B 9 B ████████ a/"]
+}
+
+test "a tab or a wide character across the tenth column doesn't cost a name its start" {
+  save_scan(1, [])
+  (name, shown) = each(("123456789\tlonger", "123456789?l…"), ("1写真写真写真", "1写真写真写…"))
+  var entries = samples.sample(["x 1"])
+  entries[1].name = copy name.bytes
+  expect Screen.of(Scan { taken: today, entries }, (40, 12)).rows() == ["+1 B 1 B {shown}"]
+}
+
+test "line breaks at the end of a name don't cost it its start" {
+  var entries = samples.sample(["x 1"])
+  entries[1].name = copy "123456789{each("\n", "\r", "\r\n", "\x0b", "\x0c").repeat(5)}".bytes
+  store().save(Scan { taken: today - 24h, entries })
+  expect Screen.of(Scan { taken: today, entries }, (40, 12)).rows() == ["0 B 1 B 123456789??…"]
+}
+
 test "a row keeps its figures and its name's start from 40 columns, and its remarks from 80" (
   rows: [DrawnRow; 4],
   has_baseline: Bool,
@@ -258,11 +185,4 @@ test "a row keeps its figures and its name's start from 40 columns, and its rema
 
     roomy.press("j")
   }
-}
-
-test "line breaks at the end of a name don't cost it its start" {
-  var entries = samples.sample(["x 1"])
-  entries[1].name = copy "123456789{each("\n", "\r", "\r\n", "\x0b", "\x0c").repeat(5)}".bytes
-  store().save(Scan { taken: today - 24h, entries })
-  expect Screen.of(Scan { taken: today, entries }, (40, 12)).rows() == ["0 B 1 B 123456789??…"]
 }
