@@ -59,7 +59,7 @@ test "saving twice makes one file" {
   expect app.notice is some(:info(_)) and home().list().size == 2
 }
 
-test "on a full disk it still compares, and can save once there's room" {
+test "on a full disk a run still compares, and can save once there's room" {
   _ = start_at("2026-12-06T12:00")
   Fs.free_bytes = 0
   var app = start_at("2027-01-06T10:00")
@@ -109,7 +109,7 @@ test "that a scan is from an older version is said after every problem" {
   expect text.ends_with(". That scan is from an older version, so moves show as growth.")
 }
 
-test "if the saved scans can't be listed, it says so and still shows today's" {
+test "if the saved scans can't be listed, a run says so and still shows today's" {
   _ = start_at("2026-12-06T12:00")
   Fs.denied = Fs.files.keys().map(path => Text(path.cut_last('/').0))
   var app = start_at("2027-01-06T10:00")
@@ -133,7 +133,7 @@ const saved_times: List<Str> = [
   "9000-01-01T00:00",
 ]
 
-test "whichever scans are damaged, it starts with the first good one, and changes none" (
+test "whichever scans are damaged, a run starts with the first good one, and changes none" (
   saved: [Saved; 7],
 ) {
   for i, local in saved_times {

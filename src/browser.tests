@@ -38,7 +38,7 @@ test "a folder that the newer scan lacks gives way to the nearest above it" {
   expect state.path() == "/a" and state.selection() == "w"
 }
 
-test "so does a folder that was shown as gone, even if it's back" {
+test "a folder that was shown as gone gives way to the nearest above it, even if it's back" {
   var state = comparing(["a/b/c/x 9"], ["a folder"])
   for _ in 0..3 { state.open_selected() }
   expect state.path() == "/a/b/c" and state.folder_to_update() == [copy "a".bytes]

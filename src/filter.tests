@@ -9,7 +9,7 @@ test "an extension matches only at the end of a name" {
   expect matching(".lo").is_empty()
 }
 
-test "other text matches anywhere in a name" {
+test "text that isn't an extension matches anywhere in a name" {
   expect matching("log") == ["app.log", "app.log.1", "BLOG.txt", "Été.LOG"]
   expect matching("app.log") == ["app.log", "app.log.1"]
 }

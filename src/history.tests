@@ -54,7 +54,7 @@ test "the saved scans are listed with the newest first" {
   expect home.list().map(taken => home.load(taken)) == [scan_at(3), scan_at(2), scan_at(1)]
 }
 
-test "other files among them are ignored" {
+test "other files among the saved scans are ignored" {
   home = history_of("/home")
   home.save(scan_at(1))
   for name in ["notes", "old.scan", "2020-01-01T01_00_00+01_00.scan"] {

@@ -38,7 +38,7 @@ fn quit(app: HostProcess) {
   expect app.wait_for_exit(10s) == 0
 }
 
-test "it lists the folder that's named, or else the current one" with scenarios {
+test "a run lists the folder that's named, or else the current one" with scenarios {
   on_machine(() => {
     app = launch("work", "/here/work 20.0 KiB")
     press(app, "\r", "/here/work/videos 16.0 KiB")
@@ -111,7 +111,7 @@ test "the terminal is put back after SIGTERM" with scenarios {
   })
 }
 
-test "it says so if there's no terminal" with scenarios {
+test "a run says so if there's no terminal" with scenarios {
   on_machine(() => {
     expect run_command("work") == CommandResult {
       exit_code: 1,
@@ -120,7 +120,7 @@ test "it says so if there's no terminal" with scenarios {
   })
 }
 
-test "it says so if there's no such folder" with scenarios {
+test "a run says so if there's no such folder" with scenarios {
   on_machine(() => {
     expect launch("gone", "no such file or folder").wait_for_exit(10s) == 1
     expect launch("work/logs/app.log", "folder").wait_for_exit(10s) == 1

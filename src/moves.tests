@@ -14,12 +14,12 @@ fn destination(before: [Str], now: [Str], typed: Str = "") -> Text? {
   if state.follow_move() { state.selected_path() } else { none }
 }
 
-test "the largest file is taken, whichever way it went" {
+test "m takes the largest file, whichever way it went" {
   expect destination(["a/x 9 #1", "c/y 8 #2"], ["b/x 9 #1", "a/y 8 #2"]) == "b/x"
   expect destination(["a/x 7 #1", "c/y 8 #2"], ["b/x 7 #1", "a/y 8 #2"]) == "c/y"
 }
 
-test "of equals, one that moved in is taken, and then the first by its path in the row" {
+test "of equal files, m takes one that moved in, and then the first by its path in the row" {
   expect destination(["a/x 8 #1", "c/y 8 #2"], ["b/x 8 #1", "a/y 8 #2"]) == "c/y"
   expect destination(["b 8 #1", "c 8 #2"], ["a/z 8 #1", "a/y/z 8 #2"]) == "c"
   expect destination(["a/z 8 #1", "a/y/z 8 #2"], ["b 8 #1", "c 8 #2"]) == "c"
@@ -45,7 +45,7 @@ fn model_files(totals: Tally, row: Size, era: Era) -> List<(FileId, Int, Size)> 
   })
 }
 
-test "from any row, it selects the file that a sort of the row's moves puts first" (
+test "from any row, m selects the file that a sort of the row's moves puts first" (
   now: [FileItem],
   before: [FileItem],
   row: u8,

@@ -156,7 +156,7 @@ test "an unreadable folder marks every total above it, whatever the filter" {
   expect tally_of([], lines, each("", ".mp4")).incomplete_paths() == ["", "a", "a/b", "a/b/locked"]
 }
 
-test "an unreadable file marks them only if it matches" {
+test "an unreadable file marks the totals above it only if it matches" {
   expect tally_of([], ["a/x.log unreadable_file"], ".log").incomplete_paths()
     == ["", "a", "a/x.log"]
   expect tally_of([], ["a/x.log unreadable_file"], ".mp4").incomplete_paths().is_empty()
@@ -192,7 +192,7 @@ test "a link that replaced a file doesn't take the growth from the name that gre
   expect tally_of(two, one).growths(["a", "z"]) == [4, -4]
 }
 
-test "it still does if the saved scan is an older one, which has no inode for a single name" {
+test "against an older version's scan, a link that replaced a file can take the growth" {
   totals = tally_of(["a/g 4", "z/g 1"], ["a/g 5 link 2 #2@1", "z/g 5 link 2 #2@1"])
   expect totals.growths(["a", "z"]) == [1, -1]
 }
@@ -420,7 +420,7 @@ test "the totals agree with a model that goes by paths" (
   check_against_model(snapshot_of([], now), snapshot_of([], before), typed)
 }
 
-test "so do they if files have stamps, by which they can be seen to move" (
+test "the totals agree with the model when files have stamps, by which they can be seen to move" (
   now: ([FileItem], [Item]),
   before: ([FileItem], [Item]),
   typed: Typed,

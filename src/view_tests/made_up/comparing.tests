@@ -119,7 +119,7 @@ test "a scan from an older version is compared by path, and the start and m say 
   expect files.all((path, contents) => Fs.files.get(path) == contents)
 }
 
-test "c says so when it chooses such a scan, even one with no files, but not when it fails to" {
+test "c warns of an older version's scan, even one with no files, but not when it fails to load one" {
   save_scan(31, untidy)
   store().save(samples.outdated(sample_scan(today - 24h * 60, [])))
   var screen = Screen(tidied)

@@ -57,7 +57,7 @@ test "a filter applies to both scans, and lasts until Esc" {
   expect screen.line(1).starts_with("520 B +520 B since")
 }
 
-test "Esc ends the typing too" {
+test "Esc ends the typing of a filter" {
   var screen = Screen(home)
   screen.press("/cat")
   screen.press(escape)
@@ -125,7 +125,7 @@ test "a narrow screen shows the filter, while it's typed and once it's kept" {
   expect screen.frame.text().contains("node_modules")
 }
 
-test "it shows the end of a long filter that's being typed" {
+test "a narrow screen shows the end of a long filter that's being typed" {
   var screen = Screen(home, (40, 12))
   screen.press("/abcdefghijklmnopqrstuvwxyz")
   expect screen.frame.text().contains("ghijklmnopqrstuvwxyz")

@@ -58,7 +58,7 @@ test "after u below the top, s updates the whole tree, and shows and saves that"
   expect next.rows() == ["0 B 3.0 MiB a/", "0 B 6.0 MiB b/"]
 }
 
-test "if that update fails, s says why, and saves and changes nothing" {
+test "if s can't update the whole tree, it says why, and saves and changes nothing" {
   var screen = after_moving_out()
   (heading, rows, saved) = (screen.line(1), screen.rows(), store().list())
   io.remove_tree("/home")

@@ -66,7 +66,7 @@ test "an unreadable folder isn't said to be empty, or up to date" {
   expect screen.line(1) == "5.0 MiB" and screen.notice() == "This folder is up to date."
 }
 
-test "nor is a folder that was left out as another disk" {
+test "a folder that was left out as another disk isn't said to be empty, or up to date" {
   write_files(["m/x 40"])
   Fs.mount("/home/m")
   if each(false, true) { _ = new_run() }

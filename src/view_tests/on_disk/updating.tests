@@ -127,7 +127,7 @@ test "u in a folder that was deleted opens the nearest one that's left" {
   expect screen.selection() == "b/"
 }
 
-test "all of that folder is updated, whether the open one is gone from the disk or on the screen" {
+test "u in a folder that's gone, from the disk or on the screen, updates all of the one above" {
   var screen = three_files()
   io.remove_tree("/home/a/sub")
   screen.press(each("\r", "u\r"))
