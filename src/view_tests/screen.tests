@@ -73,6 +73,8 @@ pub fn Screen.keys(self) -> Text {
   @frame.text().lines()[@keys_row()..].join(" ").words().list().join(" ")
 }
 
+pub fn Screen.filter_line(self) -> Text { @line(@keys_row() - 2) }
+
 pub fn Screen.notice(self) -> Text { @line(@keys_row() - 1) }
 
 pub fn Screen.selection(self) -> Text { ui.highlighted_text(@frame).trim() }

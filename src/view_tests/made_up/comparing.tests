@@ -3,7 +3,7 @@ import system { FakeDisk }
 import /src/fake_disk { damage_saved_scans }
 import /src/samples { sample_scan }
 import /src/view_tests/screen { Screen, down, escape, store, today }
-import ./scans { home, last_month, save_scan, tidied, untidy }
+import ./scans { comparing, home, last_month, save_scan, since, tidied, untidy }
 
 with Fs, Disk, FileInfo, FileControl = FakeDisk.new()
 
@@ -73,6 +73,21 @@ test "j and k move among the saved scans" {
   var screen = Screen(home)
   screen.press("cjjjk\r")
   expect screen.line(1).ends_with("(60 days ago)")
+}
+
+test "c keeps the folder and the filter, and only ranks by growth if a scan is chosen" {
+  saved: List<Str> = ["a/x 5M #1", "a/sub/y 3M #2", "b/z 1M #3"]
+  var screen = comparing(saved, saved + ["a/n.log 2M #4", "a/n.bin 6M #5"])
+  screen.press("\rr.log\r")
+  for (key, titles) in [(escape, "Growth ▼ Size"), ("\r", "▼ Growth Size")] {
+    screen.press("c")
+    expect screen.frame.text().contains("Compare with the scan of")
+    screen.press(key)
+    expect not screen.frame.text().contains("Compare with the scan of")
+    expect screen.line(0) == "/home/a" and screen.line(1) == "2.0 MiB +2.0 MiB {since}"
+    expect screen.line(3) == titles
+    expect screen.filter_line() == "Only files matching: .log (Esc clears)"
+  }
 }
 
 test "c says so if there's nothing to choose" {

@@ -125,6 +125,25 @@ test "a narrow screen shows the filter, while it's typed and once it's kept" {
   expect screen.frame.text().contains("node_modules")
 }
 
+test "while a filter is typed, its hint needs 54 columns, and its longer title 67" {
+  (columns, line) = each(
+    (53, "Filter: node_modules"),
+    (54, "Filter: node_modules Enter keeps, Esc clears"),
+    (66, "Filter: node_modules Enter keeps, Esc clears"),
+    (67, "Only files matching: node_modules Enter keeps, Esc clears"),
+  )
+  var screen = Screen(home, (columns, 12))
+  screen.press("/node_modules")
+  expect screen.line(9) == line
+}
+
+test "once a filter is kept, it has the longer title if that fits" {
+  (columns, title) = each((45, "Filter:"), (46, "Only files matching:"))
+  var screen = Screen(home, (columns, 12))
+  screen.press("/node_modules\r")
+  expect screen.filter_line() == "{title} node_modules (Esc clears)"
+}
+
 test "a narrow screen shows the end of a long filter that's being typed" {
   var screen = Screen(home, (40, 12))
   screen.press("/abcdefghijklmnopqrstuvwxyz")

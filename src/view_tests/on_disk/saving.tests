@@ -58,6 +58,27 @@ test "after u below the top, s updates the whole tree, and shows and saves that"
   expect next.rows() == ["0 B 3.0 MiB a/", "0 B 6.0 MiB b/"]
 }
 
+test "if the updated folder is deleted before s, the one above is opened, and the scan is saved" {
+  var screen = three_files()
+  screen.press("\r")
+  expect screen.line(0) == "/home/a/sub"
+  screen.press("u")
+  io.remove_tree("/home/a/sub")
+  write_files(["b/n 2"])
+  screen.press("s")
+  expect screen.line(0) == "/home/a" and screen.selection() == "x"
+  expect screen.line(1).starts_with("5.0 MiB -3.0 MiB since")
+  expect screen.rows_without_bars() == ["0 B 5.0 MiB x", "-3.0 MiB 0 B sub/ gone"]
+  expect screen.notice().starts_with("This scan is saved")
+  screen.press("h")
+  expect screen.line(1).starts_with("8.0 MiB -1.0 MiB since")
+
+  _ = tasks.sleep(1m)
+  next = new_run()
+  expect next.state.browser.baseline == screen.state.browser.today.taken
+  expect next.line(1).starts_with("8.0 MiB 0 B since")
+}
+
 test "if s can't update the whole tree, it says why, and saves and changes nothing" {
   var screen = after_moving_out()
   (heading, rows, saved) = (screen.line(1), screen.rows(), store().list())

@@ -105,6 +105,54 @@ test "u counts a file that was moved in, and shows its old name as gone" {
   expect screen.line(1).starts_with("9.0 MiB 0 B since")
 }
 
+test "a linked file that's moved into the updated folder only counts there once its other name goes" {
+  write_files(["a/x 5", "a/sub/y 3", "b/z 1"])
+  file_details.make_hard_link("/home/a/x", "/home/a/x2")
+  _ = new_run()
+  var screen = new_run()
+  screen.press("j\r")
+  io.rename("/home/a/x", "/home/b/x")
+  screen.press("u")
+  expect screen.line(1).starts_with("1.0 MiB 0 B since") and not screen.line(1).contains("moved")
+  expect screen.rows() == ["0 B 0 B x new extra hard link", "0 B 1.0 MiB z"]
+  screen.press("h")
+  expect screen.line(1).starts_with("9.0 MiB 0 B since")
+  expect screen.rows() == ["0 B 8.0 MiB a/", "0 B 1.0 MiB b/"]
+  screen.press("k\r")
+  expect screen.line(1).starts_with("8.0 MiB 0 B since") and not screen.line(1).contains("moved")
+  expect screen.rows() == ["0 B 3.0 MiB sub/", "0 B 0 B x gone", "0 B 5.0 MiB x2"]
+
+  io.remove("/home/a/x2")
+  screen.press("hj\ru")
+  expect screen.line(0) == "/home/b" and screen.line(1).starts_with("6.0 MiB 0 B since")
+  expect screen.line(1).ends_with("moved in 5.0 MiB")
+  screen.press("h")
+  expect screen.line(1).starts_with("9.0 MiB 0 B since")
+}
+
+test "u looks up an old name in a folder whose name isn't UTF-8, and updates that folder" {
+  odd = system.decode_file_name([0xff])
+  write_files(["b/z 1", "{odd}/x 5"])
+  _ = new_run()
+  var screen = new_run()
+  expect screen.state.browser.today.entries.any(entry => entry.name == [0xff])
+  screen.press("\r")
+  io.rename("/home/{odd}/x", "/home/b/x")
+  screen.press("u")
+  expect screen.line(0) == "/home/b" and screen.line(1).starts_with("6.0 MiB 0 B since")
+  expect screen.line(1).ends_with("moved in 5.0 MiB")
+  screen.press("h")
+  expect screen.line(1).starts_with("6.0 MiB 0 B since")
+
+  screen.press("j\r")
+  write_files(["{odd}/n 2"])
+  screen.press("u")
+  expect screen.line(1).starts_with("2.0 MiB +2.0 MiB since")
+  expect screen.line(1).ends_with("moved out 5.0 MiB")
+  screen.press("h")
+  expect screen.line(1).starts_with("8.0 MiB +2.0 MiB since")
+}
+
 test "u counts a file once that was moved in and written" {
   var screen = three_files()
   screen.press("hj\r")
