@@ -1,10 +1,15 @@
 // These tests run the real main on a simulated machine, whose working folder is /here.
+import file_details
+import system { Disk }
+import unix { FileControl, FileInfo }
 import extra/tui
 import server/scenarios { CommandResult, HostProcess, becomes_true, run_command, start_command }
 import server/scenarios { move_clock, write_file }
 
-fn on_machine(scene: fn()) {
-  scenarios.run(main, autostart: false, settings: ["HOME=/home/ann"], () => {
+fn on_machine(scene: fn()) { with_settings(["HOME=/home/ann"], scene) }
+
+fn with_settings(settings: [Str], scene: fn()) {
+  scenarios.run(main, autostart: false, settings: settings, () => {
     write_kib("work/logs/app.log", 4)
     write_kib("work/videos/one.mp4", 16)
     scene()
@@ -33,6 +38,19 @@ fn launch(arguments: Str, expected: Str) -> HostProcess {
   app
 }
 
+// What a run prints that has to exit with 1.
+fn refusal(arguments: Str) -> Text {
+  app = start_command(arguments, has_terminal: true)
+  expect app.wait_for_exit(10s) == 1
+  screen(app)
+}
+
+// The files on the machine, apart from those that are scanned.
+fn other_files() -> List<Text> {
+  paths = scenarios.main_host().edit_disk(disk => disk.files.keys())
+  paths.filter(path => not path.starts_with("work/"))
+}
+
 fn quit(app: HostProcess) {
   app.type_text("q")
   expect app.wait_for_exit(10s) == 0
@@ -58,11 +76,51 @@ test "next month's run shows the growth, however the folder is named" with scena
   })
 }
 
+test "a link to the top shows its real path, and compares with the scan saved under that"
+    with scenarios {
+  on_machine(() => {
+    for (path, size) in [("a/x", 5), ("a/sub/y", 3), ("b/z", 1)] {
+      write_kib("top/{path}", size * 1024)
+    }
+
+    scenarios.main_host().edit_disk(disk => with Fs, Disk, FileInfo, FileControl = edit disk {
+      file_details.make_symlink("top", "link")
+    })
+
+    quit(launch("top", "This scan is saved"))
+    app = launch("link", " since ")
+    expect screen(app).starts_with("/here/top 9.0 MiB 0 B since")
+    quit(app)
+  })
+}
+
 test "--store keeps the scans somewhere else" with scenarios {
   on_machine(() => {
     quit(launch("work --store scans", "This scan is saved"))
     quit(launch("work --store scans", "(today)"))
     quit(launch("work", "This scan is saved"))
+  })
+}
+
+test "the scans are kept below XDG_STATE_HOME if it's set, and not in the home folder"
+    with scenarios {
+  with_settings(["HOME=/home/ann", "XDG_STATE_HOME=/state"], () => {
+    quit(launch("work", "This scan is saved"))
+    expect other_files() is [path] and path.starts_with("/state/diskwent/")
+    expect not scenarios.main_host().edit_disk(disk => disk.is_folder("/home/ann"))
+  })
+}
+
+test "with no home folder, a run needs --store" with scenarios {
+  with_settings([], () => {
+    expect refusal("work") == "diskwent: HOME: it isn't set, so name a folder with --store"
+    quit(launch("work --store scans", "This scan is saved"))
+  })
+}
+
+test "an unknown time zone is refused, and nothing is saved" with scenarios {
+  with_settings(["HOME=/home/ann", "TZ=Nowhere/Land"], () => {
+    expect refusal("work").contains("Nowhere/Land") and other_files().is_empty()
   })
 }
 
