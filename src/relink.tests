@@ -6,7 +6,7 @@ import ./chores { Folder, NameChange, Slot, change_name }
 import ./fake_disk { survey_now, updated, write }
 import ./filter { Filter }
 import ./samples { sample_scan, survey_of }
-import ./survey { Patch }
+import ./survey { Patch, Survey }
 import ./tally { Tally }
 import ./tree { Tree }
 
@@ -69,7 +69,7 @@ fn on_device(device: Int, lines: [Str]) -> Survey {
 
 // None of the old names leads to a file that was found.
 fn patched(older: Survey, found: Survey) -> Survey {
-  older.patched(Patch { depth: 1, found }, (_, _) => false) else panic("the sizes are small")
+  older.patched(Patch { depth: 1, found }, (_, _) => :lost) else panic("the sizes are small")
 }
 
 test "a new file that has a removed one's inode shows that one as gone, however often that happens" {
@@ -114,7 +114,7 @@ test "a file isn't taken for its like on a cloned disk" {
 
 test "an update is refused if the sizes would overflow" {
   older = on_device(1, ["a folder", "b/x {Int.max_value()}"])
-  expect older.patched(Patch { depth: 1, found: on_device(1, ["a/x 1"]) }, (_, _) => false) is none
+  expect older.patched(Patch { depth: 1, found: on_device(1, ["a/x 1"]) }, (_, _) => :lost) is none
 }
 
 data Step { change: NameChange, then_update: Folder? }

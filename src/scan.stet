@@ -27,6 +27,10 @@ pub table Content.is_folder(self) -> Bool {
 // nanoseconds, and isn't a FileTime, since not every value of that type reads back from bytes.
 pub data Stamp { number: Int, length: Int, modified: (Int, Int) }
 
+// What tells one file from another during a run. The inode alone won't do, since a file that's
+// removed meanwhile can pass it on to a new one.
+pub data Identity { device: Int, stamp: Stamp }
+
 // The scanned folder has depth 0. A name is the disk's own bytes, which needn't be UTF-8. Only a
 // file has a stamp. It's kept out of the content, which a tree holds twice for each path.
 pub data Entry { depth: Size, name: List<u8>, content: Content, stamp: Stamp? = none }

@@ -4,7 +4,8 @@ import file_trees { WalkEntry }
 import io
 import system { Disk }
 import unix { FileInfo, Metadata }
-import ./scan { ByteCount, Content, Entry, File, Inode, Scan, Stamp }
+import ./relink { Lookup }
+import ./scan { ByteCount, Content, Entry, File, Identity, Inode, Scan, Stamp }
 import ./survey { Patch, Survey }
 
 // The unit of `Metadata.blocks`.
@@ -26,10 +27,6 @@ fn real_path(path: Path) -> Text {
     :failed(reason) => fail io.error(path, reason)
   }
 }
-
-// What tells one file from another during a scan. The inode alone won't do, since a file that's
-// removed meanwhile can pass it on to a new one.
-pub data Identity { device: Int, stamp: Stamp }
 
 // A scan in progress.
 type Outline {
@@ -242,16 +239,21 @@ pub fn Source.update(
 
   patch = scan_below(@path, @reach, names, on_progress)
   top = io.Folder.open_to_read(@path)
-  older.patched(patch, (old_names, inode) => leads_to(top, old_names, inode))
+  older.patched(patch, (old_names, inode) => look_up(top, old_names, inode))
     else fail top.error("", :too_large)
 }
 
-// Whether the file at a path has this inode. It's none if the path can't be looked up.
-fn leads_to(top: io.Folder, names: [List<u8>], inode: Inode) -> Bool? {
+// Says whether the file at a path has this inode.
+fn look_up(top: io.Folder, names: [List<u8>], inode: Inode) -> Lookup {
   path = names.map(name => system.decode_file_name(name)).join("/")
   found = file_details.metadata_in(top, path) catch e {
-    return if is_gone(e) { false } else { none }
+    return if is_gone(e) { :lost } else { :unknown }
   }
 
-  found is some(metadata) and metadata.device == inode.device and metadata.inode == inode.number
+  metadata = found else return :lost
+  if metadata.device == inode.device and metadata.inode == inode.number {
+    :same_inode
+  } else {
+    :lost
+  }
 }
