@@ -5,8 +5,8 @@ import zone { Zone }
 import ./browser { Browser, Stop }
 import ./captions
 import ./history { History }
-import ./scanner { Source }
 import ./survey { Survey }
+import ./updater { Source }
 
 // What the last action had to say.
 pub type Notice = info(Text) | problem(Text)

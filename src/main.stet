@@ -12,7 +12,8 @@ import extra/term_ui as ui
 import ./app { App }
 import ./history { History }
 import ./progress { Progress }
-import ./scanner { Source }
+import ./scanner
+import ./updater { Source }
 import ./view
 
 // No file is ever changed, replaced or removed. It only adds new ones, which are saved scans.

@@ -2,29 +2,19 @@ import sim
 import system { FakeDisk, FileTime }
 import unix
 import ./chores { NameChange, change_name }
-import ./fake_disk { survey_now, updated, write }
+import ./fake_disk { scanned_lines, survey_now, write }
 import ./filter { Filter }
 import ./tally { Tally }
 import ./tree { Tree }
 
 with Fs, Disk, FileInfo, FileControl = FakeDisk.new()
 
-// Scans the folder t, and returns a line for each entry below it.
-fn outline(reach: Reach = :one_disk) -> List<Text> { lines_of(survey_now(reach)) }
-
-fn lines_of(found: Survey) -> List<Text> {
-  found.scan.entries[1..].map(entry => {
-    detail = if entry.content is :file(file) { "{file.bytes}" } else { "{entry.content}" }
-    "{" ".repeat(entry.depth - 1)}{entry.name.utf8_lossy()} {detail}"
-  })
-}
-
 test "each folder is followed by its entries, in order, with the space that they take" {
   write("t/b/y", 513)
   write("t/b/x/deep", 1)
   write("t/a", 0)
   write("t/c", 512)
-  expect outline() == ["a 0", "b folder", " x folder", "  deep 512", " y 1024", "c 512"]
+  expect scanned_lines() == ["a 0", "b folder", " x folder", "  deep 512", " y 1024", "c 512"]
 }
 
 test "a symbolic link isn't followed" {
@@ -69,18 +59,18 @@ test "a folder that can't be opened is marked, and the scan goes on" {
   write("t/a/secret", 512)
   write("t/b", 512)
   file_details.chmod("t/a", 0)
-  expect outline() == ["a unreadable_folder", "b 512"]
+  expect scanned_lines() == ["a unreadable_folder", "b 512"]
 }
 
 test "in a folder that can only be listed, each entry is marked" {
   write("t/a/file", 512)
   write("t/a/folder/file", 512)
   file_details.chmod("t/a", 0o400)
-  expect outline() == ["a folder", " file unreadable_file", " folder unreadable_folder"]
+  expect scanned_lines() == ["a folder", " file unreadable_file", " folder unreadable_folder"]
 }
 
 test "a folder that fails partway keeps the entries that were read" {
-  var partial = Outline {}
+  var partial = Draft {}
   for depth, name in ["", "a", "b"] { partial.add(depth, name, :folder) }
   partial.mark_unreadable(1, "a")
   expect partial.entries.map(entry => entry.content) == [:folder, :unreadable_folder, :folder]
@@ -89,15 +79,15 @@ test "a folder that fails partway keeps the entries that were read" {
 test "another disk is entered only on request" {
   write("t/mount/file", 512)
   Fs.mount("t/mount")
-  expect outline(:one_disk) == ["mount other_disk"]
-  expect outline(:all_disks) == ["mount folder", " file 512"]
+  expect scanned_lines(:one_disk) == ["mount other_disk"]
+  expect scanned_lines(:all_disks) == ["mount folder", " file 512"]
 }
 
 test "the top has to be a folder that can be read" {
-  expect outline() fails io.Error { reason: :missing, .. }
+  expect scanned_lines() fails io.Error { reason: :missing, .. }
   write("t/a", 1)
   file_details.chmod("t", 0)
-  expect outline() fails io.Error { reason: :denied, .. }
+  expect scanned_lines() fails io.Error { reason: :denied, .. }
 }
 
 test "a name that's listed twice counts once" {
@@ -106,7 +96,7 @@ test "a name that's listed twice counts once" {
   a = unix.Entry { name: "a", kind: :folder }
   b = unix.Entry { name: "b", kind: :file }
   FileInfo.read_folder.answer_next(:ok([b, a, b, a]))
-  expect outline() == ["a folder", " x 512", "b 512"]
+  expect scanned_lines() == ["a folder", " x 512", "b 512"]
 }
 
 test "whichever read fails, the scan fails or marks just what it missed" {
@@ -114,7 +104,7 @@ test "whichever read fails, the scan fails or marks just what it missed" {
   var outcomes = Set<Text>()
   for call in 0..30 {
     Fs.failing_calls = [call]
-    outcomes.add((outline() catch io.Error { .. } { ["failed"] }).join(","))
+    outcomes.add((scanned_lines() catch io.Error { .. } { ["failed"] }).join(","))
   }
 
   expect outcomes == Set.of([
@@ -179,8 +169,7 @@ test "a new file that gets a removed one's inode during the scan is another file
     Metadata { ..removed, modified: FileTime.from_seconds(removed.modified.seconds + 1) },
   )
 
-  var partial = Outline {}
-  partial.add(0, [], :folder)
+  var partial = Draft()
   partial.add_file(1, "a", 512, removed)
   partial.add_file(1, "b", 512, new)
   expect total_of(partial.entries) == 1024
@@ -201,140 +190,4 @@ test "however names come and go during the scan, each file that it saw counts on
 
   sizes = entries.filter_map(entry => if entry.content is :file(file) { file.bytes } else { none })
   expect total_of(entries) == Set.of(sizes).keys().sum()
-}
-
-test "an update scans one folder, and lists no other" {
-  for path in ["a/x", "m/b/x", "m/c/old", "m/c.log", "z"] { write("t/{path}", 512) }
-  older = survey_now()
-  io.remove("t/m/c/old")
-  for path in ["a/x", "m/c/d/new", "m/n", "z"] { write("t/{path}", 1024) }
-
-  listings = FileInfo.read_folder.calls.size
-  expect lines_of(updated(older, "m/c")).join(",")
-    == "a folder, x 512,m folder, b folder,  x 512, c folder,  d folder,   new 1024, c.log 512,z 512"
-  for_update = FileInfo.read_folder.calls.size - listings
-  _ = scan_folder("t/m/c", :one_disk, _ => {})
-  expect FileInfo.read_folder.calls.size == listings + 2 * for_update
-}
-
-type Fate = removed | now_file | now_link | locked | only_listed | only_entered | covered
-
-test "whatever became of a folder or one above it, an update shows it as a scan would" {
-  for path in ["a/b/c/x", "a/b/c/y/z", "a/w", "z/c/x"] { write("t/{path}", 512) }
-  older = survey_now()
-  name = each("t/a/b", "t/a/b/c")
-  path: Path = if name == "t/a/b" { "t/a/b" } else { "t/a/b/c" }
-  fate = each(Fate.all)
-  if fate is :removed | :now_file | :now_link { io.remove_tree(path) }
-  match fate {
-    :removed => {}
-    :now_file => io.save(path, "text")
-    :now_link => file_details.make_symlink("/here/t/z", path)
-    :locked => file_details.chmod(path, 0)
-    :only_listed => file_details.chmod(path, 0o400)
-    :only_entered => file_details.chmod(path, 0o100)
-    :covered => Fs.mount(name)
-  }
-
-  reach = each(Reach.all)
-  expect lines_of(updated(older, "a/b/c", reach)) == outline(reach)
-}
-
-table Access   | mode: Int {
-  full         | 0o700
-  only_listed  | 0o400
-  only_entered | 0o100
-  locked       | 0
-}
-
-// Each folder on the way has a file and a folder on both sides of the next.
-test "whatever modes the folders on the way down are given, an update shows what a scan would" {
-  way: List<Str> = ["t/a", "t/a/m", "t/a/m/m"]
-  for folder in way {
-    for path in ["b", "c/x", "y", "z/x"] { write("{folder}/{path}", 512) }
-  }
-
-  older = survey_now()
-  if each(false, true) {
-    io.remove_tree("t/a/m/m")
-  } else {
-    file_details.chmod("t/a/m/m", each(Access.all).mode)
-  }
-
-  file_details.chmod("t/a/m", each(Access.all).mode)
-  file_details.chmod("t/a", each(Access.all).mode)
-  expect lines_of(updated(older, "a/m/m")) == outline()
-}
-
-// Another user's FUSE mount does this.
-test "a folder that itself denies its lookup doesn't make an update scan the one above" {
-  for path in ["a/x", "z"] { write("t/{path}", 512) }
-  older = survey_now()
-  write("t/z", 1024)
-  FileInfo.stat.answer_next(:failed(:denied))
-  expect lines_of(updated(older, "a")) == ["a unreadable_folder", "z 512"]
-}
-
-test "an update below a folder that was unreadable leaves the rest of that one unread" {
-  for path in ["a/b/c/x", "a/b/y", "a/d/x", "z"] { write("t/{path}", 512) }
-  file_details.chmod("t/a", 0)
-  older = survey_now()
-  file_details.chmod("t/a", 0o700)
-  expect lines_of(updated(updated(older, "a/d"), "a/b/c")).join(",")
-    == "a unreadable_folder, b unreadable_folder,  c folder,   x 512, d folder,  x 512,z 512"
-}
-
-test "an updated folder takes the place of a file that had its name, or that of one above it" {
-  write("t/a", 512)
-  older = survey_now()
-  io.remove("t/a")
-  write("t/a/b/x", 512)
-  expect lines_of(updated(older, "a")) == outline()
-  expect lines_of(updated(older, "a/b")) == ["a unreadable_folder", " b folder", "  x 512"]
-}
-
-test "whichever read fails, an update fails or marks just what it missed" {
-  for path in ["a/b/x", "c"] { write("t/{path}", 512) }
-  older = survey_now()
-  var outcomes = Set<Text>()
-  for call in 0..30 {
-    Fs.failing_calls = [call]
-    outcomes.add((lines_of(updated(older, "a/b")) catch io.Error { .. } { ["failed"] }).join(","))
-  }
-
-  expect outcomes == Set.of([
-    "failed",
-    "a unreadable_folder,c 512",
-    "a folder, b unreadable_folder,c 512",
-    "a folder, b folder,  x unreadable_file,c 512",
-    "a folder, b folder,  x 512,c 512",
-  ])
-}
-
-test "an update is refused if the top is a link that now leads elsewhere" {
-  for path in ["t/x", "other/x"] { write(path, 512) }
-  file_details.make_symlink("t", "link")
-  source = Source("link", :one_disk)
-  expect source.update(survey_now(), [], _ => {}) succeeds
-  io.remove("link")
-  file_details.make_symlink("other", "link")
-  expect source.update(survey_now(), [], _ => {}) fails io.Error { reason: :changed, .. }
-}
-
-test "an update that's canceled fails, and doesn't take its folder for unreadable" {
-  write("t/a/x", 512)
-  source = Source("t", :one_disk)
-  expect source.update(
-    survey_now(),
-    [copy "a".bytes],
-    _ => fail io.error("t", :canceled),
-  ) fails io.Error { reason: :canceled, .. }
-}
-
-test "an update of any folder is refused if a scan couldn't read the top" {
-  write("t/a/x", 512)
-  older = survey_now()
-  file_details.chmod("t", each(0, 0o100, 0o400))
-  expect survey_now() fails io.Error { reason: :denied, .. }
-  expect updated(older, "a") fails io.Error { reason: :denied, .. }
 }

@@ -10,7 +10,7 @@ pub data Survey { scan: Frozen<Scan>, devices: List<Int>, is_whole: Bool }
   where devices.size == scan.entries.size
 
 // A new scan of the one folder that's at `depth`, which is also its position. Before it come the
-// folders above it, as partly read.
+// folders above it.
 pub data Patch { depth: Size, found: Survey } where depth < found.scan.entries.size
 
 // The result has the patch's date. It's none if the sizes would no longer add up to an Int.

@@ -7,8 +7,8 @@ import /src/app { App }
 import /src/history { History }
 import /src/samples { sample_scan }
 import /src/scan { Scan }
-import /src/scanner { Source }
 import /src/survey { Survey }
+import /src/updater { Source }
 import /src/view
 
 pub const today = Moment.from_seconds(1_799_236_800)  // noon on 2027-01-06
