@@ -1,4 +1,4 @@
-// A session with the program: a browser, and the saving, loading and updating of its scans.
+// One run of the program: a browser, and the saving, loading and updating of its scans.
 import io
 import time
 import zone { Zone }

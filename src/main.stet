@@ -32,10 +32,10 @@ Options is cli.Cli { folder as "FOLDER", store as "--store DIR" }
 const time_to_stop = 5s
 
 // Takes over the terminal, runs the view until it ends, and then puts the terminal back.
-fn run_on_screen(edit state: App) -> ui.Ending {
+fn run_on_screen(edit app: App) -> ui.Ending {
   options = ui.Options { theme: view.theme }
   (ending, received) = terminal.full_screen(time_to_stop, screen => with ScreenIo = screen.io() {
-    ui.run(edit state, options, (edit draft, edit provider) => with ui.View = edit provider {
+    ui.run(edit app, options, (edit draft, edit provider) => with ui.View = edit provider {
       view.show(edit draft)
     })
   })
@@ -73,8 +73,8 @@ fn main() -> u8 {
     return io.report(1, "diskwent: it needs a terminal for its input and output")
   }
 
-  var state = open(options) catch e { return io.report(1, "diskwent: {e}") }
-  ending = run_on_screen(edit state) catch e {
+  var app = open(options) catch e { return io.report(1, "diskwent: {e}") }
+  ending = run_on_screen(edit app) catch e {
     return io.report(1, "diskwent: can't use the terminal: {e}")
   }
 

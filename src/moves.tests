@@ -7,11 +7,13 @@ fn Browser.selected_path(self) -> Text {
 
 // The path that's selected after following the move of the top's row "a".
 fn destination(before: [Str], now: [Str], typed: Str = "") -> Text? {
-  var state = Browser("/", Frozen.of(sample_scan(Moment.epoch(), now)))
-  state.compare_with(sample_scan(Moment.epoch(), before))
-  state.set_filter(typed)
-  state.select(state.listing.rows.value.find_where(at => state.name(at) == "a") else panic("no a"))
-  if state.follow_move() { state.selected_path() } else { none }
+  var browser = Browser("/", Frozen.of(sample_scan(Moment.epoch(), now)))
+  browser.compare_with(sample_scan(Moment.epoch(), before))
+  browser.set_filter(typed)
+  browser.select(
+    browser.listing.rows.value.find_where(at => browser.name(at) == "a") else panic("no a")
+  )
+  if browser.follow_move() { browser.selected_path() } else { none }
 }
 
 test "m takes the largest file, whichever way it went" {
@@ -50,14 +52,14 @@ test "from any row, m selects the file that a sort of the row's moves puts first
   before: [FileItem],
   row: u8,
 ) {
-  var state = Browser("/", Frozen.of(snapshot_of(now).scan(Moment.epoch())))
-  state.compare_with(snapshot_of(before).scan(Moment.epoch()))
-  unfiltered = copy state.totals
+  var browser = Browser("/", Frozen.of(snapshot_of(now).scan(Moment.epoch())))
+  browser.compare_with(snapshot_of(before).scan(Moment.epoch()))
+  unfiltered = copy browser.totals
   typed: Str = each("", "a", ".txt")
-  state.set_filter(typed)
-  state.select(row % 4)
-  start = state.selected_node() else return
-  totals = copy state.totals
+  browser.set_filter(typed)
+  browser.select(row % 4)
+  start = browser.selected_node() else return
+  totals = copy browser.totals
 
   var found = List<(FileId, Int, Era)>()
   for era in Era.all {
@@ -67,14 +69,14 @@ test "from any row, m selects the file that a sort of the row's moves puts first
     }
   }
 
-  expect state.follow_move() == not found.is_empty()
+  expect browser.follow_move() == not found.is_empty()
   some((id, _, era)) = found.sorted_by(file => -file.1).first() else {
-    expect state.selected_node() == start and state.typed == typed
+    expect browser.selected_node() == start and browser.typed == typed
     return
   }
 
   is_hidden = not model_files(totals.value, tree.top, era).any(file => file.0 == id)
   files = model_files(if is_hidden { unfiltered.value } else { totals.value }, tree.top, era)
-  expect state.typed == if is_hidden { "" } else { typed }
-  expect state.selected_node() == files.first_where(file => file.0 == id)?.2
+  expect browser.typed == if is_hidden { "" } else { typed }
+  expect browser.selected_node() == files.first_where(file => file.0 == id)?.2
 }

@@ -28,82 +28,82 @@ const min_columns_for_amounts = 100
 // Enough for the last 20 columns of a filter, a wide character across their start, and the cursor.
 const min_input_width = 22
 
-// This runs again after every key, so it changes the state only inside a handler.
-pub fn show(edit session: App) {
+// This runs again after every key, so it changes the app only inside a handler.
+pub fn show(edit app: App) {
   // A notice lasts until the next key.
   ui.intercept_keys(_ => {
-    session.notice = none
+    app.notice = none
     false
   })
 
-  heading(session)
-  ui.with_size((columns, _) => listing(edit session.browser, columns))
-  filter_line(edit session)
-  notice_line(session)
+  heading(app)
+  ui.with_size((columns, _) => listing(edit app.browser, columns))
+  filter_line(edit app)
+  notice_line(app)
   ui.key_help()
-  if session.mode is :browsing { commands(edit session) }
-  baseline_dialog(edit session)
+  if app.mode is :browsing { commands(edit app) }
+  baseline_dialog(edit app)
 }
 
-fn commands(edit session: App) {
-  if ui.is_pressed(:char('g'), help: "find cause") { session.follow_growth() }
-  if session.browser.baseline is not none and ui.is_pressed(:char('m'), help: "move") {
-    session.follow_move()
+fn commands(edit app: App) {
+  if ui.is_pressed(:char('g'), help: "find cause") { app.follow_growth() }
+  if app.browser.baseline is not none and ui.is_pressed(:char('m'), help: "move") {
+    app.follow_move()
   }
 
-  browsing_keys(edit session.browser)
-  if ui.is_pressed(:char('/'), help: "filter") { session.mode = :filtering }
+  browsing_keys(edit app.browser)
+  if ui.is_pressed(:char('/'), help: "filter") { app.mode = :filtering }
 
   // The dot of an extension starts a filter too.
   if ui.is_pressed(:char('.')) {
-    session.mode = :filtering
-    session.browser.set_filter(".")
+    app.mode = :filtering
+    app.browser.set_filter(".")
   }
 
-  if ui.is_pressed(:char('u'), help: "update") { update(edit session) }
-  if ui.is_pressed(:char('c'), help: "compare") { session.start_choosing() }
-  if not session.is_saved and ui.is_pressed(:char('s'), help: "save") { save(edit session) }
+  if ui.is_pressed(:char('u'), help: "update") { update(edit app) }
+  if ui.is_pressed(:char('c'), help: "compare") { app.start_choosing() }
+  if not app.is_saved and ui.is_pressed(:char('s'), help: "save") { save(edit app) }
   if ui.is_pressed(:char('q'), help: "quit") { ui.quit() }
 }
 
 // No frame is drawn until the update ends, so its progress is written over the last one.
-fn update(edit session: App) {
+fn update(edit app: App) {
   var counter = Progress(:last)
-  session.update(count => counter.show(count))
+  app.update(count => counter.show(count))
   ui.repaint()
 }
 
 // This may have to update the whole tree first.
-fn save(edit session: App) {
+fn save(edit app: App) {
   var counter = Progress(:last)
-  session.save(count => counter.show(count))
+  app.save(count => counter.show(count))
   ui.repaint()
 }
 
-fn filter_line(edit session: App) {
-  is_typing = session.mode is :filtering
-  if not is_typing and session.browser.typed.is_empty() { return }
+fn filter_line(edit app: App) {
+  is_typing = app.mode is :filtering
+  if not is_typing and app.browser.typed.is_empty() { return }
 
   ui.with_size(height: :fixed(1), (columns, _) => ui.row(gap: 1, () => {
-    needed = if is_typing { min_input_width } else { tui.display_width(session.browser.typed) }
+    needed = if is_typing { min_input_width } else { tui.display_width(app.browser.typed) }
     (title, hint) = filter_words(is_typing, columns - needed)
     ui.label(title, style: Style { color: :magenta, bold: true }, width: :fixed(title.size))
     if is_typing {
-      var typed = copy session.browser.typed
+      var typed = copy app.browser.typed
       is_done =
         ui.text_input("filter", edit typed, placeholder: "a name, or an extension like .mp4")
-      session.browser.set_filter(typed)
-      if is_done { session.mode = :browsing }
+      app.browser.set_filter(typed)
+      if is_done { app.mode = :browsing }
     } else {
-      ui.label(session.browser.typed)
+      ui.label(app.browser.typed)
     }
 
     if hint is some(text) { ui.label(text, style: muted) }
   }))
 
   if ui.is_pressed(:escape) {
-    session.browser.set_filter("")
-    session.mode = :browsing
+    app.browser.set_filter("")
+    app.mode = :browsing
   }
 }
 
@@ -117,24 +117,24 @@ fn filter_words(is_typing: Bool, room: Int) -> (Str, Str?) {
   ("Filter:", none)
 }
 
-fn baseline_dialog(edit session: App) {
-  :choosing(choice) = copy session.mode else return
+fn baseline_dialog(edit app: App) {
+  :choosing(choice) = copy app.mode else return
   ui.dialog("baseline", "Compare with the scan of", () => {
     times = choice.times
     listed = ui.list("scans", times.size, choice.selected, height: :at_most(12), row => {
-      text = "{session.local_time(times[row])}  {session.age(times[row])}"
+      text = "{app.local_time(times[row])}  {app.age(times[row])}"
       ui.label(text, style: Style { reverse: row == choice.selected })
     })
 
     selected = (listed + rows_moved()).clamp(0, times.size - 1)
-    session.mode = :choosing(Choice { times, selected })
+    app.mode = :choosing(Choice { times, selected })
 
     if ui.is_pressed(:enter, help: "compare") {
-      session.mode = :browsing
-      session.choose(times[selected])
+      app.mode = :browsing
+      app.choose(times[selected])
     }
 
-    if ui.is_pressed(:escape, help: "cancel") { session.mode = :browsing }
+    if ui.is_pressed(:escape, help: "cancel") { app.mode = :browsing }
     ui.key_help()
   })
 }
@@ -146,44 +146,50 @@ fn rows_moved() -> Int {
   if is_down { 1 } else if is_up { -1 } else { 0 }
 }
 
-fn browsing_keys(edit state: Browser) {
-  state.select(state.listing.selected + rows_moved())
+fn browsing_keys(edit browser: Browser) {
+  browser.select(browser.listing.selected + rows_moved())
   if ui.is_pressed(:right, help: "open") or ui.is_pressed(:enter) or ui.is_pressed(:char('l')) {
-    state.open_selected()
+    browser.open_selected()
   }
 
   if ui.is_pressed(:left, help: "back") or ui.is_pressed(:backspace) or ui.is_pressed(:char('h')) {
-    state.go_up()
+    browser.go_up()
   }
 
-  if state.baseline is not none and ui.is_pressed(:char('r'), help: "rank") { state.switch_order() }
+  if browser.baseline is not none and ui.is_pressed(:char('r'), help: "rank") {
+    browser.switch_order()
+  }
 }
 
-fn notice_line(session: App) {
-  match session.notice {
+fn notice_line(app: App) {
+  match app.notice {
     some(:info(text)) => ui.text(text, style: Style { color: :cyan })
     some(:problem(text)) => ui.text(text, style: Style { color: :red, bold: true })
     none => ui.label("")
   }
 }
 
-fn heading(session: App) {
-  state = session.browser
-  path_line(state.path())
+fn heading(app: App) {
+  browser = app.browser
+  path_line(browser.path())
 
-  folder = state.folder()
-  var runs: List<Run> = [Run { text: size_text(state, folder), style: Style { bold: true } }]
-  if captions.gap_remark(state.totals.value, folder) is some(text) {
+  folder = browser.folder()
+  var runs: List<Run> = [Run { text: size_text(browser, folder), style: Style { bold: true } }]
+  if captions.gap_remark(browser.totals.value, folder) is some(text) {
     runs.push(Run { text: "  {text}", style: warning })
   }
 
-  if state.baseline is some(taken) {
-    runs.push(Run { text: "  {growth_text(state, folder)}", style: growth_style(state, folder) })
-    runs.push(Run { text: " since {session.local_time(taken)} ({session.age(taken)})" })
+  if browser.baseline is some(taken) {
+    runs.push(Run {
+      text: "  {growth_text(browser, folder)}",
+      style: growth_style(browser, folder),
+    })
+
+    runs.push(Run { text: " since {app.local_time(taken)} ({app.age(taken)})" })
   }
 
   ui.with_size(height: :fixed(1), (columns, _) => {
-    with_moves = runs + move_runs(state, folder, columns >= min_columns_for_amounts)
+    with_moves = runs + move_runs(browser, folder, columns >= min_columns_for_amounts)
     ui.styled_text(
       if tui.row_width(with_moves) <= columns { with_moves } else { runs },
       wraps: false,
@@ -203,16 +209,16 @@ fn path_line(path: Str) {
   }))
 }
 
-fn size_text(state: Browser, at: Size) -> Text {
-  figures.size(state.totals.bytes(at, :now), state.totals.is_incomplete(at, :now))
+fn size_text(browser: Browser, at: Size) -> Text {
+  figures.size(browser.totals.bytes(at, :now), browser.totals.is_incomplete(at, :now))
 }
 
-fn growth_text(state: Browser, at: Size) -> Text {
-  figures.growth(state.totals.growth(at), state.totals.is_growth_in_doubt(at))
+fn growth_text(browser: Browser, at: Size) -> Text {
+  figures.growth(browser.totals.growth(at), browser.totals.is_growth_in_doubt(at))
 }
 
-fn growth_style(state: Browser, at: Size) -> Style {
-  growth = state.totals.growth(at)
+fn growth_style(browser: Browser, at: Size) -> Style {
+  growth = browser.totals.growth(at)
   if growth == 0 {
     muted
   } else {
@@ -224,17 +230,17 @@ fn growth_style(state: Browser, at: Size) -> Style {
 data RowLayout { bar: Size, caption: Size, keeps_remarks: Bool, has_amounts: Bool }
 
 // The bars take a fifth of the screen, or what the captions leave of that. A gap follows each cell.
-fn RowLayout.new(state: Browser, columns: Size) -> RowLayout {
-  growth = if state.baseline is none { 0 } else { growth_width + 1 }
+fn RowLayout.new(browser: Browser, columns: Size) -> RowLayout {
+  growth = if browser.baseline is none { 0 } else { growth_width + 1 }
   room = max(columns - scrollbar_width - growth - (size_width + 1), 0)
   keeps_remarks = columns >= min_columns_for_remarks
   has_amounts = columns >= min_columns_for_amounts
   needed = if has_amounts {
-    state.listing.widths.with_amounts
+    browser.listing.widths.with_amounts
   } else if keeps_remarks {
-    state.listing.widths.with_remarks
+    browser.listing.widths.with_remarks
   } else {
-    state.listing.widths.names
+    browser.listing.widths.names
   }
 
   bar = (room - needed - 1).clamp(0, columns / 5)
@@ -242,42 +248,45 @@ fn RowLayout.new(state: Browser, columns: Size) -> RowLayout {
   RowLayout { bar, caption, keeps_remarks, has_amounts }
 }
 
-fn listing(edit state: Browser, columns: Size) {
-  rows = state.listing.rows.value[..]
-  if rows.is_empty() { return ui.text(why_no_rows(state), style: muted) }
+fn listing(edit browser: Browser, columns: Size) {
+  rows = browser.listing.rows.value[..]
+  if rows.is_empty() { return ui.text(why_no_rows(browser), style: muted) }
 
   // The rows are in order, and the last may be a large loss.
-  largest = max(state.amount(rows[0]).abs(), state.amount(rows[rows.size - 1]).abs())
-  layout = RowLayout(state, columns)
+  largest = max(browser.amount(rows[0]).abs(), browser.amount(rows[rows.size - 1]).abs())
+  layout = RowLayout(browser, columns)
   ui.row(gap: 1, style: muted, () => {
-    if state.baseline is not none { column_title("Growth", growth_width, state.order is :growth) }
-    column_title("Size", size_width, state.order is :size)
+    if browser.baseline is not none {
+      column_title("Growth", growth_width, browser.order is :growth)
+    }
+
+    column_title("Size", size_width, browser.order is :size)
   })
 
   selected = ui.list(
     "rows",
     rows.size,
-    state.listing.selected,
+    browser.listing.selected,
     takes_focus: false,
     row => ui.row(gap: 1, () => {
       at = rows[row]
-      if state.baseline is not none {
-        figure_cell(growth_text(state, at), growth_width, growth_style(state, at))
+      if browser.baseline is not none {
+        figure_cell(growth_text(browser, at), growth_width, growth_style(browser, at))
       }
 
-      figure_cell(size_text(state, at), size_width, Style {})
-      if layout.bar > 0 { bar_cell(state, at, largest, layout.bar) }
-      caption_cell(state, at, layout, row == state.listing.selected)
+      figure_cell(size_text(browser, at), size_width, Style {})
+      if layout.bar > 0 { bar_cell(browser, at, largest, layout.bar) }
+      caption_cell(browser, at, layout, row == browser.listing.selected)
     }),
   )
 
-  state.select(selected)
+  browser.select(selected)
 }
 
-fn why_no_rows(state: Browser) -> Str {
-  folder = state.node(state.folder())
+fn why_no_rows(browser: Browser) -> Str {
+  folder = browser.node(browser.folder())
   if captions.why_unread(folder.now) is some(reason) { return reason }
-  if not state.typed.is_empty() { return "No file here matches." }
+  if not browser.typed.is_empty() { return "No file here matches." }
   was_read = folder.now is not none or folder.before is some(:folder)
   if was_read { "This folder is empty." } else { "This folder is gone." }
 }
@@ -290,27 +299,27 @@ fn figure_cell(text: Str, width: Size, style: Style) {
   ui.label(text, style: style, align: :right, width: :fixed(width))
 }
 
-fn bar_cell(state: Browser, at: Size, largest: Int, width: Size) {
-  style = if state.order is :growth { growth_style(state, at) } else { Style { color: :cyan } }
-  ui.label(figures.bar(state.amount(at), largest, width), style: style, width: :fixed(width))
+fn bar_cell(browser: Browser, at: Size, largest: Int, width: Size) {
+  style = if browser.order is :growth { growth_style(browser, at) } else { Style { color: :cyan } }
+  ui.label(figures.bar(browser.amount(at), largest, width), style: style, width: :fixed(width))
 }
 
-fn caption_cell(state: Browser, at: Size, layout: RowLayout, is_selected: Bool) {
-  totals = state.totals.value
+fn caption_cell(browser: Browser, at: Size, layout: RowLayout, is_selected: Bool) {
+  totals = browser.totals.value
   remarks = remark_runs(captions.change_remark(totals, at), muted)
     + remark_runs(captions.caution(totals, at), warning)
-    + move_runs(state, at, layout.has_amounts)
+    + move_runs(browser, at, layout.has_amounts)
   var name = captions.name(totals, at)
   if layout.keeps_remarks {
     name = tui.truncate(name, layout.caption - tui.row_width(remarks))
   }
 
-  style = Style { bold: state.node(at).is_folder(), reverse: is_selected }
+  style = Style { bold: browser.node(at).is_folder(), reverse: is_selected }
   ui.styled_text([Run { text: name, style }] + remarks, wraps: false, width: :fill)
 }
 
-fn move_runs(state: Browser, at: Size, has_amount: Bool) -> List<Run> {
-  remark_runs(captions.move_remark(state.totals.moved(at), has_amount), Style { color: :cyan })
+fn move_runs(browser: Browser, at: Size, has_amount: Bool) -> List<Run> {
+  remark_runs(captions.move_remark(browser.totals.moved(at), has_amount), Style { color: :cyan })
 }
 
 fn remark_runs(remark: Str?, style: Style) -> List<Run> {

@@ -69,7 +69,7 @@ fn screen_of_rows(rows: [DrawnRow], has_baseline: Bool, size: (Int, Int)) -> Scr
   var screen = Screen.of(scan_of_rows(today, rows, row => row.now), size)
   Fs.files.clear()
   if has_baseline {
-    screen.state.browser.compare_with(scan_of_rows(today - 24h, rows, row => row.before))
+    screen.app.browser.compare_with(scan_of_rows(today - 24h, rows, row => row.before))
   }
 
   screen.press("k")
@@ -78,8 +78,8 @@ fn screen_of_rows(rows: [DrawnRow], has_baseline: Bool, size: (Int, Int)) -> Scr
 
 // The selected row, in two parts: its figures and bar, and then its name and remarks.
 fn Screen.selected_row(self) -> (Text, Text) {
-  state = @state.browser
-  start = state.name(state.selected_node() else panic("it has no rows")).first_bytes(3)
+  browser = @app.browser
+  start = browser.name(browser.selected_node() else panic("it has no rows")).first_bytes(3)
   line = @frame.text().lines().first_where(text => text.contains(start)) else ""
   (figures_and_bar, rest) = line.cut_text(start)
   (figures_and_bar, "{start}{rest else ""}".trim_end())
@@ -156,8 +156,8 @@ test "a row keeps its figures and its name's start from 40 columns, and its rema
 ) {
   var roomy = screen_of_rows(rows, has_baseline, (250, 16))
 
-  state = copy roomy.state.browser
-  if state.listing.rows.value.is_empty() { return }
+  browser = copy roomy.app.browser
+  if browser.listing.rows.value.is_empty() { return }
 
   // These have room for few rows, so they scroll. At 40 columns, the keys take three lines.
   widths = [40, 41 + extra % 39, 80, 81 + extra % 39, 100]
@@ -165,14 +165,14 @@ test "a row keeps its figures and its name's start from 40 columns, and its rema
     columns => screen_of_rows(rows, has_baseline, (columns, if columns < 80 { 9 } else { 8 }))
   )
   indents = screens.map(screen => tui.display_width(screen.selected_row().0))
-  for at in state.listing.rows.value {
+  for at in browser.listing.rows.value {
     whole = roomy.selected_row().1
     name = roomy.selection()
     remarks = whole.strip_prefix(name) else panic("the name is highlighted")
     for i, edit screen in screens {
       (figures_and_bar, words) = screen.selected_row()
-      expect figures_and_bar.contains(size_text(state, at))
-      expect not has_baseline or figures_and_bar.trim().starts_with(growth_text(state, at))
+      expect figures_and_bar.contains(size_text(browser, at))
+      expect not has_baseline or figures_and_bar.trim().starts_with(growth_text(browser, at))
       expect tui.display_width(figures_and_bar) == indents[i]
       expect words.starts_with(first_ten_columns(name))
       if widths[i] >= 80 {

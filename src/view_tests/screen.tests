@@ -21,12 +21,12 @@ pub const escape = "\x1b"
 
 pub fn store() -> History { History("store", "/home", :one_disk) }
 
-pub data Screen { state: App, session: ui.Session, frame: tui.Frame = tui.Frame.new((0, 0)) }
+pub data Screen { app: App, session: ui.Session, frame: tui.Frame = tui.Frame.new((0, 0)) }
 
 pub fn Screen.start(found: Survey, size: (Int, Int)) -> Screen {
   source = Source { path: "/home", root: "/home", reach: :one_disk }
-  state = App.start(source, found, store(), Frozen.of(Zone.new_utc()))
-  var screen = Screen { state, session: ui.Session.new(size, view.theme) }
+  app = App.start(source, found, store(), Frozen.of(Zone.new_utc()))
+  var screen = Screen { app, session: ui.Session.new(size, view.theme) }
   screen.press("")
   screen
 }
@@ -41,22 +41,21 @@ pub fn Screen.new(lines: [Str], size: (Int, Int) = (80, 12)) -> Screen {
 }
 
 pub fn Screen.compare_with(edit self, lines: [Str]) {
-  @state.browser.compare_with(sample_scan(today - 24h, lines))
+  @app.browser.compare_with(sample_scan(today - 24h, lines))
   @press("")
 }
 
 pub fn Screen.press(edit self, typed: Str) {
   @session.send_keys(typed)
-  edit state = @state
-  @frame =
-    @session.render((edit provider) => with ui.View = edit provider { view.show(edit state) })
+  edit app = @app
+  @frame = @session.render((edit provider) => with ui.View = edit provider { view.show(edit app) })
 }
 
 // A line of the screen, with one space between its words.
 pub fn Screen.line(self, row: Int) -> Text { @frame.text().lines()[row].words().list().join(" ") }
 
 pub fn Screen.rows(self) -> List<Text> {
-  List.filled_by(@state.browser.listing.rows.value.size, row => @line(4 + row))
+  List.filled_by(@app.browser.listing.rows.value.size, row => @line(4 + row))
 }
 
 pub fn Screen.rows_without_bars(self) -> List<Text> {

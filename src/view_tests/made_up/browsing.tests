@@ -77,12 +77,13 @@ test "whatever is pressed, the rows are ranked and add up to the heading" (
     screen.session.send_event(events[choice % events.size])
     screen.press("")
 
-    state = screen.state.browser
-    rows = state.listing.rows.value
-    expect rows.map(at => -state.amount(at)).is_sorted()
-    expect rows.sum(at => state.amount(at)) == state.amount(state.folder())
-    expect rows.sum(at => state.totals.bytes(at, :now)) == state.totals.bytes(state.folder(), :now)
-    expect rows.sum(at => state.totals.moved(at)) == state.totals.moved(state.folder())
-    expect rows.is_empty() or state.listing.selected < rows.size
+    browser = screen.app.browser
+    rows = browser.listing.rows.value
+    expect rows.map(at => -browser.amount(at)).is_sorted()
+    expect rows.sum(at => browser.amount(at)) == browser.amount(browser.folder())
+    expect rows.sum(at => browser.totals.bytes(at, :now))
+      == browser.totals.bytes(browser.folder(), :now)
+    expect rows.sum(at => browser.totals.moved(at)) == browser.totals.moved(browser.folder())
+    expect rows.is_empty() or browser.listing.selected < rows.size
   }
 }

@@ -163,11 +163,11 @@ test "from 40 columns, a filter shows its last 20 as it's typed, and once kept i
       screen.press("")
     }
 
-    expect screen.frame.text().contains(last_twenty_columns(screen.state.browser.typed))
+    expect screen.frame.text().contains(last_twenty_columns(screen.app.browser.typed))
   }
 
   screen.press("\r")
-  typed = screen.state.browser.typed
-  expect screen.state.mode is :browsing
+  typed = screen.app.browser.typed
+  expect screen.app.mode is :browsing
   expect tui.display_width(typed) > 20 or screen.frame.text().contains(typed)
 }

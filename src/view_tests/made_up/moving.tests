@@ -145,7 +145,7 @@ test "m stays if nothing moved, or no row is selected" {
   expect screen.line(0) == "/home" and screen.selection() == "var/"
   expect screen.notice() == "Nothing moved in or out here."
   screen.press("/nothing\rm")
-  expect screen.notice() == "Nothing moved in or out here." and screen.state.browser.typed != ""
+  expect screen.notice() == "Nothing moved in or out here." and screen.app.browser.typed != ""
 }
 
 test "m takes the larger of a file that moved in and one that moved out" {
@@ -162,7 +162,7 @@ test "m clears the filter only if that hides the other end" {
   expect screen.selection() == "tv/"
   screen.press("m")
   expect screen.line(0) == "/home/dl" and screen.selection() == "film.part"
-  expect screen.state.browser.typed == kept
+  expect screen.app.browser.typed == kept
 }
 
 test "m is only offered with a scan to compare with" {

@@ -10,9 +10,9 @@ const private_and_log: List<Str> = ["private/db 50M", "var/log/app.log 1M"]
 
 // Checks what's said in the open folder, whose own row reads `row`, and in each folder below it.
 fn check_what_is_said(edit screen: Screen, row: Str) {
-  state = copy screen.state.browser
-  node = state.node(state.folder())
-  rows = state.listing.rows.value
+  browser = copy screen.app.browser
+  node = browser.node(browser.folder())
+  rows = browser.listing.rows.value
   unread: Str? = if row.contains(" unreadable") {
     "This folder couldn't be read."
   } else if row.contains(" other disk") {
@@ -23,15 +23,15 @@ fn check_what_is_said(edit screen: Screen, row: Str) {
 
   if rows.is_empty() {
     was_read = (node.now else node.before) is some(:folder)
-    expect (screen.line(3) == "This folder is empty.") == (was_read and state.typed.is_empty())
+    expect (screen.line(3) == "This folder is empty.") == (was_read and browser.typed.is_empty())
     if unread is some(sentence) { expect screen.line(3) == sentence }
   }
 
-  if state.totals.growth(state.folder()) <= 0 {
+  if browser.totals.growth(browser.folder()) <= 0 {
     screen.press("g")
     if unread is some(sentence) {
       expect screen.notice() == sentence
-    } else if state.baseline is not none {
+    } else if browser.baseline is not none {
       expect screen.notice().ends_with("didn't grow.")
     } else if screen.line(1).starts_with("≥ 0 B") {
       expect screen.notice() == "Nothing that could be read takes up space here."
@@ -41,7 +41,7 @@ fn check_what_is_said(edit screen: Screen, row: Str) {
   }
 
   for i, at in rows {
-    if state.node(at).is_folder() {
+    if browser.node(at).is_folder() {
       inner = screen.rows()[i]
       screen.press("l")
       check_what_is_said(edit screen, inner)

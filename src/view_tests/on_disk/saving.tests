@@ -15,8 +15,8 @@ fn after_moving_out() -> Screen {
   io.rename("/home/a/x", "/home/b/x")
   screen.press("u")
   expect screen.selection() == "sub/"
-  expect screen.state.browser.totals.bytes(tree.top, :now) == 4 << 20
-  expect screen.state.browser.totals.growth(tree.top) == -(5 << 20)
+  expect screen.app.browser.totals.bytes(tree.top, :now) == 4 << 20
+  expect screen.app.browser.totals.growth(tree.top) == -(5 << 20)
   screen
 }
 
@@ -33,7 +33,7 @@ test "after u, s saves a second scan with the latest update's date, and c offers
   if not is_at_top { pressed = Clock.now() }
   screen.press("sc")
   expect store().list() is [second, _] and pressed <= second < pressed + 1m
-  expect screen.state.mode is :choosing(choice) and choice.times == first
+  expect screen.app.mode is :choosing(choice) and choice.times == first
   screen.press("\r")
   expect screen.line(0) == "/home/a" and screen.line(1).starts_with("3.0 MiB -5.0 MiB since")
 }
@@ -53,7 +53,7 @@ test "after u below the top, s updates the whole tree, and shows and saves that"
 
   _ = tasks.sleep(1m)
   next = new_run()
-  expect next.state.browser.baseline == store().list()[0]
+  expect next.app.browser.baseline == store().list()[0]
   expect next.line(1).starts_with("9.0 MiB 0 B since")
   expect next.rows() == ["0 B 3.0 MiB a/", "0 B 6.0 MiB b/"]
 }
@@ -75,7 +75,7 @@ test "if the updated folder is deleted before s, the one above is opened, and th
 
   _ = tasks.sleep(1m)
   next = new_run()
-  expect next.state.browser.baseline == screen.state.browser.today.taken
+  expect next.app.browser.baseline == screen.app.browser.today.taken
   expect next.line(1).starts_with("8.0 MiB 0 B since")
 }
 
@@ -101,10 +101,10 @@ test "s doesn't scan unless a folder below the top was updated since the whole t
     }
   }
 
-  shown = copy screen.state.browser.today.value
+  shown = copy screen.app.browser.today.value
   write_files(["b/later 2"])
   screen.press("s")
-  expect store().load(store().list()[0]) == shown and screen.state.browser.today.value == shown
+  expect store().load(store().list()[0]) == shown and screen.app.browser.today.value == shown
 }
 
 test "s keeps the filter and the ranking, and if it can't save, doesn't scan at the next try" {
@@ -128,8 +128,8 @@ test "whatever was updated, a run shows no growth if nothing changed after the s
   var screen = after_rounds(rounds)
   screen.press(each("us", "lus", "hus"))
   _ = tasks.sleep(1m)
-  next = new_run().state.browser
-  expect next.baseline == screen.state.browser.today.taken
+  next = new_run().app.browser
+  expect next.baseline == screen.app.browser.today.taken
   for at in 0..next.totals.tree.nodes.size {
     expect next.totals.growth(at) == 0 and next.totals.moved(at) == 0
   }

@@ -56,7 +56,7 @@ test "u keeps the filter, and is only a letter while one is being typed" {
   expect screen.line(1).starts_with("16.0 MiB +8.0 MiB since")
   write_files(["a/u 1"])
   screen.press("/u")
-  expect screen.state.browser.typed == "u" and screen.line(3) == "No file here matches."
+  expect screen.app.browser.typed == "u" and screen.line(3) == "No file here matches."
 }
 
 test "u keeps the baseline even if the cleanup deleted its file" {
@@ -135,7 +135,7 @@ test "u looks up an old name in a folder whose name isn't UTF-8, and updates tha
   write_files(["b/z 1", "{odd}/x 5"])
   _ = new_run()
   var screen = new_run()
-  expect screen.state.browser.today.entries.any(entry => entry.name == [0xff])
+  expect screen.app.browser.today.entries.any(entry => entry.name == [0xff])
   screen.press("\r")
   io.rename("/home/{odd}/x", "/home/b/x")
   screen.press("u")
@@ -193,7 +193,7 @@ test "after u at the top, every folder looks as it would in a fresh run" (
   var screen = after_rounds(rounds)
   screen.press("{"h".repeat(12)}u")
   var fresh = new_run()
-  expect screen.state.browser.totals.tree.nodes == fresh.state.browser.totals.tree.nodes
+  expect screen.app.browser.totals.tree.nodes == fresh.app.browser.totals.tree.nodes
   for keys in ["kkkkkk", "l", "hjl", "hjl", "hjl"] {
     screen.press(keys)
     fresh.press(keys)
