@@ -1,4 +1,5 @@
 // What the screen shows, and what each key does.
+import io
 import extra/term_ui as ui
 import extra/tui { Run, Style }
 import ./app { App, Choice }
@@ -60,23 +61,19 @@ fn commands(edit app: App) {
     app.browser.set_filter(".")
   }
 
-  if ui.is_pressed(:char('u'), help: "update") { update(edit app) }
+  if ui.is_pressed(:char('u'), help: "update") { with_progress(report => app.update(report)) }
   if ui.is_pressed(:char('c'), help: "compare") { app.start_choosing() }
-  if not app.is_saved and ui.is_pressed(:char('s'), help: "save") { save(edit app) }
+  if not app.is_saved and ui.is_pressed(:char('s'), help: "save") {
+    with_progress(report => app.save(report))
+  }
+
   if ui.is_pressed(:char('q'), help: "quit") { ui.quit() }
 }
 
-// No frame is drawn until the update ends, so its progress is written over the last one.
-fn update(edit app: App) {
+// No frame is drawn while an action scans, so its progress is written over the last one.
+fn with_progress(action: fn(fn(Size) fails io.Error)) {
   var counter = Progress(:last)
-  app.update(count => counter.show(count))
-  ui.repaint()
-}
-
-// This may have to update the whole tree first.
-fn save(edit app: App) {
-  var counter = Progress(:last)
-  app.save(count => counter.show(count))
+  action(count => counter.show(count))
   ui.repaint()
 }
 
