@@ -127,7 +127,7 @@ pub fn App.choose(edit self, taken: Moment) {
 
 // This follows any problem, and takes the place of any other notice.
 fn App.warn_if_outdated(edit self) {
-  if not @browser.is_baseline_outdated { return }
+  if not @browser.is_baseline_outdated() { return }
   text = "That scan is from an older version, so moves show as growth."
   if @notice is some(:problem(_)) { @add_problem(text) } else { @notice = :info(text) }
 }
@@ -164,7 +164,7 @@ pub fn App.start_choosing(edit self) {
   if times.is_empty() {
     @notice = :info("No other scan of this folder has been saved yet.")
   } else {
-    selected = times.find_where(taken => @browser.baseline == taken) else 0
+    selected = times.find_where(taken => @browser.baseline?.taken == taken) else 0
     @mode = :choosing(Choice { times, selected })
   }
 }
@@ -179,7 +179,7 @@ pub fn App.follow_growth(edit self) {
 fn App.why_unread(self) -> Str? { captions.why_unread(@browser.node(@browser.folder()).now) }
 
 pub fn App.follow_move(edit self) {
-  if @browser.is_baseline_outdated { return @warn_if_outdated() }
+  if @browser.is_baseline_outdated() { return @warn_if_outdated() }
   if not @browser.follow_move() { @notice = :info("Nothing moved in or out here.") }
 }
 

@@ -30,14 +30,14 @@ test "the first scan is saved, and the next is compared with it" {
   first = start_at("2027-01-06T08:00")
   expect first.is_saved and first.browser.baseline is none and first.notice is some(:info(_))
   second = start_at("2027-01-06T23:59")
-  expect not second.is_saved and second.browser.baseline == at("2027-01-06T08:00")
+  expect not second.is_saved and second.browser.baseline?.taken == at("2027-01-06T08:00")
   expect start_at("2027-01-07T00:00").is_saved
 }
 
 test "a second run is still compared with the latest earlier day" {
   for local in ["2026-11-01T12:00", "2026-12-06T12:00", "2027-01-06T00:00"] { _ = start_at(local) }
   again = start_at("2027-01-06T10:00")
-  expect again.browser.baseline == at("2026-12-06T12:00")
+  expect again.browser.baseline?.taken == at("2026-12-06T12:00")
   expect again.local_time(at("2026-12-06T12:00")) == "2026-12-06 12:00"
   expect again.age(at("2026-12-06T12:00")) == "31 days ago"
   expect again.age(at("2027-01-05T23:59")) == "yesterday"
@@ -92,7 +92,7 @@ test "damaged scans are passed over, and reported" {
   for i, local in times { save_at(local, i < damaged) }
   files = copy Fs.files
   app = start_at("2027-01-06T10:00")
-  expect app.browser.baseline == times.get(damaged).map(local => at(local))
+  expect app.browser.baseline?.taken == times.get(damaged).map(local => at(local))
   expect app.notice
     == :problem("Can't load the scan of 2027-01-05 12:00: its file is damaged.{others}")
   expect Fs.files == files
@@ -143,7 +143,7 @@ test "whichever scans are damaged, a run starts with the first good one, and cha
   files = copy Fs.files
   app = start_at("2027-01-06T10:00")
   chosen = saved[..5].find(:good)
-  expect app.browser.baseline == chosen.map(i => at(saved_times[i]))
+  expect app.browser.baseline?.taken == chosen.map(i => at(saved_times[i]))
   expect files.all((path, contents) => Fs.files.get(path) == contents)
 
   tried = saved[..chosen else 5]

@@ -12,9 +12,7 @@ import ./tree { Node, Tree }
 pub type Browser {
   pub readonly root: Text,  // the path of the scanned folder
   pub readonly today: Frozen<Scan>,
-  pub readonly baseline: Moment? = none,  // when the scan that it's compared with was taken
-  pub readonly is_baseline_outdated: Bool = false,  // an older version saved it, with no stamps
-  baseline_entries: Frozen<List<Entry>>,  // kept for an update, since its file may be deleted
+  pub readonly baseline: Frozen<Scan>? = none,  // kept for an update, since its file may be deleted
   pub readonly order: Order = :size,
   pub readonly typed: Text = "",  // the filter, as it was typed
   pub readonly totals: Frozen<Tally>,
@@ -25,13 +23,10 @@ pub type Browser {
   claim every method except [update] { identical(@today, old @today) }
   claim @totals.tree.entries(:now) == @today.entries
   claim identical(@totals.value, Tally(@totals.tree, Filter(@typed)))
-  // With no baseline, it's compared with nothing, so its growth is its size.
-  claim if @baseline is none { @totals.tree.entries(:before).is_empty() }
+  // They're compared with the baseline. With none, that's nothing, so the growth is the size.
+  claim @totals.tree.entries(:before) == entries_of(@baseline)
   // Nothing but choosing a baseline changes what today's scan is compared with.
-  claim @totals.tree.entries(:before) == @baseline_entries.value
-  claim every method except [compare_with] {
-    identical(@baseline_entries, old @baseline_entries) and @baseline == old @baseline
-  }
+  claim every method except [compare_with] { identical(@baseline, old @baseline) }
   claim every method except [compare_with, update] { identical(@totals.tree, old @totals.tree) }
   claim is_trail(@totals.tree.value, @trail)
   // Whatever the user has done, the rows are those of the open folder, and add up to its totals.
@@ -44,6 +39,10 @@ pub type Browser {
   claim listing.is_ranked(@listing.rows.value, @totals.value, @order)
   claim listing.adds_up(@listing.rows.value, @totals.value, @trail[@trail.size - 1])
 
+spec fn entries_of(baseline: Frozen<Scan>?) -> [Entry] {
+  if baseline is some(older) { older.entries } else { [] }
+}
+
 // It starts at the top, and each folder is an entry of the one before.
 spec fn is_trail(merged: Tree, trail: [Size]) -> Bool {
   trail.first() == tree.top
@@ -55,13 +54,12 @@ pub fn Browser.new(root: Str, today: Frozen<Scan>) -> Browser {
   claim identical(result.today, today) and result.baseline is none
 
   totals = Frozen.of(Tally(Frozen.of(Tree(today.entries, [])), Filter("")))
-  Browser {
-    root,
-    today,
-    baseline_entries: Frozen.of(List<Entry>()),
-    totals,
-    listing: Listing(totals.value, tree.top, :size, false, none),
-  }
+  Browser { root, today, totals, listing: Listing(totals.value, tree.top, :size, false, none) }
+}
+
+// Whether an older version saved the baseline, with no stamps.
+pub fn Browser.is_baseline_outdated(self) -> Bool {
+  @baseline is some(older) and not older.has_stamps
 }
 
 pub fn Browser.folder(self) -> Size { @trail[@trail.size - 1] }
@@ -211,15 +209,14 @@ fn folders_above(merged: Tree, at: Size) -> List<Size> {
 
 // Ranks by growth since `older`. The open folder stays open, unless only the last baseline had it.
 pub fn Browser.compare_with(edit self, take older: Scan) {
-  claim @baseline == older.taken and @totals.tree.entries(:before) == older.entries
+  claim @baseline is some(chosen) and identical(chosen.value, older)
+  claim @totals.tree.entries(:before) == older.entries
   claim @order is :growth
 
   names = names_along(@totals.tree.value, @trail)
   merged = Frozen.of(Tree(@today.entries, older.entries))
   @totals = Frozen.of(Tally(merged, Filter(@typed)))
-  @baseline = older.taken
-  @is_baseline_outdated = not older.has_stamps
-  @baseline_entries = Frozen.of(take older.entries)
+  @baseline = Frozen.of(older)
   @order = :growth
   @trail = trail_to(merged.value, names)
   @listing = Listing(@totals.value, @trail[@trail.size - 1], @order, not @typed.is_empty(), none)
@@ -241,7 +238,8 @@ pub fn Browser.update(edit self, newer: Frozen<Scan>) {
       and @node(@trail[level]).name == (old self).node((old @trail)[level]).name
   }
 
-  merged = Frozen.of(Tree(newer.entries, @baseline_entries.value))
+  before: [Entry] = if @baseline is some(older) { older.entries[..] } else { [] }
+  merged = Frozen.of(Tree(newer.entries, before))
   trail = until_gone(merged.value, trail_to(merged.value, @folder_to_update()))
   folder = trail[trail.size - 1]
   wanted = if trail.size == @trail.size and @selected_node() is some(at) {

@@ -176,7 +176,7 @@ fn heading(app: App) {
     runs.push(Run { text: "  {text}", style: warning })
   }
 
-  if browser.baseline is some(taken) {
+  if browser.baseline?.taken is some(taken) {
     runs.push(Run {
       text: "  {growth_text(browser, folder)}",
       style: growth_style(browser, folder),

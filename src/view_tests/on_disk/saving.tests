@@ -53,7 +53,7 @@ test "after u below the top, s updates the whole tree, and shows and saves that"
 
   _ = tasks.sleep(1m)
   next = new_run()
-  expect next.app.browser.baseline == store().list()[0]
+  expect next.app.browser.baseline?.taken == store().list()[0]
   expect next.line(1).starts_with("9.0 MiB 0 B since")
   expect next.rows() == ["0 B 3.0 MiB a/", "0 B 6.0 MiB b/"]
 }
@@ -75,7 +75,7 @@ test "if the updated folder is deleted before s, the one above is opened, and th
 
   _ = tasks.sleep(1m)
   next = new_run()
-  expect next.app.browser.baseline == screen.app.browser.today.taken
+  expect next.app.browser.baseline?.taken == screen.app.browser.today.taken
   expect next.line(1).starts_with("8.0 MiB 0 B since")
 }
 
@@ -129,7 +129,7 @@ test "whatever was updated, a run shows no growth if nothing changed after the s
   screen.press(each("us", "lus", "hus"))
   _ = tasks.sleep(1m)
   next = new_run().app.browser
-  expect next.baseline == screen.app.browser.today.taken
+  expect next.baseline?.taken == screen.app.browser.today.taken
   for at in 0..next.totals.tree.nodes.size {
     expect next.totals.growth(at) == 0 and next.totals.moved(at) == 0
   }
