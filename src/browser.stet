@@ -85,9 +85,17 @@ fn Browser.open(edit self, take trail: List<Size>, order: Order, wanted: Size?) 
     @listing.rows.value.get(@listing.selected) == at
   }
 
-  @listing = Listing(@totals.value, trail[trail.size - 1], order, not @typed.is_empty(), wanted)
   @trail = trail
   @order = order
+  @listing = listing_for(@totals.value, @trail, @order, @typed, wanted)
+}
+
+// Lists the folder at the end of `trail`. It takes a browser's fields one by one, since the
+// browser's claims don't hold again until it has this listing.
+fn listing_for(totals: Tally, trail: [Size], order: Order, typed: Str, wanted: Size?) -> Listing {
+  proved require is_trail(totals.tree.value, trail)
+
+  Listing(totals, trail[trail.size - 1], order, not typed.is_empty(), wanted)
 }
 
 pub fn Browser.select(edit self, row: Int) { @listing.select(row) }
@@ -111,10 +119,9 @@ pub fn Browser.set_filter(edit self, typed: Str) {
   claim @typed == typed
 
   if typed == @typed { return }
-  folder = @folder()
   @typed = typed
   @totals = Frozen.of(Tally(@totals.tree, Filter(typed)))
-  @listing = Listing(@totals.value, folder, @order, not typed.is_empty(), none)
+  @listing = listing_for(@totals.value, @trail, @order, @typed, none)
 }
 
 // Why a descent went no further.
@@ -219,7 +226,7 @@ pub fn Browser.compare_with(edit self, take older: Scan) {
   @baseline = Frozen.of(older)
   @order = :growth
   @trail = trail_to(merged.value, names)
-  @listing = Listing(@totals.value, @trail[@trail.size - 1], @order, not @typed.is_empty(), none)
+  @listing = listing_for(@totals.value, @trail, @order, @typed, none)
 }
 
 // The names that lead to the open folder or, if that's gone, to the nearest above it that isn't.
@@ -251,7 +258,7 @@ pub fn Browser.update(edit self, newer: Frozen<Scan>) {
   @today = newer
   @totals = Frozen.of(Tally(merged, Filter(@typed)))
   @trail = trail
-  @listing = Listing(@totals.value, folder, @order, not @typed.is_empty(), wanted)
+  @listing = listing_for(@totals.value, @trail, @order, @typed, wanted)
 }
 
 // The part of a trail that's above its first folder that's gone.
