@@ -2,8 +2,8 @@
 import io
 import time
 import zone { Zone }
-import ./browser { Browser, Stop }
-import ./captions
+import ./browser { Browser }
+import ./explanations
 import ./history { History }
 import ./survey { Survey }
 import ./updater { Source }
@@ -102,7 +102,7 @@ pub fn App.update(edit self, on_progress: fn(Size) fails io.Error) {
   claim History.save never called
 
   if @rescan(@browser.folder_to_update(), on_progress) {
-    @notice = :info(@why_unread() else "This folder is up to date.")
+    @notice = :info(explanations.after_update(@browser))
   }
 }
 
@@ -171,27 +171,12 @@ pub fn App.start_choosing(edit self) {
 
 pub fn App.follow_growth(edit self) {
   stop = @browser.follow_growth()
-  is_in_doubt = @browser.totals.is_growth_in_doubt(@browser.folder())
-  unread = if stop is :no_increase { @why_unread() } else { none }
-  @notice = :info(unread else explanation(stop, @browser.baseline is not none, is_in_doubt))
+  @notice = :info(explanations.after_descent(@browser, stop))
 }
-
-fn App.why_unread(self) -> Str? { captions.why_unread(@browser.node(@browser.folder()).now) }
 
 pub fn App.follow_move(edit self) {
   if @browser.is_baseline_outdated() { return @warn_if_outdated() }
   if not @browser.follow_move() { @notice = :info("Nothing moved in or out here.") }
-}
-
-table explanation(stop: Stop, has_baseline: Bool, is_in_doubt: Bool) -> Str {
-  :no_increase | true  | false => "This folder didn't grow."
-  :no_increase | true  | true  => "What could be compared here didn't grow."
-  :spread_out  | true  | _     => "No single entry explains most of the increase here."
-  :one_file    | true  | _     => "The selected file explains most of the increase here."
-  :no_increase | false | false => "Nothing takes up space here."
-  :no_increase | false | true  => "Nothing that could be read takes up space here."
-  :spread_out  | false | _     => "No single entry takes most of the space here."
-  :one_file    | false | _     => "The selected file takes most of the space here."
 }
 
 // The start can have two problems, and neither may hide the other.

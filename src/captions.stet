@@ -1,8 +1,8 @@
-// What a row says after its figures and its bar, and how many columns that needs.
+// What a row says after its figures and its bar, and how many columns that needs. The heading has
+// some of the same remarks, for the open folder.
 import system
 import extra/tui
 import ./figures
-import ./scan { Content }
 import ./tally { Tally }
 import ./tree
 
@@ -34,15 +34,6 @@ pub fn caution(totals: Tally, at: Size) -> Str? {
     some(:other_disk) => "other disk, not scanned"
     some(:file(_)) if not totals.is_counted(at, :now) => "extra hard link"
     some(:file(_) | :folder) | none => gap_remark(totals, at)
-  }
-}
-
-// What's said inside a folder, in place of its row's caution.
-pub fn why_unread(folder: Content?) -> Str? {
-  match folder {
-    some(:unreadable_folder) => "This folder couldn't be read."
-    some(:other_disk) => "This folder is on another disk, and wasn't scanned."
-    some(:folder | :file(_) | :unreadable_file) | none => none
   }
 }
 

@@ -5,6 +5,7 @@ import extra/tui { Run, Style }
 import ./app { App, Choice }
 import ./browser { Browser }
 import ./captions
+import ./explanations
 import ./figures
 import ./progress { Progress }
 
@@ -247,7 +248,9 @@ fn RowLayout.new(browser: Browser, columns: Size) -> RowLayout {
 
 fn listing(edit browser: Browser, columns: Size) {
   rows = browser.listing.rows.value[..]
-  if rows.is_empty() { return ui.text(why_no_rows(browser), style: muted) }
+  if rows.is_empty() {
+    return ui.text(explanations.why_no_rows(browser), style: muted)
+  }
 
   // The rows are in order, and the last may be a large loss.
   largest = max(browser.amount(rows[0]).abs(), browser.amount(rows[rows.size - 1]).abs())
@@ -278,14 +281,6 @@ fn listing(edit browser: Browser, columns: Size) {
   )
 
   browser.select(selected)
-}
-
-fn why_no_rows(browser: Browser) -> Str {
-  folder = browser.node(browser.folder())
-  if captions.why_unread(folder.now) is some(reason) { return reason }
-  if not browser.typed.is_empty() { return "No file here matches." }
-  was_read = folder.now is not none or folder.before is some(:folder)
-  if was_read { "This folder is empty." } else { "This folder is gone." }
 }
 
 fn column_title(title: Str, width: Size, is_ranked_by: Bool) {
