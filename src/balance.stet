@@ -8,9 +8,9 @@ pub proof fn unchanged_file_adds_nothing(totals: Tally, i: Size, era: Era) {
 
   spec at = totals.tree.place(i, era)
   spec other = totals.share(at, era.other())
-  claim totals.contribution(at) == 0
+  claim totals.growth_share(at) == 0
     or (not totals.tree.nodes[at].is_unchanged(era.other())
-      and totals.contribution(at) == if era is :now { -other } else { other })
+      and totals.growth_share(at) == if era is :now { -other } else { other })
 
   tree.entry_has_its_id(totals.tree.value, i, era)
 }
@@ -25,12 +25,12 @@ pub proof fn moves_are_unchanged_bytes(totals: Tally, at: Size) {
   require at < totals.tree.nodes.size
 
   spec names = range_list(at, totals.tree.ends[at])
-  claim totals.inflow(at)
+  claim totals.total_moved(at)
     == names.sum(name => totals.unchanged_share(name, :now))
       - names.sum(name => totals.unchanged_share(name, :before))
 
   prove every name in 0..totals.tree.nodes.size {
-    totals.transfer(name)
+    totals.moved_share(name)
       == totals.unchanged_share(name, :now) - totals.unchanged_share(name, :before)
   }
 }
@@ -111,7 +111,7 @@ spec fn Tally.matches_every_file(self) -> Bool {
 // If every file matches, as with no filter, the top has no moves.
 pub proof fn top_has_no_moves(totals: Tally) {
   require totals.tree.nodes.size > 0 and totals.matches_every_file()
-  claim totals.inflow(tree.top) == 0
+  claim totals.total_moved(tree.top) == 0
 
   spec names = range_list(0, totals.tree.nodes.size)
   spec limit = (1 << 56) + 1  // above every id

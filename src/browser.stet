@@ -146,7 +146,7 @@ pub fn Browser.follow_growth(edit self) -> Stop {
     every at in @totals.tree.children(@folder()) { not @is_cause(@folder(), at) }
   }
 
-  claim (result is :no_increase) == (@totals.increase(@folder()) <= 0)
+  claim (result is :no_increase) == (@totals.total_growth(@folder()) <= 0)
 
   steps = descent.descend(@totals.value, @folder())
   last = steps[steps.size - 1]

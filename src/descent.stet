@@ -3,14 +3,14 @@ import ./tally { Tally }
 
 // The entry grew by more than half as much as its folder did, and no other entry did.
 pub spec fn is_sole_cause(totals: Tally, folder: Size, entries: [Size], at: Size) -> Bool {
-  totals.increase(folder) > 0
-    and 2 * totals.increase(at) > totals.increase(folder)
+  totals.total_growth(folder) > 0
+    and 2 * totals.total_growth(at) > totals.total_growth(folder)
     and entries.has(at)
-    and entries.count(entry => 2 * totals.increase(entry) > totals.increase(folder)) == 1
+    and entries.count(entry => 2 * totals.total_growth(entry) > totals.total_growth(folder)) == 1
 }
 
-// Whether `part` is more than half of an increase.
-fn explains_most(part: Int, increase: Int) -> Bool { increase > 0 and part > increase / 2 }
+// Whether `growth` is an increase, and `part` is more than half of it.
+fn explains_most(part: Int, growth: Int) -> Bool { growth > 0 and part > growth / 2 }
 
 // The one entry that explains most of a folder's increase. Where others shrank, several can each
 // have more than half of it, as when one was copied and then deleted. Then none is singled out.
@@ -23,10 +23,10 @@ fn sole_cause(totals: Tally, folder: Size) -> Size? {
     }
   }
 
-  increase = totals.growth(folder)
-  causes = totals.tree.children(folder).filter(at => explains_most(totals.growth(at), increase))
+  growth = totals.growth(folder)
+  causes = totals.tree.children(folder).filter(at => explains_most(totals.growth(at), growth))
   prove causes == totals.tree.children(folder)
-    .filter(at => increase > 0 and 2 * totals.increase(at) > increase)
+    .filter(at => growth > 0 and 2 * totals.total_growth(at) > growth)
   if causes is [only] { only } else { none }
 }
 
@@ -47,9 +47,9 @@ pub fn descend(totals: Tally, start: Size) -> List<Size> {
   // more.
   claim every i in 1..result.size {
     start < result[i] < totals.tree.ends[start]
-      and totals.increase(result[i]) > 0
+      and totals.total_growth(result[i]) > 0
       and every at in totals.tree.children(result[i - 1]) {
-        totals.increase(at) <= totals.increase(result[i])
+        totals.total_growth(at) <= totals.total_growth(result[i])
       }
   }
 

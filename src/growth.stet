@@ -10,11 +10,11 @@ spec fn is_missed(node: Node) -> Bool {
 pub proof fn growth_and_moves_are_change_in_size(totals: Tally, at: Size) {
   require at < totals.tree.nodes.size
   require every node in totals.tree.nodes { not is_missed(node) }
-  claim totals.increase(at) + totals.inflow(at)
+  claim totals.total_growth(at) + totals.total_moved(at)
     == totals.total(at, :now) - totals.total(at, :before)
 
   prove every below in 0..totals.tree.nodes.size {
-    totals.contribution(below) + totals.transfer(below)
+    totals.growth_share(below) + totals.moved_share(below)
       == totals.share(below, :now) - totals.share(below, :before)
   }
 }
@@ -22,14 +22,14 @@ pub proof fn growth_and_moves_are_change_in_size(totals: Tally, at: Size) {
 // With no saved scan, it's the node's size, whatever couldn't be read.
 pub proof fn growth_from_nothing_is_size(totals: Tally, at: Size) {
   require at < totals.tree.nodes.size and totals.tree.entries(:before).is_empty()
-  claim totals.increase(at) == totals.total(at, :now)
+  claim totals.total_growth(at) == totals.total(at, :now)
 
   prove every below in 0..totals.tree.nodes.size { totals.tree.nodes[below].before is none } by {
     tree.unseen_is_marked(totals.tree.value, below, :before)
   }
 
   prove every below in 0..totals.tree.nodes.size {
-    totals.contribution(below) == totals.share(below, :now)
+    totals.growth_share(below) == totals.share(below, :now)
   }
 }
 
@@ -42,11 +42,11 @@ pub proof fn appearing_and_vanishing_count(totals: Tally, at: Size) {
   spec is_new = node.before is none or node.is_unchanged(:before)
   spec is_gone = node.now is none or node.is_unchanged(:now)
   claim if is_new and not is_gone and node.now is some(:file(file)) and file.inode is none {
-    totals.increase(at) == file.bytes
+    totals.total_growth(at) == file.bytes
   }
 
   claim if is_gone and not is_new and node.before is some(:file(file)) and file.inode is none {
-    totals.increase(at) == -file.bytes
+    totals.total_growth(at) == -file.bytes
   }
 
   tree.only_folders_hold_entries(totals.tree.value, at)
@@ -61,7 +61,7 @@ pub proof fn file_in_both_scans_counts(totals: Tally, at: Size) {
 
   spec node = totals.tree.nodes[at]
   claim if not node.is_unchanged(:now) and not node.is_unchanged(:before) {
-    totals.contribution(at) == size_in(node, :now) - size_in(node, :before)
+    totals.growth_share(at) == size_in(node, :now) - size_in(node, :before)
   }
 }
 
@@ -70,7 +70,7 @@ pub proof fn unseen_file_adds_nothing(totals: Tally, at: Size, era: Era) {
   require at < totals.tree.nodes.size
   require totals.tree.nodes[at].content(era) is some(:unreadable_file)
     or outline.is_unseen(totals.tree.entries(era), totals.tree.path(at))
-  claim totals.contribution(at) == 0
+  claim totals.growth_share(at) == 0
 
   tree.unseen_is_marked(totals.tree.value, at, era)
 }
@@ -83,7 +83,7 @@ pub proof fn link_to_unseen_file_adds_nothing(totals: Tally, unseen: Size, name:
   require is_missed(nodes[unseen])
   require inode_in(nodes[unseen], era) is some(inode) and inode_in(nodes[name], era) == inode
 
-  claim totals.contribution(name) == 0
+  claim totals.growth_share(name) == 0
 }
 
 // Whether `name` is a matching name of one scan's linked file.
@@ -109,7 +109,7 @@ pub proof fn linked_file_appears_and_vanishes(totals: Tally, inode: Inode, size:
   require every node in nodes { inode_in(node, era) != inode or not is_missed(node) }
 
   spec growth =
-    names.sum(name => if totals.is_link(name, inode, era) { totals.contribution(name) } else { 0 })
+    names.sum(name => if totals.is_link(name, inode, era) { totals.growth_share(name) } else { 0 })
   claim growth == if era is :now { size } else { -size }
 
   prove any name in 0..nodes.size {
@@ -118,13 +118,13 @@ pub proof fn linked_file_appears_and_vanishes(totals: Tally, inode: Inode, size:
 
   prove every owner in 0..nodes.size {
     if totals.is_link(owner, inode, era) and totals.is_counted(owner, era) {
-      growth == totals.contribution(owner)
+      growth == totals.growth_share(owner)
     }
   } by {
     sum_differs_at(
       names,
       owner,
-      name => if totals.is_link(name, inode, era) { totals.contribution(name) } else { 0 },
+      name => if totals.is_link(name, inode, era) { totals.growth_share(name) } else { 0 },
       _ => 0,
     )
   }
@@ -164,7 +164,7 @@ pub proof fn new_link_is_not_growth(totals: Tally, kept: Size, name: Size) {
   require stayed_at(nodes, kept, :now) and totals.is_match[kept]
   require name < nodes.size and inode_in(nodes[name], :now) == inode_in(nodes[kept], :now)
 
-  claim totals.contribution(name) <= 0
+  claim totals.growth_share(name) <= 0
 
   link_adds_nothing(totals, kept, name, :now)
 }
@@ -176,7 +176,7 @@ pub proof fn removed_link_is_not_loss(totals: Tally, kept: Size, name: Size) {
   require stayed_at(nodes, kept, :before) and totals.is_match[kept]
   require name < nodes.size and inode_in(nodes[name], :before) == inode_in(nodes[kept], :before)
 
-  claim totals.contribution(name) >= 0
+  claim totals.growth_share(name) >= 0
 
   link_adds_nothing(totals, kept, name, :before)
 }
@@ -225,7 +225,7 @@ pub proof fn last_name_is_not_growth(totals: Tally, kept: Size) {
 
   require inode_in(nodes[kept], :now) is none
 
-  claim totals.contribution(kept) == 0
+  claim totals.growth_share(kept) == 0
 
   if not nodes[kept].is_unchanged(:before) {
     prove every owner in 0..nodes.size {

@@ -22,7 +22,7 @@ pub spec fn is_shown(totals: Tally, at: Int, is_filtered: Bool) -> Bool {
 }
 
 pub spec fn rank(totals: Tally, at: Int, order: Order) -> Int {
-  if order is :size { totals.total(at, :now) } else { totals.increase(at) }
+  if order is :size { totals.total(at, :now) } else { totals.total_growth(at) }
 }
 
 // The rows are the folder's entries that are shown, and nothing else.
@@ -48,8 +48,8 @@ pub spec fn is_ranked(rows: [Size], totals: Tally, order: Order) -> Bool {
 pub spec fn adds_up(rows: [Size], totals: Tally, folder: Int) -> Bool {
   rows.sum(at => totals.total(at, :now)) == totals.total(folder, :now)
     and rows.sum(at => totals.total(at, :before)) == totals.total(folder, :before)
-    and rows.sum(at => totals.increase(at)) == totals.increase(folder)
-    and rows.sum(at => totals.inflow(at)) == totals.inflow(folder)
+    and rows.sum(at => totals.total_growth(at)) == totals.total_growth(folder)
+    and rows.sum(at => totals.total_moved(at)) == totals.total_moved(folder)
 }
 
 // Lists a folder, and selects the node `wanted` if it's there, or else the first row.
@@ -87,8 +87,8 @@ fn listed_entries(totals: Tally, folder: Size, is_filtered: Bool) -> List<Size> 
     is_shown(totals, at, is_filtered)
       or (totals.total(at, :now) == 0
         and totals.total(at, :before) == 0
-        and totals.increase(at) == 0
-        and totals.inflow(at) == 0)
+        and totals.total_growth(at) == 0
+        and totals.total_moved(at) == 0)
   } by {
     hidden_row_is_empty(totals, at, :now)
     hidden_row_is_empty(totals, at, :before)
@@ -105,10 +105,10 @@ fn listed_entries(totals: Tally, folder: Size, is_filtered: Bool) -> List<Size> 
     at => is_shown(totals, at, is_filtered),
     at => totals.total(at, :before),
   )
-  proof filter_sum(children, at => is_shown(totals, at, is_filtered), at => totals.increase(at))
-  proof filter_sum(children, at => is_shown(totals, at, is_filtered), at => totals.inflow(at))
-  prove rows.sum(at => totals.inflow(at)) == totals.inflow(folder)
-  prove rows.sum(at => totals.increase(at)) == totals.increase(folder)
+  proof filter_sum(children, at => is_shown(totals, at, is_filtered), at => totals.total_growth(at))
+  proof filter_sum(children, at => is_shown(totals, at, is_filtered), at => totals.total_moved(at))
+  prove rows.sum(at => totals.total_moved(at)) == totals.total_moved(folder)
+  prove rows.sum(at => totals.total_growth(at)) == totals.total_growth(folder)
   prove rows.sum(at => totals.total(at, :now)) == totals.total(folder, :now)
   prove rows.sum(at => totals.total(at, :before)) == totals.total(folder, :before)
   rows
@@ -165,6 +165,6 @@ pub fn Listing.select(edit self, row: Int) {
 pub proof fn hidden_row_is_empty(totals: Tally, at: Size, era: Era) {
   require at < totals.tree.nodes.size
   claim is_shown(totals, at, true) or totals.total(at, era) == 0
-  claim is_shown(totals, at, true) or totals.increase(at) == 0
-  claim is_shown(totals, at, true) or totals.inflow(at) == 0
+  claim is_shown(totals, at, true) or totals.total_growth(at) == 0
+  claim is_shown(totals, at, true) or totals.total_moved(at) == 0
 }

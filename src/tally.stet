@@ -2,7 +2,7 @@
 part balance, by_path, growth
 
 import ./filter { Filter }
-import ./links { inode_in, is_file_in, size_in }
+import ./links { inode_in, size_in }
 import ./outline { is_within, path_of }
 import ./scan { Entry, Inode }
 import ./sums { Sums }
@@ -60,7 +60,7 @@ fn is_gap(node: Node, is_match: Bool, era: Era) -> Bool {
 // What one name adds to the growth, which leaves out unchanged files. Unless it counts in both
 // scans, it's only an appearance or a loss if the other scan could have seen the file under each of
 // its names.
-spec fn change_at(nodes: [Node], counts_now: [Bool], counted_before: [Bool], at: Int) -> Int {
+spec fn growth_share_at(nodes: [Node], counts_now: [Bool], counted_before: [Bool], at: Int) -> Int {
   node = nodes.get(at) else return 0
   compares_now = counts_now.get(at) == true and node.now_id is none
   compares_before = counted_before.get(at) == true and node.before_id is none
@@ -72,11 +72,11 @@ spec fn change_at(nodes: [Node], counts_now: [Bool], counted_before: [Bool], at:
   }
 }
 
-fn changes(nodes: [Node], counts_now: [Bool], counted_before: [Bool]) -> List<Int> {
+fn growth_shares(nodes: [Node], counts_now: [Bool], counted_before: [Bool]) -> List<Int> {
   require counts_now.size == nodes.size and counted_before.size == nodes.size
   claim result.size == nodes.size
   claim every at in 0..nodes.size {
-    result[at] == change_at(nodes, counts_now, counted_before, at)
+    result[at] == growth_share_at(nodes, counts_now, counted_before, at)
   }
 
   may_be_old = links.unseen_inodes(nodes, :now)
@@ -92,17 +92,19 @@ fn changes(nodes: [Node], counts_now: [Bool], counted_before: [Bool]) -> List<In
 }
 
 // The bytes of an unchanged file that count under one name now, less those that did before.
-spec fn move_at(nodes: [Node], counts_now: [Bool], counted_before: [Bool], at: Int) -> Int {
+spec fn moved_share_at(nodes: [Node], counts_now: [Bool], counted_before: [Bool], at: Int) -> Int {
   node = nodes.get(at) else return 0
   is_in = counts_now.get(at) == true and node.now_id is not none
   is_out = counted_before.get(at) == true and node.before_id is not none
   (if is_in { size_in(node, :now) } else { 0 }) - if is_out { size_in(node, :before) } else { 0 }
 }
 
-fn moves(nodes: [Node], counts_now: [Bool], counted_before: [Bool]) -> List<Int> {
+fn moved_shares(nodes: [Node], counts_now: [Bool], counted_before: [Bool]) -> List<Int> {
   require counts_now.size == nodes.size and counted_before.size == nodes.size
   claim result.size == nodes.size
-  claim every at in 0..nodes.size { result[at] == move_at(nodes, counts_now, counted_before, at) }
+  claim every at in 0..nodes.size {
+    result[at] == moved_share_at(nodes, counts_now, counted_before, at)
+  }
 
   List.filled_by(nodes.size, at => {
     node = nodes[at]
@@ -116,19 +118,21 @@ pub type Tally {
   pub readonly is_match: ProofOnly<List<Bool>>,
   now: Measure,
   before: Measure,
-  changes: Sums,
-  moves: Sums,
+  growth_shares: Sums,
+  moved_shares: Sums,
   matches: Sums,
 }
   claim @now.describes(@tree.nodes, @is_match, :now)
   claim @before.describes(@tree.nodes, @is_match, :before)
-  claim @changes.amounts.size == @tree.nodes.size
+  claim @growth_shares.amounts.size == @tree.nodes.size
   claim every at in 0..@tree.nodes.size {
-    @changes.amounts[at] == change_at(@tree.nodes, @now.is_counted, @before.is_counted, at)
+    @growth_shares.amounts[at]
+      == growth_share_at(@tree.nodes, @now.is_counted, @before.is_counted, at)
   }
-  claim @moves.amounts.size == @tree.nodes.size
+  claim @moved_shares.amounts.size == @tree.nodes.size
   claim every at in 0..@tree.nodes.size {
-    @moves.amounts[at] == move_at(@tree.nodes, @now.is_counted, @before.is_counted, at)
+    @moved_shares.amounts[at]
+      == moved_share_at(@tree.nodes, @now.is_counted, @before.is_counted, at)
   }
   claim @matches.amounts == @is_match.map(matches => if matches { 1 } else { 0 })
 
@@ -178,13 +182,17 @@ pub fn Tally.new(merged: Frozen<Tree>, wanted: Filter) -> Tally {
   Tally {
     tree: merged,
     is_match: proof_only(is_match),
-    changes: Sums(changes(nodes, now.is_counted, before.is_counted)),
-    moves: Sums(moves(nodes, now.is_counted, before.is_counted)),
+    growth_shares: Sums(growth_shares(nodes, now.is_counted, before.is_counted)),
+    moved_shares: Sums(moved_shares(nodes, now.is_counted, before.is_counted)),
     now,
     before,
     matches: Sums(is_match.map(matches => if matches { 1 } else { 0 })),
   }
 }
+
+// Claims have two terms for each of a node's figures: what one name adds, and the sum of that over
+// the node's range. `share` and `total` go with `bytes`, `growth_share` and `total_growth` with
+// `growth`, and `moved_share` and `total_moved` with `moved`.
 
 // What one node adds to the totals above it.
 pub spec fn Tally.share(self, at: Int, era: Era) -> Int {
@@ -197,17 +205,17 @@ pub spec fn Tally.total(self, at: Int, era: Era) -> Int {
 }
 
 // What one name adds to the growth of each folder above it.
-pub spec fn Tally.contribution(self, at: Int) -> Int { @changes.amounts.get(at) else 0 }
+pub spec fn Tally.growth_share(self, at: Int) -> Int { @growth_shares.amounts.get(at) else 0 }
 
-pub spec fn Tally.increase(self, at: Int) -> Int {
-  range_list(at, @tree.ends.get(at) else at).sum(below => @contribution(below))
+pub spec fn Tally.total_growth(self, at: Int) -> Int {
+  range_list(at, @tree.ends.get(at) else at).sum(below => @growth_share(below))
 }
 
 // What one name adds to the moves of each folder above it.
-pub spec fn Tally.transfer(self, at: Int) -> Int { @moves.amounts.get(at) else 0 }
+pub spec fn Tally.moved_share(self, at: Int) -> Int { @moved_shares.amounts.get(at) else 0 }
 
-pub spec fn Tally.inflow(self, at: Int) -> Int {
-  range_list(at, @tree.ends.get(at) else at).sum(below => @transfer(below))
+pub spec fn Tally.total_moved(self, at: Int) -> Int {
+  range_list(at, @tree.ends.get(at) else at).sum(below => @moved_share(below))
 }
 
 pub spec fn Tally.has_gap(self, at: Int, era: Era) -> Bool {
@@ -239,17 +247,17 @@ pub fn Tally.bytes(self, at: Size, era: Era) -> Int {
 // couldn't see. With no saved scan, it's the node's size.
 pub fn Tally.growth(self, at: Size) -> Int {
   require at < @tree.nodes.size
-  claim result == @increase(at)
+  claim result == @total_growth(at)
 
-  @changes.between(at, @tree.ends[at])
+  @growth_shares.between(at, @tree.ends[at])
 }
 
 // The bytes of the unchanged files that count at or below the node, less those that did before.
 pub fn Tally.moved(self, at: Size) -> Int {
   require at < @tree.nodes.size
-  claim result == @inflow(at)
+  claim result == @total_moved(at)
 
-  @moves.between(at, @tree.ends[at])
+  @moved_shares.between(at, @tree.ends[at])
 }
 
 // Whether something at or below the node couldn't be read, so that it may hold more.
@@ -293,10 +301,10 @@ proof fn tiles_add_up(totals: Tally, children: [Size], start: Int, end: Int, era
   claim start <= end
   claim children.sum(at => totals.total(at, era))
     == range_list(start, end).sum(at => totals.share(at, era))
-  claim children.sum(at => totals.increase(at))
-    == range_list(start, end).sum(at => totals.contribution(at))
-  claim children.sum(at => totals.inflow(at))
-    == range_list(start, end).sum(at => totals.transfer(at))
+  claim children.sum(at => totals.total_growth(at))
+    == range_list(start, end).sum(at => totals.growth_share(at))
+  claim children.sum(at => totals.total_moved(at))
+    == range_list(start, end).sum(at => totals.moved_share(at))
 
   if children.last() is some(last) {
     tiles_add_up(totals, children[..children.size - 1], start, last, era)
@@ -320,8 +328,9 @@ pub proof fn part_is_within_whole(totals: Tally, folder: Size, below: Size, era:
 pub proof fn growth_is_sum_of_entries(totals: Tally, folder: Size) {
   require folder < totals.tree.nodes.size
   require every era: Era { totals.tree.nodes[folder].content(era) is not some(:file(_)) }
-  claim totals.increase(folder) == totals.tree.children(folder).sum(at => totals.increase(at))
-  claim totals.inflow(folder) == totals.tree.children(folder).sum(at => totals.inflow(at))
+  claim totals.total_growth(folder)
+    == totals.tree.children(folder).sum(at => totals.total_growth(at))
+  claim totals.total_moved(folder) == totals.tree.children(folder).sum(at => totals.total_moved(at))
 
   tiles_add_up(totals, totals.tree.children(folder), folder + 1, totals.tree.ends[folder], :now)
 }
