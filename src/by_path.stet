@@ -122,11 +122,11 @@ spec fn Tally.is_gap_under(self, at: Int, i: Int, era: Era) -> Bool {
 }
 
 // The node `below` is at or below the path of `at`, and could count, but a scan never reached it.
-spec fn Tally.is_unseen_under(self, at: Int, below: Int, era: Era) -> Bool {
+spec fn Tally.is_unreached_under(self, at: Int, below: Int, era: Era) -> Bool {
   0 <= below < @tree.nodes.size
     and is_within(@tree.path(below), @tree.path(at))
     and (@tree.nodes[below].is_folder() or @is_match[below])
-    and outline.is_unseen(@tree.entries(era), @tree.path(below))
+    and outline.is_unreached(@tree.entries(era), @tree.path(below))
 }
 
 // A total is incomplete exactly if, at or below its path, the scan couldn't read something, or
@@ -136,11 +136,11 @@ pub proof fn incomplete_is_what_scan_missed(totals: Tally, at: Size, era: Era) {
 
   spec entries = totals.tree.entries(era)
   spec is_gap_below = any i in 0..entries.size { totals.is_gap_under(at, i, era) }
-  spec is_unseen_below = any below in 0..totals.tree.nodes.size {
-    totals.is_unseen_under(at, below, era)
+  spec is_unreached_below = any below in 0..totals.tree.nodes.size {
+    totals.is_unreached_under(at, below, era)
   }
 
-  claim totals.has_gap(at, era) == (is_gap_below or is_unseen_below)
+  claim totals.has_gap(at, era) == (is_gap_below or is_unreached_below)
 
   spec merged = totals.tree.value
   spec places = merged.origin.placement(era).places
@@ -153,12 +153,12 @@ pub proof fn incomplete_is_what_scan_missed(totals: Tally, at: Size, era: Era) {
   }
 
   prove every below in 0..merged.nodes.size {
-    totals.is_unseen_under(at, below, era)
+    totals.is_unreached_under(at, below, era)
       == (at <= below < merged.ends[at]
         and not places.has(below)
         and may_hide_bytes(merged.nodes[below], totals.is_match[below], era))
   } by {
-    tree.unseen_is_marked(merged, below, era)
+    tree.unreached_is_marked(merged, below, era)
   }
 }
 

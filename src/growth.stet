@@ -1,15 +1,15 @@
-// What files add to the growth as they appear, vanish, go unseen, and gain or lose hard links.
+// What files add to the growth as they appear, vanish, are missed, and gain or lose hard links.
 part of tally
 
-// One of the scans has no size for the file.
-spec fn is_missed(node: Node) -> Bool {
+// One of the scans has no size for the file. This restates `Node.is_missed_file`, for claims.
+spec fn is_missed_file(node: Node) -> Bool {
   node.now is some(:unreadable_file) or node.before is some(:unreadable_file)
 }
 
 // If both scans could see every file, a node's growth plus its moves is its change in size.
 pub proof fn growth_and_moves_are_change_in_size(totals: Tally, at: Size) {
   require at < totals.tree.nodes.size
-  require every node in totals.tree.nodes { not is_missed(node) }
+  require every node in totals.tree.nodes { not is_missed_file(node) }
   claim totals.total_growth(at) + totals.total_moved(at)
     == totals.total(at, :now) - totals.total(at, :before)
 
@@ -25,7 +25,7 @@ pub proof fn growth_from_nothing_is_size(totals: Tally, at: Size) {
   claim totals.total_growth(at) == totals.total(at, :now)
 
   prove every below in 0..totals.tree.nodes.size { totals.tree.nodes[below].before is none } by {
-    tree.unseen_is_marked(totals.tree.value, below, :before)
+    tree.unreached_is_marked(totals.tree.value, below, :before)
   }
 
   prove every below in 0..totals.tree.nodes.size {
@@ -66,22 +66,22 @@ pub proof fn file_in_both_scans_counts(totals: Tally, at: Size) {
 }
 
 // A file adds nothing if either scan couldn't read its size, or never reached its path.
-pub proof fn unseen_file_adds_nothing(totals: Tally, at: Size, era: Era) {
+pub proof fn missed_file_adds_nothing(totals: Tally, at: Size, era: Era) {
   require at < totals.tree.nodes.size
   require totals.tree.nodes[at].content(era) is some(:unreadable_file)
-    or outline.is_unseen(totals.tree.entries(era), totals.tree.path(at))
+    or outline.is_unreached(totals.tree.entries(era), totals.tree.path(at))
   claim totals.growth_share(at) == 0
 
-  tree.unseen_is_marked(totals.tree.value, at, era)
+  tree.unreached_is_marked(totals.tree.value, at, era)
 }
 
 // Nor does it add anything under another of its names, which only one scan has.
-pub proof fn link_to_unseen_file_adds_nothing(totals: Tally, unseen: Size, name: Size, era: Era) {
+pub proof fn link_to_missed_file_adds_nothing(totals: Tally, missed: Size, name: Size, era: Era) {
   spec nodes = totals.tree.nodes
 
-  require unseen < nodes.size and name < nodes.size and not links.is_in_both_scans(nodes[name])
-  require is_missed(nodes[unseen])
-  require inode_in(nodes[unseen], era) is some(inode) and inode_in(nodes[name], era) == inode
+  require missed < nodes.size and name < nodes.size and not links.is_in_both_scans(nodes[name])
+  require is_missed_file(nodes[missed])
+  require inode_in(nodes[missed], era) is some(inode) and inode_in(nodes[name], era) == inode
 
   claim totals.growth_share(name) == 0
 }
@@ -106,7 +106,7 @@ pub proof fn linked_file_appears_and_vanishes(totals: Tally, inode: Inode, size:
     }
   }
 
-  require every node in nodes { inode_in(node, era) != inode or not is_missed(node) }
+  require every node in nodes { inode_in(node, era) != inode or not is_missed_file(node) }
 
   spec growth =
     names.sum(name => if totals.is_link(name, inode, era) { totals.growth_share(name) } else { 0 })

@@ -181,36 +181,36 @@ pub fn counted_names(nodes: [Node], is_match: [Bool], era: Era) -> List<Bool> {
   })
 }
 
-// The file that one scan has at `at` has a name, this or another, that a scan couldn't see.
-pub spec fn has_unseen_name(nodes: [Node], at: Int, era: Era) -> Bool {
+// The file that one scan has at `at` has a name, this or another, that a scan missed.
+pub spec fn has_missed_name(nodes: [Node], at: Int, era: Era) -> Bool {
   node = nodes.get(at) else return false
-  inode = inode_in(node, era) else return node.is_unseen_file()
+  inode = inode_in(node, era) else return node.is_missed_file()
   any other in 0..nodes.size {
-    nodes[other].is_unseen_file() and inode_in(nodes[other], era) == inode
+    nodes[other].is_missed_file() and inode_in(nodes[other], era) == inode
   }
 }
 
-// One scan's linked files that have a name that the other scan couldn't see.
-pub fn unseen_inodes(nodes: [Node], era: Era) -> Set<Inode> {
+// One scan's linked files that have a name that the other scan missed.
+pub fn missed_links(nodes: [Node], era: Era) -> Set<Inode> {
   claim every at in 0..nodes.size {
-    is_unseen(nodes[at], result, era) == has_unseen_name(nodes, at, era)
+    is_missed_under_any_name(nodes[at], result, era) == has_missed_name(nodes, at, era)
   }
 
-  var unseen = Set<Inode>()
+  var missed = Set<Inode>()
   for at, node in nodes {
     invariant every inode: Inode {
-      unseen.has(inode) == any other in 0..at {
-        nodes[other].is_unseen_file() and inode_in(nodes[other], era) == inode
+      missed.has(inode) == any other in 0..at {
+        nodes[other].is_missed_file() and inode_in(nodes[other], era) == inode
       }
     }
 
-    if node.is_unseen_file() and file_in(node, era)?.inode is some(inode) { unseen.add(inode) }
+    if node.is_missed_file() and file_in(node, era)?.inode is some(inode) { missed.add(inode) }
   }
 
-  unseen
+  missed
 }
 
-// Whether a file is unseen under any of its names, given that scan's `unseen_inodes`.
-pub fn is_unseen(node: Node, unseen: Set<Inode>, era: Era) -> Bool {
-  if file_in(node, era)?.inode is some(inode) { unseen.has(inode) } else { node.is_unseen_file() }
+// This is `has_missed_name`, given that scan's `missed_links`.
+pub fn is_missed_under_any_name(node: Node, missed: Set<Inode>, era: Era) -> Bool {
+  if file_in(node, era)?.inode is some(inode) { missed.has(inode) } else { node.is_missed_file() }
 }

@@ -68,7 +68,7 @@ pub spec fn is_hidden(nodes: [Node], ends: [Size], count: Int, at: Int, era: Era
 
 // A node that has no entry in a scan is unreadable there if its folder hides it, and otherwise is
 // nothing.
-pub spec fn marks_unseen(nodes: [Node], ends: [Size], era: Era, places: [Int]) -> Bool {
+pub spec fn marks_unreached(nodes: [Node], ends: [Size], era: Era, places: [Int]) -> Bool {
   every at in 0..nodes.size {
     places.has(at)
       or if is_hidden(nodes, ends, nodes.size, at, era) {

@@ -65,9 +65,9 @@ pub spec fn parts_at(a: [Step], b: [Step], level: Int) -> Bool {
     and every above in 0..level { a[above] == b[above] }
 }
 
-// The scan lacks the path, and the nearest entry that it has above it is a folder that's
-// unreadable, or is covered by another disk.
-pub spec fn is_unseen(entries: [Entry], path: [Step]) -> Bool {
+// The scan never reached the path. It lacks it, and the nearest entry that it has above it is a
+// folder that's unreadable, or is covered by another disk.
+pub spec fn is_unreached(entries: [Entry], path: [Step]) -> Bool {
   any i in 0..entries.size { hides(entries, i, path) }
 }
 

@@ -66,8 +66,8 @@ spec fn growth_share_at(nodes: [Node], counts_now: [Bool], counted_before: [Bool
   compares_before = counted_before.get(at) == true and node.before_id is none
   match (compares_now, compares_before) {
     (true, true) => size_in(node, :now) - size_in(node, :before)
-    (true, false) if not links.has_unseen_name(nodes, at, :now) => size_in(node, :now)
-    (false, true) if not links.has_unseen_name(nodes, at, :before) => -size_in(node, :before)
+    (true, false) if not links.has_missed_name(nodes, at, :now) => size_in(node, :now)
+    (false, true) if not links.has_missed_name(nodes, at, :before) => -size_in(node, :before)
     else => 0
   }
 }
@@ -79,14 +79,14 @@ fn growth_shares(nodes: [Node], counts_now: [Bool], counted_before: [Bool]) -> L
     result[at] == growth_share_at(nodes, counts_now, counted_before, at)
   }
 
-  may_be_old = links.unseen_inodes(nodes, :now)
-  may_remain = links.unseen_inodes(nodes, :before)
+  may_be_old = links.missed_links(nodes, :now)
+  may_remain = links.missed_links(nodes, :before)
   List.filled_by(nodes.size, at => {
     node = nodes[at]
     compares_now = counts_now[at] and not node.is_unchanged(:now)
     compares_before = counted_before[at] and not node.is_unchanged(:before)
-    if not compares_before and links.is_unseen(node, may_be_old, :now) { return 0 }
-    if not compares_now and links.is_unseen(node, may_remain, :before) { return 0 }
+    if not compares_before and links.is_missed_under_any_name(node, may_be_old, :now) { return 0 }
+    if not compares_now and links.is_missed_under_any_name(node, may_remain, :before) { return 0 }
     own_bytes(node, compares_now, :now) - own_bytes(node, compares_before, :before)
   })
 }

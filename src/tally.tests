@@ -339,7 +339,7 @@ fn model_sum(
 }
 
 // Whether the scan stopped short of a path, at a folder that it couldn't see into.
-fn model_is_unseen(layout: Layout, path: [Text], is_folder: Bool) -> Bool {
+fn model_is_unreached(layout: Layout, path: [Text], is_folder: Bool) -> Bool {
   for size in 1..=path.size {
     if layout.get(path[..size])?.is_folder() != (is_folder or size < path.size) {
       return layout.get(path[..size - 1]) is some(:unreadable_folder | :other_disk)
@@ -364,20 +364,21 @@ fn model_is_incomplete(
   has_unreadable or other.any((path, content) => {
     is_part_of(path, content, outer, is_folder)
       and (content.is_folder() or typed.allows(path))
-      and model_is_unseen(layout, path, content.is_folder())
+      and model_is_unreached(layout, path, content.is_folder())
   })
 }
 
 // Whether a file is part of the growth, which leaves out one that the other scan couldn't see.
 // It did see a path at which it found an unchanged file.
 fn model_is_compared(scanned: Snapshot, other: Snapshot, path: [Text], typed: Typed) -> Bool {
-  is_unseen = model_names(scanned, path).any(name => {
-    other.layout.get(name) is some(:unreadable_file) or model_is_unseen(other.layout, name, false)
+  has_missed_name = model_names(scanned, path).any(name => {
+    other.layout.get(name) is some(:unreadable_file)
+      or model_is_unreached(other.layout, name, false)
   })
 
   (rest, other_rest) = (without_unchanged(scanned, other), without_unchanged(other, scanned))
   model_counts(rest, other_rest, path, typed)
-    and (model_counts(other_rest, rest, path, typed) or not is_unseen)
+    and (model_counts(other_rest, rest, path, typed) or not has_missed_name)
 }
 
 fn model_is_moving(scanned: Snapshot, other: Snapshot, path: [Text], typed: Typed) -> Bool {

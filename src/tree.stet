@@ -51,8 +51,9 @@ pub fn Node.is_folder(self) -> Bool {
   (@now else @before) is some(found) and found.is_folder()
 }
 
-// Whether it's a file that one of the scans couldn't see, or couldn't read the size of.
-pub fn Node.is_unseen_file(self) -> Bool {
+// Whether it's a file that one of the scans missed: it couldn't read the size, or never reached the
+// path.
+pub fn Node.is_missed_file(self) -> Bool {
   @now is some(:unreadable_file) or @before is some(:unreadable_file)
 }
 
@@ -69,8 +70,8 @@ pub type Tree {
   claim origin.has_paths(@nodes, @origin.paths)
   claim origin.places_scan(@nodes, @origin.paths, :now, @origin.now)
   claim origin.places_scan(@nodes, @origin.paths, :before, @origin.before)
-  claim origin.marks_unseen(@nodes, @ends, :now, @origin.now.places)
-  claim origin.marks_unseen(@nodes, @ends, :before, @origin.before.places)
+  claim origin.marks_unreached(@nodes, @ends, :now, @origin.now.places)
+  claim origin.marks_unreached(@nodes, @ends, :before, @origin.before.places)
   claim origin.has_ids(@nodes, @origin)
 
 pub spec fn Tree.path(self, at: Int) -> [Step] { @origin.paths.get(at) else [] }
@@ -140,7 +141,7 @@ pub fn Tree.new(now: [Entry], before: [Entry]) -> Tree {
   merged = merge(now, before, FileIds(now, before))
   var nodes = take merged.nodes
   ends = ends_of(nodes)
-  mark_unseen(edit nodes, ends)
+  mark_unreached(edit nodes, ends)
   Tree { nodes, ends, origin: merged.origin }
 }
 
@@ -309,14 +310,14 @@ fn ends_of(nodes: [Node]) -> List<Size> {
 
 // The node is the same, except that where a scan had nothing, it may now be unreadable.
 spec fn is_filled_in(node: Node, marked: Node) -> Bool {
-  unseen: Content = if node.is_folder() { :unreadable_folder } else { :unreadable_file }
+  unreadable: Content = if node.is_folder() { :unreadable_folder } else { :unreadable_file }
   marked.depth == node.depth
     and marked.name == node.name
     and marked.now_id == node.now_id
     and marked.before_id == node.before_id
     and marked.keeps_number == node.keeps_number
-    and (marked.now == node.now or (node.now is none and marked.now == unseen))
-    and (marked.before == node.before or (node.before is none and marked.before == unseen))
+    and (marked.now == node.now or (node.now is none and marked.now == unreadable))
+    and (marked.before == node.before or (node.before is none and marked.before == unreadable))
 }
 
 // Where a scan had nothing, the node is marked exactly if one of the first `done` nodes hides it.
@@ -336,7 +337,7 @@ spec fn is_marked_if_hidden(
 
 // What a scan lacks in a folder that it couldn't read, or that another disk covered, may have been
 // there all the same. So it counts as unreadable, and not as new or gone.
-fn mark_unseen(edit nodes: [Node], ends: [Size]) {
+fn mark_unreached(edit nodes: [Node], ends: [Size]) {
   proved require are_ends(nodes.map(node => node.depth), ends)
   claim nodes.map(node => node.depth) == (old nodes).map(node => node.depth)
   claim every at in 0..nodes.size { is_filled_in((old nodes)[at], nodes[at]) }
@@ -375,9 +376,9 @@ fn mark_unseen(edit nodes: [Node], ends: [Size]) {
       }
 
       edit node = nodes[at]
-      unseen: Content = if node.is_folder() { :unreadable_folder } else { :unreadable_file }
-      if hides_now and node.now is none { node.now = unseen }
-      if hides_before and node.before is none { node.before = unseen }
+      unreadable: Content = if node.is_folder() { :unreadable_folder } else { :unreadable_file }
+      if hides_now and node.now is none { node.now = unreadable }
+      if hides_before and node.before is none { node.before = unreadable }
     }
   }
 }

@@ -130,12 +130,12 @@ pub proof fn absence_was_seen(merged: Tree, folder: Int, at: Int, era: Era) {
 }
 
 // A node that has no entry in a scan is unreadable there exactly if the scan couldn't have seen it.
-pub proof fn unseen_is_marked(merged: Tree, at: Int, era: Era) {
+pub proof fn unreached_is_marked(merged: Tree, at: Int, era: Era) {
   require 0 <= at < merged.nodes.size
 
   spec entries = merged.entries(era)
   spec places = merged.origin.placement(era).places
-  claim outline.is_unseen(entries, merged.path(at))
+  claim outline.is_unreached(entries, merged.path(at))
     == (not places.has(at) and merged.nodes[at].content(era) is not none)
 
   decreases at
@@ -147,19 +147,19 @@ pub proof fn unseen_is_marked(merged: Tree, at: Int, era: Era) {
     has_ancestor(merged, at, depth - 1)
     prove every folder in 0..at {
       if merged.nodes[folder].depth == depth - 1 and at < merged.ends[folder] {
-        outline.is_unseen(entries, path)
+        outline.is_unreached(entries, path)
           == (not places.has(at) and merged.nodes[at].content(era) is not none)
       }
     } by {
-      unseen_is_marked(merged, folder, era)
-      unseen_follows_folder(merged, folder, at, era)
+      unreached_is_marked(merged, folder, era)
+      unreached_follows_folder(merged, folder, at, era)
       prove is_child(merged.ends, folder, at)
       only_folders_hold_entries(merged, folder)
     }
   }
 }
 
-proof fn unseen_follows_folder(merged: Tree, folder: Int, at: Int, era: Era) {
+proof fn unreached_follows_folder(merged: Tree, folder: Int, at: Int, era: Era) {
   require 0 <= folder < at < merged.nodes.size and at < merged.ends[folder]
   require merged.nodes[at].depth == merged.nodes[folder].depth + 1
 
