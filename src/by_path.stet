@@ -43,7 +43,8 @@ pub spec fn Tally.counts_entry(self, i: Int, era: Era) -> Bool {
   is_counted.get(@tree.place(i, era)) == true
 }
 
-spec fn inode_of(entry: Entry) -> Inode? {
+// The inode of a file that has hard links. This restates the code's `link_of`, for claims.
+spec fn link_of(entry: Entry) -> Inode? {
   if entry.content is :file(file) { file.inode } else { none }
 }
 
@@ -56,15 +57,13 @@ pub proof fn scan_counts_each_file_once(totals: Tally, i: Size, era: Era) {
 
   spec is_wanted = entries[i].content is :file(_) and totals.matches_entry(i, era)
   claim if not is_wanted { not totals.counts_entry(i, era) }
-  claim if is_wanted and inode_of(entries[i]) is none { totals.counts_entry(i, era) }
-  claim if is_wanted and inode_of(entries[i]) is some(inode) {
-    any j in 0..entries.size {
-      totals.counts_entry(j, era) and inode_of(entries[j]) == inode
-    }
+  claim if is_wanted and link_of(entries[i]) is none { totals.counts_entry(i, era) }
+  claim if is_wanted and link_of(entries[i]) is some(inode) {
+    any j in 0..entries.size { totals.counts_entry(j, era) and link_of(entries[j]) == inode }
   }
 
   claim every j in 0..entries.size {
-    if j != i and inode_of(entries[i]) is some(inode) and inode_of(entries[j]) == inode {
+    if j != i and link_of(entries[i]) is some(inode) and link_of(entries[j]) == inode {
       not (totals.counts_entry(i, era) and totals.counts_entry(j, era))
     }
   }

@@ -54,6 +54,51 @@ pub proof fn appearing_and_vanishing_count(totals: Tally, at: Size) {
   tree.id_is_in_both_scans(totals.tree.value, at, :before)
 }
 
+// Whether `name` is a matching name of one scan's linked file.
+spec fn Tally.is_link(self, name: Int, inode: Inode, era: Era) -> Bool {
+  0 <= name < @tree.nodes.size and @is_match[name] and link_in(@tree.nodes[name], era) == inode
+}
+
+// A file with hard links adds or subtracts its size once for all of its names, unless the other
+// scan missed one of them. They could only disagree about its size if it was written during the
+// scan.
+pub proof fn linked_file_appears_and_vanishes(totals: Tally, inode: Inode, size: Int, era: Era) {
+  spec nodes = totals.tree.nodes
+  spec names = range_list(0, nodes.size)
+
+  require any name in 0..nodes.size { totals.is_link(name, inode, era) }
+  require every name in 0..nodes.size {
+    if totals.is_link(name, inode, era) {
+      size_in(nodes[name], era) == size
+        and not links.is_in_both_scans(nodes[name])
+        and not nodes[name].is_unchanged(era)
+    }
+  }
+
+  require every node in nodes { link_in(node, era) != inode or not is_missed_file(node) }
+
+  spec growth =
+    names.sum(name => if totals.is_link(name, inode, era) { totals.growth_share(name) } else { 0 })
+  claim growth == if era is :now { size } else { -size }
+
+  prove any name in 0..nodes.size {
+    totals.is_link(name, inode, era) and totals.is_counted(name, era)
+  }
+
+  prove every owner in 0..nodes.size {
+    if totals.is_link(owner, inode, era) and totals.is_counted(owner, era) {
+      growth == totals.growth_share(owner)
+    }
+  } by {
+    sum_differs_at(
+      names,
+      owner,
+      name => if totals.is_link(name, inode, era) { totals.growth_share(name) } else { 0 },
+      _ => 0,
+    )
+  }
+}
+
 // A file that counts under the same name in both scans adds its change, whatever else they missed.
 // Two files that only share a name aren't compared if either is an unchanged one.
 pub proof fn file_in_both_scans_counts(totals: Tally, at: Size) {
@@ -81,57 +126,13 @@ pub proof fn link_to_missed_file_adds_nothing(totals: Tally, missed: Size, name:
 
   require missed < nodes.size and name < nodes.size and not links.is_in_both_scans(nodes[name])
   require is_missed_file(nodes[missed])
-  require inode_in(nodes[missed], era) is some(inode) and inode_in(nodes[name], era) == inode
+  require link_in(nodes[missed], era) is some(inode) and link_in(nodes[name], era) == inode
 
   claim totals.growth_share(name) == 0
 }
 
-// Whether `name` is a matching name of one scan's linked file.
-spec fn Tally.is_link(self, name: Int, inode: Inode, era: Era) -> Bool {
-  0 <= name < @tree.nodes.size and @is_match[name] and inode_in(@tree.nodes[name], era) == inode
-}
-
-// A file with hard links does the same, once for all of its names, unless the other scan missed one
-// of them. They could only disagree about its size if it was written during the scan.
-pub proof fn linked_file_appears_and_vanishes(totals: Tally, inode: Inode, size: Int, era: Era) {
-  spec nodes = totals.tree.nodes
-  spec names = range_list(0, nodes.size)
-
-  require any name in 0..nodes.size { totals.is_link(name, inode, era) }
-  require every name in 0..nodes.size {
-    if totals.is_link(name, inode, era) {
-      size_in(nodes[name], era) == size
-        and not links.is_in_both_scans(nodes[name])
-        and not nodes[name].is_unchanged(era)
-    }
-  }
-
-  require every node in nodes { inode_in(node, era) != inode or not is_missed_file(node) }
-
-  spec growth =
-    names.sum(name => if totals.is_link(name, inode, era) { totals.growth_share(name) } else { 0 })
-  claim growth == if era is :now { size } else { -size }
-
-  prove any name in 0..nodes.size {
-    totals.is_link(name, inode, era) and totals.is_counted(name, era)
-  }
-
-  prove every owner in 0..nodes.size {
-    if totals.is_link(owner, inode, era) and totals.is_counted(owner, era) {
-      growth == totals.growth_share(owner)
-    }
-  } by {
-    sum_differs_at(
-      names,
-      owner,
-      name => if totals.is_link(name, inode, era) { totals.growth_share(name) } else { 0 },
-      _ => 0,
-    )
-  }
-}
-
 spec fn are_linked(a: Node, b: Node, era: Era) -> Bool {
-  inode_in(a, era) is some(inode) and inode_in(b, era) == inode
+  link_in(a, era) is some(inode) and link_in(b, era) == inode
 }
 
 // The linked file that one scan has at `kept` is there in the other too, with the same size. Its
@@ -139,7 +140,7 @@ spec fn are_linked(a: Node, b: Node, era: Era) -> Bool {
 // the stamps don't show that the name has passed to another file.
 spec fn stayed_at(nodes: [Node], kept: Int, era: Era) -> Bool {
   node = nodes.get(kept) else return false
-  inode = inode_in(node, era) else return false
+  inode = link_in(node, era) else return false
   (links.keeps_inode(node) or links.is_ever_only_name(node))
     and size_in(node, :now) == size_in(node, :before)
     and node.is_unchanged(:now) == node.is_unchanged(:before)
@@ -149,10 +150,9 @@ spec fn stayed_at(nodes: [Node], kept: Int, era: Era) -> Bool {
       }
     })
     and every other in nodes {
-      (inode_in(other, :now)?.number != inode.number
-          or inode_in(other, :now) == inode_in(node, :now))
-        and (inode_in(other, :before)?.number != inode.number
-          or inode_in(other, :before) == inode_in(node, :before))
+      (link_in(other, :now)?.number != inode.number or link_in(other, :now) == link_in(node, :now))
+        and (link_in(other, :before)?.number != inode.number
+          or link_in(other, :before) == link_in(node, :before))
     }
 }
 
@@ -162,7 +162,7 @@ pub proof fn new_link_is_not_growth(totals: Tally, kept: Size, name: Size) {
   spec nodes = totals.tree.nodes
 
   require stayed_at(nodes, kept, :now) and totals.is_match[kept]
-  require name < nodes.size and inode_in(nodes[name], :now) == inode_in(nodes[kept], :now)
+  require name < nodes.size and link_in(nodes[name], :now) == link_in(nodes[kept], :now)
 
   claim totals.growth_share(name) <= 0
 
@@ -174,7 +174,7 @@ pub proof fn removed_link_is_not_loss(totals: Tally, kept: Size, name: Size) {
   spec nodes = totals.tree.nodes
 
   require stayed_at(nodes, kept, :before) and totals.is_match[kept]
-  require name < nodes.size and inode_in(nodes[name], :before) == inode_in(nodes[kept], :before)
+  require name < nodes.size and link_in(nodes[name], :before) == link_in(nodes[kept], :before)
 
   claim totals.growth_share(name) >= 0
 
@@ -185,7 +185,7 @@ proof fn link_adds_nothing(totals: Tally, kept: Size, name: Size, era: Era) {
   spec nodes = totals.tree.nodes
 
   require stayed_at(nodes, kept, era) and totals.is_match[kept]
-  require name < nodes.size and inode_in(nodes[name], era) == inode_in(nodes[kept], era)
+  require name < nodes.size and link_in(nodes[name], era) == link_in(nodes[kept], era)
 
   claim if totals.is_counted(name, era) and not nodes[name].is_unchanged(era) {
     totals.is_counted(name, era.other())
@@ -197,9 +197,9 @@ proof fn link_adds_nothing(totals: Tally, kept: Size, name: Size, era: Era) {
     tree.id_is_one_file(totals.tree.value, kept, name, era)
     prove totals.is_match[name] and links.is_preferred(nodes, name, kept, era)
     prove links.is_in_both_scans(nodes[name]) and not nodes[name].is_unchanged(era.other())
-    if inode_in(nodes[name], era.other()) is some(inode) {
+    if link_in(nodes[name], era.other()) is some(inode) {
       prove every owner in 0..nodes.size {
-        if totals.is_counted(owner, era.other()) and inode_in(nodes[owner], era.other()) == inode {
+        if totals.is_counted(owner, era.other()) and link_in(nodes[owner], era.other()) == inode {
           owner == name
         }
       } by {
@@ -218,12 +218,12 @@ pub proof fn last_name_is_not_growth(totals: Tally, kept: Size) {
 
   require stayed_at(nodes, kept, :before) and totals.is_match[kept]
   require every other in 0..nodes.size {
-    if other != kept and inode_in(nodes[other], :before) == inode_in(nodes[kept], :before) {
+    if other != kept and link_in(nodes[other], :before) == link_in(nodes[kept], :before) {
       not links.is_ever_only_name(nodes[other])
     }
   }
 
-  require inode_in(nodes[kept], :now) is none
+  require link_in(nodes[kept], :now) is none
 
   claim totals.growth_share(kept) == 0
 

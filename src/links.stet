@@ -37,7 +37,8 @@ fn doubt(node: Node, era: Era) -> (Int, Int) {
   (likeness.rank, (now.bytes - before.bytes).abs())
 }
 
-pub spec fn inode_in(node: Node, era: Era) -> Inode? {
+// The inode of the file that a node was in one scan, if it had hard links.
+pub spec fn link_in(node: Node, era: Era) -> Inode? {
   if node.content(era) is some(:file(file)) { file.inode } else { none }
 }
 
@@ -52,10 +53,10 @@ pub spec fn counts_each_file_once(
   is_match.size == nodes.size and is_counted.size == nodes.size and every at in 0..nodes.size {
     if not is_match[at] or nodes[at].content(era) is not some(:file(_)) {
       not is_counted[at]
-    } else if inode_in(nodes[at], era) is some(inode) {
-      (any other in 0..nodes.size { is_counted[other] and inode_in(nodes[other], era) == inode })
+    } else if link_in(nodes[at], era) is some(inode) {
+      (any other in 0..nodes.size { is_counted[other] and link_in(nodes[other], era) == inode })
         and every other in 0..nodes.size {
-          if other != at and inode_in(nodes[other], era) == inode {
+          if other != at and link_in(nodes[other], era) == inode {
             not (is_counted[at] and is_counted[other])
           }
         }
@@ -81,13 +82,13 @@ pub spec fn keeps_file(node: Node) -> Bool {
 
 pub spec fn keeps_inode(node: Node) -> Bool {
   (is_in_both_scans(node) and node.keeps_number)
-    or (inode_in(node, :now) is some(now)
-      and inode_in(node, :before) is some(before)
+    or (link_in(node, :now) is some(now)
+      and link_in(node, :before) is some(before)
       and now.number == before.number)
 }
 
 pub spec fn is_ever_only_name(node: Node) -> Bool {
-  is_in_both_scans(node) and (inode_in(node, :now) is none or inode_in(node, :before) is none)
+  is_in_both_scans(node) and (link_in(node, :now) is none or link_in(node, :before) is none)
 }
 
 spec fn size_change(node: Node) -> Int {
@@ -132,9 +133,9 @@ pub spec fn counts_preferred_names(
   is_counted: [Bool],
 ) -> Bool {
   is_match.size == nodes.size and is_counted.size == nodes.size and every at in 0..nodes.size {
-    if is_counted[at] and inode_in(nodes[at], era) is some(inode) {
+    if is_counted[at] and link_in(nodes[at], era) is some(inode) {
       every other in 0..nodes.size {
-        if is_match[other] and inode_in(nodes[other], era) == inode {
+        if is_match[other] and link_in(nodes[other], era) == inode {
           is_preferred(nodes, at, other, era)
         }
       }
@@ -156,11 +157,11 @@ pub fn counted_names(nodes: [Node], is_match: [Bool], era: Era) -> List<Bool> {
   var owners = Map<Inode, Size>()
   for at, node in nodes {
     invariant every inode, owner in owners {
-      owner < at and is_match[owner] and inode_in(nodes[owner], era) == inode
+      owner < at and is_match[owner] and link_in(nodes[owner], era) == inode
     }
 
     invariant every seen in 0..at {
-      if is_match[seen] and inode_in(nodes[seen], era) is some(inode) {
+      if is_match[seen] and link_in(nodes[seen], era) is some(inode) {
         owners.get(inode) is some(owner) and is_preferred(nodes, owner, seen, era)
       }
     }
@@ -184,9 +185,9 @@ pub fn counted_names(nodes: [Node], is_match: [Bool], era: Era) -> List<Bool> {
 // The file that one scan has at `at` has a name, this or another, that a scan missed.
 pub spec fn has_missed_name(nodes: [Node], at: Int, era: Era) -> Bool {
   node = nodes.get(at) else return false
-  inode = inode_in(node, era) else return node.is_missed_file()
+  inode = link_in(node, era) else return node.is_missed_file()
   any other in 0..nodes.size {
-    nodes[other].is_missed_file() and inode_in(nodes[other], era) == inode
+    nodes[other].is_missed_file() and link_in(nodes[other], era) == inode
   }
 }
 
@@ -200,7 +201,7 @@ pub fn missed_links(nodes: [Node], era: Era) -> Set<Inode> {
   for at, node in nodes {
     invariant every inode: Inode {
       missed.has(inode) == any other in 0..at {
-        nodes[other].is_missed_file() and inode_in(nodes[other], era) == inode
+        nodes[other].is_missed_file() and link_in(nodes[other], era) == inode
       }
     }
 

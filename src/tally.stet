@@ -2,7 +2,7 @@
 part balance, by_path, growth
 
 import ./filter { Filter }
-import ./links { inode_in, size_in }
+import ./links { link_in, size_in }
 import ./outline { is_within, path_of }
 import ./scan { Entry, Inode }
 import ./sums { Sums }

@@ -45,7 +45,7 @@ pub proof fn id_is_one_file(merged: Tree, a: Int, b: Int, era: Era) {
   require 0 <= a < merged.nodes.size and 0 <= b < merged.nodes.size
 
   spec (one, other) = (merged.nodes[a], merged.nodes[b])
-  spec are_linked = links.inode_in(one, era) is some(inode) and links.inode_in(other, era) == inode
+  spec are_linked = links.link_in(one, era) is some(inode) and links.link_in(other, era) == inode
   claim if one.is_unchanged(era) { (other.id(era) == one.id(era)) == (a == b or are_linked) }
   claim every scan: Era {
     if one.is_unchanged(era) and other.id(scan) == one.id(era) {

@@ -9,6 +9,7 @@ fn look_of(entry: Entry) -> Look? {
   Look { stamp: try entry.stamp, bytes: file.bytes }
 }
 
+// The inode of a file that has hard links.
 fn link_of(entry: Entry) -> Inode? {
   if entry.content is :file(file) { file.inode } else { none }
 }
