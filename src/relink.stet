@@ -32,7 +32,8 @@ pub fn shared_inodes(entries: [Entry], devices: [Int], splice: Splice) -> Map<In
   var found = Map<Inode, Size>(), common = Map<Inode, Size>()
   for at in splice.start..splice.new_end {
     invariant every inode, newest in found {
-      splice.is_new(newest) and inode_of(entries[newest], devices[newest]) == inode
+      splice.start <= newest < splice.new_end
+        and inode_of(entries[newest], devices[newest]) == inode
     }
 
     if inode_of(entries[at], devices[at]) is some(inode) { found[inode] = at }
@@ -121,16 +122,16 @@ pub fn relink(
   fates: Fates,
 ) {
   proved require every _, newest in common {
-    splice.is_new(newest) and entries.get(newest)?.stamp is not none
+    splice.start <= newest < splice.new_end and entries.get(newest)?.stamp is not none
   }
 
   // What was just found is never overruled, and nor is an old entry whose inode wasn't found.
   claim every at in 0..entries.size {
-    if splice.is_new(at) { is_same_finding((old entries)[at], entries[at]) }
+    if splice.start <= at < splice.new_end { is_same_finding((old entries)[at], entries[at]) }
   }
 
   claim every at in 0..min(entries.size, devices.size) {
-    splice.is_new(at)
+    splice.start <= at < splice.new_end
       or entries[at] == (old entries)[at]
       or (inode_of((old entries)[at], devices[at]) is some(inode) and common.has(inode))
   }
