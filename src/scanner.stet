@@ -120,6 +120,8 @@ pub fn Draft.walk(
 // The scan that began at `taken`. It `is_whole` if it's of all that's in `path`.
 pub fn Draft.finish(take self, path: Path, taken: Moment, is_whole: Bool) -> Survey {
   if not scan.has_countable_size(@entries) { fail io.error(path, :too_large) }
+
+  // allow(slow-guard): the outline is checked once for each scan, which took far longer to read
   scanned = Scan { taken, entries: take @entries, has_stamps: true }
   Survey { scan: Frozen.of(scanned), devices: take @devices, is_whole }
 }
