@@ -25,9 +25,8 @@ There are no open questions about the spec.
 ## Other rules that a user would notice
 
 ### Scanning
-- A size is space on the disk, as in `du`, so a sparse file counts for little, and a tiny one for a
-  whole block. A folder's own blocks are left out. Blocks that cloned files share count for each of
-  them.
+- A sparse file counts for little, and a tiny one for a whole block, as in `du`. Blocks that cloned
+  files share count for each of them.
 - A symbolic link counts as a small file, and is only followed if it's the folder named on the
   command line.
 - Without `--all-disks`, a folder is left out if it has another device number, as a Btrfs subvolume

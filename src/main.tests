@@ -65,6 +65,20 @@ test "a run lists the folder that's named, or else the current one" with scenari
   })
 }
 
+test "the example in README.md runs as shown" with scenarios {
+  on_machine(() => {
+    write_kib("tmp/demo/videos/film.mp4", 8 * 1024)
+    write_kib("tmp/demo/var/log/app.log", 1024)
+    quit(launch("tmp/demo --store tmp/scans", "This scan is saved"))
+    write_kib("tmp/demo/var/log/app.log", 4 * 1024)
+    app = launch("tmp/demo --store tmp/scans", "/tmp/demo 12.0 MiB +3.0 MiB since")
+    expect screen(app).contains("+3.0 MiB 4.0 MiB ████████████████ var/ 0 B 8.0 MiB videos/")
+    press(app, "g", "/tmp/demo/var/log 4.0 MiB +3.0 MiB since")
+    expect screen(app).contains("█ app.log The selected file explains most of the increase here.")
+    quit(app)
+  })
+}
+
 test "next month's run shows the growth, however the folder is named" with scenarios {
   on_machine(() => {
     quit(launch("work", "This scan is saved"))
