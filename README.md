@@ -83,9 +83,10 @@ and end at the exact figures of the rows, so they don't show that a scan matches
 - **The figures add up.** Whatever keys you press, a folder's size, growth and moves are the sums of
   its rows'.
 - **A matching file counts exactly once,** however many hard links the scan found for it.
-- **Growth includes the files that appeared, and subtracts those that vanished.** A file that either
-  scan missed adds nothing. A scan misses what it can't read, and what only the other scan has in a
-  folder that this one couldn't read or left out as another disk.
+- **Growth includes the files that appeared, and subtracts those that vanished,** unless they only
+  moved, or a scan missed one of their names. A file that either scan missed adds nothing. A scan
+  misses what it can't read, and what only the other scan has in a folder that this one couldn't
+  read or left out as another disk.
 - **A file that both scans saw unchanged is never growth,** wherever it went. The limits below say
   which moves can't be recognized.
 - **A total is marked as incomplete** exactly when its scan missed a folder or a matching file at or
